@@ -1,0 +1,108 @@
+// A drop of water, and what happens when two of them meet.
+import ./glass { Spot, pixel }
+
+// A drop of one unit has this radius, and a drop's area grows in step with its water.
+const unit_radius = 190
+
+// How hard a drop veers toward a bead as large as itself, in lengths a tick.
+const hardest_veer = 5 * pixel
+
+pub type Player = amber | teal
+
+pub fn Player.rival(self) -> Player {
+  if self == :amber { :teal } else { :amber }
+}
+
+pub type Water = Int where it >= 1
+
+// A drop with no owner is neutral, and is drawn clear. `speed` is how far it runs down in a tick,
+// and `lean` is how far it runs to the right.
+pub data Drop {
+  id: Int,
+  at: Spot,
+  water: Water,
+  owner: Player? = none,
+  speed: Int = 0,
+  lean: Int = 0,
+}
+
+pub fn radius_of(water: Water) -> Int { (water * unit_radius * unit_radius).isqrt() }
+
+pub fn Drop.radius(self) -> Int { radius_of(@water) }
+
+pub fn Drop.touches(self, other: Drop) -> Bool {
+  apart = @at.distance_squared(other.at)
+
+  // Nearly every pair is far apart, and this rules those out without a square root.
+  if apart > 2 * (@water + other.water) * unit_radius * unit_radius { return false }
+  reach = @radius() + other.radius()
+  apart <= reach * reach
+}
+
+pub fn are_rivals(a: Drop, b: Drop) -> Bool {
+  a.owner is not none and b.owner is not none and a.owner != b.owner
+}
+
+// The drop that two become. The smaller one is drawn into the larger, which stays where it is.
+// Between equals, it's the one that was there first that stays.
+pub fn merge(newcomer: Drop, resident: Drop) -> Drop {
+  claim result.water == newcomer.water + resident.water
+  claim is_fair_owner(result.owner, newcomer, resident)
+  claim if newcomer.water > resident.water {
+    result.id == newcomer.id and result.at == newcomer.at
+  } else {
+    result.id == resident.id and result.at == resident.at
+  }
+
+  (larger, smaller) = if newcomer.water > resident.water {
+    (newcomer, resident)
+  } else {
+    (resident, newcomer)
+  }
+
+  Drop {
+    id: larger.id,
+    at: larger.at,
+    water: larger.water + smaller.water,
+    owner: merged_owner(larger, smaller),
+    speed: max(larger.speed, smaller.speed) * 3 / 4,
+    lean: larger.lean + veer(larger, smaller),
+  }
+}
+
+fn merged_owner(larger: Drop, smaller: Drop) -> Player? {
+  if larger.owner is none { return smaller.owner }
+  if larger.water == smaller.water and are_rivals(larger, smaller) { return none }
+  larger.owner
+}
+
+// The sideways tug that a bead gives the drop that swallows it. It's strongest from a heavy bead
+// that's touched with the drop's very edge.
+fn veer(drop: Drop, bead: Drop) -> Int {
+  reach = drop.radius() + bead.radius()
+  hardest_veer * (bead.at.x - drop.at.x) * bead.water / (reach * (drop.water + bead.water))
+}
+
+// The brief's rule of ownership, case by case. Clear water is nobody's rival, so any color dyes it.
+pub spec fn is_fair_owner(owner: Player?, a: Drop, b: Drop) -> Bool {
+  match (a.owner, b.owner) {
+    (none, none) => owner is none
+    (some(only), none) | (none, some(only)) => owner == some(only)
+    (some(first), some(second)) if first == second => owner == some(first)
+    _ if a.water > b.water => owner == a.owner
+    _ if a.water < b.water => owner == b.owner
+    else => owner is none
+  }
+}
+
+// Nobody gains by being the one who runs into the other.
+pub proof fn order_never_decides_the_owner(a: Drop, b: Drop) {
+  claim merge(a, b).owner == merge(b, a).owner
+}
+
+// A player loses a drop only to a rival's that's at least as large.
+pub proof fn only_a_worthy_rival_takes_a_drop(mine: Drop, other: Drop) {
+  claim if mine.owner is not none and merge(mine, other).owner != mine.owner {
+    other.owner is not none and other.owner != mine.owner and other.water >= mine.water
+  }
+}
