@@ -1,11 +1,11 @@
 // A drop of water, and what happens when two of them meet.
-import ./glass { Spot, pixel }
+import ./glass { Spot }
 
 // A drop of one unit has this radius, and a drop's area grows in step with its water.
 const unit_radius = 190
 
-// How hard a drop veers toward a bead as large as itself, in lengths a tick.
-const hardest_veer = 5 * pixel
+// This scales the lean that a swallowed bead adds to a drop.
+const veer_strength = 700
 
 pub type Player = amber | teal
 
@@ -16,7 +16,7 @@ pub fn Player.rival(self) -> Player {
 pub type Water = Int where it >= 1
 
 // A drop with no owner is neutral, and is drawn clear. `speed` is how far it runs down in a tick,
-// and `lean` is how far it runs to the right.
+// and `lean` is how far it goes to the right for every 100 that it goes down.
 pub data Drop {
   id: Int,
   at: Spot,
@@ -80,7 +80,7 @@ fn merged_owner(larger: Drop, smaller: Drop) -> Player? {
 // that's touched with the drop's very edge.
 fn veer(drop: Drop, bead: Drop) -> Int {
   reach = drop.radius() + bead.radius()
-  hardest_veer * (bead.at.x - drop.at.x) * bead.water / (reach * (drop.water + bead.water))
+  veer_strength * (bead.at.x - drop.at.x) * bead.water / (reach * (drop.water + bead.water))
 }
 
 // The brief's rule of ownership, case by case. Clear water is nobody's rival, so any color dyes it.

@@ -7,7 +7,10 @@ pub const width = 720 * pixel
 // The sill begins here.
 pub const height = 620 * pixel
 
-pub data Spot { x: Int, y: Int }
+// A distance from the left edge that's on the glass.
+pub type Across = Int where 0 <= it <= width
+
+pub data Spot { x: Across, y: Int }
 
 // The spot at a whole number of pixels from the top left corner.
 pub fn spot(x: Int, y: Int) -> Spot { Spot { x: x * pixel, y: y * pixel } }

@@ -1,0 +1,55 @@
+// The wet trails on the glass. The glass is ruled with evenly spaced lines, and a trail is a chain
+// of marks on them. Each mark is exactly one unit of water.
+import ./drop { Player }
+import ./glass { Across, Spot, pixel }
+
+pub const line_count = 40
+pub const line_gap = glass.height / line_count
+
+// The glass is wet this far to each side of a mark.
+const wet_reach = 7 * pixel
+
+// A running drop is drawn to a trail from this far away.
+const pull_reach = 26 * pixel
+
+// A mark is tinted by the drop that left it.
+pub data Mark { x: Across, tint: Player? }
+
+pub type Trails { pub readonly lines: List<List<Mark>> }
+  claim @lines.size == line_count
+
+pub fn Trails.new() -> Trails {
+  claim result.water() == 0
+
+  Trails { lines: List.filled(line_count, List<Mark>()) }
+}
+
+pub fn Trails.water(self) -> Int { @lines.sum(marks => marks.size) }
+
+// The next line that a drop at this height will cross. The last one is the edge of the sill.
+pub fn line_below(y: Int) -> Int { (y / line_gap).clamp(0, line_count - 1) }
+
+pub fn height_of(line: Int) -> Int { (line + 1) * line_gap }
+
+// Where the mark that's nearest to `x` on this line is, if there's one within reach.
+pub fn Trails.nearest(self, line: Int, x: Int, reach: Int) -> Int? {
+  mark = try @lines[line].min_by(mark => (mark.x - x).abs())
+  if (mark.x - x).abs() <= reach { mark.x } else { none }
+}
+
+// A drop's own trail is behind it, so it's the line ahead that counts.
+pub fn Trails.is_wet(self, at: Spot) -> Bool {
+  @lines[line_below(at.y)].any(mark => (mark.x - at.x).abs() <= wet_reach)
+}
+
+// How far to the right the trail that draws a drop at this spot is.
+pub fn Trails.pull(self, at: Spot) -> Int? {
+  @nearest(line_below(at.y), at.x, pull_reach).map(x => x - at.x)
+}
+
+// Wets the line below this spot with one unit.
+pub fn Trails.wet(edit self, at: Spot, tint: Player?) {
+  claim @water() == old @water() + 1
+
+  @lines[line_below(at.y)].push(Mark { x: at.x, tint })
+}
