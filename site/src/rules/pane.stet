@@ -1,0 +1,158 @@
+// All the water on the window. Only this file can add any, or move it from place to place.
+import ./drop { Drop, Player, Water, merge }
+import ./glass { Spot }
+import ./motion { grip, is_heavy, shed, slide }
+import ./trails { Trails }
+
+pub data Merger { newcomer: Drop, resident: Drop, merged: Drop }
+
+// What happened in one tick. The arrivals are the drops that reached the sill.
+pub data Report { mergers: List<Merger> = [], arrivals: List<Drop> = [] }
+
+pub type Pane {
+  pub readonly drops: List<Drop>,
+  pub readonly trails: Trails,
+  pub readonly drained: Int,
+  pub readonly landed: Int,
+  next_id: Int,
+}
+  // Every unit that has ever landed is in a drop, in a trail or on the sill.
+  claim @landed == water_in(@drops) + @trails.water() + @drained
+
+pub spec fn water_in(drops: [Drop]) -> Int { drops.sum(drop => drop.water) }
+
+// Whether `drop` is one of those earlier drops, and is still in the same place.
+spec fn has_stayed(drop: Drop, earlier: [Drop]) -> Bool {
+  any before in earlier { before.id == drop.id and before.at == drop.at }
+}
+
+// Whether `drop` is one of those earlier drops, and weighed more than the glass could hold.
+spec fn was_heavy(drop: Drop, earlier: [Drop], trails: Trails) -> Bool {
+  any before in earlier {
+    before.id == drop.id and before.water > grip(before.at, trails)
+  }
+}
+
+pub fn Pane.new() -> Pane {
+  claim result.landed == 0
+
+  Pane { drops: [], trails: Trails(), drained: 0, landed: 0, next_id: 0 }
+}
+
+pub fn Pane.is_still(self) -> Bool { not @drops.any(drop => is_heavy(drop, @trails)) }
+
+pub fn Pane.drop_with_id(self, id: Int) -> Drop? { @drops.first_where(drop => drop.id == id) }
+
+// Adds a new drop, which joins any that it touches.
+pub fn Pane.land(edit self, at: Spot, water: Water, owner: Player?) -> Landing {
+  claim @landed == old @landed + water and @drained == old @drained
+  claim every drop in @drops { drop.id == old @next_id or has_stayed(drop, old @drops) }
+
+  var mergers = List<Merger>()
+  settled = settle(Drop { id: @next_id, at, water, owner }, edit @drops, edit mergers)
+  @next_id += 1
+  @landed += water
+  Landing { drop: settled, mergers }
+}
+
+// `drop` is what a new drop has become, once it has joined all that it touched.
+pub data Landing { drop: Drop, mergers: List<Merger> }
+
+// Moves everything on by a sixtieth of a second.
+pub fn Pane.tick(edit self) -> Report {
+  claim @landed == old @landed
+  claim @drained == old @drained + water_in(result.arrivals)
+
+  // A drop moves only when its weight overcomes its grip.
+  claim every drop in @drops {
+    has_stayed(drop, old @drops) or was_heavy(drop, old @drops, old @trails)
+  }
+
+  claim every drop in result.arrivals { was_heavy(drop, old @drops, old @trails) }
+
+  var report = Report {}
+  runners = set_off(edit @drops, edit @trails)
+  for index, runner in runners {
+    invariant @landed == water_in(@drops) + water_in(runners[index..]) + @trails.water() + @drained
+    invariant @drained == old @drained + water_in(report.arrivals)
+    invariant every drop in @drops {
+      has_stayed(drop, old @drops) or was_heavy(drop, old @drops, old @trails)
+    }
+
+    invariant every drop in report.arrivals { was_heavy(drop, old @drops, old @trails) }
+
+    if runner.at.y >= glass.height {
+      @drained += runner.water
+      report.arrivals.push(runner)
+    } else {
+      _ = settle(runner, edit @drops, edit report.mergers)
+    }
+  }
+
+  report
+}
+
+// Slides every drop that's heavy enough, and takes those out of the list.
+fn set_off(edit drops: List<Drop>, edit trails: Trails) -> List<Drop> {
+  claim water_in(result) + water_in(drops) + trails.water()
+    == water_in(old drops) + old trails.water()
+  claim every drop in drops { has_stayed(drop, old drops) }
+  claim every drop in result { was_heavy(drop, old drops, old trails) }
+
+  var runners = List<Drop>()
+  for index in reverse 0..drops.size {
+    invariant index <= drops.size and drops[..index] == (old drops)[..index]
+    invariant water_in(runners) + water_in(drops) == water_in(old drops)
+    invariant every drop in drops { has_stayed(drop, old drops) }
+    invariant every drop in runners { was_heavy(drop, old drops, trails) }
+
+    slide(edit drops[index], trails)
+    if drops[index].speed > 0 { runners.push(drops.swap_remove(index)) }
+  }
+
+  // Trails are laid afterward, so that no drop gains by its place in the list.
+  for edit runner in runners {
+    invariant water_in(runners) + water_in(drops) + trails.water()
+      == water_in(old drops) + old trails.water()
+    invariant every drop in runners { was_heavy(drop, old drops, old trails) }
+
+    shed(edit runner, edit trails)
+  }
+
+  runners
+}
+
+// Puts a drop among the others. It merges with the nearest one that it touches, and then with any
+// that the larger drop touches in its turn. Returns what it has become.
+fn settle(newcomer: Drop, edit drops: List<Drop>, edit mergers: List<Merger>) -> Drop {
+  claim water_in(drops) == water_in(old drops) + newcomer.water
+  claim every other in drops {
+    has_stayed(other, [newcomer]) or has_stayed(other, old drops)
+  }
+
+  var drop = newcomer
+  while nearest_touching(drop, drops) is some(index) {
+    invariant water_in(drops) + drop.water == water_in(old drops) + newcomer.water
+    invariant has_stayed(drop, [newcomer]) or has_stayed(drop, old drops)
+    invariant every other in drops { has_stayed(other, old drops) }
+
+    resident = drops.swap_remove(index)
+    merged = merge(drop, resident)
+    mergers.push(Merger { newcomer: drop, resident, merged })
+    drop = merged
+  }
+
+  drops.push(drop)
+  drop
+}
+
+fn nearest_touching(drop: Drop, others: [Drop]) -> Int? {
+  var nearest: Int? = none, shortest = Int.max_value()
+  for index, other in others {
+    if not drop.touches(other) { continue }
+    distance = drop.at.distance_squared(other.at)
+    if distance < shortest { (nearest, shortest) = (some(Int(index)), distance) }
+  }
+
+  nearest
+}

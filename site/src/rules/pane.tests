@@ -1,0 +1,54 @@
+import ./glass { spot }
+
+// Ticks until nothing moves, and returns the drops that reached the sill.
+fn run(edit pane: Pane) -> List<Drop> {
+  var arrivals = List<Drop>()
+  while not pane.is_still() { arrivals.append(pane.tick().arrivals) }
+  arrivals
+}
+
+test "a light drop clings until more water lands on it" {
+  var pane = Pane()
+  _ = pane.land(spot(300, 50), 30, :amber)
+  _ = pane.tick()
+  expect pane.drops.map(drop => drop.at) == [spot(300, 50)]
+  _ = pane.land(spot(305, 50), 1, none)
+  _ = pane.tick()
+  expect pane.drops.size == 1 and pane.drops[0].at.y > spot(300, 50).y
+}
+
+test "a drop that lands between two beads swallows both" {
+  var pane = Pane()
+  _ = pane.land(spot(290, 50), 4, none)
+  _ = pane.land(spot(310, 50), 5, none)
+  landing = pane.land(spot(300, 50), 20, :teal)
+  expect landing.drop.water == 29 and landing.mergers.size == 2 and pane.drops == [landing.drop]
+}
+
+test "a running drop takes a smaller rival, and brings both to the sill less its trail" {
+  var pane = Pane()
+  _ = pane.land(spot(300, 50), 25, :teal)
+  _ = pane.land(spot(300, 20), 70, :amber)
+  arrivals = run(edit pane)
+
+  // It starts below the first of the 40 lines, and leaves one unit on each of the others.
+  expect arrivals.map(drop => (drop.owner, Int(drop.water))) == [(some(Player.amber), 56)]
+  expect (pane.drops.size, pane.trails.water(), pane.drained, pane.landed) == (0, 39, 56, 95)
+}
+
+data Splash { x: u8, y: u8, size: u8, owner: Player?, ticks: u8 }
+
+test "drops never overlap or share an id, and always come to rest" (splashes: List<Splash>) {
+  var pane = Pane()
+  for splash in splashes {
+    at = spot(Int(splash.x) / 2, Int(splash.y) * 2)
+    _ = pane.land(at, 1 + Int(splash.size) % 60, splash.owner)
+    for _ in 0..splash.ticks { _ = pane.tick() }
+    for i, drop in pane.drops {
+      expect pane.drops[..i].all(other => other.id != drop.id and not other.touches(drop))
+    }
+  }
+
+  _ = run(edit pane)
+  expect pane.drops.all(drop => drop.water <= 30)
+}
