@@ -1,0 +1,61 @@
+// Where the clear water comes from.
+import random { Rng }
+import ./drop { Water }
+import ./glass { Spot, pixel }
+import ./motion { dry_grip, is_heavy, margin }
+import ./pane { Merger, Pane }
+
+// Each race begins with a shower of this many ticks.
+pub const shower_ticks = 300
+
+const ticks_per_raindrop = 3
+const ticks_per_misting = 20
+
+// This is the most that a clinging drop can gain from the mist in one shower.
+pub const mist_per_shower = shower_ticks / ticks_per_misting
+
+const first_beads = 560
+const first_trails = 2
+
+// A window that has been out in the rain for a while, with beads all over it and a trail or two.
+pub fn weathered_pane(edit rng: Rng) -> Pane {
+  var pane = Pane()
+  for _ in 0..first_beads { _ = drop_rain(edit pane, edit rng) }
+  for _ in 0..first_trails {
+    _ = pane.land(Spot { x: random_x(edit rng), y: rng.below(160 * pixel) }, dry_grip + 12, none)
+  }
+
+  while not pane.is_still() { _ = pane.tick() }
+  pane
+}
+
+// The rain that falls on one tick of a race.
+pub fn rain(edit pane: Pane, tick: Int, edit rng: Rng) -> List<Merger> {
+  claim pane.drained == old pane.drained
+
+  if tick >= shower_ticks or tick % ticks_per_raindrop != 0 { return [] }
+  drop_rain(edit pane, edit rng)
+}
+
+// During a shower, mist gathers on each colored drop that's clinging, a unit at a time.
+pub fn mist(edit pane: Pane, tick: Int) -> List<Merger> {
+  claim pane.drained == old pane.drained
+
+  if tick >= shower_ticks or tick % ticks_per_misting != ticks_per_misting - 1 { return [] }
+  clinging = pane.drops.filter(drop => drop.owner is not none and not is_heavy(drop, pane.trails))
+  var mergers = List<Merger>()
+  for drop in clinging { mergers.append(pane.land(drop.at, 1, none).mergers) }
+  mergers
+}
+
+fn drop_rain(edit pane: Pane, edit rng: Rng) -> List<Merger> {
+  at = Spot { x: random_x(edit rng), y: margin + rng.below(glass.height - 2 * margin) }
+  pane.land(at, raindrop_size(edit rng), none).mergers
+}
+
+fn random_x(edit rng: Rng) -> Int { margin + rng.below(glass.width - 2 * margin) }
+
+// Most raindrops are specks, and one in nine is fat enough to be worth aiming for.
+fn raindrop_size(edit rng: Rng) -> Water {
+  if rng.below(9) == 0 { 8 + rng.below(13) } else { 1 + rng.below(5) }
+}

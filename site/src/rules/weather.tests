@@ -1,0 +1,25 @@
+import ./glass { spot }
+
+test "a weathered window is at rest, and all its water is clear" {
+  var rng = random.new(each(0..8))
+  pane = weathered_pane(edit rng)
+  expect pane.is_still() and pane.drops.size > 300 and pane.trails.water() > 0
+  expect pane.drops.all(drop => drop.owner is none)
+}
+
+test "a shower's mist adds 15 units to a colored drop, and stops once it's heavy enough to run" {
+  var pane = Pane()
+  _ = pane.land(spot(100, 50), 5, :amber)
+  _ = pane.land(spot(200, 50), 25, :teal)
+  _ = pane.land(spot(300, 50), 5, none)
+  for tick in 0..2 * shower_ticks { _ = mist(edit pane, tick) }
+  expect pane.drops.sorted_by(drop => drop.at.x).map(drop => Int(drop.water)) == [20, 31, 5]
+}
+
+test "the rain stops when the shower is over" {
+  var pane = Pane(), rng = random.new(1)
+  for tick in 0..shower_ticks { _ = rain(edit pane, tick, edit rng) }
+  fallen = pane.landed
+  for tick in shower_ticks..2 * shower_ticks { _ = rain(edit pane, tick, edit rng) }
+  expect fallen >= 100 and pane.landed == fallen
+}
