@@ -18,6 +18,7 @@ pub type Pane {
 }
   // Every unit that has ever landed is in a drop, in a trail or on the sill.
   claim @landed == water_in(@drops) + @trails.water() + @drained
+  claim @drained >= 0
 
 pub spec fn water_in(drops: [Drop]) -> Int { drops.sum(drop => drop.water) }
 

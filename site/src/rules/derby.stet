@@ -1,0 +1,138 @@
+// A whole derby: six heats, in each of which both players flick a drop and then watch them race.
+import random { Rng }
+import ./drop { Player }
+import ./glass { Spot, pixel }
+import ./motion { margin }
+import ./pane { Landing, Pane, Report }
+import ./scoring { Scorecard, points_for }
+import ./sill { Sill }
+import ./weather
+
+pub const heat_count = 6
+
+pub const smallest_flick = 5
+pub const largest_flick = 40
+
+// A flick has to land above this line.
+pub const starting_line = 210 * pixel
+
+// Each player's dropper starts full enough for the largest flick, and is topped up after each heat.
+pub const refill = 20
+pub const prize_for_first = 10
+
+pub type Phase = aiming(Player) | racing | resting | finished
+
+pub data Flick { at: Spot, size: Int }
+
+pub type Derby {
+  pub readonly pane: Pane,
+  pub readonly sill: Sill,
+  pub readonly heat: Int,
+  pub readonly phase: Phase,
+  pub readonly scorecard: Scorecard,
+
+  // How long this heat's race has been running.
+  pub readonly ticks: Int,
+  droppers: [Int; 2],
+  rng: Rng,
+}
+  claim 1 <= @heat <= heat_count
+  // Nobody flicks water that they haven't got.
+  claim @droppers[0] >= 0 and @droppers[1] >= 0
+  // Nobody is credited with water that never reached the sill.
+  claim @scorecard.water() <= @pane.drained
+
+pub fn Derby.new(seed: Int) -> Derby {
+  var rng = random.new(seed)
+  pane = weather.weathered_pane(edit rng)
+  Derby.on(pane, Sill.shuffled(edit rng), rng)
+}
+
+// A derby on a window that's already set up.
+pub fn Derby.on(take pane: Pane, take sill: Sill, take rng: Rng) -> Derby {
+  Derby {
+    pane,
+    sill,
+    heat: 1,
+    phase: :aiming(leader_of(1)),
+    scorecard: Scorecard(),
+    ticks: 0,
+    droppers: [largest_flick; 2],
+    rng,
+  }
+}
+
+// The second to flick can answer the first, so the players take turns to lead off.
+pub fn leader_of(heat: Int) -> Player {
+  if heat % 2 == 1 { :amber } else { :teal }
+}
+
+pub fn Derby.dropper(self, player: Player) -> Int { @droppers[Int(player)] }
+
+pub fn Derby.largest_flick_for(self, player: Player) -> Int { min(@dropper(player), largest_flick) }
+
+pub fn is_in_range(at: Spot) -> Bool {
+  margin <= at.x <= glass.width - margin and margin <= at.y <= starting_line
+}
+
+// Flicks a drop for `player`. It's none, and nothing changes, if the flick isn't allowed.
+pub fn Derby.flick(edit self, player: Player, flick: Flick) -> Landing? {
+  spec is_affordable = 5 <= flick.size <= 40 and flick.size <= old @dropper(player)
+  claim (result is not none)
+    == (old @phase == :aiming(player) and is_affordable and is_in_range(flick.at))
+  claim if result is none { identical(self, old self) }
+
+  // The water goes from that player's dropper to the glass, and scores nothing yet.
+  claim if result is not none {
+    @dropper(player) == old @dropper(player) - flick.size
+      and @pane.landed == old @pane.landed + flick.size
+  }
+
+  claim @dropper(player.rival()) == old @dropper(player.rival())
+  claim @scorecard == old @scorecard
+
+  if @phase != :aiming(player) or not is_in_range(flick.at) { return none }
+  if flick.size < smallest_flick or flick.size > @largest_flick_for(player) { return none }
+  @droppers[Int(player)] -= flick.size
+  @phase = if player == leader_of(@heat) { :aiming(player.rival()) } else { :racing }
+  @pane.land(flick.at, flick.size, player)
+}
+
+// Runs the race for one tick. It's over when the shower has passed and every drop is at rest.
+pub fn Derby.tick(edit self) -> Report {
+  // The score goes up by just what the drops that arrived are worth.
+  claim every player: Player {
+    @scorecard.total(player)
+      == old @scorecard.total(player) + points_for(player, result.arrivals, @sill)
+  }
+
+  if @phase != :racing { return Report {} }
+  var mergers = weather.rain(edit @pane, @ticks, edit @rng)
+  mergers.append(weather.mist(edit @pane, @ticks))
+  report = @pane.tick()
+  @scorecard.record(report.arrivals, @heat, @sill)
+  @ticks += 1
+  if @ticks >= weather.shower_ticks and @pane.is_still() { @phase = :resting }
+  Report { mergers: mergers + report.mergers, arrivals: report.arrivals }
+}
+
+// Goes on from a heat that's over, to the next one or to the end.
+pub fn Derby.move_on(edit self) {
+  claim @scorecard == old @scorecard and identical(@pane, old @pane)
+
+  if @phase != :resting { return }
+  if @heat == heat_count {
+    @phase = :finished
+    return
+  }
+
+  for player in Player.all {
+    prize = if @scorecard.was_first(player, @heat) { prize_for_first } else { 0 }
+    @droppers[Int(player)] += refill + prize
+  }
+
+  @heat += 1
+  @ticks = 0
+  @sill = Sill.shuffled(edit @rng)
+  @phase = :aiming(leader_of(@heat))
+}

@@ -1,0 +1,57 @@
+import ./glass { spot }
+
+fn flick_at(x: Int, y: Int, size: Int) -> Flick { Flick { at: spot(x, y), size } }
+
+fn race(edit derby: Derby) {
+  while derby.phase == :racing {
+    _ = derby.tick()
+    expect derby.ticks < 60 * 60
+  }
+}
+
+test "nothing moves until both players have flicked" {
+  var derby = Derby(1)
+  _ = derby.flick(:amber, flick_at(200, 100, 40))
+  before = copy derby.pane
+  _ = derby.tick()
+  expect derby.pane == before and derby.phase == :aiming(:teal)
+  _ = derby.flick(:teal, flick_at(500, 100, 40))
+  expect derby.phase == :racing
+}
+
+test "a flick is refused out of turn, out of range or at a wrong size" {
+  var derby = Derby(1)
+  expect derby.flick(:teal, flick_at(200, 100, 20)) is none
+  expect derby.flick(:amber, flick_at(200, 211, 20)) is none
+  expect derby.flick(:amber, flick_at(200, 100, each(4, 41))) is none
+  expect derby.flick(:amber, flick_at(200, 210, 5)) is not none
+}
+
+test "after a heat each dropper gets 20 units, and the first one home gets 10 more" {
+  var derby = Derby(1)
+  _ = derby.flick(:amber, flick_at(200, 200, 40))
+  _ = derby.flick(:teal, flick_at(600, 20, 5))
+  race(edit derby)
+  expect derby.scorecard.was_first(:amber, 1)
+  derby.move_on()
+  expect (derby.dropper(:amber), derby.dropper(:teal)) == (30, 55)
+  expect (derby.largest_flick_for(:amber), derby.largest_flick_for(:teal)) == (30, 40)
+  expect derby.heat == 2 and derby.phase == :aiming(:teal)
+}
+
+test "any derby can be played to its end, in six heats that each take under a minute" {
+  set_time_limit(120s)
+  seed = each(0..12)
+  var derby = Derby(seed), rng = random.new(seed), leaders = List<Player>()
+  while derby.phase is :aiming(player) {
+    if player == leader_of(derby.heat) { leaders.push(player) }
+    size = smallest_flick + rng.below(derby.largest_flick_for(player) - smallest_flick + 1)
+    flick = flick_at(12 + rng.below(697), 12 + rng.below(199), size)
+    expect derby.flick(player, flick) is not none
+    race(edit derby)
+    derby.move_on()
+  }
+
+  expect derby.phase == :finished
+  expect leaders == [:amber, :teal, :amber, :teal, :amber, :teal]
+}

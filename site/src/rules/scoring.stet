@@ -1,0 +1,70 @@
+// The record of every colored drop that has reached the sill. Scores are worked out from it.
+import ./drop { Drop, Player, Water }
+import ./pane { water_in }
+import ./sill { Sill }
+
+// `worth` is 0 for a drop that missed the cups. Drops that arrive on the same tick are all first.
+pub data Delivery { heat: Int, player: Player, water: Water, worth: Int, is_first: Bool }
+
+pub fn Delivery.points(self) -> Int { @water * @worth }
+
+pub type Scorecard { pub readonly deliveries: List<Delivery> }
+
+pub fn Scorecard.new() -> Scorecard { Scorecard { deliveries: [] } }
+
+pub spec fn Scorecard.water(self) -> Int { @deliveries.sum(delivery => delivery.water) }
+
+pub spec fn Scorecard.total(self, player: Player) -> Int {
+  @deliveries.sum(one => if one.player == player { one.water * one.worth } else { 0 })
+}
+
+// The brief's rule: a colored drop scores for the water that it brings to a marked spot.
+pub spec fn points_for(player: Player, arrivals: [Drop], sill: Sill) -> Int {
+  arrivals.sum(drop => if drop.owner == player { drop.water * sill.worth_at(drop.at.x) } else { 0 })
+}
+
+pub fn Scorecard.score(self, player: Player) -> Int {
+  claim result == @total(player)
+
+  @deliveries.sum(delivery => if delivery.player == player { delivery.points() } else { 0 })
+}
+
+pub fn Scorecard.in_heat(self, player: Player, heat: Int) -> List<Delivery> {
+  @deliveries.filter(delivery => delivery.player == player and delivery.heat == heat)
+}
+
+pub fn Scorecard.heat_score(self, player: Player, heat: Int) -> Int {
+  @in_heat(player, heat).sum(delivery => delivery.points())
+}
+
+pub fn Scorecard.was_first(self, player: Player, heat: Int) -> Bool {
+  @in_heat(player, heat).any(delivery => delivery.is_first)
+}
+
+// Whoever has more points, or none if they're level.
+pub fn Scorecard.leader(self) -> Player? {
+  claim every player: Player {
+    (result == player) == (@total(player) > @total(player.rival()))
+  }
+
+  (amber, teal) = (@score(:amber), @score(:teal))
+  if amber > teal { :amber } else if teal > amber { :teal } else { none }
+}
+
+// Notes the drops that reached the sill on one tick.
+pub fn Scorecard.record(edit self, arrivals: [Drop], heat: Int, sill: Sill) {
+  claim @total(:amber) == old @total(:amber) + points_for(:amber, arrivals, sill)
+  claim @total(:teal) == old @total(:teal) + points_for(:teal, arrivals, sill)
+  claim @water() <= old @water() + water_in(arrivals)
+
+  is_first = not @deliveries.any(delivery => delivery.heat == heat)
+  for index, drop in arrivals {
+    invariant @total(:amber) == old @total(:amber) + points_for(:amber, arrivals[..index], sill)
+    invariant @total(:teal) == old @total(:teal) + points_for(:teal, arrivals[..index], sill)
+    invariant @water() <= old @water() + water_in(arrivals[..index])
+
+    player = drop.owner else continue
+    worth = sill.worth_at(drop.at.x)
+    @deliveries.push(Delivery { heat, player, water: drop.water, worth, is_first })
+  }
+}
