@@ -8,13 +8,13 @@ import ./pane { Merger, Pane }
 // Each race begins with a shower of this many ticks.
 pub const shower_ticks = 300
 
-const ticks_per_raindrop = 3
+const ticks_per_raindrop = 5
 const ticks_per_misting = 20
 
 // This is the most that a clinging drop can gain from the mist in one shower.
 pub const mist_per_shower = shower_ticks / ticks_per_misting
 
-const first_beads = 560
+const first_beads = 420
 const first_trails = 2
 
 // A window that has been out in the rain for a while, with beads all over it and a trail or two.

@@ -21,5 +21,5 @@ test "the rain stops when the shower is over" {
   for tick in 0..shower_ticks { _ = rain(edit pane, tick, edit rng) }
   fallen = pane.landed
   for tick in shower_ticks..2 * shower_ticks { _ = rain(edit pane, tick, edit rng) }
-  expect fallen >= 100 and pane.landed == fallen
+  expect fallen >= 60 and pane.landed == fallen
 }
