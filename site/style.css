@@ -13,15 +13,18 @@
   --window-width: min(100vw - 26rem, (100dvh - 4rem) * 720 / 730);
   display: grid;
   grid-template-columns: var(--window-width) 21rem;
-  gap: 1rem 2rem;
+  grid-template-rows: auto auto auto auto 1fr auto;
+  gap: 0.9rem 2rem;
   place-content: center;
   min-height: 100dvh;
+  padding-block: max(1rem, (100dvh - var(--window-width) * 730 / 720) / 2);
   background: radial-gradient(120% 90% at 35% 35%, #1d1e42, #090a18);
 }
 
 .frame {
   grid-column: 1;
-  grid-row: 1;
+  grid-row: 1 / -1;
+  align-self: start;
   padding: 10px 10px 0;
   border-radius: 22px 22px 6px 6px;
   background: linear-gradient(#3a3048, #1d1729);
@@ -33,4 +36,67 @@ canvas {
   width: 100%;
   aspect-ratio: 720 / 730;
   border-radius: 13px 13px 0 0;
+  touch-action: none;
+}
+
+canvas.aiming {
+  cursor: crosshair;
+}
+
+h1 {
+  font-size: 1.9rem;
+  font-style: italic;
+  font-weight: 500;
+}
+
+.amber {
+  --dye: var(--amber);
+}
+
+.teal {
+  --dye: var(--teal);
+}
+
+.nobody {
+  --dye: #b9c2f5;
+}
+
+/* This keeps one height in every phase, so that nothing below it jumps. */
+.turn {
+  display: grid;
+  align-content: start;
+  gap: 0.5rem;
+  min-height: 10.5rem;
+  padding: 0.9rem 1rem;
+  border: 1px solid color-mix(in srgb, var(--dye) 45%, transparent);
+  border-radius: var(--radius);
+  background: color-mix(in srgb, var(--dye) 7%, transparent);
+  transition: border-color 0.3s, background 0.3s;
+
+  header {
+    display: flex;
+    align-items: baseline;
+    justify-content: space-between;
+    gap: 0.5rem;
+  }
+
+  h2 {
+    color: var(--dye);
+    font-size: 1.3rem;
+  }
+
+  input {
+    width: 100%;
+    accent-color: var(--dye);
+  }
+}
+
+.heat,
+.advice {
+  color: #b4b8d8;
+  font-size: 0.88rem;
+}
+
+.heat {
+  white-space: nowrap;
 }

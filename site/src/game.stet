@@ -1,4 +1,80 @@
-// The derby that's being played.
-import ./rules/derby { Derby }
+// The derby that's being played, and the clock that drives it.
+import router
+import ./rules/derby { Derby, Flick, smallest_flick }
+import ./rules/drop { Player }
+import ./rules/glass { Spot }
 
-pub var derby = Derby(Random.below(1_000_000))
+const ticks_a_second = 60.0
+
+// A hidden tab gets no frames, so a longer gap than this counts as this long.
+const longest_frame = 0.25
+
+// A turn takes no input at first, so that a double click can't flick for both players.
+const handover_time = 400ms
+const resting_time = 2s
+
+const usual_size = 30
+
+// The window's number decides its beads, its rain and where its cups go.
+pub var window_number = linked_window() else random_window()
+pub var derby = Derby(@window_number)
+
+var wanted_sizes = [usual_size; 2]
+
+// How far the race has got toward its next tick, from 0 to 1.
+pub var tick_fraction = 0.0
+
+// Whose flick it is.
+pub live turn: Player? = if @derby.phase is :aiming(player) { player } else { none }
+
+pub live can_aim = @turn is not none and not hand_over.running
+
+// How large the next flick will be.
+pub live size = if @turn is some(player) {
+  min(@wanted_sizes[Int(player)], @derby.largest_flick_for(player))
+} else {
+  usual_size
+}
+
+fn linked_window() -> Int? { (try router.query("window")).to_int() }
+
+fn random_window() -> Int { 1 + Random.below(999_999) }
+
+pub fn choose_size(units: Int) {
+  player = @turn else return
+  @wanted_sizes[Int(player)] = units.clamp(smallest_flick, @derby.largest_flick_for(player))
+}
+
+pub fn flick_at(at: Spot) {
+  player = @turn else return
+  if not @can_aim { return }
+  if @derby.flick(player, Flick { at, size: @size }) is not none { hand_over() }
+}
+
+action hand_over() {
+  restart if running
+
+  await sleep(handover_time)
+}
+
+task race {
+  run while @derby.phase == :racing
+
+  var last_frame = await Window.next_frame()
+  loop {
+    now = await Window.next_frame()
+    @tick_fraction += min((now - last_frame) / 1000.0, longest_frame) * ticks_a_second
+    last_frame = now
+    while @tick_fraction >= 1.0 {
+      _ = @derby.tick()
+      @tick_fraction -= 1.0
+    }
+  }
+}
+
+task rest {
+  run while @derby.phase == :resting
+
+  await sleep(resting_time)
+  @derby.move_on()
+}

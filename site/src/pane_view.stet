@@ -1,14 +1,25 @@
 // The canvas that shows the window.
 import browser
+import ./aiming
 import ./game
-import ./picture/scene { Painter }
+import ./picture/scene { Painter, Scene }
 
 // More pixels than this cost time, and can't be seen.
 const most_pixels_across = 1600
 
 pub view Glass() {
   <div class="frame">
-    <canvas role="img" aria-label="A misted window" on.mount={await animate(element)}></canvas>
+    <canvas
+      role="img"
+      aria-label="A misted window"
+      class.aiming={game.can_aim and aiming.aim is not none}
+      on.mount={await animate(element)}
+      on.pointermove={aiming.follow(event)}
+      on.pointerdown={aiming.press(event)}
+      on.pointerup={aiming.release(event)}
+      on.pointerleave={aiming.lose(event)}
+      on.pointercancel={aiming.lose(event)}
+    ></canvas>
   </div>
 }
 
@@ -17,7 +28,7 @@ fn animate(canvas: HTMLCanvasElement) {
     size = pixels_across(canvas)
     var painter = Painter.fitting(canvas, size) else return
     while pixels_across(canvas) == size {
-      painter.paint(game.derby)
+      painter.paint(Scene { derby: game.derby, tick_fraction: game.tick_fraction })
       _ = await Window.next_frame()
     }
   }

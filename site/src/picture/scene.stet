@@ -2,7 +2,10 @@
 import browser
 import ../rules/derby { Derby }
 import ../rules/trails { Trails }
+import ../rules/drop { Drop }
+import ../rules/glass { Spot }
 import ./crockery
+import ./marks
 import ./pen { Pen, glass_height, height, new_layer, width }
 import ./streaks
 import ./street
@@ -13,9 +16,10 @@ pub type Painter {
   pen: Pen,
   lenses: Lenses,
   mist: HTMLCanvasElement,
-  glass: Pen,
+  backdrop: Pen,
+  type_size: F64,
 
-  // These are the trails that `glass` shows.
+  // These are the trails that `backdrop` shows.
   trails: Trails?,
 }
 
@@ -31,19 +35,45 @@ pub fn Painter.fitting(canvas: HTMLCanvasElement, pixels_across: Int) -> Painter
     pen,
     lenses: Lenses { street: view, stamp: water.bead_stamp(view) },
     mist: street.misted_view(view, scale),
-    glass: new_layer(width, glass_height, scale),
+    backdrop: new_layer(width, glass_height, scale),
+    type_size: max(14.0, 11.0 * width / F64(max(canvas.client_width, 200))),
     trails: none,
   }
 }
 
-pub fn Painter.paint(edit self, derby: Derby) {
-  if @trails != derby.pane.trails {
-    streaks.paint_glass(@glass, derby.pane.trails, @lenses.street, @mist)
-    @trails = derby.pane.trails
+// All that's needed to paint one frame. `tick_fraction` is how far the race is toward its next
+// tick.
+pub data Scene { derby: read Derby, tick_fraction: F64 }
+
+pub fn Painter.paint(edit self, scene: Scene) {
+  @paint_glass(scene.derby.pane.trails)
+  if scene.derby.phase is :aiming(player) { marks.paint_starting_line(@pen, player) }
+  crockery.paint_sill(@pen)
+  for cup in scene.derby.sill.cups { crockery.paint_cup(@pen, cup) }
+  @paint_drops(scene.derby.pane.drops, scene.tick_fraction)
+}
+
+fn Painter.paint_glass(edit self, trails: Trails) {
+  if @trails != trails {
+    streaks.paint_glass(@backdrop, trails, @lenses.street, @mist)
+    @trails = trails
   }
 
-  @pen.draw_image(@glass.canvas, 0, 0, width, glass_height)
-  crockery.paint_sill(@pen)
-  for cup in derby.sill.cups { crockery.paint_cup(@pen, cup) }
-  for drop in derby.pane.drops { water.paint_drop(@pen, drop, @lenses) }
+  @pen.draw_image(@backdrop.canvas, 0, 0, width, glass_height)
+}
+
+fn Painter.paint_drops(self, drops: [Drop], tick_fraction: F64) {
+  for drop in drops {
+    if drop.owner is none { water.paint_drop(@pen, eased(drop, tick_fraction), @lenses) }
+  }
+
+  colored = drops.filter(drop => drop.owner is not none).map(drop => eased(drop, tick_fraction))
+  for drop in colored { water.paint_drop(@pen, drop, @lenses) }
+  for drop in colored { marks.paint_weight(@pen, drop, @type_size) }
+}
+
+// Frames don't keep time with ticks, so a running drop is drawn part of the way to its next place.
+fn eased(drop: Drop, tick_fraction: F64) -> Drop {
+  ahead = (F64(drop.speed) * tick_fraction).to_int_clamped(0, drop.speed)
+  Drop { ..drop, at: Spot { x: drop.at.x, y: drop.at.y + ahead } }
 }

@@ -1,0 +1,57 @@
+// Turns the pointer into an aim, and then into a flick.
+import ./game
+import ./rules/derby { starting_line }
+import ./rules/glass { Spot }
+import ./rules/motion { margin }
+
+// Where the next flick would land. It's none while the pointer is out of range.
+pub var aim: Spot? = none
+
+// Whether the last press was let go out of range, in which case the page says what went wrong.
+pub var has_missed = false
+
+// The pointer that was pressed during this turn, and will flick when it's let go.
+var pressed: Int? = none
+
+task forget_old_press {
+  restart on game.turn, game.can_aim
+
+  @pressed = none
+  @has_missed = false
+}
+
+pub fn follow(event: PointerEvent) {
+  if @pressed is some(id) and id != event.id { return }
+  @aim = spot_under(event)
+}
+
+pub fn press(event: PointerEvent) {
+  if event.button != 0 or not game.can_aim or @pressed is not none { return }
+  @pressed = event.id
+  follow(event)
+}
+
+pub fn release(event: PointerEvent) {
+  if @pressed != event.id { return }
+  @pressed = none
+  at = spot_under(event)
+  @has_missed = at is none
+  if at is some(target) { game.flick_at(target) }
+}
+
+// The pointer has left the glass, or the browser has taken it over.
+pub fn lose(event: PointerEvent) {
+  if @pressed is some(id) and id != event.id { return }
+  @pressed = none
+  @aim = none
+}
+
+fn spot_under(event: PointerEvent) -> Spot? {
+  scale = F64(glass.width) / event.width
+  (x, y) = (try (event.x * scale).round().to_int(), try (event.y * scale).round().to_int())
+  if 0 <= x <= glass.width and 0 <= y <= starting_line { nearest_in_range(x, y) } else { none }
+}
+
+fn nearest_in_range(x: Int, y: Int) -> Spot {
+  Spot { x: x.clamp(margin, glass.width - margin), y: y.clamp(margin, starting_line) }
+}

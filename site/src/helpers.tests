@@ -1,0 +1,42 @@
+// Steps that the page tests share. Points on the glass are given in the picture's own pixels.
+import test_tabs { BrowserTab, TestColor, becomes_true, css, open_tab, wait }
+
+pub fn open_window(number: Int) -> BrowserTab {
+  tab = open_tab("/?window={number}")
+  tab.set_frame_rate(4)
+  tab
+}
+
+pub fn on_screen(tab: BrowserTab, length: Int) -> F64 {
+  F64(length) * tab.bounding_box(css("canvas")).width / 720.0
+}
+
+pub fn point(tab: BrowserTab, x: Int, y: Int) {
+  tab.point_at(css("canvas"), on_screen(tab, x), on_screen(tab, y))
+}
+
+pub fn click_glass(tab: BrowserTab, x: Int, y: Int) {
+  point(tab, x, y)
+  tab.pointer_down()
+  tab.pointer_up()
+}
+
+// Flicks a drop, and waits for the turn to be handed over.
+pub fn flick(tab: BrowserTab, x: Int, y: Int, size: Int) {
+  tab.type("Drop size", "{size}")
+  click_glass(tab, x, y)
+  wait(500ms)
+}
+
+pub fn headline(tab: BrowserTab) -> Text { tab.texts(css(".turn h2")).join("") }
+
+pub fn wait_for(tab: BrowserTab, words: Str) {
+  expect becomes_true(60s, () => headline(tab) == words)
+}
+
+pub type Hue = amber | teal | other
+
+pub fn hue_at(tab: BrowserTab, x: Int, y: Int) -> Hue {
+  TestColor { r, g, b, .. } = tab.color_at(css("canvas"), on_screen(tab, x), on_screen(tab, y))
+  if r > g > b and r > b + 80 { :amber } else if g > r + 60 and g > b { :teal } else { :other }
+}

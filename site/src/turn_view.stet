@@ -1,0 +1,44 @@
+// Says what's happening, and has the control for the size of the next flick.
+import ./aiming
+import ./game
+import ./rules/derby { heat_count, smallest_flick }
+import ./rules/drop { Player }
+import ./words { name_of }
+
+live headline = match game.derby.phase {
+  :aiming(player) => "{name_of(player)} to flick"
+  :racing => "They’re off!"
+  :resting => "All still"
+  :finished => "The derby is over"
+}
+
+pub view Turn() {
+  <section class="turn {game.turn?.name else "nobody"}">
+    <header>
+      <h2 role="status">{@headline}</h2>
+      <span class="heat">"Heat {game.derby.heat} of {heat_count}"</span>
+    </header>
+    if game.turn is some(player) { <SizePicker player={player}/> }
+  </section>
+}
+
+view SizePicker(player: Player) {
+  <label class="size">
+    <span>"Drop size " <b>{game.size}</b></span>
+    <input
+      type="range"
+      aria-label="Drop size"
+      min={smallest_flick}
+      max={game.derby.largest_flick_for(player)}
+      value={game.size}
+      on.input={game.choose_size(value)}
+    />
+  </label>
+  <p class="advice">
+    if aiming.has_missed {
+      "That was out of range. Flick above the dotted line."
+    } else {
+      "Pick a size, then click or tap the glass above the dotted line."
+    }
+  </p>
+}
