@@ -7,6 +7,7 @@
   --font-heading: "Iowan Old Style", Palatino, Georgia, serif;
   --amber: #ffb347;
   --teal: #3fe0c8;
+  --faint: #b4b8d8;
 }
 
 .derby {
@@ -93,10 +94,28 @@ h1 {
 
 .heat,
 .advice {
-  color: #b4b8d8;
+  color: var(--faint);
   font-size: 0.88rem;
 }
 
 .heat {
   white-space: nowrap;
+}
+
+.tools {
+  display: flex;
+  justify-content: space-between;
+  grid-row: -2;
+  grid-column: 2;
+}
+
+dialog.result {
+  h2 {
+    color: var(--dye);
+    font-size: 1.8rem;
+  }
+
+  td {
+    color: var(--dye, inherit);
+  }
 }

@@ -1,11 +1,42 @@
 // The Raindrop Derby: two players flick drops at a misted window, and race them to the sill.
+import icons { Icon }
+import widgets/dialog
+import ./game
 import ./pane_view { Glass }
+import ./result_view { Result }
+import ./score_view { Ledger, Scores }
 import ./turn_view { Turn }
 
 view Page() {
   <main class="derby dark">
     <h1>"The Raindrop Derby"</h1>
+    <Scores/>
     <Glass/>
     <Turn/>
+    <Ledger/>
+    <footer class="tools">
+      <button class="ghost small" on.click={await start_over()}>
+        <Icon name={icons.rotate_ccw}/>
+        "New derby"
+      </button>
+    </footer>
+    if game.derby.phase == :finished { <Finish/> }
+    <dialog.ConfirmDialog/>
   </main>
+}
+
+view Finish() {
+  var is_open = true
+
+  if @is_open { <Result on.close={@is_open = false}/> }
+}
+
+fn start_over() {
+  if game.is_under_way {
+    if not await dialog.confirm("Abandon this derby?", accept: "Abandon", decline: "Play on") {
+      return
+    }
+  }
+
+  game.start_afresh()
 }

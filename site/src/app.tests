@@ -1,4 +1,8 @@
-import test_tabs { css, open_tab }
+import test_tabs { BrowserTab, css, open_tab, role, wait }
+import ./helpers { flick, headline, open_window, wait_for }
+import ./rules/derby { Derby, Flick }
+import ./rules/glass { spot }
+import ./words { heat_summary }
 
 with test_tabs
 
@@ -7,4 +11,86 @@ test "the window is painted from corner to corner" {
   box = tab.bounding_box(css("canvas"))
   expect tab.color_at(css("canvas"), 2.0, 2.0).a == 255
   expect tab.color_at(css("canvas"), box.width - 3.0, box.height - 3.0).a == 255
+}
+
+fn figures(tab: BrowserTab, selector: Str) -> List<Int> {
+  tab.texts(css(selector)).map(text => text.replace(",", "").to_int() else panic("not a number"))
+}
+
+// Plays a heat on the page, and the same heat straight on the rules.
+fn play_heat(tab: BrowserTab, edit model: Derby) {
+  while model.phase is :aiming(player) {
+    wait_for(tab, if player == :amber { "Amber to flick" } else { "Teal to flick" })
+    (x, y) = (model.heat * 40 + (if player == :amber { 60 } else { 380 }), 150)
+    flick(tab, x, y, 20)
+    expect model.flick(player, Flick { at: spot(x, y), size: 20 }) is not none
+  }
+
+  while model.phase == :racing { _ = model.tick() }
+  wait_for(tab, "All still")
+}
+
+test "a whole derby shows the rules' own scores, water and result, and can be played again" {
+  set_time_limit(120s)
+  tab = open_window(2)
+  var model = Derby(2)
+  for heat in 1..=6 {
+    play_heat(tab, edit model)
+    expect tab.is_visible("Heat {heat} of 6")
+    expect figures(tab, ".points") == [model.scorecard.score(:amber), model.scorecard.score(:teal)]
+    [landed, in_drops, in_trails, on_sill] = figures(tab, ".ledger b") else panic("four figures")
+    expect landed == model.pane.landed and landed == in_drops + in_trails + on_sill
+    expect in_trails == model.pane.trails.water() and on_sill == model.pane.drained
+    model.move_on()
+  }
+
+  wait(3s)
+  card = model.scorecard
+  expect tab.texts(css("dialog h2")) == ["Teal wins, {card.score(:teal)} to {card.score(:amber)}"]
+  expect tab.texts(css("dialog tbody tr")) == [1, 2, 3, 4, 5, 6].map(heat => {
+    "{heat} {heat_summary(card, :amber, heat)} {heat_summary(card, :teal, heat)}"
+  })
+
+  tab.click("Same window")
+  expect tab.is_visible("Heat 1 of 6") and figures(tab, ".points") == [0, 0]
+  expect figures(tab, ".ledger b")[0] == Derby(2).pane.landed
+}
+
+test "a flick moves its water from that player's dropper to the glass" {
+  tab = open_window(1)
+  before = figures(tab, ".ledger b")
+  flick(tab, 200, 100, 17)
+  expect tab.texts(css(".dropper")) == ["23 in the dropper", "40 in the dropper"]
+  expect figures(tab, ".ledger b") == [before[0] + 17, before[1] + 17, before[2], before[3]]
+}
+
+test "starting again asks first, but only once there's something to lose" {
+  tab = open_window(1)
+  tab.click("New derby")
+  expect tab.count(role(:button, "Abandon")) == 0
+  wait(500ms)
+  flick(tab, 200, 100, 17)
+  tab.click("New derby")
+  tab.click("Play on")
+  expect headline(tab) == "Teal to flick"
+  tab.click("New derby")
+  tab.click("Abandon")
+  expect headline(tab) == "Amber to flick"
+}
+
+test "a derby that's abandoned in the middle of a race leaves nothing running" {
+  tab = open_window(1)
+  flick(tab, 200, 100, 40)
+  flick(tab, 500, 100, 40)
+  tab.click("New derby")
+  tab.click("Abandon")
+  water = figures(tab, ".ledger b")
+  wait(8s)
+  expect headline(tab) == "Amber to flick" and tab.is_visible("Heat 1 of 6")
+  expect figures(tab, ".ledger b") == water and figures(tab, ".points") == [0, 0]
+}
+
+test "an address with a nonsense window still opens" {
+  tab = open_tab("/?window={each("", "x", "-4", "99999999999999999999")}")
+  expect headline(tab) == "Amber to flick"
 }

@@ -1,6 +1,6 @@
 // The derby that's being played, and the clock that drives it.
 import router
-import ./rules/derby { Derby, Flick, smallest_flick }
+import ./rules/derby { Derby, Flick, leader_of, smallest_flick }
 import ./rules/drop { Player }
 import ./rules/glass { Spot }
 
@@ -29,6 +29,9 @@ pub live turn: Player? = if @derby.phase is :aiming(player) { player } else { no
 
 pub live can_aim = @turn is not none and not hand_over.running
 
+// Whether there's anything to lose by starting again.
+pub live is_under_way = @derby.phase != :finished and (@derby.heat > 1 or @turn != leader_of(1))
+
 // How large the next flick will be.
 pub live size = if @turn is some(player) {
   min(@wanted_sizes[Int(player)], @derby.largest_flick_for(player))
@@ -39,6 +42,15 @@ pub live size = if @turn is some(player) {
 fn linked_window() -> Int? { (try router.query("window")).to_int() }
 
 fn random_window() -> Int { 1 + Random.below(999_999) }
+
+pub fn start(number: Int) {
+  @window_number = number
+  @derby = Derby(number)
+  @wanted_sizes = [usual_size; 2]
+  hand_over()
+}
+
+pub fn start_afresh() { start(random_window()) }
 
 pub fn choose_size(units: Int) {
   player = @turn else return

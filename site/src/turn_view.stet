@@ -3,13 +3,13 @@ import ./aiming
 import ./game
 import ./rules/derby { heat_count, smallest_flick }
 import ./rules/drop { Player }
-import ./words { name_of }
+import ./words { name_of, verdict }
 
 live headline = match game.derby.phase {
   :aiming(player) => "{name_of(player)} to flick"
   :racing => "They’re off!"
   :resting => "All still"
-  :finished => "The derby is over"
+  :finished => verdict(game.derby.scorecard)
 }
 
 pub view Turn() {

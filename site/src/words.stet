@@ -1,7 +1,24 @@
 // What the page says about the derby.
 import ./rules/drop { Player }
+import ./rules/scoring { Scorecard }
 
 pub table name_of(player: Player) -> Str {
   :amber => "Amber"
   :teal  => "Teal"
+}
+
+pub fn verdict(card: Scorecard) -> Text {
+  winner = card.leader() else return "A tie, at {card.score(:amber).with_commas()} each"
+  (won, lost) = (card.score(winner), card.score(winner.rival()))
+  "{name_of(winner)} wins, {won.with_commas()} to {lost.with_commas()}"
+}
+
+// What one player brought home in one heat, such as "62 × 2 + 40 × 1 = 164 ★".
+pub fn heat_summary(card: Scorecard, player: Player, heat: Int) -> Text {
+  deliveries = card.in_heat(player, heat)
+  if deliveries.is_empty() { return "Nothing home" }
+  star = if card.was_first(player, heat) { " ★" } else { "" }
+  sums = deliveries.filter(one => one.worth > 0).map(one => "{one.water} × {one.worth}")
+  if sums.is_empty() { return "Missed{star}" }
+  "{sums.join(" + ")} = {card.heat_score(player, heat)}{star}"
 }

@@ -1,0 +1,30 @@
+import ./rules/drop { Drop, Water }
+import ./rules/glass { spot }
+import ./rules/sill { Cup, Sill }
+
+// There's a bowl from 100 to 192 pixels, and a dish from 300 to 436.
+const two_cups = Sill {
+  cups: [Cup { vessel: :bowl, left: 10_000 }, Cup { vessel: :dish, left: 30_000 }],
+}
+
+fn arriving(x: Int, water: Water, owner: Player?) -> Drop {
+  Drop { id: x, at: spot(x, 620), water, owner }
+}
+
+test "a heat's summary shows its sums, its misses and who was first" {
+  var card = Scorecard()
+  card.record([arriving(20, 50, :teal)], 1, two_cups)
+  card.record([arriving(120, 62, :amber), arriving(20, 9, :amber)], 1, two_cups)
+  card.record([arriving(310, 40, :amber)], 1, two_cups)
+  expect heat_summary(card, :amber, 1) == "62 × 2 + 40 × 1 = 164"
+  expect heat_summary(card, :teal, 1) == "Missed ★"
+  expect heat_summary(card, :teal, 2) == "Nothing home"
+}
+
+test "the verdict names the winner, or calls a tie" {
+  var card = Scorecard()
+  card.record([arriving(120, 30, :amber), arriving(310, 60, :teal)], 1, two_cups)
+  expect verdict(card) == "A tie, at 60 each"
+  card.record([arriving(120, 500, :teal)], 2, two_cups)
+  expect verdict(card) == "Teal wins, 1,060 to 60"
+}
