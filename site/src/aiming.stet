@@ -1,6 +1,7 @@
 // Turns the pointer into an aim, and then into a flick.
 import ./game
-import ./rules/derby { starting_line }
+import ./rules/derby { Flick, starting_line }
+import ./rules/forecast { Preview }
 import ./rules/glass { Spot }
 import ./rules/motion { margin }
 
@@ -12,6 +13,13 @@ pub var has_missed = false
 
 // The pointer that was pressed during this turn, and will flick when it's let go.
 var pressed: Int? = none
+
+pub live preview: Preview? = match (game.turn, @aim) {
+  (some(player), some(at)) if game.can_aim => {
+    forecast.preview(game.derby.pane, player, Flick { at, size: game.size })
+  }
+  else => none
+}
 
 task forget_old_press {
   restart on game.turn, game.can_aim
@@ -37,6 +45,9 @@ pub fn release(event: PointerEvent) {
   at = spot_under(event)
   @has_missed = at is none
   if at is some(target) { game.flick_at(target) }
+
+  // The next player shouldn't find their aim already on top of this drop.
+  @aim = none
 }
 
 // The pointer has left the glass, or the browser has taken it over.

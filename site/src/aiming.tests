@@ -1,5 +1,7 @@
-import test_tabs { css, wait }
-import ./helpers { click_glass, flick, headline, hue_at, on_screen, open_window, point, wait_for }
+import test_tabs { BrowserTab, css, wait }
+import ./helpers {
+  Hue, click_glass, flick, headline, hue_at, on_screen, open_window, point, wait_for,
+}
 
 with test_tabs
 
@@ -81,4 +83,46 @@ test "each player keeps their own size, as far as their dropper allows" {
   expect tab.value("Drop size") == "30" and tab.attribute("Drop size", "max") == "30"
   flick(tab, 500, 200, 5)
   expect tab.value("Drop size") == "12" and tab.attribute("Drop size", "max") == "40"
+}
+
+fn advice(tab: BrowserTab) -> Text { tab.texts(css(".turn .advice")).join("") }
+
+// In window 1, the glass is bare and dry around this point.
+const bare = (330, 60)
+
+test "the preview says whether a drop will run, and is drawn under the pointer" {
+  tab = open_window(1)
+  for (size, words) in [
+    ("31", "Lands as 31, heavy enough to run."),
+    ("30", "Lands as 30, and clings until it gains 1 more."),
+    ("9", "Lands as 9, and needs 22 more. It may not run in this heat."),
+  ] {
+    tab.type("Drop size", size)
+    point(tab, bare.0, bare.1)
+    expect advice(tab) == words
+  }
+
+  wait(500ms)
+  previewed = tab.color_at(css("canvas"), on_screen(tab, bare.0), on_screen(tab, bare.1))
+  point(tab, 330, 400)
+  wait(500ms)
+  plain = tab.color_at(css("canvas"), on_screen(tab, bare.0), on_screen(tab, bare.1))
+  expect previewed.r > plain.r + 60
+  expect advice(tab) == "Pick a size, then click or tap the glass above the dotted line."
+}
+
+test "a flick onto a rival's drop does what its preview said" {
+  (size, words, hue) = each(
+    (21, "Takes Amber’s drop to make 41, heavy enough to run.", Hue.teal),
+    (20, "Ties with Amber’s drop and turns clear at 40, heavy enough to run.", Hue.other),
+    (19, "Is lost to Amber’s drop, which grows to 39, heavy enough to run.", Hue.amber),
+  )
+  tab = open_window(1)
+  flick(tab, bare.0, bare.1, 20)
+  tab.type("Drop size", "{size}")
+  point(tab, bare.0 + 1, bare.1)
+  expect advice(tab) == words
+  click_glass(tab, bare.0 + 1, bare.1)
+  wait(300ms)
+  expect hue_at(tab, bare.0, bare.1 + 2) == hue
 }

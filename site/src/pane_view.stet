@@ -28,7 +28,12 @@ fn animate(canvas: HTMLCanvasElement) {
     size = pixels_across(canvas)
     var painter = Painter.fitting(canvas, size) else return
     while pixels_across(canvas) == size {
-      painter.paint(Scene { derby: game.derby, tick_fraction: game.tick_fraction })
+      painter.paint(Scene {
+        derby: game.derby,
+        tick_fraction: game.tick_fraction,
+        preview: aiming.preview,
+      })
+
       _ = await Window.next_frame()
     }
   }

@@ -3,7 +3,7 @@ import ./aiming
 import ./game
 import ./rules/derby { heat_count, smallest_flick }
 import ./rules/drop { Player }
-import ./words { name_of, verdict }
+import ./words { describe_preview, name_of, verdict }
 
 live headline = match game.derby.phase {
   :aiming(player) => "{name_of(player)} to flick"
@@ -35,7 +35,9 @@ view SizePicker(player: Player) {
     />
   </label>
   <p class="advice">
-    if aiming.has_missed {
+    if aiming.preview is some(preview) {
+      {describe_preview(preview, player)}
+    } else if aiming.has_missed {
       "That was out of range. Flick above the dotted line."
     } else {
       "Pick a size, then click or tap the glass above the dotted line."

@@ -1,5 +1,6 @@
 // What the page says about the derby.
 import ./rules/drop { Player }
+import ./rules/forecast { Preview }
 import ./rules/scoring { Scorecard }
 
 pub table name_of(player: Player) -> Str {
@@ -21,4 +22,24 @@ pub fn heat_summary(card: Scorecard, player: Player, heat: Int) -> Text {
   sums = deliveries.filter(one => one.worth > 0).map(one => "{one.water} × {one.worth}")
   if sums.is_empty() { return "Missed{star}" }
   "{sums.join(" + ")} = {card.heat_score(player, heat)}{star}"
+}
+
+pub fn describe_preview(preview: Preview, player: Player) -> Text {
+  lands = "{landing_of(preview, player)} {preview.drop.water}"
+  if preview.shortfall == 0 { return "{lands}, heavy enough to run." }
+  if preview.path.size > 1 {
+    return "{lands}, and clings until it gains {preview.shortfall} more."
+  }
+
+  "{lands}, and needs {preview.shortfall} more. It may not run in this heat."
+}
+
+fn landing_of(preview: Preview, player: Player) -> Text {
+  if not preview.meets_rival { return "Lands as" }
+  rival = name_of(player.rival())
+  match preview.drop.owner {
+    none => "Ties with {rival}’s drop and turns clear at"
+    some(owner) if owner == player => "Takes {rival}’s drop to make"
+    some(_) => "Is lost to {rival}’s drop, which grows to"
+  }
 }

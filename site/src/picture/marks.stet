@@ -1,8 +1,10 @@
 // What's drawn over the glass to help the players: the starting line, and each drop's weight.
 import browser
+import math { tau }
 import ../rules/derby { starting_line }
 import ../rules/drop { Drop, Player }
-import ./pen { Pen, dye_of, fade, paint, pixels, typeface, width }
+import ../rules/forecast { Preview }
+import ./pen { Pen, dye_of, fade, fill_circle, paint, pixels, typeface, width }
 
 pub fn paint_starting_line(pen: Pen, player: Player) {
   (dye, y) = (dye_of(player), pixels(starting_line))
@@ -27,7 +29,7 @@ fn stroke_dots(pen: Pen, color: Str, thickness: F64) {
 // The tag starts with its owner's initial, for anyone who can't tell the colors apart.
 pub fn paint_weight(pen: Pen, drop: Drop, type_size: F64) {
   player = drop.owner else return
-  (x, reach) = (pixels(drop.at.x), pixels(drop.radius()) + 6.0)
+  (x, reach) = (pixels(drop.at.x), pixels(drop.radius()) + 10.0)
   is_on_left = x > width - 110.0
   pen.text_align = if is_on_left { :right } else { :left }
   text = "{player.name.upper_ascii().first_bytes(1)} {drop.water}"
@@ -51,4 +53,40 @@ pub fn write(pen: Pen, text: Str, x: F64, y: F64, size: F64, player: Player?) {
   pen.stroke_text(text, x, y)
   pen.fill_style = paint(dye_of(player).bright, 1.0)
   pen.fill_text(text, x, y)
+}
+
+// The drop that a flick would make, and the first stretch of its run.
+pub fn paint_preview(pen: Pen, preview: Preview, type_size: F64) {
+  (drop, dye) = (preview.drop, dye_of(preview.drop.owner))
+  pen.begin_path()
+  for at in preview.path { pen.line_to(pixels(at.x), pixels(at.y)) }
+  stroke_dots(pen, paint(dye.bright, 0.9), 3.0)
+
+  pen.fill_style = paint(dye.body, 0.5)
+  fill_circle(pen, pixels(drop.at.x), pixels(drop.at.y), pixels(drop.radius()))
+  pen.line_width = 1.5
+  pen.stroke_style = paint(dye.bright, 1.0)
+  pen.stroke()
+  paint_gauge(pen, drop, preview.shortfall)
+
+  // This is well clear of the drop, so that a finger doesn't hide it.
+  above = pixels(drop.at.y - drop.radius()) - type_size * 1.9
+  y = if above > type_size { above } else { pixels(drop.at.y + drop.radius()) + type_size * 1.9 }
+  x = pixels(drop.at.x).clamp(type_size * 3.5, width - type_size * 3.5)
+  pen.text_align = :center
+  fate = if preview.shortfall == 0 { "runs" } else { "clings" }
+  write(pen, "{drop.water} · {fate}", x, y, type_size, drop.owner)
+}
+
+// A ring around a drop, which closes when it's heavy enough to run.
+pub fn paint_gauge(pen: Pen, drop: Drop, shortfall: Int) {
+  (x, y, radius) = (pixels(drop.at.x), pixels(drop.at.y), pixels(drop.radius()) + 5.0)
+  share = F64(drop.water) / F64(drop.water + shortfall)
+  pen.line_width = 2
+  for (part, opacity) in [(1.0, 0.2), (share, 0.95)] {
+    pen.stroke_style = paint(dye_of(drop.owner).bright, opacity)
+    pen.begin_path()
+    pen.arc(x, y, radius, -tau / 4.0, tau * (part - 0.25))
+    pen.stroke()
+  }
 }

@@ -4,6 +4,9 @@ import ../rules/derby { Derby }
 import ../rules/trails { Trails }
 import ../rules/drop { Drop }
 import ../rules/glass { Spot }
+import ../rules/forecast { Preview }
+import ../rules/motion { shortfall }
+import ../rules/pane { Pane }
 import ./crockery
 import ./marks
 import ./pen { Pen, glass_height, height, new_layer, width }
@@ -43,14 +46,15 @@ pub fn Painter.fitting(canvas: HTMLCanvasElement, pixels_across: Int) -> Painter
 
 // All that's needed to paint one frame. `tick_fraction` is how far the race is toward its next
 // tick.
-pub data Scene { derby: read Derby, tick_fraction: F64 }
+pub data Scene { derby: read Derby, tick_fraction: F64, preview: Preview? }
 
 pub fn Painter.paint(edit self, scene: Scene) {
   @paint_glass(scene.derby.pane.trails)
   if scene.derby.phase is :aiming(player) { marks.paint_starting_line(@pen, player) }
   crockery.paint_sill(@pen)
   for cup in scene.derby.sill.cups { crockery.paint_cup(@pen, cup) }
-  @paint_drops(scene.derby.pane.drops, scene.tick_fraction)
+  @paint_drops(scene.derby.pane, scene.tick_fraction)
+  if scene.preview is some(preview) { marks.paint_preview(@pen, preview, @type_size) }
 }
 
 fn Painter.paint_glass(edit self, trails: Trails) {
@@ -62,14 +66,19 @@ fn Painter.paint_glass(edit self, trails: Trails) {
   @pen.draw_image(@backdrop.canvas, 0, 0, width, glass_height)
 }
 
-fn Painter.paint_drops(self, drops: [Drop], tick_fraction: F64) {
-  for drop in drops {
+fn Painter.paint_drops(self, pane: Pane, tick_fraction: F64) {
+  for drop in pane.drops {
     if drop.owner is none { water.paint_drop(@pen, eased(drop, tick_fraction), @lenses) }
   }
 
-  colored = drops.filter(drop => drop.owner is not none).map(drop => eased(drop, tick_fraction))
+  colored =
+    pane.drops.filter(drop => drop.owner is not none).map(drop => eased(drop, tick_fraction))
   for drop in colored { water.paint_drop(@pen, drop, @lenses) }
-  for drop in colored { marks.paint_weight(@pen, drop, @type_size) }
+  for drop in colored {
+    needed = shortfall(drop, pane.trails)
+    if needed > 0 { marks.paint_gauge(@pen, drop, needed) }
+    marks.paint_weight(@pen, drop, @type_size)
+  }
 }
 
 // Frames don't keep time with ticks, so a running drop is drawn part of the way to its next place.

@@ -30,6 +30,13 @@ pub fn is_heavy(drop: Drop, trails: Trails) -> Bool {
   drop.water > wet_grip and drop.water > grip(drop.at, trails)
 }
 
+// How much more water a drop needs before it will run.
+pub fn shortfall(drop: Drop, trails: Trails) -> Int {
+  claim (result == 0) == is_heavy(drop, trails)
+
+  max(grip(drop.at, trails) + 1 - drop.water, 0)
+}
+
 // Moves a drop on by one tick, if its weight overcomes its grip.
 pub fn slide(edit drop: Drop, trails: Trails) {
   claim drop.id == old drop.id and drop.water == old drop.water and drop.owner == old drop.owner

@@ -1,0 +1,29 @@
+import ./glass { spot }
+
+fn flick_of(size: Int) -> Flick { Flick { at: spot(300, 50), size } }
+
+test "a preview counts the beads under the flick, and what it still needs" {
+  var pane = Pane()
+  _ = pane.land(spot(305, 50), 7, none)
+  seen = preview(pane, :amber, flick_of(20))
+  expect (Int(seen.drop.water), seen.shortfall, seen.meets_rival) == (27, 4, false)
+  expect preview(pane, :amber, flick_of(24)).shortfall == 0
+}
+
+test "a drop that the mist can't get going has no path" {
+  expect preview(Pane(), :amber, flick_of(15)).path == [spot(300, 50)]
+  expect preview(Pane(), :amber, flick_of(16)).path.size > 1
+}
+
+test "the path is where the drop really goes if no rain falls, up to 150 pixels" {
+  var pane = Pane()
+  _ = pane.land(spot(310, 75), 25, none)
+  path = preview(pane, :teal, flick_of(40)).path
+  _ = pane.land(spot(300, 50), 40, :teal)
+  for at in path {
+    expect pane.drops.any(drop => drop.owner == some(Player.teal) and drop.at == at)
+    _ = pane.tick()
+  }
+
+  expect 195 * pixel < (path.last()?.y else 0) <= 200 * pixel
+}
