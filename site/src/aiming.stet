@@ -8,14 +8,20 @@ import ./rules/motion { margin }
 // Where the next flick would land. It's none while the pointer is out of range.
 pub var aim: Spot? = none
 
-// Whether the last press was let go out of range, in which case the page says what went wrong.
-pub var has_missed = false
+pub type Mistake = out_of_range | too_close
+
+// Why the last press flicked nothing.
+var last_mistake: Mistake? = none
 
 // The pointer that was pressed during this turn, and will flick when it's let go.
 var pressed: Int? = none
 
+live is_crowding = @aim is some(at) and game.derby.is_crowded(at)
+
+pub live mistake: Mistake? = if @is_crowding { :too_close } else { @last_mistake }
+
 pub live preview: Preview? = match (game.turn, @aim) {
-  (some(player), some(at)) if game.can_aim => {
+  (some(player), some(at)) if game.can_aim and not @is_crowding => {
     forecast.preview(game.derby.pane, player, Flick { at, size: game.size })
   }
   else => none
@@ -25,7 +31,7 @@ task forget_old_press {
   restart on game.turn, game.can_aim
 
   @pressed = none
-  @has_missed = false
+  @last_mistake = none
 }
 
 pub fn follow(event: PointerEvent) {
@@ -42,12 +48,21 @@ pub fn press(event: PointerEvent) {
 pub fn release(event: PointerEvent) {
   if @pressed != event.id { return }
   @pressed = none
-  at = spot_under(event)
-  @has_missed = at is none
-  if at is some(target) { game.flick_at(target) }
+  follow(event)
+  let_fly()
+}
 
-  // The next player shouldn't find their aim already on top of this drop.
-  @aim = none
+fn let_fly() {
+  match @aim {
+    none => @last_mistake = :out_of_range
+    some(_) if @is_crowding => @last_mistake = :too_close
+    some(at) => {
+      game.flick_at(at)
+
+      // The next player shouldn't find their aim already on top of this drop.
+      @aim = none
+    }
+  }
 }
 
 // The pointer has left the glass, or the browser has taken it over.

@@ -111,14 +111,27 @@ test "the preview says whether a drop will run, and is drawn under the pointer" 
   expect advice(tab) == "Pick a size, then click or tap the glass above the dotted line."
 }
 
-test "a flick onto a rival's drop does what its preview said" {
-  (size, words, hue) = each(
-    (21, "Takes Amber’s drop to make 41, heavy enough to run.", Hue.teal),
-    (20, "Ties with Amber’s drop and turns clear at 40, heavy enough to run.", Hue.other),
-    (19, "Is lost to Amber’s drop, which grows to 39, heavy enough to run.", Hue.amber),
-  )
+test "a flick too close to the rival's new drop is refused, and says why" {
   tab = open_window(1)
   flick(tab, bare.0, bare.1, 20)
+  flick(tab, bare.0 + 50, bare.1, 40)
+  expect headline(tab) == "Teal to flick"
+  expect advice(tab) == "That’s too close to Amber’s new drop. Flick outside its circle."
+}
+
+test "a flick onto a rival's straggler does what its preview said" {
+  (size, words, hue) = each(
+    (24, "Takes Amber’s drop to make 47, heavy enough to run.", Hue.teal),
+    (23, "Ties with Amber’s drop and turns clear at 46, heavy enough to run.", Hue.other),
+    (22, "Is lost to Amber’s drop, which grows to 45, heavy enough to run.", Hue.amber),
+  )
+  tab = open_window(1)
+
+  // The mist adds 15 to this drop and a raindrop adds 3, so it's still clinging in the next heat.
+  flick(tab, bare.0, bare.1, 5)
+  flick(tab, 650, 200, 5)
+  wait_for(tab, "Teal to flick")
+  wait(500ms)
   tab.type("Drop size", "{size}")
   point(tab, bare.0 + 1, bare.1)
   expect advice(tab) == words

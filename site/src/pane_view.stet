@@ -12,7 +12,7 @@ pub view Glass() {
     <canvas
       role="img"
       aria-label="A misted window"
-      class.aiming={game.can_aim and aiming.aim is not none}
+      class.aiming={aiming.preview is not none}
       on.mount={await animate(element)}
       on.pointermove={aiming.follow(event)}
       on.pointerdown={aiming.press(event)}

@@ -37,8 +37,10 @@ view SizePicker(player: Player) {
   <p class="advice">
     if aiming.preview is some(preview) {
       {describe_preview(preview, player)}
-    } else if aiming.has_missed {
+    } else if aiming.mistake == some(:out_of_range) {
       "That was out of range. Flick above the dotted line."
+    } else if aiming.mistake == some(:too_close) {
+      "That’s too close to {name_of(player.rival())}’s new drop. Flick outside its circle."
     } else {
       "Pick a size, then click or tap the glass above the dotted line."
     }

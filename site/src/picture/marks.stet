@@ -1,7 +1,8 @@
 // What's drawn over the glass to help the players: the starting line, and each drop's weight.
 import browser
 import math { tau }
-import ../rules/derby { starting_line }
+import ../rules/derby { elbow_room, starting_line }
+import ../rules/glass { Spot }
 import ../rules/drop { Drop, Player }
 import ../rules/forecast { Preview }
 import ./pen { Pen, dye_of, fade, fill_circle, paint, pixels, typeface, width }
@@ -14,6 +15,12 @@ pub fn paint_starting_line(pen: Pen, player: Player) {
   pen.move_to(5, y)
   pen.line_to(width, y)
   stroke_dots(pen, paint(dye.bright, 0.8), 2.5)
+}
+
+pub fn paint_elbow_room(pen: Pen, at: Spot, owner: Player) {
+  pen.fill_style = "rgb(8 10 34 / 0.25)"
+  fill_circle(pen, pixels(at.x), pixels(at.y), pixels(elbow_room))
+  stroke_dots(pen, paint(dye_of(owner).bright, 0.6), 2.0)
 }
 
 fn stroke_dots(pen: Pen, color: Str, thickness: F64) {

@@ -50,7 +50,11 @@ pub data Scene { derby: read Derby, tick_fraction: F64, preview: Preview? }
 
 pub fn Painter.paint(edit self, scene: Scene) {
   @paint_glass(scene.derby.pane.trails)
-  if scene.derby.phase is :aiming(player) { marks.paint_starting_line(@pen, player) }
+  if scene.derby.phase is :aiming(player) {
+    marks.paint_starting_line(@pen, player)
+    if scene.derby.opening is some(at) { marks.paint_elbow_room(@pen, at, player.rival()) }
+  }
+
   crockery.paint_sill(@pen)
   for cup in scene.derby.sill.cups { crockery.paint_cup(@pen, cup) }
   @paint_drops(scene.derby.pane, scene.tick_fraction)

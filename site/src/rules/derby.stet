@@ -16,6 +16,10 @@ pub const largest_flick = 40
 // A flick has to land above this line.
 pub const starting_line = 210 * pixel
 
+// The second flick of a heat has to land this far from the first. Otherwise it could simply take
+// that drop, and there would be no race.
+pub const elbow_room = 60 * pixel
+
 // Each player's dropper starts full enough for the largest flick, and is topped up after each heat.
 pub const refill = 20
 pub const prize_for_first = 10
@@ -33,6 +37,9 @@ pub type Derby {
 
   // How long this heat's race has been running.
   pub readonly ticks: Int,
+
+  // Where the heat's first drop is, while it waits for the second.
+  pub readonly opening: Spot?,
   droppers: [Int; 2],
   rng: Rng,
 }
@@ -45,11 +52,7 @@ pub type Derby {
 pub fn Derby.new(seed: Int) -> Derby {
   var rng = random.new(seed)
   pane = weather.weathered_pane(edit rng)
-  Derby.on(pane, Sill.shuffled(edit rng), rng)
-}
-
-// A derby on a window that's already set up.
-pub fn Derby.on(take pane: Pane, take sill: Sill, take rng: Rng) -> Derby {
+  sill = Sill.shuffled(edit rng)
   Derby {
     pane,
     sill,
@@ -57,6 +60,7 @@ pub fn Derby.on(take pane: Pane, take sill: Sill, take rng: Rng) -> Derby {
     phase: :aiming(leader_of(1)),
     scorecard: Scorecard(),
     ticks: 0,
+    opening: none,
     droppers: [largest_flick; 2],
     rng,
   }
@@ -75,11 +79,15 @@ pub fn is_in_range(at: Spot) -> Bool {
   margin <= at.x <= glass.width - margin and margin <= at.y <= starting_line
 }
 
+pub fn Derby.is_crowded(self, at: Spot) -> Bool {
+  @opening is some(first) and first.distance_squared(at) < elbow_room * elbow_room
+}
+
 // Flicks a drop for `player`. It's none, and nothing changes, if the flick isn't allowed.
 pub fn Derby.flick(edit self, player: Player, flick: Flick) -> Landing? {
   spec is_affordable = 5 <= flick.size <= 40 and flick.size <= old @dropper(player)
-  claim (result is not none)
-    == (old @phase == :aiming(player) and is_affordable and is_in_range(flick.at))
+  spec has_room = is_in_range(flick.at) and not old @is_crowded(flick.at)
+  claim (result is not none) == (old @phase == :aiming(player) and is_affordable and has_room)
   claim if result is none { identical(self, old self) }
 
   // The water goes from that player's dropper to the glass, and scores nothing yet.
@@ -91,11 +99,14 @@ pub fn Derby.flick(edit self, player: Player, flick: Flick) -> Landing? {
   claim @dropper(player.rival()) == old @dropper(player.rival())
   claim @scorecard == old @scorecard
 
-  if @phase != :aiming(player) or not is_in_range(flick.at) { return none }
+  if @phase != :aiming(player) or @is_crowded(flick.at) or not is_in_range(flick.at) { return none }
   if flick.size < smallest_flick or flick.size > @largest_flick_for(player) { return none }
   @droppers[Int(player)] -= flick.size
-  @phase = if player == leader_of(@heat) { :aiming(player.rival()) } else { :racing }
-  @pane.land(flick.at, flick.size, player)
+  landing = @pane.land(flick.at, flick.size, player)
+  is_first = player == leader_of(@heat)
+  @opening = if is_first { landing.drop.at } else { none }
+  @phase = if is_first { :aiming(player.rival()) } else { :racing }
+  landing
 }
 
 // Runs the race for one tick. It's over when the shower has passed and every drop is at rest.

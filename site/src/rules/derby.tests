@@ -27,6 +27,13 @@ test "a flick is refused out of turn, out of range or at a wrong size" {
   expect derby.flick(:amber, flick_at(200, 210, 5)) is not none
 }
 
+test "the second flick has to leave the first 60 pixels of room" {
+  var derby = Derby(1)
+  _ = derby.flick(:amber, flick_at(330, 60, 20))
+  expect derby.flick(:teal, flick_at(389, 60, 40)) is none
+  expect derby.flick(:teal, flick_at(390, 60, 40)) is not none and derby.opening is none
+}
+
 test "after a heat each dropper gets 20 units, and the first one home gets 10 more" {
   var derby = Derby(1)
   _ = derby.flick(:amber, flick_at(200, 200, 40))
@@ -47,6 +54,7 @@ test "any derby can be played to its end, in six heats that each take under a mi
     if player == leader_of(derby.heat) { leaders.push(player) }
     size = smallest_flick + rng.below(derby.largest_flick_for(player) - smallest_flick + 1)
     flick = flick_at(12 + rng.below(697), 12 + rng.below(199), size)
+    if derby.is_crowded(flick.at) { continue }
     expect derby.flick(player, flick) is not none
     race(edit derby)
     derby.move_on()
