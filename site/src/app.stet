@@ -5,7 +5,7 @@ import ./game
 import ./pane_view { Glass }
 import ./result_view { Result }
 import ./score_view { Ledger, Scores }
-import ./turn_view { Turn }
+import ./turn_view { OpponentPicker, Turn }
 
 view Page() {
   <main class="derby dark">
@@ -14,6 +14,7 @@ view Page() {
     <Glass/>
     <Turn/>
     <Ledger/>
+    <OpponentPicker/>
     <footer class="tools">
       <button class="ghost small" on.click={await start_over()}>
         <Icon name={icons.rotate_ccw}/>

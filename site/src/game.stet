@@ -1,5 +1,8 @@
 // The derby that's being played, and the clock that drives it.
+import random
 import router
+import ./opponent { Opponent }
+import ./rules/computer
 import ./rules/derby { Derby, Flick, leader_of, smallest_flick }
 import ./rules/drop { Player }
 import ./rules/glass { Spot }
@@ -12,12 +15,15 @@ const longest_frame = 0.25
 // A turn takes no input at first, so that a double click can't flick for both players.
 const handover_time = 400ms
 const resting_time = 2s
+const thinking_time = 900ms
 
 const usual_size = 30
 
 // The window's number decides its beads, its rain and where its cups go.
 pub var window_number = linked_window() else random_window()
 pub var derby = Derby(@window_number)
+
+pub var opponent = Opponent.drizzle
 
 var wanted_sizes = [usual_size; 2]
 
@@ -27,7 +33,9 @@ pub var tick_fraction = 0.0
 // Whose flick it is.
 pub live turn: Player? = if @derby.phase is :aiming(player) { player } else { none }
 
-pub live can_aim = @turn is not none and not hand_over.running
+pub live is_computers_turn = @turn is some(player) and @opponent.plays(player)
+
+pub live can_aim = @turn is not none and not @is_computers_turn and not hand_over.running
 
 // Whether there's anything to lose by starting again.
 pub live is_under_way = @derby.phase != :finished and (@derby.heat > 1 or @turn != leader_of(1))
@@ -52,15 +60,36 @@ pub fn start(number: Int) {
 
 pub fn start_afresh() { start(random_window()) }
 
+// This can be changed in the middle of a derby, so that a friend can take over.
+pub fn choose_opponent(choice: Opponent) { @opponent = choice }
+
 pub fn choose_size(units: Int) {
   player = @turn else return
   @wanted_sizes[Int(player)] = units.clamp(smallest_flick, @derby.largest_flick_for(player))
 }
 
 pub fn flick_at(at: Spot) {
+  if @can_aim { play(Flick { at, size: @size }) }
+}
+
+fn play(flick: Flick) {
   player = @turn else return
-  if not @can_aim { return }
-  if @derby.flick(player, Flick { at, size: @size }) is not none { hand_over() }
+  if @derby.flick(player, flick) is not none { hand_over() }
+}
+
+task think {
+  run while @is_computers_turn
+  restart on @opponent
+
+  var rng = random.new(Random.below(1_000_000)), tried = List<(Flick, Int)>()
+  for _ in 0..@opponent.ideas {
+    // Trying one idea at a time keeps the picture moving.
+    await sleep(thinking_time / @opponent.ideas)
+    flick = computer.idea(@derby, :teal, edit rng)
+    tried.push((flick, computer.merit(@derby, :teal, flick)))
+  }
+
+  if tried.max_by(((_, merit)) => merit) is some((best, _)) { play(best) }
 }
 
 action hand_over() {

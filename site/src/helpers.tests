@@ -1,9 +1,11 @@
 // Steps that the page tests share. Points on the glass are given in the picture's own pixels.
 import test_tabs { BrowserTab, TestColor, becomes_true, css, open_tab, wait }
 
+// Opens a derby between two people.
 pub fn open_window(number: Int) -> BrowserTab {
   tab = open_tab("/?window={number}")
   tab.set_frame_rate(4)
+  tab.type("Teal is played by", "A friend")
   tab
 }
 

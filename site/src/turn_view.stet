@@ -1,11 +1,13 @@
 // Says what's happening, and has the control for the size of the next flick.
 import ./aiming
 import ./game
+import ./opponent { Opponent }
 import ./rules/derby { heat_count, smallest_flick }
 import ./rules/drop { Player }
 import ./words { describe_preview, name_of, verdict }
 
 live headline = match game.derby.phase {
+  :aiming(player) if game.is_computers_turn => "{name_of(player)} is thinking…"
   :aiming(player) => "{name_of(player)} to flick"
   :racing => "They’re off!"
   :resting => "All still"
@@ -18,8 +20,17 @@ pub view Turn() {
       <h2 role="status">{@headline}</h2>
       <span class="heat">"Heat {game.derby.heat} of {heat_count}"</span>
     </header>
-    if game.turn is some(player) { <SizePicker player={player}/> }
+    if game.turn is some(player) and not game.is_computers_turn { <SizePicker player={player}/> }
   </section>
+}
+
+pub view OpponentPicker() {
+  <label class="opponent">
+    <span>"Teal is played by"</span>
+    <select value={game.opponent} on.change={game.choose_opponent(value)}>
+      for choice in Opponent.all { <option value={choice.name}>{choice.label}</option> }
+    </select>
+  </label>
 }
 
 view SizePicker(player: Player) {

@@ -1,0 +1,34 @@
+import test_tabs { css, open_tab, wait }
+import ./helpers { click_glass, flick, headline, open_window, wait_for }
+
+with test_tabs
+
+test "the computer answers a flick, and then leads off the next heat" {
+  tab = open_tab("/?window=1")
+  tab.set_frame_rate(4)
+  flick(tab, 200, 100, 30)
+  expect headline(tab) == "Teal is thinking…"
+  wait_for(tab, "They’re off!")
+  wait_for(tab, "Amber to flick")
+  expect tab.is_visible("Heat 2 of 6")
+}
+
+test "a click while the computer is thinking doesn't flick for it" {
+  tab = open_window(1)
+  tab.type("Teal is played by", "Downpour (computer)")
+  flick(tab, 200, 100, 30)
+  click_glass(tab, 500, 100)
+  expect headline(tab) == "Teal is thinking…"
+  expect tab.texts(css(".dropper")) == ["10 in the dropper", "40 in the dropper"]
+}
+
+test "a friend can take over while the computer is thinking, and hand back" {
+  tab = open_window(1)
+  tab.type("Teal is played by", "Drizzle (computer)")
+  flick(tab, 200, 100, 30)
+  tab.type("Teal is played by", "A friend")
+  wait(3s)
+  expect headline(tab) == "Teal to flick"
+  tab.type("Teal is played by", "Downpour (computer)")
+  wait_for(tab, "They’re off!")
+}

@@ -1,0 +1,51 @@
+// The computer's play. It thinks of a few flicks, tries each in a dry run, and keeps the best. It
+// knows no more about the coming rain than a person does.
+import random { Rng }
+import ./derby { Derby, Flick, heat_count, is_in_range, smallest_flick, starting_line }
+import ./drop { Drop, Player }
+import ./forecast { DryRun }
+import ./glass { Spot }
+
+// Thinks of a flick that's allowed.
+pub fn idea(derby: Derby, player: Player, edit rng: Rng) -> Flick {
+  claim is_in_range(result.at) and not derby.is_crowded(result.at)
+
+  // The larger of two rolls favors drops that will run.
+  choices = derby.largest_flick_for(player) - smallest_flick + 1
+  size = smallest_flick + max(rng.below(choices), rng.below(choices))
+  loop {
+    at = if rng.chance(0.3) { tempting_spot(derby, edit rng) } else { any_spot(edit rng) }
+    if is_in_range(at) and not derby.is_crowded(at) { return Flick { at, size } }
+  }
+}
+
+fn any_spot(edit rng: Rng) -> Spot {
+  Spot { x: rng.below(glass.width), y: rng.below(starting_line) }
+}
+
+// A fat bead or a straggler is a head start.
+fn tempting_spot(derby: Derby, edit rng: Rng) -> Spot {
+  targets = derby.pane.drops.filter(drop => drop.water >= 14 and is_in_range(drop.at))
+  rng.choice(targets)?.at else any_spot(edit rng)
+}
+
+// How far ahead of its rival a flick should put the player, less the water that it uses.
+pub fn merit(derby: Derby, player: Player, flick: Flick) -> Int {
+  var trial = copy derby.pane
+  _ = trial.land(flick.at, flick.size, player)
+  var run = DryRun(trial), lead = 0
+  while not run.is_over() {
+    for drop in run.tick().arrivals {
+      lead += side(drop, player) * drop.water * derby.sill.worth_at(drop.at.x)
+    }
+  }
+
+  // Water that's saved, or left on the glass, is of no use after the last heat.
+  if derby.heat == heat_count { return lead }
+  lead + run.pane.drops.sum(drop => side(drop, player) * drop.water) - flick.size
+}
+
+fn side(drop: Drop, player: Player) -> Int {
+  owner = drop.owner else return 0
+  if owner == player { 1 } else { -1 }
+}
