@@ -8,13 +8,26 @@
   --amber: #ffb347;
   --teal: #3fe0c8;
   --faint: #b4b8d8;
+  color-scheme: dark;
+}
+
+/* The look's grays are replaced by the blues of the evening outside. */
+:root,
+.dark {
+  --background: #12132b;
+  --card: #191a38;
+  --popover: #191a38;
+  --muted: #23244a;
+  --secondary: #2c2e5a;
+  --accent: #2c2e5a;
+  --border: #30325e;
 }
 
 .derby {
   --window-width: min(100vw - 26rem, (100dvh - 4rem) * 720 / 730);
   display: grid;
   grid-template-columns: var(--window-width) 21rem;
-  grid-template-rows: auto auto auto auto 1fr auto;
+  grid-template-rows: auto auto auto 1fr auto auto auto;
   gap: 0.9rem 2rem;
   place-content: center;
   min-height: 100dvh;
@@ -102,11 +115,44 @@ h1 {
   white-space: nowrap;
 }
 
+.summary b {
+  color: var(--dye);
+}
+
+.commentary {
+  min-height: 7.5rem;
+  padding-inline: 0.2rem;
+  font-size: 0.88rem;
+
+  p:not(.advice) {
+    padding: 0.1rem 0 0.1rem 0.6rem;
+    border-left: 2px solid var(--dye);
+    color: var(--faint);
+    animation: appear 0.35s;
+
+    &:last-child {
+      color: var(--foreground);
+    }
+  }
+}
+
+@keyframes appear {
+  from {
+    opacity: 0;
+  }
+}
+
+.opponent {
+  grid-template-columns: auto 1fr;
+  align-items: center;
+  gap: 0.8rem;
+  color: var(--faint);
+  font-weight: normal;
+}
+
 .tools {
   display: flex;
   justify-content: space-between;
-  grid-row: -2;
-  grid-column: 2;
 }
 
 dialog.result {

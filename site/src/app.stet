@@ -5,7 +5,7 @@ import ./game
 import ./pane_view { Glass }
 import ./result_view { Result }
 import ./score_view { Ledger, Scores }
-import ./turn_view { OpponentPicker, Turn }
+import ./turn_view { Commentary, OpponentPicker, Turn }
 
 view Page() {
   <main class="derby dark">
@@ -13,6 +13,7 @@ view Page() {
     <Scores/>
     <Glass/>
     <Turn/>
+    <Commentary/>
     <Ledger/>
     <OpponentPicker/>
     <footer class="tools">

@@ -1,9 +1,11 @@
 // The derby that's being played, and the clock that drives it.
 import random
 import router
+import ./feed
+import ./news { News }
 import ./opponent { Opponent }
 import ./rules/computer
-import ./rules/derby { Derby, Flick, leader_of, smallest_flick }
+import ./rules/derby { Derby, Flick, heat_count, leader_of, smallest_flick }
 import ./rules/drop { Player }
 import ./rules/glass { Spot }
 
@@ -55,6 +57,7 @@ pub fn start(number: Int) {
   @window_number = number
   @derby = Derby(number)
   @wanted_sizes = [usual_size; 2]
+  feed.clear()
   hand_over()
 }
 
@@ -74,8 +77,27 @@ pub fn flick_at(at: Spot) {
 
 fn play(flick: Flick) {
   player = @turn else return
-  if @derby.flick(player, flick) is not none { hand_over() }
+  landing = @derby.flick(player, flick) else return
+  announce(:flicked(player, flick.size, landing.drop))
+  for merger in landing.mergers { announce(news.of_merger(merger)) }
+  hand_over()
 }
+
+fn tick() {
+  was_undecided = first_home().is_empty()
+  report = @derby.tick()
+  for merger in report.mergers { announce(news.of_merger(merger)) }
+  for drop in report.arrivals { announce(:arrived(drop, @derby.sill.worth_at(drop.at.x))) }
+  if was_undecided {
+    for player in first_home() { announce(:won_race(player)) }
+  }
+}
+
+fn first_home() -> List<Player> {
+  Player.all.filter(player => @derby.scorecard.was_first(player, @derby.heat))
+}
+
+fn announce(event: News) { feed.publish(event, @derby.heat == heat_count) }
 
 task think {
   run while @is_computers_turn
@@ -107,7 +129,7 @@ task race {
     @tick_fraction += min((now - last_frame) / 1000.0, longest_frame) * ticks_a_second
     last_frame = now
     while @tick_fraction >= 1.0 {
-      _ = @derby.tick()
+      tick()
       @tick_fraction -= 1.0
     }
   }

@@ -32,3 +32,22 @@ test "a friend can take over while the computer is thinking, and hand back" {
   tab.type("Teal is played by", "Downpour (computer)")
   wait_for(tab, "They’re off!")
 }
+
+test "the commentary and the heat's summary agree with the scores" {
+  tab = open_window(2)
+  flick(tab, 300, 180, 40)
+  flick(tab, 600, 60, 35)
+  expect tab.texts(css(".commentary p"))[0] == "Amber flicks a drop of 40."
+  wait_for(tab, "All still")
+  expect tab.texts(css(".points")) == ["120", "118"]
+  expect tab.texts(css(".summary")) == ["Amber 40 × 3 = 120", "Teal 118 × 1 = 118 ★"]
+  expect tab.texts(css(".commentary p"))[2..] == [
+    "Teal scores 118 × 1 = 118.",
+    "Teal is first home: 10 more for the dropper.",
+    "Amber scores 40 × 3 = 120.",
+  ]
+
+  tab.click("New derby")
+  tab.click("Abandon")
+  expect tab.count(css(".commentary p:not(.advice)")) == 0
+}

@@ -1,10 +1,12 @@
 // Says what's happening, and has the control for the size of the next flick.
 import ./aiming
+import ./feed
 import ./game
 import ./opponent { Opponent }
 import ./rules/derby { heat_count, smallest_flick }
 import ./rules/drop { Player }
-import ./words { describe_preview, name_of, verdict }
+import ./rules/motion { dry_grip, wet_grip }
+import ./words { describe_preview, heat_summary, name_of, verdict }
 
 live headline = match game.derby.phase {
   :aiming(player) if game.is_computers_turn => "{name_of(player)} is thinking…"
@@ -20,8 +22,40 @@ pub view Turn() {
       <h2 role="status">{@headline}</h2>
       <span class="heat">"Heat {game.derby.heat} of {heat_count}"</span>
     </header>
-    if game.turn is some(player) and not game.is_computers_turn { <SizePicker player={player}/> }
+    if game.turn is some(player) and not game.is_computers_turn {
+      <SizePicker player={player}/>
+    } else if game.derby.phase == :resting {
+      <HeatSummary/>
+    } else if game.derby.phase != :finished {
+      <p class="advice">
+        "A drop runs once it’s over {dry_grip} units, or over {wet_grip} on a wet trail. "
+        "While the shower lasts, mist feeds any colored drop that clings."
+      </p>
+    }
   </section>
+}
+
+view HeatSummary() {
+  for player in Player.all {
+    <p class="summary {player.name}">
+      <b>{name_of(player)}</b>
+      " {heat_summary(game.derby.scorecard, player, game.derby.heat)}"
+    </p>
+  }
+}
+
+pub view Commentary() {
+  <div class="commentary" role="log" aria-label="Commentary">
+    for line in feed.lines {
+      <p class={line.remark.about?.name else "nobody"}>{line.remark.text}</p>
+    }
+    if feed.lines.is_empty() {
+      <p class="advice">
+        "Your drop swallows the beads that it touches, and follows wet trails. "
+        "Bring it down over a cup, and it scores its water times the cup’s number."
+      </p>
+    }
+  </div>
 }
 
 pub view OpponentPicker() {

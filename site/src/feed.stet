@@ -1,0 +1,18 @@
+// Passes the derby's news on to whatever shows it.
+import ./commentary { Remark }
+import ./news { News }
+
+const most_remarks = 5
+
+pub data Line { key number: Int, remark: Remark }
+
+// The latest remarks, oldest first.
+pub var lines = List<Line>()
+
+pub fn publish(event: News, is_last_heat: Bool) {
+  remark = commentary.remark_on(event, is_last_heat) else return
+  @lines.push(Line { number: (@lines.last()?.number else 0) + 1, remark })
+  if @lines.size > most_remarks { @lines.remove(0) }
+}
+
+pub fn clear() { @lines.clear() }
