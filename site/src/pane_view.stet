@@ -1,6 +1,7 @@
 // The canvas that shows the window.
 import browser
 import ./aiming
+import ./feed
 import ./game
 import ./picture/scene { Painter, Scene }
 
@@ -24,19 +25,30 @@ pub view Glass() {
 }
 
 fn animate(canvas: HTMLCanvasElement) {
+  var last_frame = await Window.next_frame()
   loop {
     size = pixels_across(canvas)
     var painter = Painter.fitting(canvas, size) else return
+    var elapsed = 0.0
     while pixels_across(canvas) == size {
-      painter.paint(Scene {
-        derby: game.derby,
-        tick_fraction: game.tick_fraction,
-        preview: aiming.preview,
-      })
-
-      _ = await Window.next_frame()
+      paint_frame(edit painter, elapsed)
+      now = await Window.next_frame()
+      (elapsed, last_frame) = ((now - last_frame) / 1000.0, now)
     }
   }
+}
+
+fn paint_frame(edit painter: Painter, elapsed: F64) {
+  feed.age_by(elapsed)
+  scene = Scene {
+    derby: game.derby,
+    preview: aiming.preview,
+    effects: feed.recent,
+    tick_fraction: game.tick_fraction,
+    is_calm: Window.matches_media("(prefers-reduced-motion: reduce)"),
+  }
+
+  painter.paint(scene, elapsed)
 }
 
 fn pixels_across(canvas: HTMLCanvasElement) -> Int {

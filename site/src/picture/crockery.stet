@@ -1,10 +1,13 @@
 // The sill and its cups.
 import browser
 import ../rules/sill { Cup }
-import ./pen { Pen, fade, glass_height, glow, height, paint, pixels, typeface, width }
+import ../rules/scoring { Delivery }
+import ./marks { write }
+import ./pen { Pen, dye_of, fade, glass_height, height, paint, pixels, width }
 
 const rim = glass_height + 26.0
 const base = height - 24.0
+const area_per_unit = 22.0
 
 pub fn paint_sill(pen: Pen) {
   pen.fill_style = fade(pen, glass_height, height, ["#171426", "#33263a", "#4a3442"])
@@ -15,10 +18,12 @@ pub fn paint_sill(pen: Pen) {
   pen.fill_rect(0, glass_height, width, 8)
 }
 
-pub fn paint_cup(pen: Pen, cup: Cup) {
-  (left, right) = (pixels(cup.left), pixels(cup.right()))
+// A cup slides to its place, so `left` may not be where it stands in the rules yet.
+pub fn paint_cup(pen: Pen, cup: Cup, left: F64, deliveries: [Delivery]) {
+  right = left + pixels(cup.vessel.width)
   shine = 0.1 + 0.13 * F64(cup.vessel.worth)
   mark_glass(pen, left, right, shine)
+  fill_cup(pen, left, right, deliveries.filter(delivery => cup.catches(delivery.x)))
   outline(pen, left, right)
   pen.fill_style = fade(pen, rim, base, ["rgb(200 210 255 / 0.05)", "rgb(200 210 255 / 0.18)"])
   pen.fill()
@@ -26,11 +31,26 @@ pub fn paint_cup(pen: Pen, cup: Cup) {
   pen.stroke_style = paint("226 232 255", shine + 0.3)
   pen.stroke()
 
-  pen.font = "700 {18 + 3 * cup.vessel.worth}px {typeface}"
   pen.text_align = :center
-  pen.text_baseline = :middle
-  pen.fill_style = "#f4f1ff"
-  pen.fill_text("×{cup.vessel.worth}", (left + right) / 2.0, (rim + base) / 2.0)
+  write(pen, "×{cup.vessel.worth}", (left + right) / 2.0, rim + 22.0, 22.0, none)
+}
+
+// Each drop that a cup has caught is a layer of its own color.
+fn fill_cup(pen: Pen, left: F64, right: F64, caught: [Delivery]) {
+  pen.save()
+  outline(pen, left, right)
+  pen.clip()
+  var level = base
+  for delivery in caught {
+    (dye, depth) = (dye_of(delivery.player), F64(delivery.water) * area_per_unit / (right - left))
+    level -= depth
+    pen.fill_style = paint(dye.body, 0.9)
+    pen.fill_rect(left, level, right - left, depth)
+    pen.fill_style = paint(dye.bright, 0.9)
+    pen.fill_rect(left, level, right - left, 1.5)
+  }
+
+  pen.restore()
 }
 
 // Lights the foot of the glass above a cup, to show exactly where a drop has to come down.

@@ -9,10 +9,14 @@ import ../rules/motion { shortfall }
 import ../rules/pane { Pane }
 import ./crockery
 import ./marks
-import ./pen { Pen, glass_height, height, new_layer, width }
+import ./pen { Pen, glass_height, height, new_layer, pixels, width }
+import ./effects { Effect }
+import ../rules/weather { shower_ticks }
 import ./streaks
 import ./street
 import ./water { Lenses }
+
+const cup_briskness = 7.0
 
 // A painter suits one size of canvas. It keeps the layers that are slow to paint.
 pub type Painter {
@@ -21,6 +25,8 @@ pub type Painter {
   mist: HTMLCanvasElement,
   backdrop: Pen,
   type_size: F64,
+  seconds: F64 = 0.0,
+  cup_lefts: List<F64> = [],
 
   // These are the trails that `backdrop` shows.
   trails: Trails?,
@@ -44,21 +50,57 @@ pub fn Painter.fitting(canvas: HTMLCanvasElement, pixels_across: Int) -> Painter
   }
 }
 
-// All that's needed to paint one frame. `tick_fraction` is how far the race is toward its next
-// tick.
-pub data Scene { derby: read Derby, tick_fraction: F64, preview: Preview? }
+// All that's needed to paint one frame.
+pub data Scene {
+  derby: read Derby,
+  preview: Preview?,
+  effects: [Effect],
 
-pub fn Painter.paint(edit self, scene: Scene) {
-  @paint_glass(scene.derby.pane.trails)
-  if scene.derby.phase is :aiming(player) {
+  // How far the race is toward its next tick, from 0 to 1.
+  tick_fraction: F64,
+
+  // Whether to leave out the motion that's only decoration.
+  is_calm: Bool,
+}
+
+// Paints the frame that comes `elapsed` seconds after the last one.
+pub fn Painter.paint(edit self, scene: Scene, elapsed: F64) {
+  derby = scene.derby
+  @seconds += elapsed
+  @paint_glass(derby.pane.trails)
+  if not scene.is_calm { @paint_outdoors(derby) }
+  if derby.phase is :aiming(player) {
     marks.paint_starting_line(@pen, player)
-    if scene.derby.opening is some(at) { marks.paint_elbow_room(@pen, at, player.rival()) }
+    if derby.opening is some(at) { marks.paint_elbow_room(@pen, at, player.rival()) }
   }
 
-  crockery.paint_sill(@pen)
-  for cup in scene.derby.sill.cups { crockery.paint_cup(@pen, cup) }
-  @paint_drops(scene.derby.pane, scene.tick_fraction)
+  @paint_sill(derby, if scene.is_calm { 1.0 } else { min(elapsed * cup_briskness, 1.0) })
+  @paint_drops(derby.pane, scene.tick_fraction)
+  for effect in scene.effects { effects.paint_effect(@pen, effect, @type_size) }
   if scene.preview is some(preview) { marks.paint_preview(@pen, preview, @type_size) }
+}
+
+fn Painter.paint_outdoors(self, derby: Derby) {
+  street.paint_traffic(@pen, @seconds)
+  if derby.phase == :racing and derby.ticks < shower_ticks {
+    // The shower takes half a second to come on, and as long to pass.
+    street.paint_shower(
+      @pen,
+      @seconds,
+      F64(min(min(derby.ticks, shower_ticks - derby.ticks), 30)) / 30.0,
+    )
+  }
+}
+
+// Each cup is first moved by `slide`, which is the share of the way that it has left to go.
+fn Painter.paint_sill(edit self, derby: Derby, slide: F64) {
+  crockery.paint_sill(@pen)
+  deliveries = derby.scorecard.deliveries.filter(delivery => delivery.heat == derby.heat)
+  for index, cup in derby.sill.cups {
+    if index == @cup_lefts.size { @cup_lefts.push(pixels(cup.left)) }
+    @cup_lefts[index] += (pixels(cup.left) - @cup_lefts[index]) * slide
+    crockery.paint_cup(@pen, cup, @cup_lefts[index], deliveries)
+  }
 }
 
 fn Painter.paint_glass(edit self, trails: Trails) {

@@ -83,3 +83,36 @@ fn paint_lamp(pen: Pen, edit rng: Rng) {
   pen.fill_style = disk
   fill_circle(pen, x, y, radius)
 }
+
+// Cars go by, with white lights one way and red the other.
+pub fn paint_traffic(pen: Pen, seconds: F64) {
+  lap = width * 2.4
+  for car in 0..4 {
+    traveled = (seconds * (46.0 + 13.0 * F64(car)) + 530.0 * F64(car)) % lap - 120.0
+    (x, color) = if car % 2 == 0 {
+      (traveled, "255 240 220")
+    } else {
+      (width - traveled, "255 90 120")
+    }
+
+    for lamp in [0.0, 46.0] {
+      glow(pen, x + lamp, 520.0 + 14.0 * F64(car), 50.0, color, 0.26)
+    }
+  }
+}
+
+// Rain falls past the window. `strength` is from 0 to 1.
+pub fn paint_shower(pen: Pen, seconds: F64, strength: F64) {
+  var rng = random.new(3)
+  pen.begin_path()
+  for _ in 0..70 {
+    (start, length) = ((width + 120.0) * rng.float(), 24.0 + 30.0 * rng.float())
+    y = (rng.float() * 4000.0 + seconds * length * 22.0) % (glass_height + 60.0) - 60.0
+    pen.move_to(start - y * 0.16, y)
+    pen.line_to(start - (y + length) * 0.16, y + length)
+  }
+
+  pen.line_width = 1.6
+  pen.stroke_style = paint("214 224 255", 0.16 * strength)
+  pen.stroke()
+}

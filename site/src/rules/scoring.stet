@@ -4,7 +4,7 @@ import ./pane { water_in }
 import ./sill { Sill }
 
 // `worth` is 0 for a drop that missed the cups. Drops that arrive on the same tick are all first.
-pub data Delivery { heat: Int, player: Player, water: Water, worth: Int, is_first: Bool }
+pub data Delivery { heat: Int, player: Player, x: Int, water: Water, worth: Int, is_first: Bool }
 
 pub fn Delivery.points(self) -> Int { @water * @worth }
 
@@ -65,6 +65,6 @@ pub fn Scorecard.record(edit self, arrivals: [Drop], heat: Int, sill: Sill) {
 
     player = drop.owner else continue
     worth = sill.worth_at(drop.at.x)
-    @deliveries.push(Delivery { heat, player, water: drop.water, worth, is_first })
+    @deliveries.push(Delivery { heat, player, x: drop.at.x, water: drop.water, worth, is_first })
   }
 }

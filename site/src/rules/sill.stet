@@ -16,7 +16,7 @@ pub data Cup { vessel: Vessel, left: Int }
 
 pub fn Cup.right(self) -> Int { @left + @vessel.width }
 
-pub fn Cup.middle(self) -> Int { @left + @vessel.width / 2 }
+pub fn Cup.catches(self, x: Int) -> Bool { @left <= x <= @right() }
 
 // The cups are always listed in the same order, wherever they stand.
 pub data Sill { cups: List<Cup> }
@@ -49,5 +49,5 @@ pub fn Sill.worth_at(self, x: Int) -> Int {
     every cup in @cups { x < cup.left or x > cup.left + cup.vessel.width }
   }
 
-  @cups.first_where(cup => cup.left <= x <= cup.right())?.vessel.worth else 0
+  @cups.first_where(cup => cup.catches(x))?.vessel.worth else 0
 }
