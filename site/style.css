@@ -57,6 +57,11 @@ canvas.aiming {
   cursor: crosshair;
 }
 
+/* The grids' gaps do the spacing. */
+:where(.derby :is(h1, h2, p):not(dialog *)) {
+  margin: 0;
+}
+
 h1 {
   font-size: 1.9rem;
   font-style: italic;
@@ -80,7 +85,7 @@ h1 {
   display: grid;
   align-content: start;
   gap: 0.5rem;
-  min-height: 10.5rem;
+  min-height: 10.2rem;
   padding: 0.9rem 1rem;
   border: 1px solid color-mix(in srgb, var(--dye) 45%, transparent);
   border-radius: var(--radius);
@@ -101,6 +106,8 @@ h1 {
 
   input {
     width: 100%;
+    --primary: var(--dye);
+    --primary-text: var(--dye);
     accent-color: var(--dye);
   }
 }
@@ -119,10 +126,21 @@ h1 {
   color: var(--dye);
 }
 
+/* Its size comes from the grid, so older remarks slide out of the top. */
 .commentary {
-  min-height: 7.5rem;
+  display: flex;
+  flex-direction: column;
+  justify-content: end;
+  gap: 0.25rem;
+  min-height: 4.6rem;
+  overflow: hidden;
+  contain: size;
   padding-inline: 0.2rem;
   font-size: 0.88rem;
+
+  .advice {
+    flex: 1;
+  }
 
   p:not(.advice) {
     padding: 0.1rem 0 0.1rem 0.6rem;
@@ -131,6 +149,7 @@ h1 {
     animation: appear 0.35s;
 
     &:last-child {
+      margin-bottom: auto;
       color: var(--foreground);
     }
   }
@@ -143,11 +162,16 @@ h1 {
 }
 
 .opponent {
-  grid-template-columns: auto 1fr;
+  display: flex;
   align-items: center;
   gap: 0.8rem;
   color: var(--faint);
   font-weight: normal;
+  white-space: nowrap;
+
+  select {
+    flex: 1;
+  }
 }
 
 .tools {
@@ -163,5 +187,33 @@ dialog.result {
 
   td {
     color: var(--dye, inherit);
+  }
+}
+
+/* On an upright screen the window goes between the scores and the controls. */
+@media (max-width: 44rem), (max-aspect-ratio: 1) {
+  .derby {
+    --window-width: min(100vw - 1rem, max(22rem, 100dvh - 21rem));
+    grid-template: none / var(--window-width);
+    align-content: start;
+    gap: 0.6rem;
+    padding-block: 0.6rem 1rem;
+  }
+
+  .frame {
+    grid-row: auto;
+    padding: 5px 5px 0;
+    border-radius: 17px 17px 5px 5px;
+  }
+
+  h1 {
+    font-size: 1.4rem;
+    text-align: center;
+  }
+
+  .turn {
+    gap: 0.25rem;
+    min-height: 9.2rem;
+    padding-block: 0.6rem;
   }
 }

@@ -94,3 +94,14 @@ test "an address with a nonsense window still opens" {
   tab = open_tab("/?window={each("", "x", "-4", "99999999999999999999")}")
   expect headline(tab) == "Amber to flick"
 }
+
+test "the scores, the window and the size control all fit on the screen at once" {
+  (across, down) = each((390, 760), (820, 1100), (1280, 640), (1920, 1080))
+  tab = open_window(1)
+  tab.resize(across, down)
+  expect not tab.overflows_horizontally(css("html"))
+  for part in [".scores", "canvas", ".turn"] {
+    box = tab.bounding_box(css(part))
+    expect box.y >= 0.0 and box.y + box.height <= F64(down)
+  }
+}

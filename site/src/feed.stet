@@ -3,7 +3,7 @@ import ./commentary { Remark }
 import ./news { News }
 import ./picture/effects { Effect }
 
-const most_remarks = 5
+const most_remarks = 8
 
 pub data Line { key number: Int, remark: Remark }
 

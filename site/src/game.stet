@@ -5,7 +5,7 @@ import ./feed
 import ./news { News }
 import ./opponent { Opponent }
 import ./rules/computer
-import ./rules/derby { Derby, Flick, heat_count, leader_of, smallest_flick }
+import ./rules/derby { Derby, Flick, heat_count, smallest_flick }
 import ./rules/drop { Player }
 import ./rules/glass { Spot }
 
@@ -40,7 +40,7 @@ pub live is_computers_turn = @turn is some(player) and @opponent.plays(player)
 pub live can_aim = @turn is not none and not @is_computers_turn and not hand_over.running
 
 // Whether there's anything to lose by starting again.
-pub live is_under_way = @derby.phase != :finished and (@derby.heat > 1 or @turn != leader_of(1))
+pub live is_under_way = @derby.phase != :finished and not @derby.is_fresh()
 
 // How large the next flick will be.
 pub live size = if @turn is some(player) {

@@ -41,7 +41,8 @@ test "the commentary and the heat's summary agree with the scores" {
   wait_for(tab, "All still")
   expect tab.texts(css(".points")) == ["120", "118"]
   expect tab.texts(css(".summary")) == ["Amber 40 × 3 = 120", "Teal 118 × 1 = 118 ★"]
-  expect tab.texts(css(".commentary p"))[2..] == [
+  remarks = tab.texts(css(".commentary p"))
+  expect remarks[remarks.size - 3..] == [
     "Teal scores 118 × 1 = 118.",
     "Teal is first home: 10 more for the dropper.",
     "Amber scores 40 × 3 = 120.",

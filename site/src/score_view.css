@@ -83,3 +83,20 @@
 .on-sill {
   --part: #f58fb4;
 }
+
+@media (max-width: 44rem), (max-aspect-ratio: 1) {
+  .player {
+    display: grid;
+    grid-template-columns: 1fr auto;
+    align-items: center;
+    padding: 0.35rem 0.7rem;
+  }
+
+  .points {
+    font-size: 1.7rem;
+  }
+
+  .dropper {
+    grid-column: 1 / -1;
+  }
+}

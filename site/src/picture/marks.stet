@@ -9,12 +9,25 @@ import ./pen { Pen, dye_of, fade, fill_circle, paint, pixels, typeface, width }
 
 pub fn paint_starting_line(pen: Pen, player: Player) {
   (dye, y) = (dye_of(player), pixels(starting_line))
-  pen.fill_style = fade(pen, y - 70.0, y, [paint(dye.body, 0.0), paint(dye.body, 0.13)])
+  pen.fill_style = fade(pen, y - 70.0, y, [paint(dye.bright, 0.0), paint(dye.bright, 0.09)])
   pen.fill_rect(0, y - 70.0, width, 70)
   pen.begin_path()
   pen.move_to(5, y)
   pen.line_to(width, y)
   stroke_dots(pen, paint(dye.bright, 0.8), 2.5)
+}
+
+// This is for someone who has just opened the page.
+pub fn paint_invitation(pen: Pen, player: Player, type_size: F64) {
+  pen.text_align = :center
+  write(
+    pen,
+    "Flick a drop up here",
+    width / 2.0,
+    pixels(starting_line) / 2.0,
+    type_size * 1.6,
+    player,
+  )
 }
 
 pub fn paint_elbow_room(pen: Pen, at: Spot, owner: Player) {

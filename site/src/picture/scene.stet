@@ -1,6 +1,6 @@
 // Puts the whole picture together.
 import browser
-import ../rules/derby { Derby }
+import ../rules/derby { Derby, leader_of }
 import ../rules/trails { Trails }
 import ../rules/drop { Drop }
 import ../rules/glass { Spot }
@@ -42,7 +42,7 @@ pub fn Painter.fitting(canvas: HTMLCanvasElement, pixels_across: Int) -> Painter
   view = street.clear_view(scale)
   Painter {
     pen,
-    lenses: Lenses { street: view, stamp: water.bead_stamp(view) },
+    lenses: Lenses { street: view, stamp: water.bead_stamp(view, scale) },
     mist: street.misted_view(view, scale),
     backdrop: new_layer(width, glass_height, scale),
     type_size: max(14.0, 11.0 * width / F64(max(canvas.client_width, 200))),
@@ -77,7 +77,11 @@ pub fn Painter.paint(edit self, scene: Scene, elapsed: F64) {
   @paint_sill(derby, if scene.is_calm { 1.0 } else { min(elapsed * cup_briskness, 1.0) })
   @paint_drops(derby.pane, scene.tick_fraction)
   for effect in scene.effects { effects.paint_effect(@pen, effect, @type_size) }
-  if scene.preview is some(preview) { marks.paint_preview(@pen, preview, @type_size) }
+  if scene.preview is some(preview) {
+    marks.paint_preview(@pen, preview, @type_size)
+  } else if derby.is_fresh() {
+    marks.paint_invitation(@pen, leader_of(1), @type_size)
+  }
 }
 
 fn Painter.paint_outdoors(self, derby: Derby) {

@@ -14,8 +14,8 @@ pub fn paint_glass(pen: Pen, trails: Trails, street: HTMLCanvasElement, mist: HT
   pen.line_cap = :round
   pen.global_composite_operation = :destination_out
   trace_marks(pen, trails, _ => true)
-  stroke(pen, 14.0, "rgb(0 0 0 / 0.3)")
-  stroke(pen, 9.0, "rgb(0 0 0 / 0.8)")
+  stroke(pen, 15.0, "rgb(0 0 0 / 0.22)")
+  stroke(pen, 10.0, "rgb(0 0 0 / 0.55)")
   pen.global_composite_operation = :destination_over
   pen.draw_image(street, 0, 0, width, glass_height)
   pen.global_composite_operation = :source_over
@@ -23,8 +23,15 @@ pub fn paint_glass(pen: Pen, trails: Trails, street: HTMLCanvasElement, mist: HT
   for tint in [none, some(Player.amber), some(Player.teal)] {
     dye = dye_of(tint)
     trace_marks(pen, trails, mark => mark.tint == tint)
-    stroke(pen, 6.5, paint(dye.body, if tint is none { 0.08 } else { 0.26 }))
-    stroke(pen, 1.4, paint(dye.bright, if tint is none { 0.22 } else { 0.5 }))
+    stroke(pen, 7.0, paint(dye.body, if tint is none { 0.14 } else { 0.24 }))
+    stroke(pen, 3.5, paint(dye.body, if tint is none { 0.06 } else { 0.3 }))
+
+    // The light catches the left side of the water.
+    pen.save()
+    pen.translate(-2.2, 0)
+    trace_marks(pen, trails, mark => mark.tint == tint)
+    stroke(pen, 1.0, paint(dye.bright, if tint is none { 0.3 } else { 0.55 }))
+    pen.restore()
   }
 }
 

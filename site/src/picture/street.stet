@@ -31,13 +31,8 @@ fn light_windows(pen: Pen, left: F64, top: F64, across: F64, edit rng: Rng) {
   columns = ((across - 8.0) / 12.0).to_int_clamped(1, 10)
   for index in 0..columns * 24 {
     if not rng.chance(0.22) { continue }
-    pen.fill_style = paint(lamp_colors[0], 0.2 + 0.6 * rng.float())
-    pen.fill_rect(
-      left + 7.0 + F64(index % columns) * 12.0,
-      top + 10.0 + F64(index / columns) * 17.0,
-      5,
-      7,
-    )
+    (x, y) = (left + 9.0 + F64(index % columns) * 12.0, top + 14.0 + F64(index / columns) * 17.0)
+    glow(pen, x, y, 7.0, lamp_colors[0], 0.3 + 0.7 * rng.float())
   }
 }
 

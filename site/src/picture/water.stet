@@ -11,8 +11,11 @@ const smallest_painted = 21
 // The stamp is a drop of radius 1, with room around it for its shadow.
 const stamp_reach = 1.5
 
-pub fn bead_stamp(street: HTMLCanvasElement) -> HTMLCanvasElement {
-  pen = new_layer(2.0 * stamp_reach, 2.0 * stamp_reach, 16.0)
+// It's painted at twice this radius. A finer stamp would sparkle when it's shrunk for a speck.
+const stamp_radius = 3.5
+
+pub fn bead_stamp(street: HTMLCanvasElement, scale: F64) -> HTMLCanvasElement {
+  pen = new_layer(2.0 * stamp_reach, 2.0 * stamp_reach, (stamp_radius * scale).ceil() * 2.0)
   pen.translate(stamp_reach, stamp_reach)
   paint_lens(pen, none, 0.0, street)
   pen.canvas

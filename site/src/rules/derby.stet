@@ -71,6 +71,9 @@ pub fn leader_of(heat: Int) -> Player {
   if heat % 2 == 1 { :amber } else { :teal }
 }
 
+// Whether the first flick is still to come.
+pub fn Derby.is_fresh(self) -> Bool { @heat == 1 and @phase == :aiming(leader_of(1)) }
+
 pub fn Derby.dropper(self, player: Player) -> Int { @droppers[Int(player)] }
 
 pub fn Derby.largest_flick_for(self, player: Player) -> Int { min(@dropper(player), largest_flick) }
