@@ -179,6 +179,25 @@ h1 {
   justify-content: space-between;
 }
 
+dialog.help {
+  width: min(36rem, 100vw - 1.5rem);
+  max-width: none;
+
+  h2 {
+    outline: none;
+  }
+}
+
+.rule {
+  display: grid;
+  grid-template-columns: 4rem 1fr;
+  max-width: none;
+
+  b {
+    color: var(--amber);
+  }
+}
+
 dialog.result {
   h2 {
     color: var(--dye);

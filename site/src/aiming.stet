@@ -1,8 +1,8 @@
-// Turns the pointer into an aim, and then into a flick.
+// Turns the pointer or the keys into an aim, and then into a flick.
 import ./game
 import ./rules/derby { Flick, starting_line }
 import ./rules/forecast { Preview }
-import ./rules/glass { Spot }
+import ./rules/glass { Spot, pixel }
 import ./rules/motion { margin }
 
 // Where the next flick would land. It's none while the pointer is out of range.
@@ -12,6 +12,9 @@ pub type Mistake = out_of_range | too_close
 
 // Why the last press flicked nothing.
 var last_mistake: Mistake? = none
+
+// The keys start from here.
+const home = Spot { x: glass.width / 2, y: starting_line / 2 }
 
 // The pointer that was pressed during this turn, and will flick when it's let go.
 var pressed: Int? = none
@@ -50,6 +53,17 @@ pub fn release(event: PointerEvent) {
   @pressed = none
   follow(event)
   let_fly()
+}
+
+// Moves the aim by this many pixels.
+pub fn nudge(right: Int, down: Int) {
+  from = @aim else home
+  @aim = nearest_in_range(from.x + right * pixel, from.y + down * pixel)
+}
+
+// Flicks at the aim. If there's none yet, this shows one, so that nobody flicks blind.
+pub fn confirm() {
+  if @aim is none { @aim = home } else { let_fly() }
 }
 
 fn let_fly() {

@@ -2,12 +2,15 @@
 import icons { Icon }
 import widgets/dialog
 import ./game
+import ./help_view { Help }
 import ./pane_view { Glass }
 import ./result_view { Result }
 import ./score_view { Ledger, Scores }
 import ./turn_view { Commentary, OpponentPicker, Turn }
 
 view Page() {
+  var shows_help = false
+
   <main class="derby dark">
     <h1>"The Raindrop Derby"</h1>
     <Scores/>
@@ -17,12 +20,17 @@ view Page() {
     <Ledger/>
     <OpponentPicker/>
     <footer class="tools">
+      <button class="ghost small" on.click={@shows_help = true}>
+        <Icon name={icons.circle_question_mark}/>
+        "How to play"
+      </button>
       <button class="ghost small" on.click={await start_over()}>
         <Icon name={icons.rotate_ccw}/>
         "New derby"
       </button>
     </footer>
     if game.derby.phase == :finished { <Finish/> }
+    if @shows_help { <Help on.close={@shows_help = false}/> }
     <dialog.ConfirmDialog/>
   </main>
 }

@@ -3,6 +3,7 @@ import browser
 import ./aiming
 import ./feed
 import ./game
+import ./keys
 import ./picture/scene { Painter, Scene }
 
 // More pixels than this cost time, and can't be seen.
@@ -11,10 +12,14 @@ const most_pixels_across = 1600
 pub view Glass() {
   <div class="frame">
     <canvas
-      role="img"
-      aria-label="A misted window"
+      id="glass"
+      role="application"
+      aria-label="A misted window. Aim with the arrow keys, and flick with Enter."
+      tabindex="0"
+      autofocus
       class.aiming={aiming.preview is not none}
       on.mount={await animate(element)}
+      on.keydown={keys.press(event)}
       on.pointermove={aiming.follow(event)}
       on.pointerdown={aiming.press(event)}
       on.pointerup={aiming.release(event)}

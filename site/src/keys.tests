@@ -1,0 +1,50 @@
+import test_tabs { css, wait }
+import ./helpers { headline, hue_at, open_window }
+
+with test_tabs
+
+test "the keys aim, size and flick a drop" {
+  tab = open_window(1)
+  tab.focus(css("canvas"))
+  for key in ["left", "left", "up", "up", "up", "up", "shift+left", "-", "-", "-", "="] {
+    tab.press(key)
+  }
+
+  expect tab.value("Drop size") == "28"
+  tab.press("enter")
+  wait(500ms)
+  expect hue_at(tab, 360 - 26, 105 - 48) == :amber and headline(tab) == "Teal to flick"
+}
+
+test "Enter shows the aim before it flicks, and holding it down flicks nothing" {
+  tab = open_window(1)
+  tab.focus(css("canvas"))
+  tab.key_down("enter")
+  tab.key_repeat("enter")
+  tab.key_up("enter")
+  expect headline(tab) == "Amber to flick" and tab.has_text(css(".turn .advice"), "Lands as")
+  tab.press("space")
+  expect headline(tab) == "Teal to flick"
+}
+
+test "the keys can't take the aim out of range, or the size past its limits" {
+  tab = open_window(1)
+  tab.focus(css("canvas"))
+  for _ in 0..12 {
+    tab.press("down")
+    tab.press("=")
+  }
+
+  expect tab.value("Drop size") == "40"
+  tab.press("enter")
+  wait(500ms)
+  expect hue_at(tab, 360, 210) == :amber
+}
+
+test "the help opens and closes without disturbing the turn" {
+  tab = open_window(1)
+  tab.click("How to play")
+  expect tab.has_text(css("dialog"), "clings until it’s over 30 units, or over 20 on a wet trail")
+  tab.click("Back to the window")
+  expect tab.count(css("dialog")) == 0 and headline(tab) == "Amber to flick"
+}
