@@ -6,6 +6,7 @@ import ./help_view { Help }
 import ./pane_view { Glass }
 import ./result_view { Result }
 import ./score_view { Ledger, Scores }
+import ./sound
 import ./turn_view { Commentary, OpponentPicker, Turn }
 
 view Page() {
@@ -27,6 +28,10 @@ view Page() {
       <button class="ghost small" on.click={await start_over()}>
         <Icon name={icons.rotate_ccw}/>
         "New derby"
+      </button>
+      <button class="ghost small" on.click={sound.toggle()}>
+        <Icon name={if sound.is_on { icons.volume_2 } else { icons.volume_x }}/>
+        if sound.is_on { "Mute" } else { "Unmute" }
       </button>
     </footer>
     if game.derby.phase == :finished { <Finish/> }

@@ -105,3 +105,11 @@ test "the scores, the window and the size control all fit on the screen at once"
     expect box.y >= 0.0 and box.y + box.height <= F64(down)
   }
 }
+
+test "the sound stays off after a reload" {
+  tab = open_window(1)
+  tab.click("Mute")
+  tab.reload()
+  tab.click("Unmute")
+  expect tab.is_visible("Mute")
+}
