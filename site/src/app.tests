@@ -46,7 +46,7 @@ test "a whole derby shows the rules' own scores, water and result, and can be pl
 
   wait(3s)
   card = model.scorecard
-  expect tab.texts(css("dialog h2")) == ["Teal wins, {card.score(:teal)} to {card.score(:amber)}"]
+  expect tab.texts(css("dialog h2")) == ["Amber wins, {card.score(:amber)} to {card.score(:teal)}"]
   expect tab.texts(css("dialog tbody tr")) == [1, 2, 3, 4, 5, 6].map(heat => {
     "{heat} {heat_summary(card, :amber, heat)} {heat_summary(card, :teal, heat)}"
   })

@@ -39,13 +39,13 @@ test "the commentary and the heat's summary agree with the scores" {
   flick(tab, 600, 60, 35)
   expect tab.texts(css(".commentary p"))[0] == "Amber flicks a drop of 40."
   wait_for(tab, "All still")
-  expect tab.texts(css(".points")) == ["120", "118"]
-  expect tab.texts(css(".summary")) == ["Amber 40 × 3 = 120", "Teal 118 × 1 = 118 ★"]
+  expect tab.texts(css(".points")) == ["126", "118"]
+  expect tab.texts(css(".summary")) == ["Amber 42 × 3 = 126", "Teal 118 × 1 = 118 ★"]
   remarks = tab.texts(css(".commentary p"))
   expect remarks[remarks.size - 3..] == [
     "Teal scores 118 × 1 = 118.",
     "Teal is first home: 10 more for the dropper.",
-    "Amber scores 40 × 3 = 120.",
+    "Amber scores 42 × 3 = 126.",
   ]
 
   tab.click("New derby")

@@ -8,9 +8,9 @@ pub const dry_grip = 30
 pub const wet_grip = 20
 
 // Speeds are in lengths a tick.
-const slowest = 45
-const fastest = 230
-const speed_per_spare_unit = 4
+const slowest = 65
+const fastest = 180
+const speed_per_spare_unit = 2
 
 // A drop takes about this far to settle on a new heading, and never leans past 45 degrees.
 const turning_length = 11 * pixel
