@@ -11,7 +11,7 @@ pub view Help(on.close) {
     <h2 tabindex="-1" autofocus>"How to play"</h2>
     <Rule title="Flick">
       "In each of {heat_count} heats you both flick one drop, of {smallest_flick} to "
-      "{largest_flick} units, above the dotted line. Then the rain starts, and the drops race."
+      "{largest_flick} units, above the dotted line, and not too close together. Then the rain starts, and the drops race."
     </Rule>
     <Rule title="Run">
       "A drop clings until it’s over {dry_grip} units, or over {wet_grip} on a wet trail. Mist adds "
@@ -23,7 +23,8 @@ pub view Help(on.close) {
     </Rule>
     <Rule title="Take">
       "When rival drops meet, the larger one’s owner takes both. Equal rivals turn clear, and "
-      "clear water takes the color of any drop that touches it."
+      "clear water takes the color of any drop that touches it. Try chasing your rival down "
+      "their own trail."
     </Rule>
     <Rule title="Score">
       "A drop that comes down over a cup scores its water times the cup’s number. After each heat "

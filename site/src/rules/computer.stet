@@ -1,10 +1,10 @@
 // The computer's play. It thinks of a few flicks, tries each in a dry run, and keeps the best. It
 // knows no more about the coming rain than a person does.
 import random { Rng }
-import ./derby { Derby, Flick, heat_count, is_in_range, smallest_flick, starting_line }
+import ./derby { Derby, Flick, elbow_room, heat_count, is_in_range, smallest_flick, starting_line }
 import ./drop { Drop, Player }
 import ./forecast { DryRun }
-import ./glass { Spot }
+import ./glass { Spot, pixel }
 
 // Thinks of a flick that's allowed.
 pub fn idea(derby: Derby, player: Player, edit rng: Rng) -> Flick {
@@ -14,13 +14,26 @@ pub fn idea(derby: Derby, player: Player, edit rng: Rng) -> Flick {
   choices = derby.largest_flick_for(player) - smallest_flick + 1
   size = smallest_flick + max(rng.below(choices), rng.below(choices))
   loop {
-    at = if rng.chance(0.3) { tempting_spot(derby, edit rng) } else { any_spot(edit rng) }
+    at = match rng.below(3) {
+      0 => tempting_spot(derby, edit rng)
+      1 if derby.opening is some(quarry) => spot_in_line_with(quarry, edit rng)
+      else => any_spot(edit rng)
+    }
+
     if is_in_range(at) and not derby.is_crowded(at) { return Flick { at, size } }
   }
 }
 
 fn any_spot(edit rng: Rng) -> Spot {
   Spot { x: rng.below(glass.width), y: rng.below(starting_line) }
+}
+
+// From above the rival's drop, there's a chase down its fresh trail. From below, there's an ambush.
+fn spot_in_line_with(quarry: Spot, edit rng: Rng) -> Spot {
+  Spot {
+    x: (quarry.x + rng.below(30 * pixel) - 15 * pixel).clamp(0, glass.width),
+    y: quarry.y + rng.below(4 * elbow_room) - 2 * elbow_room,
+  }
 }
 
 // A fat bead or a straggler is a head start.
