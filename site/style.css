@@ -12,7 +12,6 @@
 }
 
 /* The look's grays are replaced by the blues of the evening outside. */
-:root,
 .dark {
   --background: #12132b;
   --card: #191a38;
@@ -182,10 +181,11 @@ h1 {
 dialog.help {
   width: min(36rem, 100vw - 1.5rem);
   max-width: none;
+}
 
-  h2 {
-    outline: none;
-  }
+/* A dialog's heading takes the focus only so that reading starts at the top. */
+dialog h2 {
+  outline: none;
 }
 
 .rule {
@@ -206,6 +206,12 @@ dialog.result {
 
   td {
     color: var(--dye, inherit);
+    white-space: normal;
+  }
+
+  :is(th, td) {
+    min-width: 0;
+    padding-inline: 0.4rem;
   }
 }
 

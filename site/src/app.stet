@@ -1,10 +1,10 @@
 // The Raindrop Derby: two players flick drops at a misted window, and race them to the sill.
 import icons { Icon }
 import widgets/dialog
+import widgets/toasts
 import ./game
 import ./help_view { Help }
 import ./pane_view { Glass }
-import ./result_view { Result }
 import ./score_view { Ledger, Scores }
 import ./sound
 import ./turn_view { Commentary, OpponentPicker, Turn }
@@ -34,16 +34,10 @@ view Page() {
         if sound.is_on { "Mute" } else { "Unmute" }
       </button>
     </footer>
-    if game.derby.phase == :finished { <Finish/> }
     if @shows_help { <Help on.close={@shows_help = false}/> }
     <dialog.ConfirmDialog/>
+    <toasts.ToastList/>
   </main>
-}
-
-view Finish() {
-  var is_open = true
-
-  if @is_open { <Result on.close={@is_open = false}/> }
 }
 
 fn start_over() {
@@ -53,5 +47,6 @@ fn start_over() {
     }
   }
 
-  game.start_afresh()
+  game.start(game.random_window())
+  Window.focus("glass")
 }

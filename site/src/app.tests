@@ -51,7 +51,15 @@ test "a whole derby shows the rules' own scores, water and result, and can be pl
     "{heat} {heat_summary(card, :amber, heat)} {heat_summary(card, :teal, heat)}"
   })
 
+  tab.resize(390, 800)
+  expect not tab.overflows_horizontally(css("dialog"))
+  tab.click("Copy a link to this window")
+  expect (tab.copied() else "").ends_with("/?window=2")
+  tab.click("Close")
+  expect tab.count(css("dialog")) == 0
+  tab.click("See the result")
   tab.click("Same window")
+  expect tab.is_focused(css("canvas"))
   expect tab.is_visible("Heat 1 of 6") and figures(tab, ".points") == [0, 0]
   expect figures(tab, ".ledger b")[0] == Derby(2).pane.landed
 }
@@ -112,4 +120,10 @@ test "the sound stays off after a reload" {
   tab.reload()
   tab.click("Unmute")
   expect tab.is_visible("Mute")
+}
+
+test "random clicks and keys never break the page" {
+  set_time_limit(120s)
+  tab = open_window(3)
+  tab.run_random_steps(60)
 }

@@ -51,7 +51,7 @@ pub live size = if @turn is some(player) {
 
 fn linked_window() -> Int? { (try router.query("window")).to_int() }
 
-fn random_window() -> Int { 1 + Random.below(999_999) }
+pub fn random_window() -> Int { 1 + Random.below(999_999) }
 
 pub fn start(number: Int) {
   @window_number = number
@@ -60,8 +60,6 @@ pub fn start(number: Int) {
   feed.clear()
   hand_over()
 }
-
-pub fn start_afresh() { start(random_window()) }
 
 // This can be changed in the middle of a derby, so that a friend can take over.
 pub fn choose_opponent(choice: Opponent) { @opponent = choice }

@@ -9,28 +9,31 @@ import ./rules/weather { mist_per_shower }
 pub view Help(on.close) {
   <dialog.Dialog aria-label="How to play" class="help dark" on.close={on.close()}>
     <h2 tabindex="-1" autofocus>"How to play"</h2>
-    <Rule title="Flick">
-      "In each of {heat_count} heats you both flick one drop, of {smallest_flick} to "
-      "{largest_flick} units, above the dotted line, and not too close together. Then the rain starts, and the drops race."
-    </Rule>
-    <Rule title="Run">
-      "A drop clings until it’s over {dry_grip} units, or over {wet_grip} on a wet trail. Mist adds "
-      "up to {mist_per_shower} a heat while it waits. It veers toward beads and swallows them."
-    </Rule>
-    <Rule title="Follow">
-      "Dry glass costs a drop water, which stays behind as a trail. Later drops swerve onto "
-      "trails, where they run faster and lose nothing."
-    </Rule>
-    <Rule title="Take">
-      "When rival drops meet, the larger one’s owner takes both. Equal rivals turn clear, and "
-      "clear water takes the color of any drop that touches it. Try chasing your rival down "
-      "their own trail."
-    </Rule>
-    <Rule title="Score">
-      "A drop that comes down over a cup scores its water times the cup’s number. After each heat "
-      "the cups move and your dropper gets {refill} units, and {prize_for_first} more if you were "
-      "first to the sill."
-    </Rule>
+    <div>
+      <Rule title="Flick">
+        "In each of {heat_count} heats you both flick one drop, of {smallest_flick} to "
+        "{largest_flick} units, above the dotted line, and not too close together. "
+        "Then the rain starts, and the drops race."
+      </Rule>
+      <Rule title="Run">
+        "A drop clings until it’s over {dry_grip} units, or over {wet_grip} on a wet trail. Mist adds "
+        "up to {mist_per_shower} a heat while it waits. It veers toward beads and swallows them."
+      </Rule>
+      <Rule title="Follow">
+        "Dry glass costs a drop water, which stays behind as a trail. Later drops swerve onto "
+        "trails, where they run faster and lose nothing."
+      </Rule>
+      <Rule title="Take">
+        "When rival drops meet, the larger one’s owner takes both. Equal rivals turn clear, and "
+        "clear water takes the color of any drop that touches it. "
+        "Try chasing your rival down their own trail."
+      </Rule>
+      <Rule title="Score">
+        "A drop that comes down over a cup scores its water times the cup’s number. After each heat "
+        "the cups move and your dropper gets {refill} units, and {prize_for_first} more if you were "
+        "first to the sill."
+      </Rule>
+    </div>
     <details>
       <summary>"Keys"</summary>
       <p>"These work while the window has the focus. Hold Shift to aim finely."</p>

@@ -1,7 +1,9 @@
 // The result of a derby that's over, heat by heat.
+import browser
 import fields
 import extra/data_table
 import widgets/dialog
+import widgets/toasts
 import ./game
 import ./rules/derby { heat_count }
 import ./rules/drop { Player }
@@ -10,17 +12,52 @@ import ./words { heat_summary, name_of, verdict }
 data HeatRow { heat: Int, amber: Text, teal: Text }
 HeatRow is fields.Fields
 
-pub view Result(on.close) {
+// The result opens by itself, and can be put aside and opened again.
+pub view Finish() {
+  var is_open = true
+
+  <div class="row">
+    <button on.click={@is_open = true}>"See the result"</button>
+    <button class="primary" on.click={play_again(game.random_window())}>"Play again"</button>
+  </div>
+  if @is_open { <Result on.close={@is_open = false}/> }
+}
+
+action play_again(window_number: Int) {
+  restart if running
+
+  game.start(window_number)
+
+  // The button that was pressed has gone, so the keys go back to the glass.
+  await next_draw()
+  Window.focus("glass")
+}
+
+action copy_link() {
+  skip if running
+
+  link = "{window.location.origin}{window.location.pathname}?window={game.window_number}"
+  if await Clipboard.write(link) {
+    toasts.show("Link copied. It opens the same beads, rain and cups.", kind: :success)
+  } else {
+    toasts.show("This browser wouldn’t copy it. The link is {link}", kind: :error, duration: 0s)
+  }
+}
+
+view Result(on.close) {
   <dialog.Dialog aria-label="Result" class="result dark" on.close={on.close()}>
-    <h2 class={game.derby.scorecard.leader()?.name else "nobody"}>
+    <h2 tabindex="-1" autofocus class={game.derby.scorecard.leader()?.name else "nobody"}>
       {verdict(game.derby.scorecard)}
     </h2>
     <Heats/>
-    <p class="advice">"Each drop scores its water times its cup. ★ was first to the sill."</p>
+    <p class="advice">
+      "★ was first to the sill. "
+      <button class="link" on.click={copy_link()}>"Copy a link to this window"</button>
+    </p>
     <footer>
-      <button class="ghost" on.click={on.close()}>"See the glass"</button>
-      <button on.click={game.start(game.window_number)}>"Same window"</button>
-      <button class="primary" autofocus on.click={game.start_afresh()}>"New window"</button>
+      <button class="ghost" on.click={on.close()}>"Close"</button>
+      <button on.click={play_again(game.window_number)}>"Same window"</button>
+      <button class="primary" on.click={play_again(game.random_window())}>"New window"</button>
     </footer>
   </dialog.Dialog>
 }

@@ -3,6 +3,7 @@ import ./aiming
 import ./feed
 import ./game
 import ./opponent { Opponent }
+import ./result_view { Finish }
 import ./rules/derby { heat_count, smallest_flick }
 import ./rules/drop { Player }
 import ./rules/motion { dry_grip, wet_grip }
@@ -20,13 +21,17 @@ pub view Turn() {
   <section class="turn {game.turn?.name else "nobody"}">
     <header>
       <h2 role="status">{@headline}</h2>
-      <span class="heat">"Heat {game.derby.heat} of {heat_count}"</span>
+      if game.derby.phase != :finished {
+        <span class="heat">"Heat {game.derby.heat} of {heat_count}"</span>
+      }
     </header>
     if game.turn is some(player) and not game.is_computers_turn {
       <SizePicker player={player}/>
     } else if game.derby.phase == :resting {
       <HeatSummary/>
-    } else if game.derby.phase != :finished {
+    } else if game.derby.phase == :finished {
+      <Finish/>
+    } else {
       <p class="advice">
         "A drop runs once it’s over {dry_grip} units, or over {wet_grip} on a wet trail. "
         "While the shower lasts, mist feeds any colored drop that clings."
