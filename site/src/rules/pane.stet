@@ -40,7 +40,10 @@ pub fn Pane.new() -> Pane {
   Pane { drops: [], trails: Trails(), drained: 0, landed: 0, next_id: 0 }
 }
 
-pub fn Pane.is_still(self) -> Bool { not @drops.any(drop => is_heavy(drop, @trails)) }
+// A drop that has just stalled takes one more tick to lose its speed.
+pub fn Pane.is_still(self) -> Bool {
+  @drops.all(drop => drop.speed == 0 and not is_heavy(drop, @trails))
+}
 
 pub fn Pane.drop_with_id(self, id: Int) -> Drop? { @drops.first_where(drop => drop.id == id) }
 

@@ -36,6 +36,13 @@ test "a running drop takes a smaller rival, and brings both to the sill less its
   expect (pane.drops.size, pane.trails.water(), pane.drained, pane.landed) == (0, 39, 56, 95)
 }
 
+test "a drop that stalls on its last tick isn't left looking as if it were running" {
+  var pane = Pane()
+  _ = pane.land(spot(300, 50), 32, :amber)
+  _ = run(edit pane)
+  expect pane.drops.map(drop => (Int(drop.water), drop.speed)) == [(30, 0)]
+}
+
 data Splash { x: u8, y: u8, size: u8, owner: Player?, ticks: u8 }
 
 test "drops never overlap or share an id, and always come to rest" (splashes: List<Splash>) {
@@ -50,5 +57,5 @@ test "drops never overlap or share an id, and always come to rest" (splashes: Li
   }
 
   _ = run(edit pane)
-  expect pane.drops.all(drop => drop.water <= 30)
+  expect pane.drops.all(drop => drop.water <= 30 and drop.speed == 0)
 }
