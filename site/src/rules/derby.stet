@@ -3,7 +3,7 @@ import random { Rng }
 import ./drop { Player }
 import ./glass { Spot, pixel }
 import ./motion { margin }
-import ./pane { Landing, Pane, Report }
+import ./pane { Landing, Pane, Report, water_in }
 import ./scoring { Scorecard, points_for }
 import ./sill { Sill }
 import ./weather
@@ -114,7 +114,8 @@ pub fn Derby.flick(edit self, player: Player, flick: Flick) -> Landing? {
 
 // Runs the race for one tick. It's over when the shower has passed and every drop is at rest.
 pub fn Derby.tick(edit self) -> Report {
-  // The score goes up by just what the drops that arrived are worth.
+  // The arrivals are all the water that reached the sill, and the score goes up by their worth.
+  claim @pane.drained == old @pane.drained + water_in(result.arrivals)
   claim every player: Player {
     @scorecard.total(player)
       == old @scorecard.total(player) + points_for(player, result.arrivals, @sill)

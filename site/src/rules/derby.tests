@@ -63,3 +63,17 @@ test "any derby can be played to its end, in six heats that each take under a mi
   expect derby.phase == :finished
   expect leaders == [:amber, :teal, :amber, :teal, :amber, :teal]
 }
+
+test "a window's rain and cups are the same however it's played" {
+  var bold = Derby(7), timid = Derby(7)
+  _ = bold.flick(:amber, flick_at(100, 200, 40))
+  _ = bold.flick(:teal, flick_at(600, 200, 40))
+  _ = timid.flick(:amber, flick_at(300, 20, 5))
+  _ = timid.flick(:teal, flick_at(400, 20, 5))
+  race(edit bold)
+  race(edit timid)
+  bold.move_on()
+  timid.move_on()
+  expect bold.sill == timid.sill and bold.sill != Derby(7).sill
+  expect bold.rng.next() == timid.rng.next()
+}
