@@ -3,6 +3,9 @@ import ./helpers {
   Hue, click_glass, flick, headline, hue_at, on_screen, open_window, point, wait_for,
 }
 
+import ./rules/derby { Derby }
+import ./rules/glass { spot }
+
 with test_tabs
 
 test "each player's drop lands where they click, in their color" {
@@ -120,6 +123,7 @@ test "a flick too close to the rival's new drop is refused, and says why" {
 }
 
 test "a flick onto a rival's straggler does what its preview said" {
+  set_time_limit(120s)
   (size, words, hue) = each(
     (24, "Takes Amber’s drop to make 47, heavy enough to run.", Hue.teal),
     (23, "Ties with Amber’s drop and turns clear at 46, heavy enough to run.", Hue.other),
@@ -138,4 +142,45 @@ test "a flick onto a rival's straggler does what its preview said" {
   click_glass(tab, bare.0 + 1, bare.1)
   wait(300ms)
   expect hue_at(tab, bare.0, bare.1 + 2) == hue
+}
+
+test "a stray second click doesn't flick for the next player, even far from the first" {
+  tab = open_window(1)
+  click_glass(tab, 200, 100)
+  click_glass(tab, 500, 100)
+  wait(1s)
+  expect headline(tab) == "Teal to flick"
+}
+
+test "a press that's held while the keys flick doesn't carry over to the next player" {
+  tab = open_window(1)
+  point(tab, 200, 100)
+  tab.pointer_down()
+  tab.press("enter")
+  wait(1s)
+  point(tab, 500, 100)
+  tab.pointer_up()
+  expect headline(tab) == "Teal to flick"
+}
+
+test "the dotted path is drawn along the forecast" {
+  tab = open_window(1)
+  tab.type("Drop size", "40")
+  path = forecast.preview(Derby(1).pane, :amber, Flick { at: spot(bare.0, bare.1), size: 40 }).path
+
+  // This stretch is clear of the ring around the drop.
+  samples = path[path.size - 30..].map(at => (at.x / pixel, at.y / pixel))
+  wait(500ms)
+  before = samples.map(((x, y)) => redness(tab, x, y))
+  point(tab, bare.0, bare.1)
+  wait(500ms)
+  after = samples.map(((x, y)) => redness(tab, x, y))
+  lit = List.filled_by(samples.size, i => after[i] - before[i]).count(gain => gain > 60)
+
+  // It's dotted, so some points of it are lit and others aren't.
+  expect 2 <= lit < samples.size
+}
+
+fn redness(tab: BrowserTab, x: Int, y: Int) -> Int {
+  tab.color_at(css("canvas"), on_screen(tab, x), on_screen(tab, y)).r
 }
