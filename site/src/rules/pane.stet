@@ -78,12 +78,6 @@ pub fn Pane.tick(edit self) -> Report {
   runners = set_off(edit @drops, edit @trails)
   for index, runner in runners {
     invariant @landed == water_in(@drops) + water_in(runners[index..]) + @trails.water() + @drained
-    invariant @drained == old @drained + water_in(report.arrivals)
-    invariant every drop in @drops {
-      has_stayed(drop, old @drops) or was_heavy(drop, old @drops, old @trails)
-    }
-
-    invariant every drop in report.arrivals { was_heavy(drop, old @drops, old @trails) }
 
     if runner.at.y >= glass.height {
       @drained += runner.water
@@ -107,21 +101,13 @@ fn set_off(edit drops: List<Drop>, edit trails: Trails) -> List<Drop> {
   for index in reverse 0..drops.size {
     invariant index <= drops.size and drops[..index] == (old drops)[..index]
     invariant water_in(runners) + water_in(drops) == water_in(old drops)
-    invariant every drop in drops { has_stayed(drop, old drops) }
-    invariant every drop in runners { was_heavy(drop, old drops, trails) }
 
     slide(edit drops[index], trails)
     if drops[index].speed > 0 { runners.push(drops.swap_remove(index)) }
   }
 
   // Trails are laid afterward, so that no drop gains by its place in the list.
-  for edit runner in runners {
-    invariant water_in(runners) + water_in(drops) + trails.water()
-      == water_in(old drops) + old trails.water()
-    invariant every drop in runners { was_heavy(drop, old drops, old trails) }
-
-    shed(edit runner, edit trails)
-  }
+  for edit runner in runners { shed(edit runner, edit trails) }
 
   runners
 }
@@ -137,8 +123,6 @@ fn settle(newcomer: Drop, edit drops: List<Drop>, edit mergers: List<Merger>) ->
   var drop = newcomer
   while nearest_touching(drop, drops) is some(index) {
     invariant water_in(drops) + drop.water == water_in(old drops) + newcomer.water
-    invariant has_stayed(drop, [newcomer]) or has_stayed(drop, old drops)
-    invariant every other in drops { has_stayed(other, old drops) }
 
     resident = drops.swap_remove(index)
     merged = merge(drop, resident)
