@@ -105,9 +105,7 @@ h1 {
 
   input {
     width: 100%;
-    --primary: var(--dye);
-    --primary-text: var(--dye);
-    accent-color: var(--dye);
+    --ring: var(--dye);
   }
 }
 

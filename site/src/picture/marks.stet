@@ -2,9 +2,9 @@
 import browser
 import math { tau }
 import ../rules/derby { elbow_room, starting_line }
-import ../rules/glass { Spot }
 import ../rules/drop { Drop, Player }
 import ../rules/forecast { Preview }
+import ../rules/glass { Spot }
 import ./pen { Pen, dye_of, fade, fill_circle, paint, pixels, typeface, width }
 
 pub fn paint_starting_line(pen: Pen, player: Player) {

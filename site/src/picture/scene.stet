@@ -1,17 +1,17 @@
 // Puts the whole picture together.
 import browser
 import ../rules/derby { Derby, leader_of }
-import ../rules/trails { Trails }
 import ../rules/drop { Drop }
-import ../rules/glass { Spot }
 import ../rules/forecast { Preview }
+import ../rules/glass { Spot }
 import ../rules/motion { shortfall }
 import ../rules/pane { Pane }
+import ../rules/trails { Trails }
+import ../rules/weather { shower_ticks }
 import ./crockery
+import ./effects { Effect }
 import ./marks
 import ./pen { Pen, glass_height, height, new_layer, pixels, width }
-import ./effects { Effect }
-import ../rules/weather { shower_ticks }
 import ./streaks
 import ./street
 import ./water { Lenses }
