@@ -34,8 +34,9 @@ These were decided here, where the brief is silent.
 - Neutral water is nobody's rival, so a colored drop of any size dyes it.
 - Dry glass holds 30 units and a wet trail holds 20. During a shower, mist adds up to 15 to a
   colored drop that's clinging. A drop that doesn't get home stays for the next heat.
-- A merged drop is where the larger one was, so a bead tugs at a running drop but never shifts one
-  that's clinging.
+- A merged drop is where the larger one was, whatever their colors. So a smaller bead tugs at a
+  running drop and doesn't shift one that's clinging, but a larger bead draws the drop to itself.
+  Of two equal drops, the one that was run into keeps its place.
 - A flick is 5 to 40 units, from a dropper that starts with 40. It gains 20 after each heat, and 10
   more for the first colored drop to the sill.
 - The players take turns to flick first. The second has to land 60 pixels clear of the first, or it

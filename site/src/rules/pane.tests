@@ -25,6 +25,15 @@ test "a drop that lands between two beads swallows both" {
   expect landing.drop.water == 29 and landing.mergers.size == 2 and pane.drops == [landing.drop]
 }
 
+test "a bead shifts a clinging drop only if it's the larger of the two" {
+  (bead, x) = each((9, 300), (10, 300), (11, 311), (18, 311))
+  var pane = Pane()
+  _ = pane.land(spot(300, 50), 10, :amber)
+  _ = pane.land(spot(311, 50), bead, none)
+  expect pane.drops.map(drop => (drop.at, Int(drop.water), drop.owner))
+    == [(spot(x, 50), 10 + bead, some(Player.amber))]
+}
+
 test "a running drop takes a smaller rival, and brings both to the sill less its trail" {
   var pane = Pane()
   _ = pane.land(spot(300, 50), 25, :teal)
