@@ -37,6 +37,13 @@ These were decided here, where the brief is silent.
 - A merged drop is where the larger one was, whatever their colors. So a smaller bead tugs at a
   running drop and doesn't shift one that's clinging, but a larger bead draws the drop to itself.
   Of two equal drops, the one that was run into keeps its place.
+- Drops merge two at a time, so the order can decide the owner. A drop that touches several merges
+  with the nearest, middle to middle, and the result then merges with the nearest that it touches.
+  So a drop that swallows a bead first can take a rival that was its equal.
+- Where that leaves the order open, the older drop goes first: of two that are equally near, of
+  those that the mist feeds, and of those that run on one tick. Runners are set down one at a time,
+  and each meets only the drops that are already down. A merged drop is as old as the one whose
+  place it keeps.
 - A flick is 5 to 40 units, from a dropper that starts with 40. It gains 20 after each heat, and 10
   more for the first colored drop to the sill.
 - The players take turns to flick first. The second has to land 60 pixels clear of the first, or it

@@ -90,7 +90,7 @@ pub fn Pane.tick(edit self) -> Report {
   report
 }
 
-// Slides every drop that's heavy enough, and takes those out of the list.
+// Slides every drop that's heavy enough, and takes those out of the list, oldest first.
 fn set_off(edit drops: List<Drop>, edit trails: Trails) -> List<Drop> {
   claim water_in(result) + water_in(drops) + trails.water()
     == water_in(old drops) + old trails.water()
@@ -105,6 +105,8 @@ fn set_off(edit drops: List<Drop>, edit trails: Trails) -> List<Drop> {
     slide(edit drops[index], trails)
     if drops[index].speed > 0 { runners.push(drops.swap_remove(index)) }
   }
+
+  runners.sort_by(runner => runner.id)
 
   // Trails are laid afterward, so that no drop gains by its place in the list.
   for edit runner in runners { shed(edit runner, edit trails) }
@@ -135,12 +137,17 @@ fn settle(newcomer: Drop, edit drops: List<Drop>, edit mergers: List<Merger>) ->
 }
 
 fn nearest_touching(drop: Drop, others: [Drop]) -> Int? {
-  var nearest: Int? = none, shortest = Int.max_value()
+  var nearest: Int? = none
   for index, other in others {
     if not drop.touches(other) { continue }
-    distance = drop.at.distance_squared(other.at)
-    if distance < shortest { (nearest, shortest) = (some(Int(index)), distance) }
+    if nearest is some(best) and not is_nearer(drop, other, others[best]) { continue }
+    nearest = Int(index)
   }
 
   nearest
+}
+
+// Ids count up, so of two that are equally near, it's the older that counts as nearer.
+fn is_nearer(drop: Drop, one: Drop, other: Drop) -> Bool {
+  (drop.at.distance_squared(one.at), one.id) < (drop.at.distance_squared(other.at), other.id)
 }

@@ -34,6 +34,50 @@ test "a bead shifts a clinging drop only if it's the larger of the two" {
     == [(spot(x, 50), 10 + bead, some(Player.amber))]
 }
 
+fn holdings(pane: Pane) -> List<(Player?, Int)> {
+  pane.drops.sorted_by(drop => drop.at.x).map(drop => (drop.owner, Int(drop.water)))
+}
+
+test "a drop that touches a bead and a rival merges with the nearer one first" {
+  var pane = Pane()
+  _ = pane.land(spot(290, 50), 20, :teal)
+  _ = pane.land(spot(309, 50), 4, none)
+  var other = copy pane
+  _ = pane.land(spot(303, 50), 20, :amber)
+  expect holdings(pane) == [(some(Player.amber), 44)]
+
+  // The tie leaves the drop where Teal's was, which is out of the bead's reach.
+  _ = other.land(spot(299, 50), 20, :amber)
+  expect holdings(other) == [(none, 40), (none, 4)]
+}
+
+// Lands a speck far from the action. One that joins an earlier speck reorders the pane's list.
+fn land_speck(edit pane: Pane) { _ = pane.land(spot(600, 50), 1, none) }
+
+test "of two that are equally near, the older is first, whatever happens elsewhere" {
+  (is_bead_older, specks) = (each(false, true), each(0, 1))
+  var pane = Pane()
+  land_speck(edit pane)
+  if is_bead_older { _ = pane.land(spot(310, 50), 4, none) }
+  _ = pane.land(spot(290, 50), 20, :teal)
+  if not is_bead_older { _ = pane.land(spot(310, 50), 4, none) }
+  for _ in 0..specks { land_speck(edit pane) }
+  owner = pane.land(spot(300, 50), 20, :amber).drop.owner
+  expect owner == if is_bead_older { some(Player.amber) } else { none }
+}
+
+test "when two runners reach one bead on the same tick, the older gets it" {
+  (older, specks) = (each(Player.amber, Player.teal), each(0, 1))
+  var pane = Pane()
+  land_speck(edit pane)
+  _ = pane.land(Spot { x: 28_700, y: 5_000 }, 40, older)
+  _ = pane.land(Spot { x: 31_300, y: 5_000 }, 40, older.rival())
+  _ = pane.land(Spot { x: 30_000, y: 6_020 }, 5, none)
+  for _ in 0..specks { land_speck(edit pane) }
+  takers = pane.tick().mergers.map(merger => merger.merged.owner)
+  expect takers.first() == some(some(older))
+}
+
 test "a running drop takes a smaller rival, and brings both to the sill less its trail" {
   var pane = Pane()
   _ = pane.land(spot(300, 50), 25, :teal)

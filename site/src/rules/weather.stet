@@ -44,7 +44,10 @@ pub fn mist(edit pane: Pane, tick: Int) -> List<Merger> {
   if tick >= shower_ticks or tick % ticks_per_misting != ticks_per_misting - 1 { return [] }
   clinging = pane.drops.filter(drop => drop.owner is not none and not is_heavy(drop, pane.trails))
   var mergers = List<Merger>()
-  for drop in clinging { mergers.append(pane.land(drop.at, 1, none).mergers) }
+  for drop in clinging.sorted_by(drop => drop.id) {
+    mergers.append(pane.land(drop.at, 1, none).mergers)
+  }
+
   mergers
 }
 

@@ -1,3 +1,4 @@
+import ./drop { Player }
 import ./glass { spot }
 
 test "a weathered window is at rest, and all its water is clear" {
@@ -22,4 +23,17 @@ test "the rain stops when the shower is over" {
   fallen = pane.landed
   for tick in shower_ticks..2 * shower_ticks { _ = rain(edit pane, tick, edit rng) }
   expect fallen >= 60 and pane.landed == fallen
+}
+
+test "the mist feeds the older of two drops first, whatever happens elsewhere" {
+  (older, specks) = (each(Player.amber, Player.teal), each(0, 1))
+  var pane = Pane()
+  _ = pane.land(spot(600, 50), 1, none)
+
+  // One more unit on either of these makes them touch.
+  _ = pane.land(spot(300, 50), 19, older)
+  _ = pane.land(Spot { x: 31_670, y: 5_000 }, 19, older.rival())
+  for _ in 0..specks { _ = pane.land(spot(600, 50), 1, none) }
+  _ = mist(edit pane, 19)
+  expect pane.drops.filter_map(drop => drop.owner) == [older]
 }
