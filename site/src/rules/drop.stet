@@ -1,5 +1,5 @@
 // A drop of water, and what happens when two of them meet.
-import ./glass { Spot }
+import ./glass { Spot, gap_squared }
 
 // A drop of one unit has this radius, and a drop's area grows in step with its water.
 const unit_radius = 190
@@ -30,7 +30,18 @@ pub fn radius_of(water: Water) -> Int { (water * unit_radius * unit_radius).isqr
 
 pub fn Drop.radius(self) -> Int { radius_of(@water) }
 
+// The code would panic long before a drop reached this limit, but a claim has to cover any size.
+spec fn extent(drop: Drop) -> Int { min(drop.water * 190 * 190, Int.max_value()).isqrt() }
+
+// Whether two drops' edges meet.
+pub spec fn are_touching(a: Drop, b: Drop) -> Bool {
+  reach = extent(a) + extent(b)
+  gap_squared(a.at, b.at) <= reach * reach
+}
+
 pub fn Drop.touches(self, other: Drop) -> Bool {
+  claim result == are_touching(self, other)
+
   apart = @at.distance_squared(other.at)
 
   // Nearly every pair is far apart, and this rules those out without a square root.

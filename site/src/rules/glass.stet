@@ -15,7 +15,13 @@ pub data Spot { x: Across, y: Int }
 // The spot at a whole number of pixels from the top left corner.
 pub fn spot(x: Int, y: Int) -> Spot { Spot { x: x * pixel, y: y * pixel } }
 
+pub spec fn gap_squared(a: Spot, b: Spot) -> Int {
+  (a.x - b.x) * (a.x - b.x) + (a.y - b.y) * (a.y - b.y)
+}
+
 pub fn Spot.distance_squared(self, other: Spot) -> Int {
+  claim result == gap_squared(self, other)
+
   (across, down) = (@x - other.x, @y - other.y)
   across * across + down * down
 }

@@ -1,6 +1,7 @@
 // All the water on the window. Only this file can add any, or move it from place to place.
-import ./drop { Drop, Player, Water, merge }
+import ./drop { Drop, Player, Water, are_touching, merge }
 import ./glass { Spot }
+import ./laws { are_apart, have_own_ids, prefers, went_nearest_first }
 import ./motion { grip, is_heavy, shed, slide }
 import ./trails { Trails }
 
@@ -19,6 +20,11 @@ pub type Pane {
   // Every unit that has ever landed is in a drop, in a trail or on the sill.
   claim @landed == water_in(@drops) + @trails.water() + @drained
   claim @drained >= 0
+  // Drops that touch have always been merged.
+  claim are_apart(@drops)
+  // An id names one drop, and a new drop's is higher than any other.
+  claim have_own_ids(@drops)
+  claim every drop in @drops { drop.id < @next_id }
 
 pub spec fn water_in(drops: [Drop]) -> Int { drops.sum(drop => drop.water) }
 
@@ -51,12 +57,12 @@ pub fn Pane.drop_with_id(self, id: Int) -> Drop? { @drops.first_where(drop => dr
 pub fn Pane.land(edit self, at: Spot, water: Water, owner: Player?) -> Landing {
   claim @landed == old @landed + water and @drained == old @drained
   claim every drop in @drops { drop.id == old @next_id or has_stayed(drop, old @drops) }
+  claim went_nearest_first(Drop { id: old @next_id, at, water, owner }, old @drops, result)
 
-  var mergers = List<Merger>()
-  settled = settle(Drop { id: @next_id, at, water, owner }, edit @drops, edit mergers)
+  landing = settle(Drop { id: @next_id, at, water, owner }, edit @drops)
   @next_id += 1
   @landed += water
-  Landing { drop: settled, mergers }
+  landing
 }
 
 // `drop` is what a new drop has become, once it has joined all that it touched.
@@ -78,12 +84,16 @@ pub fn Pane.tick(edit self) -> Report {
   runners = set_off(edit @drops, edit @trails)
   for index, runner in runners {
     invariant @landed == water_in(@drops) + water_in(runners[index..]) + @trails.water() + @drained
+    invariant are_apart(@drops) and have_own_ids(@drops)
+    invariant every later in runners[index..] {
+      every drop in @drops { drop.id != later.id }
+    }
 
     if runner.at.y >= glass.height {
       @drained += runner.water
       report.arrivals.push(runner)
     } else {
-      _ = settle(runner, edit @drops, edit report.mergers)
+      report.mergers.append(settle(runner, edit @drops).mergers)
     }
   }
 
@@ -92,6 +102,12 @@ pub fn Pane.tick(edit self) -> Report {
 
 // Slides every drop that's heavy enough, and takes those out of the list, oldest first.
 fn set_off(edit drops: List<Drop>, edit trails: Trails) -> List<Drop> {
+  proved require are_apart(drops) and have_own_ids(drops)
+  claim are_apart(drops) and have_own_ids(drops) and have_own_ids(result)
+  claim every runner in result {
+    every drop in drops { drop.id != runner.id }
+  }
+
   claim water_in(result) + water_in(drops) + trails.water()
     == water_in(old drops) + old trails.water()
   claim every drop in drops { has_stayed(drop, old drops) }
@@ -101,6 +117,10 @@ fn set_off(edit drops: List<Drop>, edit trails: Trails) -> List<Drop> {
   for index in reverse 0..drops.size {
     invariant index <= drops.size and drops[..index] == (old drops)[..index]
     invariant water_in(runners) + water_in(drops) == water_in(old drops)
+    invariant have_own_ids(runners) and have_own_ids(drops)
+    invariant every runner in runners {
+      every drop in drops { drop.id != runner.id }
+    }
 
     slide(edit drops[index], trails)
     if drops[index].speed > 0 { runners.push(drops.swap_remove(index)) }
@@ -109,22 +129,39 @@ fn set_off(edit drops: List<Drop>, edit trails: Trails) -> List<Drop> {
   runners.sort_by(runner => runner.id)
 
   // Trails are laid afterward, so that no drop gains by its place in the list.
-  for edit runner in runners { shed(edit runner, edit trails) }
+  spec slid = runners
+  for edit runner in runners {
+    invariant runners.size == slid.size
+    invariant every i in 0..slid.size { runners[i].id == slid[i].id }
+
+    shed(edit runner, edit trails)
+  }
 
   runners
 }
 
 // Puts a drop among the others. It merges with the nearest one that it touches, and then with any
-// that the larger drop touches in its turn. Returns what it has become.
-fn settle(newcomer: Drop, edit drops: List<Drop>, edit mergers: List<Merger>) -> Drop {
+// that the larger drop touches in its turn.
+fn settle(newcomer: Drop, edit drops: List<Drop>) -> Landing {
+  proved require are_apart(drops) and have_own_ids(drops)
+  proved require every other in drops { other.id != newcomer.id }
+  claim are_apart(drops) and have_own_ids(drops)
+  claim went_nearest_first(newcomer, old drops, result)
   claim water_in(drops) == water_in(old drops) + newcomer.water
   claim every other in drops {
     has_stayed(other, [newcomer]) or has_stayed(other, old drops)
   }
 
-  var drop = newcomer
+  var drop = newcomer, mergers = List<Merger>()
   while nearest_touching(drop, drops) is some(index) {
     invariant water_in(drops) + drop.water == water_in(old drops) + newcomer.water
+    invariant have_own_ids(drops)
+    invariant every other in drops { other.id != drop.id and (old drops).has(other) }
+    invariant every other in old drops {
+      drops.has(other) or any merger in mergers { merger.resident == other }
+    }
+
+    invariant went_nearest_first(newcomer, old drops, Landing { drop, mergers })
 
     resident = drops.swap_remove(index)
     merged = merge(drop, resident)
@@ -133,10 +170,18 @@ fn settle(newcomer: Drop, edit drops: List<Drop>, edit mergers: List<Merger>) ->
   }
 
   drops.push(drop)
-  drop
+  Landing { drop, mergers }
 }
 
 fn nearest_touching(drop: Drop, others: [Drop]) -> Int? {
+  claim if result is some(best) {
+    0 <= best < others.size and are_touching(drop, others[best]) and every other in others {
+      not are_touching(drop, other) or prefers(drop, others[best], other)
+    }
+  } else {
+    every other in others { not are_touching(drop, other) }
+  }
+
   var nearest: Int? = none
   for index, other in others {
     if not drop.touches(other) { continue }
