@@ -1,8 +1,9 @@
 // The terms that the claims about a pane are written in. None of this runs on the page. It's kept
 // apart from the code that it judges, with numbers of its own, so that one slip can't change both.
-import ./drop { Drop, are_touching }
+import ./drop { Drop, Player, are_touching, is_fair_owner }
 import ./glass { gap_squared }
-import ./pane { Landing, Merger }
+import ./pane { Landing, Merger, Pane }
+import ./trails { Trails }
 
 pub spec fn have_own_ids(drops: [Drop]) -> Bool { drops.all_distinct(drop => drop.id) }
 
@@ -36,5 +37,62 @@ pub spec fn went_nearest_first(newcomer: Drop, others: [Drop], landing: Landing)
           or prefers(merger.newcomer, merger.resident, other)
           or any earlier in 0..turn { mergers[earlier].resident == other }
       }
+  }
+}
+
+// Two drops that touched became one, with all their water and the owner that the brief says, in
+// the larger one's place.
+pub spec fn is_fair(merger: Merger) -> Bool {
+  Merger { newcomer, resident, merged } = merger
+  larger = if newcomer.water > resident.water { newcomer } else { resident }
+  are_touching(newcomer, resident)
+    and merged.water == newcomer.water + resident.water
+    and is_fair_owner(merged.owner, newcomer, resident)
+    and merged.id == larger.id
+    and merged.at == larger.at
+}
+
+// What a player can win or lose: units of water, or the drop with a certain id. The claims about
+// ownership keep an account of every stake, which only a landing or a fair merger can change.
+pub type Stake = water_of(Player) | drop_of(Player, id: Int)
+
+pub spec fn in_drop(stake: Stake, drop: Drop) -> Int {
+  match stake {
+    :water_of(player) => if drop.owner == player { drop.water } else { 0 }
+    :drop_of(player, id) => if drop.owner == player and drop.id == id { 1 } else { 0 }
+  }
+}
+
+pub spec fn in_drops(stake: Stake, drops: [Drop]) -> Int { drops.sum(drop => in_drop(stake, drop)) }
+
+// Water that's left in a trail keeps its color.
+pub spec fn in_trails(stake: Stake, trails: Trails) -> Int {
+  if stake is :water_of(player) { trails.tinted(player) } else { 0 }
+}
+
+pub spec fn on_glass(stake: Stake, pane: Pane) -> Int {
+  in_drops(stake, pane.drops) + in_trails(stake, pane.trails)
+}
+
+// Each merger uses up two drops and makes one, so this is negative for a loss.
+pub spec fn won_in(stake: Stake, mergers: [Merger]) -> Int {
+  mergers.sum(
+    one => in_drop(stake, one.merged) - in_drop(stake, one.newcomer) - in_drop(stake, one.resident)
+  )
+}
+
+// The rule of ownership, for a step in which no colored water lands. Every merger was fair, and
+// nothing else made, removed or recolored a player's drop, or any of their water.
+pub spec fn owners_follow(before: Pane, mergers: [Merger], after: Pane, arrivals: [Drop]) -> Bool {
+  mergers.all(is_fair) and every stake: Stake {
+    on_glass(stake, after) + in_drops(stake, arrivals)
+      == on_glass(stake, before) + won_in(stake, mergers)
+  }
+}
+
+// Whether each drop afterward is clear, or has the color of one from before.
+pub spec fn has_no_new_color(before: [Drop], after: [Drop]) -> Bool {
+  every drop in after {
+    drop.owner is none or any earlier in before { earlier.owner == drop.owner }
   }
 }

@@ -1,6 +1,7 @@
 // How one drop clings, runs and leaves its trail.
 import ./drop { Drop }
 import ./glass { Spot, pixel }
+import ./laws { Stake, in_drop, in_trails }
 import ./trails { Trails, height_of, line_below }
 
 // The most water that the glass can hold still in one drop.
@@ -83,6 +84,10 @@ fn grain(at: Spot) -> Int {
 pub fn shed(edit drop: Drop, edit trails: Trails) {
   claim drop.water + trails.water() == old drop.water + old trails.water()
   claim drop.id == old drop.id and drop.at == old drop.at and drop.owner == old drop.owner
+  claim every stake: Stake {
+    in_drop(stake, drop) + in_trails(stake, trails)
+      == in_drop(stake, old drop) + in_trails(stake, old trails)
+  }
 
   if drop.speed == 0 or drop.water == 1 { return }
   behind = Spot { x: drop.at.x, y: drop.at.y - drop.speed }

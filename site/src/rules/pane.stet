@@ -1,7 +1,10 @@
 // All the water on the window. Only this file can add any, or move it from place to place.
 import ./drop { Drop, Player, Water, are_touching, merge }
 import ./glass { Spot }
-import ./laws { are_apart, have_own_ids, prefers, went_nearest_first }
+import ./laws {
+  Stake, are_apart, has_no_new_color, have_own_ids, in_drop, in_drops, in_trails, is_fair, on_glass,
+  owners_follow, prefers, went_nearest_first, won_in,
+}
 import ./motion { grip, is_heavy, shed, slide }
 import ./trails { Trails }
 
@@ -53,11 +56,25 @@ pub fn Pane.is_still(self) -> Bool {
 
 pub fn Pane.drop_with_id(self, id: Int) -> Drop? { @drops.first_where(drop => drop.id == id) }
 
+// The drop that a landing adds, before it has merged with any.
+pub spec fn Pane.newcomer(self, at: Spot, water: Water, owner: Player?) -> Drop {
+  Drop { id: @next_id, at, water, owner }
+}
+
 // Adds a new drop, which joins any that it touches.
 pub fn Pane.land(edit self, at: Spot, water: Water, owner: Player?) -> Landing {
   claim @landed == old @landed + water and @drained == old @drained
   claim every drop in @drops { drop.id == old @next_id or has_stayed(drop, old @drops) }
-  claim went_nearest_first(Drop { id: old @next_id, at, water, owner }, old @drops, result)
+  claim @trails == old @trails and @drops.has(result.drop)
+
+  // The new drop is `owner`'s, and only its mergers change who owns what.
+  spec newcomer = old @newcomer(at, water, owner)
+  claim went_nearest_first(newcomer, old @drops, result) and result.mergers.all(is_fair)
+  claim has_no_new_color(old @drops + [newcomer], @drops)
+  claim every stake: Stake {
+    on_glass(stake, self)
+      == on_glass(stake, old self) + in_drop(stake, newcomer) + won_in(stake, result.mergers)
+  }
 
   landing = settle(Drop { id: @next_id, at, water, owner }, edit @drops)
   @next_id += 1
@@ -80,6 +97,10 @@ pub fn Pane.tick(edit self) -> Report {
 
   claim every drop in result.arrivals { was_heavy(drop, old @drops, old @trails) }
 
+  // Only the mergers change who owns a drop, or any of its water.
+  claim owners_follow(old self, result.mergers, self, result.arrivals)
+  claim has_no_new_color(old @drops, @drops + result.arrivals)
+
   var report = Report {}
   runners = set_off(edit @drops, edit @trails)
   for index, runner in runners {
@@ -87,6 +108,15 @@ pub fn Pane.tick(edit self) -> Report {
     invariant are_apart(@drops) and have_own_ids(@drops)
     invariant every later in runners[index..] {
       every drop in @drops { drop.id != later.id }
+    }
+
+    invariant report.mergers.all(is_fair)
+    invariant has_no_new_color(old @drops, @drops) and has_no_new_color(old @drops, report.arrivals)
+    invariant every stake: Stake {
+      still_to_come = in_drops(stake, runners[index..])
+      placed =
+        in_drops(stake, @drops) + in_trails(stake, @trails) + in_drops(stake, report.arrivals)
+      placed + still_to_come == on_glass(stake, old self) + won_in(stake, report.mergers)
     }
 
     if runner.at.y >= glass.height {
@@ -112,11 +142,20 @@ fn set_off(edit drops: List<Drop>, edit trails: Trails) -> List<Drop> {
     == water_in(old drops) + old trails.water()
   claim every drop in drops { has_stayed(drop, old drops) }
   claim every drop in result { was_heavy(drop, old drops, old trails) }
+  claim has_no_new_color(old drops, drops) and has_no_new_color(old drops, result)
+  claim every stake: Stake {
+    in_drops(stake, result) + in_drops(stake, drops) + in_trails(stake, trails)
+      == in_drops(stake, old drops) + in_trails(stake, old trails)
+  }
 
   var runners = List<Drop>()
   for index in reverse 0..drops.size {
     invariant index <= drops.size and drops[..index] == (old drops)[..index]
     invariant water_in(runners) + water_in(drops) == water_in(old drops)
+    invariant every stake: Stake {
+      in_drops(stake, runners) + in_drops(stake, drops) == in_drops(stake, old drops)
+    }
+
     invariant have_own_ids(runners) and have_own_ids(drops)
     invariant every runner in runners {
       every drop in drops { drop.id != runner.id }
@@ -132,7 +171,14 @@ fn set_off(edit drops: List<Drop>, edit trails: Trails) -> List<Drop> {
   spec slid = runners
   for edit runner in runners {
     invariant runners.size == slid.size
-    invariant every i in 0..slid.size { runners[i].id == slid[i].id }
+    invariant every i in 0..slid.size {
+      runners[i].id == slid[i].id and runners[i].owner == slid[i].owner
+    }
+
+    invariant every stake: Stake {
+      in_drops(stake, runners) + in_trails(stake, trails)
+        == in_drops(stake, slid) + in_trails(stake, old trails)
+    }
 
     shed(edit runner, edit trails)
   }
@@ -146,7 +192,13 @@ fn settle(newcomer: Drop, edit drops: List<Drop>) -> Landing {
   proved require are_apart(drops) and have_own_ids(drops)
   proved require every other in drops { other.id != newcomer.id }
   claim are_apart(drops) and have_own_ids(drops)
-  claim went_nearest_first(newcomer, old drops, result)
+  claim went_nearest_first(newcomer, old drops, result) and drops.has(result.drop)
+  claim result.mergers.all(is_fair) and has_no_new_color(old drops + [newcomer], drops)
+  claim every stake: Stake {
+    in_drops(stake, drops)
+      == in_drops(stake, old drops) + in_drop(stake, newcomer) + won_in(stake, result.mergers)
+  }
+
   claim water_in(drops) == water_in(old drops) + newcomer.water
   claim every other in drops {
     has_stayed(other, [newcomer]) or has_stayed(other, old drops)
@@ -162,6 +214,11 @@ fn settle(newcomer: Drop, edit drops: List<Drop>) -> Landing {
     }
 
     invariant went_nearest_first(newcomer, old drops, Landing { drop, mergers })
+    invariant mergers.all(is_fair) and has_no_new_color(old drops + [newcomer], [drop])
+    invariant every stake: Stake {
+      in_drops(stake, drops) + in_drop(stake, drop)
+        == in_drops(stake, old drops) + in_drop(stake, newcomer) + won_in(stake, mergers)
+    }
 
     resident = drops.swap_remove(index)
     merged = merge(drop, resident)

@@ -26,6 +26,10 @@ pub fn Trails.new() -> Trails {
 
 pub fn Trails.water(self) -> Int { @lines.sum(marks => marks.size) }
 
+pub spec fn Trails.tinted(self, player: Player) -> Int {
+  @lines.sum(marks => marks.count(mark => mark.tint == player))
+}
+
 // The next line that a drop at this height will cross. The last one is the edge of the sill.
 pub fn line_below(y: Int) -> Int { (y / line_gap).clamp(0, line_count - 1) }
 
@@ -50,6 +54,9 @@ pub fn Trails.pull(self, at: Spot) -> Int? {
 // Wets the line below this spot with one unit.
 pub fn Trails.wet(edit self, at: Spot, tint: Player?) {
   claim @water() == old @water() + 1
+  claim every player: Player {
+    @tinted(player) == old @tinted(player) + if tint == player { 1 } else { 0 }
+  }
 
   @lines[line_below(at.y)].push(Mark { x: at.x, tint })
 }
