@@ -2,6 +2,10 @@
 import random { Rng }
 import ./drop { Player }
 import ./glass { Spot, pixel }
+import ./laws {
+  Stake, has_no_new_color, in_drop, in_drops, is_fair, is_outmatched, on_glass, owners_follow,
+  went_nearest_first, won_in,
+}
 import ./motion { margin }
 import ./pane { Landing, Pane, Report, water_in }
 import ./scoring { Scorecard, points_for }
@@ -50,6 +54,9 @@ pub type Derby {
   claim @scorecard.water() <= @pane.drained
 
 pub fn Derby.new(seed: Int) -> Derby {
+  claim every drop in result.pane.drops { drop.owner is none }
+  claim result.scorecard.deliveries.is_empty()
+
   var rng = random.new(seed)
   pane = weather.weathered_pane(edit rng)
   sill = Sill.shuffled(edit rng)
@@ -99,6 +106,24 @@ pub fn Derby.flick(edit self, player: Player, flick: Flick) -> Landing? {
       and @pane.landed == old @pane.landed + flick.size
   }
 
+  // The drop lands where it was aimed, in that player's color, and only its mergers change an
+  // owner.
+  claim if result is some(landing) {
+    flicked = old @pane.newcomer(flick.at, flick.size, player)
+    went_nearest_first(flicked, old @pane.drops, landing)
+      and landing.mergers.all(is_fair)
+      and @pane.drops.has(landing.drop)
+      and every stake: Stake {
+        on_glass(stake, @pane)
+          == on_glass(stake, old @pane) + in_drop(stake, flicked) + won_in(stake, landing.mergers)
+      }
+  }
+
+  // A flick ends up its player's, unless it met a rival's drop that was at least as large.
+  claim if result is some(landing) and landing.drop.owner != player {
+    any merger in landing.mergers { is_outmatched(player, merger) }
+  }
+
   claim @dropper(player.rival()) == old @dropper(player.rival())
   claim @scorecard == old @scorecard
 
@@ -119,6 +144,19 @@ pub fn Derby.tick(edit self) -> Report {
   claim every player: Player {
     @scorecard.total(player)
       == old @scorecard.total(player) + points_for(player, result.arrivals, @sill)
+  }
+
+  // The weather is clear, and only fair mergers change who owns a drop or any of its water.
+  claim owners_follow(old @pane, result.mergers, @pane, result.arrivals)
+
+  // A player with no drop on the glass never gets one.
+  claim has_no_new_color(old @pane.drops, @pane.drops + result.arrivals)
+
+  // A player loses water only by meeting a rival's drop that's at least as large.
+  claim every player: Player {
+    water = Stake.water_of(player)
+    on_glass(water, @pane) + in_drops(water, result.arrivals) >= on_glass(water, old @pane)
+      or any merger in result.mergers { is_outmatched(player, merger) }
   }
 
   if @phase != :racing { return Report {} }

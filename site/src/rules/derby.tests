@@ -27,6 +27,13 @@ test "a flick is refused out of turn, out of range or at a wrong size" {
   expect derby.flick(:amber, flick_at(200, 210, 5)) is not none
 }
 
+test "a flick of any size has its player's color" {
+  size = each(5..=40)
+  var derby = Derby(1)
+  expect derby.flick(:amber, flick_at(200, 100, size))?.drop.owner == some(Player.amber)
+  expect derby.flick(:teal, flick_at(500, 100, size))?.drop.owner == some(Player.teal)
+}
+
 test "the second flick has to leave the first 60 pixels of room" {
   var derby = Derby(1)
   _ = derby.flick(:amber, flick_at(330, 60, 20))

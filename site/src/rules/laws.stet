@@ -96,3 +96,10 @@ pub spec fn has_no_new_color(before: [Drop], after: [Drop]) -> Bool {
     drop.owner is none or any earlier in before { earlier.owner == drop.owner }
   }
 }
+
+// Whether a drop of this player's met a rival's that was at least as large.
+pub spec fn is_outmatched(player: Player, merger: Merger) -> Bool {
+  (a, b) = (merger.newcomer, merger.resident)
+  (a.owner == player and b.owner == player.rival() and a.water <= b.water)
+    or (b.owner == player and a.owner == player.rival() and b.water <= a.water)
+}

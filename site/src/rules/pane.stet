@@ -44,7 +44,7 @@ spec fn was_heavy(drop: Drop, earlier: [Drop], trails: Trails) -> Bool {
 }
 
 pub fn Pane.new() -> Pane {
-  claim result.landed == 0
+  claim result.landed == 0 and result.drops.is_empty()
 
   Pane { drops: [], trails: Trails(), drained: 0, landed: 0, next_id: 0 }
 }

@@ -2,6 +2,7 @@
 import random { Rng }
 import ./drop { Water }
 import ./glass { Spot, pixel }
+import ./laws { has_no_new_color, owners_follow }
 import ./motion { dry_grip, is_heavy, margin }
 import ./pane { Merger, Pane }
 
@@ -19,6 +20,8 @@ const first_trails = 2
 
 // A window that has been out in the rain for a while, with beads all over it and a trail or two.
 pub fn weathered_pane(edit rng: Rng) -> Pane {
+  claim every drop in result.drops { drop.owner is none }
+
   var pane = Pane()
   for _ in 0..first_beads { _ = drop_rain(edit pane, edit rng) }
   for _ in 0..first_trails {
@@ -33,6 +36,9 @@ pub fn weathered_pane(edit rng: Rng) -> Pane {
 pub fn rain(edit pane: Pane, tick: Int, edit rng: Rng) -> List<Merger> {
   claim pane.drained == old pane.drained
 
+  // The rain is clear, so a player gains it only by swallowing it.
+  claim owners_follow(old pane, result, pane, []) and has_no_new_color(old pane.drops, pane.drops)
+
   if tick >= shower_ticks or tick % ticks_per_raindrop != 0 { return [] }
   drop_rain(edit pane, edit rng)
 }
@@ -41,10 +47,16 @@ pub fn rain(edit pane: Pane, tick: Int, edit rng: Rng) -> List<Merger> {
 pub fn mist(edit pane: Pane, tick: Int) -> List<Merger> {
   claim pane.drained == old pane.drained
 
+  // The mist is clear too, even though it only gathers on colored drops.
+  claim owners_follow(old pane, result, pane, []) and has_no_new_color(old pane.drops, pane.drops)
+
   if tick >= shower_ticks or tick % ticks_per_misting != ticks_per_misting - 1 { return [] }
   clinging = pane.drops.filter(drop => drop.owner is not none and not is_heavy(drop, pane.trails))
   var mergers = List<Merger>()
   for drop in clinging.sorted_by(drop => drop.id) {
+    invariant owners_follow(old pane, mergers, pane, [])
+    invariant has_no_new_color(old pane.drops, pane.drops)
+
     mergers.append(pane.land(drop.at, 1, none).mergers)
   }
 

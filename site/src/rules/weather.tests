@@ -6,6 +6,7 @@ test "a weathered window is at rest, and all its water is clear" {
   pane = weathered_pane(edit rng)
   expect pane.is_still() and pane.drops.size > 300 and pane.trails.water() > 0
   expect pane.drops.all(drop => drop.owner is none)
+  expect pane.trails.lines.all(marks => marks.all(mark => mark.tint is none))
 }
 
 test "a shower's mist adds 15 units to a colored drop, and stops once it's heavy enough to run" {
@@ -36,4 +37,17 @@ test "the mist feeds the older of two drops first, whatever happens elsewhere" {
   for _ in 0..specks { _ = pane.land(spot(600, 50), 1, none) }
   _ = mist(edit pane, 19)
   expect pane.drops.filter_map(drop => drop.owner) == [older]
+}
+
+test "the mist leaves each drop its color, and the rain colors nothing" {
+  var pane = Pane(), rng = random.new(1)
+  _ = pane.land(spot(100, 50), 1, :amber)
+  _ = pane.land(spot(200, 50), 1, :teal)
+  for tick in 0..shower_ticks {
+    _ = mist(edit pane, tick)
+    _ = rain(edit pane, tick, edit rng)
+  }
+
+  colored = pane.drops.sorted_by(drop => drop.at.x).filter_map(drop => drop.owner)
+  expect colored == [Player.amber, Player.teal]
 }
