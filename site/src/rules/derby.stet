@@ -3,14 +3,14 @@ import random { Rng }
 import ./drop { Player }
 import ./glass { Spot, pixel }
 import ./laws {
-  Stake, has_no_new_color, in_drop, in_drops, is_fair, is_outmatched, on_glass, owners_follow,
-  went_nearest_first, won_in,
+  Stake, has_no_new_color, in_drop, in_drops, is_fair, is_left_alone, is_outmatched, weight_decides,
+  on_glass, owners_follow, went_nearest_first, won_in,
 }
-import ./motion { margin }
+import ./motion { grip, margin }
 import ./pane { Landing, Pane, Report, water_in }
 import ./scoring { Scorecard, points_for }
 import ./sill { Sill }
-import ./weather
+import ./weather { is_rainfall, mistfall }
 
 pub const heat_count = 6
 
@@ -126,6 +126,7 @@ pub fn Derby.flick(edit self, player: Player, flick: Flick) -> Landing? {
 
   claim @dropper(player.rival()) == old @dropper(player.rival())
   claim @scorecard == old @scorecard
+  claim @pane.is_unmoved_since(old @pane) and @pane.drained == old @pane.drained
 
   if @phase != :aiming(player) or @is_crowded(flick.at) or not is_in_range(flick.at) { return none }
   if flick.size < smallest_flick or flick.size > @largest_flick_for(player) { return none }
@@ -135,6 +136,17 @@ pub fn Derby.flick(edit self, player: Player, flick: Flick) -> Landing? {
   @opening = if is_first { landing.drop.at } else { none }
   @phase = if is_first { :aiming(player.rival()) } else { :racing }
   landing
+}
+
+// The pane as it will be once the next tick's weather has landed, before anything runs. This is
+// only for the claims of `tick`, since a drop's weight includes what has just fallen on it.
+fn Derby.after_weather(self) -> Pane {
+  claim result.is_unmoved_since(@pane)
+
+  var pane = copy @pane, rng = copy @rng
+  _ = weather.rain(edit pane, @ticks, edit rng)
+  _ = weather.mist(edit pane, @ticks)
+  pane
 }
 
 // Runs the race for one tick. It's over when the shower has passed and every drop is at rest.
@@ -157,6 +169,23 @@ pub fn Derby.tick(edit self) -> Report {
     water = Stake.water_of(player)
     on_glass(water, @pane) + in_drops(water, result.arrivals) >= on_glass(water, old @pane)
       or any merger in result.mergers { is_outmatched(player, merger) }
+  }
+
+  // Outside a race, nothing happens at all.
+  spec is_racing = old @phase == :racing
+  claim if not is_racing { identical(self, old self) and result == Report {} }
+
+  // The only new water is the shower's.
+  claim if is_racing {
+    is_rainfall(@pane.landed - old @pane.landed - mistfall(old @pane, old @ticks), old @ticks)
+  }
+
+  // A drop moves exactly when its weight overcomes its grip.
+  claim if is_racing { weight_decides(old @after_weather(), @pane, result.arrivals) }
+
+  // A drop that the glass can hold stays just as it is, until something runs into it.
+  claim every drop in old @pane.drops {
+    drop.water > grip(drop.at, old @pane.trails) or is_left_alone(drop, result.mergers, @pane.drops)
   }
 
   if @phase != :racing { return Report {} }

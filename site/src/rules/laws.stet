@@ -2,6 +2,7 @@
 // apart from the code that it judges, with numbers of its own, so that one slip can't change both.
 import ./drop { Drop, Player, are_touching, is_fair_owner }
 import ./glass { gap_squared }
+import ./motion { grip }
 import ./pane { Landing, Merger, Pane }
 import ./trails { Trails }
 
@@ -102,4 +103,45 @@ pub spec fn is_outmatched(player: Player, merger: Merger) -> Bool {
   (a, b) = (merger.newcomer, merger.resident)
   (a.owner == player and b.owner == player.rival() and a.water <= b.water)
     or (b.owner == player and a.owner == player.rival() and b.water <= a.water)
+}
+
+// Whether `drop` is one of those earlier drops, and is still in the same place.
+pub spec fn has_stayed(drop: Drop, earlier: [Drop]) -> Bool {
+  any before in earlier { before.id == drop.id and before.at == drop.at }
+}
+
+// Whether `drop` is an earlier one that the glass could hold, and is still in the same place.
+pub spec fn has_clung(drop: Drop, earlier: [Drop], trails: Trails) -> Bool {
+  any before in earlier {
+    before.id == drop.id and before.water <= grip(before.at, trails) and drop.at == before.at
+  }
+}
+
+// Whether `drop` is an earlier one that weighed more than the glass could hold, and is now lower.
+pub spec fn has_run(drop: Drop, earlier: [Drop], trails: Trails) -> Bool {
+  any before in earlier {
+    before.id == drop.id and before.water > grip(before.at, trails) and drop.at.y > before.at.y
+  }
+}
+
+// The rule of movement. The heavy drops all ran down and the rest all stayed, and the arrivals are
+// just those that ran as far as the sill.
+pub spec fn weight_decides(before: Pane, after: Pane, arrivals: [Drop]) -> Bool {
+  after.drops.all(drop => {
+    has_clung(drop, before.drops, before.trails)
+      or (has_run(drop, before.drops, before.trails) and drop.at.y < glass.height)
+  })
+    and every drop in arrivals {
+      has_run(drop, before.drops, before.trails) and drop.at.y >= glass.height
+    }
+}
+
+// Whether `drop` still has its place, its water and its owner, unless something ran into it.
+pub spec fn is_left_alone(drop: Drop, mergers: [Merger], after: [Drop]) -> Bool {
+  mergers.any(merger => merger.resident.id == drop.id) or any later in after {
+    later.id == drop.id
+      and later.at == drop.at
+      and later.water == drop.water
+      and later.owner == drop.owner
+  }
 }

@@ -21,6 +21,11 @@ const steepest_lean = 100
 pub const margin = 12 * pixel
 
 pub fn grip(at: Spot, trails: Trails) -> Int {
+  // The glass is wet within 7 pixels of a mark on the next line down. Lines are 15.5 pixels apart.
+  spec line = min(max(at.y / 1550, 0), 39)
+  spec is_wet = any mark in trails.lines[line] { -700 <= mark.x - at.x <= 700 }
+  claim result == if is_wet { 20 } else { 30 }
+
   if trails.is_wet(at) { wet_grip } else { dry_grip }
 }
 

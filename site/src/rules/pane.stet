@@ -2,8 +2,9 @@
 import ./drop { Drop, Player, Water, are_touching, merge }
 import ./glass { Spot }
 import ./laws {
-  Stake, are_apart, has_no_new_color, have_own_ids, in_drop, in_drops, in_trails, is_fair, on_glass,
-  owners_follow, prefers, went_nearest_first, won_in,
+  Stake, are_apart, has_clung, has_no_new_color, has_run, has_stayed, is_left_alone, weight_decides,
+  have_own_ids, in_drop, in_drops, in_trails, is_fair, on_glass, owners_follow, prefers,
+  went_nearest_first, won_in,
 }
 import ./motion { grip, is_heavy, shed, slide }
 import ./trails { Trails }
@@ -31,15 +32,10 @@ pub type Pane {
 
 pub spec fn water_in(drops: [Drop]) -> Int { drops.sum(drop => drop.water) }
 
-// Whether `drop` is one of those earlier drops, and is still in the same place.
-spec fn has_stayed(drop: Drop, earlier: [Drop]) -> Bool {
-  any before in earlier { before.id == drop.id and before.at == drop.at }
-}
-
-// Whether `drop` is one of those earlier drops, and weighed more than the glass could hold.
-spec fn was_heavy(drop: Drop, earlier: [Drop], trails: Trails) -> Bool {
-  any before in earlier {
-    before.id == drop.id and before.water > grip(before.at, trails)
+// Whether water has only been added since then. No drop has moved, though some may have merged.
+pub spec fn Pane.is_unmoved_since(self, earlier: Pane) -> Bool {
+  @next_id >= earlier.next_id and @trails == earlier.trails and every drop in @drops {
+    drop.id >= earlier.next_id or has_stayed(drop, earlier.drops)
   }
 }
 
@@ -65,7 +61,8 @@ pub spec fn Pane.newcomer(self, at: Spot, water: Water, owner: Player?) -> Drop 
 pub fn Pane.land(edit self, at: Spot, water: Water, owner: Player?) -> Landing {
   claim @landed == old @landed + water and @drained == old @drained
   claim every drop in @drops { drop.id == old @next_id or has_stayed(drop, old @drops) }
-  claim @trails == old @trails and @drops.has(result.drop)
+  claim @is_unmoved_since(old self) and @drops.has(result.drop)
+  claim every drop in old @drops { is_left_alone(drop, result.mergers, @drops) }
 
   // The new drop is `owner`'s, and only its mergers change who owns what.
   spec newcomer = old @newcomer(at, water, owner)
@@ -91,11 +88,10 @@ pub fn Pane.tick(edit self) -> Report {
   claim @drained == old @drained + water_in(result.arrivals)
 
   // A drop moves only when its weight overcomes its grip.
-  claim every drop in @drops {
-    has_stayed(drop, old @drops) or was_heavy(drop, old @drops, old @trails)
+  claim weight_decides(old self, self, result.arrivals)
+  claim every drop in old @drops {
+    drop.water > grip(drop.at, old @trails) or is_left_alone(drop, result.mergers, @drops)
   }
-
-  claim every drop in result.arrivals { was_heavy(drop, old @drops, old @trails) }
 
   // Only the mergers change who owns a drop, or any of its water.
   claim owners_follow(old self, result.mergers, self, result.arrivals)
@@ -108,6 +104,10 @@ pub fn Pane.tick(edit self) -> Report {
     invariant are_apart(@drops) and have_own_ids(@drops)
     invariant every later in runners[index..] {
       every drop in @drops { drop.id != later.id }
+    }
+
+    invariant every drop in old @drops {
+      drop.water > grip(drop.at, old @trails) or is_left_alone(drop, report.mergers, @drops)
     }
 
     invariant report.mergers.all(is_fair)
@@ -140,8 +140,12 @@ fn set_off(edit drops: List<Drop>, edit trails: Trails) -> List<Drop> {
 
   claim water_in(result) + water_in(drops) + trails.water()
     == water_in(old drops) + old trails.water()
-  claim every drop in drops { has_stayed(drop, old drops) }
-  claim every drop in result { was_heavy(drop, old drops, old trails) }
+  claim every drop in drops { has_clung(drop, old drops, old trails) }
+  claim every drop in result { has_run(drop, old drops, old trails) }
+  claim every drop in old drops {
+    drop.water > grip(drop.at, old trails) or is_left_alone(drop, [], drops)
+  }
+
   claim has_no_new_color(old drops, drops) and has_no_new_color(old drops, result)
   claim every stake: Stake {
     in_drops(stake, result) + in_drops(stake, drops) + in_trails(stake, trails)
@@ -172,7 +176,9 @@ fn set_off(edit drops: List<Drop>, edit trails: Trails) -> List<Drop> {
   for edit runner in runners {
     invariant runners.size == slid.size
     invariant every i in 0..slid.size {
-      runners[i].id == slid[i].id and runners[i].owner == slid[i].owner
+      runners[i].id == slid[i].id
+        and runners[i].at == slid[i].at
+        and runners[i].owner == slid[i].owner
     }
 
     invariant every stake: Stake {
@@ -203,6 +209,8 @@ fn settle(newcomer: Drop, edit drops: List<Drop>) -> Landing {
   claim every other in drops {
     has_stayed(other, [newcomer]) or has_stayed(other, old drops)
   }
+
+  claim every other in old drops { is_left_alone(other, result.mergers, drops) }
 
   var drop = newcomer, mergers = List<Merger>()
   while nearest_touching(drop, drops) is some(index) {

@@ -2,8 +2,8 @@
 import random { Rng }
 import ./drop { Water }
 import ./glass { Spot, pixel }
-import ./laws { has_no_new_color, owners_follow }
-import ./motion { dry_grip, is_heavy, margin }
+import ./laws { has_no_new_color, is_left_alone, owners_follow }
+import ./motion { dry_grip, grip, is_heavy, margin }
 import ./pane { Merger, Pane }
 
 // Each race begins with a shower of this many ticks.
@@ -32,12 +32,28 @@ pub fn weathered_pane(edit rng: Rng) -> Pane {
   pane
 }
 
+// A shower is 300 ticks long, and a raindrop of 1 to 20 units falls on every fifth.
+pub spec fn is_rainfall(units: Int, tick: Int) -> Bool {
+  if tick < 300 and tick % 5 == 0 { 1 <= units <= 20 } else { units == 0 }
+}
+
+// On every twentieth tick of a shower, there's a unit of mist for each colored drop that's
+// clinging.
+pub spec fn mistfall(pane: Pane, tick: Int) -> Int {
+  if tick >= 300 or tick % 20 != 19 { return 0 }
+  pane.drops.count(drop => drop.owner is not none and drop.water <= grip(drop.at, pane.trails))
+}
+
 // The rain that falls on one tick of a race.
 pub fn rain(edit pane: Pane, tick: Int, edit rng: Rng) -> List<Merger> {
-  claim pane.drained == old pane.drained
+  claim is_rainfall(pane.landed - old pane.landed, tick)
+  claim pane.drained == old pane.drained and pane.is_unmoved_since(old pane)
+  claim every drop in old pane.drops { is_left_alone(drop, result, pane.drops) }
 
   // The rain is clear, so a player gains it only by swallowing it.
   claim owners_follow(old pane, result, pane, []) and has_no_new_color(old pane.drops, pane.drops)
+
+  claim if pane.landed == old pane.landed { identical(pane, old pane) }
 
   if tick >= shower_ticks or tick % ticks_per_raindrop != 0 { return [] }
   drop_rain(edit pane, edit rng)
@@ -45,15 +61,20 @@ pub fn rain(edit pane: Pane, tick: Int, edit rng: Rng) -> List<Merger> {
 
 // During a shower, mist gathers on each colored drop that's clinging, a unit at a time.
 pub fn mist(edit pane: Pane, tick: Int) -> List<Merger> {
-  claim pane.drained == old pane.drained
+  claim pane.landed == old pane.landed + mistfall(old pane, tick)
+  claim pane.drained == old pane.drained and pane.is_unmoved_since(old pane)
+  claim every drop in old pane.drops { is_left_alone(drop, result, pane.drops) }
 
   // The mist is clear too, even though it only gathers on colored drops.
   claim owners_follow(old pane, result, pane, []) and has_no_new_color(old pane.drops, pane.drops)
 
   if tick >= shower_ticks or tick % ticks_per_misting != ticks_per_misting - 1 { return [] }
   clinging = pane.drops.filter(drop => drop.owner is not none and not is_heavy(drop, pane.trails))
+  prove clinging.size == mistfall(pane, tick)
   var mergers = List<Merger>()
-  for drop in clinging.sorted_by(drop => drop.id) {
+  for index, drop in clinging.sorted_by(drop => drop.id) {
+    invariant pane.landed == old pane.landed + index and pane.is_unmoved_since(old pane)
+    invariant every other in old pane.drops { is_left_alone(other, mergers, pane.drops) }
     invariant owners_follow(old pane, mergers, pane, [])
     invariant has_no_new_color(old pane.drops, pane.drops)
 
