@@ -9,6 +9,7 @@ import ./glass { Spot, pixel }
 // Thinks of a flick that's allowed.
 pub fn idea(derby: Derby, player: Player, edit rng: Rng) -> Flick {
   claim is_in_range(result.at) and not derby.is_crowded(result.at)
+  claim if derby.phase == :aiming(player) { 5 <= result.size <= min(derby.dropper(player), 40) }
 
   // The larger of two rolls favors drops that will run.
   choices = derby.largest_flick_for(player) - smallest_flick + 1

@@ -1,7 +1,7 @@
 // A whole derby: six heats, in each of which both players flick a drop and then watch them race.
 import random { Rng }
 import ./drop { Player }
-import ./glass { Spot, pixel }
+import ./glass { Spot, gap_squared, pixel }
 import ./laws {
   Stake, has_no_new_color, in_drop, in_drops, is_fair, is_left_alone, is_outmatched, weight_decides,
   on_glass, owners_follow, went_nearest_first, won_in,
@@ -52,10 +52,22 @@ pub type Derby {
   claim @droppers[0] >= 0 and @droppers[1] >= 0
   // Nobody is credited with water that never reached the sill.
   claim @scorecard.water() <= @pane.drained
+  // Whoever has still to flick in this heat can afford the smallest flick, so nobody is stuck.
+  claim if @phase is :aiming(player) {
+    @droppers[Int(player)] >= 5 and @droppers[Int(leader_of(@heat).rival())] >= 5
+  }
+  // Only the second flick of a heat has a drop to keep clear of.
+  claim (@opening is not none) == (@phase == :aiming(leader_of(@heat).rival()))
+  // Every race gets its whole shower, and a derby lasts all six heats.
+  claim if @phase is :aiming(_) { @ticks == 0 }
+  claim if @phase is :resting | :finished { @ticks >= 300 }
+  claim if @phase == :finished { @heat == 6 }
 
 pub fn Derby.new(seed: Int) -> Derby {
   claim every drop in result.pane.drops { drop.owner is none }
   claim result.scorecard.deliveries.is_empty()
+  claim result.heat == 1 and result.phase == :aiming(:amber)
+  claim every player: Player { result.dropper(player) == 40 }
 
   var rng = random.new(seed)
   pane = weather.weathered_pane(edit rng)
@@ -75,6 +87,8 @@ pub fn Derby.new(seed: Int) -> Derby {
 
 // The second to flick can answer the first, so the players take turns to lead off.
 pub fn leader_of(heat: Int) -> Player {
+  claim if 1 <= heat <= 6 { (result == :amber) == (heat is 1 | 3 | 5) }
+
   if heat % 2 == 1 { :amber } else { :teal }
 }
 
@@ -86,10 +100,14 @@ pub fn Derby.dropper(self, player: Player) -> Int { @droppers[Int(player)] }
 pub fn Derby.largest_flick_for(self, player: Player) -> Int { min(@dropper(player), largest_flick) }
 
 pub fn is_in_range(at: Spot) -> Bool {
+  claim result == (12 * pixel <= at.x <= 708 * pixel and 12 * pixel <= at.y <= 210 * pixel)
+
   margin <= at.x <= glass.width - margin and margin <= at.y <= starting_line
 }
 
 pub fn Derby.is_crowded(self, at: Spot) -> Bool {
+  claim result == (@opening is some(first) and gap_squared(first, at) < 60 * pixel * 60 * pixel)
+
   @opening is some(first) and first.distance_squared(at) < elbow_room * elbow_room
 }
 
@@ -127,6 +145,17 @@ pub fn Derby.flick(edit self, player: Player, flick: Flick) -> Landing? {
   claim @dropper(player.rival()) == old @dropper(player.rival())
   claim @scorecard == old @scorecard
   claim @pane.is_unmoved_since(old @pane) and @pane.drained == old @pane.drained
+
+  // The leader's flick hands the turn over, and the answer to it starts the race.
+  claim if result is some(landing) {
+    if player == leader_of(@heat) {
+      @phase == :aiming(player.rival()) and @opening == landing.drop.at
+    } else {
+      @phase == :racing
+    }
+  }
+
+  claim @heat == old @heat and @sill == old @sill and identical(@rng, old @rng)
 
   if @phase != :aiming(player) or @is_crowded(flick.at) or not is_in_range(flick.at) { return none }
   if flick.size < smallest_flick or flick.size > @largest_flick_for(player) { return none }
@@ -188,6 +217,18 @@ pub fn Derby.tick(edit self) -> Report {
     drop.water > grip(drop.at, old @pane.trails) or is_left_alone(drop, result.mergers, @pane.drops)
   }
 
+  // The first colored drops of a heat to reach the sill have won its race.
+  claim every player: Player {
+    @scorecard.was_first(player, @heat) == old @scorecard.wins_race(player, @heat, result.arrivals)
+  }
+
+  claim if is_racing {
+    @ticks == old @ticks + 1
+      and @phase == if @ticks >= 300 and @pane.is_still() { Phase.resting } else { Phase.racing }
+  }
+
+  claim @heat == old @heat and @sill == old @sill and @droppers == old @droppers
+
   if @phase != :racing { return Report {} }
   var mergers = weather.rain(edit @pane, @ticks, edit @rng)
   mergers.append(weather.mist(edit @pane, @ticks))
@@ -201,6 +242,16 @@ pub fn Derby.tick(edit self) -> Report {
 // Goes on from a heat that's over, to the next one or to the end.
 pub fn Derby.move_on(edit self) {
   claim @scorecard == old @scorecard and identical(@pane, old @pane)
+  claim if old @phase != :resting {
+    identical(self, old self)
+  } else if old @heat == 6 {
+    @phase == :finished and @droppers == old @droppers
+  } else {
+    @heat == old @heat + 1 and @phase == :aiming(leader_of(@heat)) and every player: Player {
+      prize = if @scorecard.was_first(player, old @heat) { 10 } else { 0 }
+      @dropper(player) == old @dropper(player) + 20 + prize
+    }
+  }
 
   if @phase != :resting { return }
   if @heat == heat_count {

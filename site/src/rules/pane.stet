@@ -47,6 +47,8 @@ pub fn Pane.new() -> Pane {
 
 // A drop that has just stalled takes one more tick to lose its speed.
 pub fn Pane.is_still(self) -> Bool {
+  claim result == every drop in @drops { drop.speed == 0 and drop.water <= grip(drop.at, @trails) }
+
   @drops.all(drop => drop.speed == 0 and not is_heavy(drop, @trails))
 }
 

@@ -38,7 +38,17 @@ pub fn Scorecard.heat_score(self, player: Player, heat: Int) -> Int {
 }
 
 pub fn Scorecard.was_first(self, player: Player, heat: Int) -> Bool {
+  claim result
+    == any one in @deliveries { one.player == player and one.heat == heat and one.is_first }
+
   @in_heat(player, heat).any(delivery => delivery.is_first)
+}
+
+// Whether a player is first home once these drops have arrived. Either they already were, or one of
+// the drops is theirs and no colored drop has come home in this heat.
+pub spec fn Scorecard.wins_race(self, player: Player, heat: Int, arrivals: [Drop]) -> Bool {
+  is_open = every one in @deliveries { one.heat != heat }
+  @was_first(player, heat) or (is_open and any drop in arrivals { drop.owner == player })
 }
 
 // Whoever has more points, or none if they're level.
@@ -56,6 +66,9 @@ pub fn Scorecard.record(edit self, arrivals: [Drop], heat: Int, sill: Sill) {
   claim @total(:amber) == old @total(:amber) + points_for(:amber, arrivals, sill)
   claim @total(:teal) == old @total(:teal) + points_for(:teal, arrivals, sill)
   claim @water() <= old @water() + water_in(arrivals)
+  claim every player: Player {
+    @was_first(player, heat) == old @wins_race(player, heat, arrivals)
+  }
 
   is_first = not @deliveries.any(delivery => delivery.heat == heat)
   for index, drop in arrivals {
