@@ -65,6 +65,12 @@ pub fn merge(newcomer: Drop, resident: Drop) -> Drop {
     result.id == resident.id and result.at == resident.at
   }
 
+  // The larger drop never veers away from the one that it swallows.
+  spec eater = if newcomer.water > resident.water { newcomer } else { resident }
+  spec bead = if newcomer.water > resident.water { resident } else { newcomer }
+  claim if bead.at.x >= eater.at.x { result.lean >= eater.lean }
+  claim if bead.at.x <= eater.at.x { result.lean <= eater.lean }
+
   (larger, smaller) = if newcomer.water > resident.water {
     (newcomer, resident)
   } else {

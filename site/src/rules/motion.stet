@@ -52,6 +52,10 @@ pub fn slide(edit drop: Drop, trails: Trails) {
     drop.at == old drop.at and drop.speed == 0
   }
 
+  // It goes the way that it leans, as far as the frame allows.
+  claim if drop.lean >= 0 { drop.at.x >= min(old drop.at.x, 708 * pixel) }
+  claim if drop.lean <= 0 { drop.at.x <= max(old drop.at.x, 12 * pixel) }
+
   if not is_heavy(drop, trails) {
     drop.speed = 0
     drop.lean = 0
@@ -74,6 +78,10 @@ fn top_speed(drop: Drop, trails: Trails) -> Int {
 
 // The lean that a drop is turning toward. It makes for a trail if there's one near.
 fn heading(at: Spot, trails: Trails) -> Int {
+  claim if trails.pull(at) is some(toward) {
+    if toward >= 0 { result >= 0 } else { result <= 0 }
+  }
+
   offset = trails.pull(at) else return grain(at)
   (offset * 100 / turning_length).clamp(-steepest_lean, steepest_lean)
 }
@@ -92,6 +100,16 @@ pub fn shed(edit drop: Drop, edit trails: Trails) {
   claim every stake: Stake {
     in_drop(stake, drop) + in_trails(stake, trails)
       == in_drop(stake, old drop) + in_trails(stake, old trails)
+  }
+
+  // It sheds just then, and never its last unit. The mark is in its own color.
+  spec start = Spot { x: old drop.at.x, y: old drop.at.y - old drop.speed }
+  spec line = line_below(start.y)
+  spec has_passed = old drop.speed != 0 and old drop.at.y >= (line + 1) * 1550
+  claim if old drop.water > 1 and has_passed and not (old trails).is_wet(start) {
+    drop.water == old drop.water - 1 and trails.has_gained(old trails, start, drop.owner)
+  } else {
+    identical(drop, old drop) and identical(trails, old trails)
   }
 
   if drop.speed == 0 or drop.water == 1 { return }

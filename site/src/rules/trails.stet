@@ -48,12 +48,33 @@ pub fn Trails.is_wet(self, at: Spot) -> Bool {
 
 // How far to the right the trail that draws a drop at this spot is.
 pub fn Trails.pull(self, at: Spot) -> Int? {
+  // It's the nearest mark on the line ahead, if that's within 26 pixels.
+  spec ahead = @lines[line_below(at.y)]
+  claim if result is some(offset) {
+    offset.abs() <= 26 * pixel
+      and ahead.any(mark => mark.x == at.x + offset)
+      and every mark in ahead { (mark.x - at.x).abs() >= offset.abs() }
+  } else {
+    every mark in ahead { (mark.x - at.x).abs() > 26 * pixel }
+  }
+
   @nearest(line_below(at.y), at.x, pull_reach).map(x => x - at.x)
+}
+
+// Whether the only change since then is one more mark, on the line below this spot.
+pub spec fn Trails.has_gained(self, earlier: Trails, at: Spot, tint: Player?) -> Bool {
+  every line in 0..line_count {
+    if line == line_below(at.y) {
+      @lines[line] == earlier.lines[line] + [Mark { x: at.x, tint }]
+    } else {
+      @lines[line] == earlier.lines[line]
+    }
+  }
 }
 
 // Wets the line below this spot with one unit.
 pub fn Trails.wet(edit self, at: Spot, tint: Player?) {
-  claim @water() == old @water() + 1
+  claim @water() == old @water() + 1 and @has_gained(old self, at, tint)
   claim every player: Player {
     @tinted(player) == old @tinted(player) + if tint == player { 1 } else { 0 }
   }
