@@ -1,3 +1,4 @@
+import ./drop { Drop }
 import ./glass { spot }
 
 fn flick_at(x: Int, y: Int, size: Int) -> Flick { Flick { at: spot(x, y), size } }
@@ -83,4 +84,27 @@ test "a window's rain and cups are the same however it's played" {
   timid.move_on()
   expect bold.sill == timid.sill and bold.sill != Derby(7).sill
   expect bold.rng.next() == timid.rng.next()
+}
+
+test "each heat has new cups, and its score is what arrived during it" {
+  var derby = Derby(each(1..4))
+  for heat in 1..=6 {
+    while derby.phase is :aiming(player) {
+      _ = derby.flick(player, flick_at(heat * 40 + 320 * Int(player) + 60, 150, 20))
+    }
+
+    var arrivals = List<Drop>()
+    while derby.phase == :racing { arrivals.append(derby.tick().arrivals) }
+    for player in Player.all {
+      own = arrivals.filter(drop => drop.owner == player)
+      expect derby.scorecard.in_heat(player, heat).map(one => (one.x, one.water))
+        == own.map(drop => (Int(drop.at.x), drop.water))
+      expect derby.scorecard.heat_score(player, heat)
+        == own.sum(drop => drop.water * derby.sill.worth_at(drop.at.x))
+    }
+
+    cups = copy derby.sill
+    derby.move_on()
+    expect (derby.sill != cups) == (heat < 6)
+  }
 }

@@ -1,3 +1,4 @@
+import ./derby { Derby }
 import ./glass { spot }
 
 fn flick_of(size: Int) -> Flick { Flick { at: spot(300, 50), size } }
@@ -26,4 +27,21 @@ test "the path is where the drop really goes if no rain falls, up to 150 pixels"
   }
 
   expect 195 * pixel < (path.last()?.y else 0) <= 200 * pixel
+}
+
+test "a preview shows the very drop that the flick makes, at any size" {
+  var derby = Derby(1)
+  flick = Flick { at: spot(each(100, 330, 600), 60), size: each(5..=40) }
+  seen = preview(derby.pane, :amber, flick)
+  expect derby.flick(:amber, flick)?.drop == some(seen.drop)
+}
+
+test "a dry run starts a clinging drop on the tick that the mist makes it heavy, as a race does" {
+  var pane = Pane()
+  _ = pane.land(spot(300, 50), 30, :amber)
+  var run = DryRun(pane)
+  for _ in 0..19 { _ = run.tick() }
+  expect run.pane.drops.map(drop => drop.at) == [spot(300, 50)]
+  _ = run.tick()
+  expect run.pane.drops[0].at.y > 50 * pixel
 }

@@ -7,6 +7,7 @@ test "all five cups stand on the sill, and none touches another" (seed: u32) {
   var rng = random.new(seed)
   cups = Sill.shuffled(edit rng).cups
   expect cups.map(cup => cup.vessel.worth) == [1, 1, 2, 2, 3]
+  expect cups.map(cup => cup.right() - cup.left) == [136, 136, 92, 92, 56].map(n => n * pixel)
 
   var edge = 0
   for cup in cups.sorted_by(cup => cup.left) {
