@@ -162,6 +162,7 @@ fn set_off(edit drops: List<Drop>, edit trails: Trails) -> List<Drop> {
       in_drops(stake, runners) + in_drops(stake, drops) == in_drops(stake, old drops)
     }
 
+    invariant has_no_new_color(old drops, runners)
     invariant have_own_ids(runners) and have_own_ids(drops)
     invariant every runner in runners {
       every drop in drops { drop.id != runner.id }
@@ -175,6 +176,7 @@ fn set_off(edit drops: List<Drop>, edit trails: Trails) -> List<Drop> {
 
   // Trails are laid afterward, so that no drop gains by its place in the list.
   spec slid = runners
+  prove has_no_new_color(old drops, slid)
   for edit runner in runners {
     invariant runners.size == slid.size
     invariant every i in 0..slid.size {
