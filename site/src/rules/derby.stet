@@ -3,8 +3,8 @@ import random { Rng }
 import ./drop { Player }
 import ./glass { Spot, gap_squared, pixel }
 import ./laws {
-  Stake, has_no_new_color, in_drop, in_drops, is_fair, is_left_alone, is_outmatched, weight_decides,
-  on_glass, owners_follow, went_nearest_first, won_in,
+  Stake, has_no_new_color, in_drop, in_drops, is_fair, is_left_alone, is_outmatched, on_glass,
+  only_the_outmatched_lose, owners_follow, weight_decides, went_nearest_first, won_in,
 }
 import ./motion { grip, margin }
 import ./pane { Landing, Pane, Report, water_in }
@@ -198,6 +198,9 @@ pub fn Derby.tick(edit self) -> Report {
     water = Stake.water_of(player)
     on_glass(water, @pane) + in_drops(water, result.arrivals) >= on_glass(water, old @pane)
       or any merger in result.mergers { is_outmatched(player, merger) }
+  } by {
+    only_the_outmatched_lose(:amber, result.mergers)
+    only_the_outmatched_lose(:teal, result.mergers)
   }
 
   // Outside a race, nothing happens at all.

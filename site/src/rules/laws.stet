@@ -105,6 +105,11 @@ pub spec fn is_outmatched(player: Player, merger: Merger) -> Bool {
     or (b.owner == player and a.owner == player.rival() and b.water <= a.water)
 }
 
+pub proof fn only_the_outmatched_lose(player: Player, mergers: [Merger]) {
+  require mergers.all(is_fair)
+  claim won_in(:water_of(player), mergers) >= 0 or any one in mergers { is_outmatched(player, one) }
+}
+
 // Whether `drop` is one of those earlier drops, and is still in the same place.
 pub spec fn has_stayed(drop: Drop, earlier: [Drop]) -> Bool {
   any before in earlier { before.id == drop.id and before.at == drop.at }

@@ -2,8 +2,8 @@
 import ./drop { Drop, Player, Water, are_touching, merge }
 import ./glass { Spot }
 import ./laws {
-  Stake, are_apart, has_clung, has_no_new_color, has_run, has_stayed, is_left_alone, weight_decides,
-  have_own_ids, in_drop, in_drops, in_trails, is_fair, on_glass, owners_follow, prefers,
+  Stake, are_apart, has_clung, has_no_new_color, has_run, has_stayed, have_own_ids, in_drop,
+  in_drops, in_trails, is_fair, is_left_alone, on_glass, owners_follow, prefers, weight_decides,
   went_nearest_first, won_in,
 }
 import ./motion { grip, is_heavy, shed, slide }
