@@ -51,32 +51,57 @@ These were decided here, where the brief is silent.
 
 ## What's proved
 
-`stet prove` shows these for every call that returns. The claims are in site/src/rules.
+`stet prove` shows these for every call that returns. The claims are in site/src/rules, and they
+reach as far as `Derby.new`, `flick`, `tick` and `move_on`, which are the page's only ways to change
+a derby. Each point says where its proof stops, and what lies past that is tested.
 
-- Every unit that has landed is in a drop, in a trail or on the sill. A landing adds just its own
-  water, and a tick of movement adds none.
-- Merging two drops adds their water and gives the owner that the rules above say, whichever ran
-  into the other. Nobody loses a drop in a merger, except to a rival's that's at least as large.
-- After a tick, each drop is where it was, unless it weighed more than its grip. Sliding a drop that
-  does weigh more always takes it downward. A landing moves no drop that was already there, though
-  it may swallow some.
-- On each tick, a player's score rises by just the water that their drops brought to the sill, times
-  the worth of the cup under each. No more water is ever credited than has reached the sill. The
-  winner is whoever has more points.
-- A flick is accepted exactly when it's that player's turn, its size is allowed, and it's in range
-  and clear of the other. It moves just that much from their dropper to the glass, and a dropper
-  never goes below zero. A flick that's refused changes nothing.
+- **Water.** Every unit that has landed is in a drop, in a trail or on the sill. A flick adds just
+  its own water. A tick adds just the shower's, which lasts 300 ticks: 1 to 20 units of rain on
+  every fifth, and on every twentieth a unit of mist for each colored drop that's clinging. Where
+  the rain and the mist land is only tested.
+- **Colors.** A derby starts with only clear drops, the rain and the mist are clear, and a flick
+  lands where it was aimed in its player's color. After that, a drop or its water changes color only
+  by merging with one that it touches, and the result has the owner and the place that the rules
+  above say. So a player with no drop on the glass gets one only by flicking, and loses water only
+  by meeting a rival's drop that's at least as large.
+- **Order.** No two drops are ever left touching, or share an id. Each time that a drop lands or is
+  set down, it merges with the nearest first, or the older of two that are equally near. That the
+  oldest runner is set down first, and the oldest drop misted first, is only tested.
+- **Movement.** On each tick of a race, once its weather has landed, every drop that outweighs its
+  grip goes down, and no other moves, except by merging into a drop elsewhere. The grip is 20 within
+  7 pixels of a trail's next mark, and otherwise 30. A light drop keeps its place, water and owner
+  until something runs into it. A drop arrives just when it reaches the sill. A flick moves nothing
+  except by merging, and outside a race a tick does nothing.
+- **Steering.** Swallowing a smaller bead never leans a drop away from it. The heading that a drop
+  is given never points away from the nearest trail within 26 pixels. A drop never slides against
+  its lean, except where the frame pushes it, and crossing a dry line leaves one unit there. These
+  are proved of the single steps, and not of a whole tick. How fast a drop goes, that it does veer,
+  and that it turns to its heading and joins the trail are only tested.
+- **Scores.** On each tick, a player's score rises by just the water that their drops brought to the
+  sill, times the worth of the cup under each. No more water is ever credited than has reached the
+  sill. The first colored drops home win the heat's race, and the winner of the derby is whoever has
+  more points. The cups' sizes, numbers and places, and the scores heat by heat, are only tested.
+- **Flicks.** A flick is accepted exactly when it's that player's turn, its size is allowed, it's in
+  range, and it's aimed at least 60 pixels from where the heat's first drop settled. It takes just
+  its size from their dropper, and one that's refused changes nothing. Whoever's turn it is can
+  afford a flick, and any that the computer thinks of is allowed.
+- **Heats.** Amber leads the odd heats and Teal the even ones. A race ends just when the shower is
+  over and every drop is at rest. The droppers are refilled as the rules say, the glass carries
+  over, and a derby finishes only after its sixth heat. That a race does end is only tested.
+
+No rule rests on a check at run time. Sums are guarded against overflow, and it isn't proved that
+those guards never fail.
 
 ## What's only tested
 
-- Which drops touch, and that all of those are merged.
-- Which glass is wet, and so which grip applies. That no two drops share an id, which the proof
-  about movement uses to follow them.
-- Veering toward beads, following trails, the rain and the mist.
-- The range and the 60 pixels, the order of turns, the refills, who was first, and that heats end.
-- The preview and the computer's play. Neither is told of the rain to come.
-- The page. Its tests play by mouse, touch and keys, and read back the scores, the result, the
-  water's account, and the colors of drops, trails and cups on the canvas.
+Besides what's named above:
+
+- That a pane gives the same drops and trails as a plain model of the rules, in crowded, generated
+  play. The model covers the order of runners and of the mist, and borrows the real steering.
+- The preview and how well the computer plays. Neither is told of the rain to come.
+- The page, including that it passes the rules the flick that was meant. Its tests play by mouse,
+  touch and keys, and read back the scores, the result, the water's account, and the colors of
+  drops, trails and cups on the canvas.
 
 The splashes and scenery were only looked at. Which notes ring is partly tested, but nobody has
 listened to them.
@@ -86,6 +111,7 @@ listened to them.
 | In site/src | |
 |-|-|
 | rules/ | The water, the derby and the computer's play, as plain functions on whole numbers |
+| rules/laws.stet | The terms that the claims about drops are written in. None of it runs |
 | picture/ | Painting on the canvas |
 | game.stet, aiming.stet, keys.stet | The derby that's being played, its clock and its input |
 | news.stet, feed.stet | Events, on their way to the splashes, the sounds and the commentary |
