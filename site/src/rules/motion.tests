@@ -45,6 +45,17 @@ test "a drop swerves onto a nearby trail, and follows it without losing more" {
   expect drop.water >= 38
 }
 
+test "a drop of 21 follows a slanting trail all the way to the sill" {
+  var drop = drop_at(360, 10, 21), laid = Trails()
+  slant = each(-8, 8)
+  for line in 0..line_count {
+    laid.wet(Spot { x: (360 + slant * line) * pixel, y: height_of(line) - 1 }, none)
+  }
+
+  _ = run(edit drop, edit laid)
+  expect drop.at.y >= glass.height and drop.water == 21
+}
+
 test "a second drop follows the first one's winding trail, and is quicker" {
   x = each(60, 200, 333, 470, 650)
   var first = drop_at(x, 5, 90), second = drop_at(x + 10, 5, 90), laid = Trails()
