@@ -65,6 +65,35 @@ test "a second drop follows the first one's winding trail, and is quicker" {
   expect (second.at.x - first.at.x).abs() < 8 * pixel and second_ticks < first_ticks
 }
 
+// A bead's tug on a passing drop, and the ticks until the next one.
+data Swerve { tug: i8, ticks: u8 }
+
+test "the glass is wet wherever a drop has run, and dry well to each side" (
+  start: u8,
+  swerves: List<Swerve>,
+) {
+  var drop = drop_at(230 + Int(start), 5, 90), laid = Trails(), route = List<Spot>()
+  for swerve in swerves + List.filled(12, Swerve { tug: 0, ticks: 63 }) {
+    drop.lean += swerve.tug
+    for _ in 0..=swerve.ticks % 64 {
+      if drop.at.y >= glass.height { break }
+
+      // A trail begins at its first mark.
+      if laid.water() > 0 { route.push(drop.at) }
+      slide(edit drop, laid)
+      shed(edit drop, edit laid)
+    }
+  }
+
+  expect drop.at.y >= glass.height
+  for at in route {
+    expect grip(at, laid) == 20
+    for x in [at.x - 26 * pixel, at.x + 26 * pixel] {
+      if 0 <= x <= glass.width { expect grip(Spot { x, y: at.y }, laid) == 30 }
+    }
+  }
+}
+
 test "a drop never runs off the side" {
   var drop = Drop { ..drop_at(each(12, 708), 5, 90), lean: each(-500, 500) }, laid = Trails()
   while drop.at.y < glass.height {
