@@ -69,9 +69,10 @@ a derby. Each point says where its proof stops, and what lies past that is teste
   oldest runner is set down first, and the oldest drop misted first, is only tested.
 - **Movement.** On each tick of a race, once its weather has landed, every drop that outweighs its
   grip goes down, and no other moves, except by merging into a drop elsewhere. The grip is 20 within
-  7 pixels of a trail's next mark, and otherwise 30. A light drop keeps its place, water and owner
-  until something runs into it. A drop arrives just when it reaches the sill. A flick moves nothing
-  except by merging, and outside a race a tick does nothing.
+  7 pixels of a trail's next mark, or of the way from one mark to the next, and otherwise 30. That
+  this covers everywhere a drop has run is only tested. A light drop keeps its place, water and
+  owner until something runs into it. A drop arrives just when it reaches the sill. A flick moves
+  nothing except by merging, and outside a race a tick does nothing.
 - **Steering.** Swallowing a smaller bead never leans a drop away from it. The heading that a drop
   is given never points away from the nearest trail within 26 pixels. A drop never slides against
   its lean, except where the frame pushes it, and crossing a dry line leaves one unit there. These

@@ -1,12 +1,8 @@
 // Trails, which are drawn as streaks wiped through the mist.
 import browser
 import ../rules/drop { Player }
-import ../rules/glass { pixel }
-import ../rules/trails { Mark, Trails, height_of, line_count, line_gap }
+import ../rules/trails { Mark, Trails, height_of, line_count, line_gap, link_reach }
 import ./pen { Pen, dye_of, glass_height, paint, pixels, width }
-
-// Marks on neighboring lines are part of one trail if they're no farther apart than this.
-const link_reach = 22 * pixel
 
 // Paints the whole glass without its drops.
 pub fn paint_glass(pen: Pen, trails: Trails, street: HTMLCanvasElement, mist: HTMLCanvasElement) {

@@ -21,10 +21,18 @@ const steepest_lean = 100
 pub const margin = 12 * pixel
 
 pub fn grip(at: Spot, trails: Trails) -> Int {
-  // The glass is wet within 7 pixels of a mark on the next line down. Lines are 15.5 pixels apart.
+  // The glass is wet within 7 pixels of a mark on the next line down, or of the straight way to
+  // that from a mark on the line above, up to 22 pixels to the side. Lines are 15.5 pixels apart.
   spec line = min(max(at.y / 1550, 0), 39)
-  spec is_wet = any mark in trails.lines[line] { -700 <= mark.x - at.x <= 700 }
-  claim result == if is_wet { 20 } else { 30 }
+  spec is_over_mark = any mark in trails.lines[line] { -700 <= mark.x - at.x <= 700 }
+  spec is_between_marks = line > 0 and any from in trails.lines[line - 1] {
+    any to in trails.lines[line] {
+      middle = from.x + (to.x - from.x) * min(at.y - line * 1550, 1550) / 1550
+      -2200 <= to.x - from.x <= 2200 and -700 <= middle - at.x <= 700
+    }
+  }
+
+  claim result == if is_over_mark or is_between_marks { 20 } else { 30 }
 
   if trails.is_wet(at) { wet_grip } else { dry_grip }
 }
@@ -106,7 +114,8 @@ pub fn shed(edit drop: Drop, edit trails: Trails) {
   spec start = Spot { x: old drop.at.x, y: old drop.at.y - old drop.speed }
   spec line = line_below(start.y)
   spec has_passed = old drop.speed != 0 and old drop.at.y >= (line + 1) * 1550
-  claim if old drop.water > 1 and has_passed and not (old trails).is_wet(start) {
+  spec is_dry = every mark in (old trails).lines[line] { (mark.x - start.x).abs() > 700 }
+  claim if old drop.water > 1 and has_passed and is_dry {
     drop.water == old drop.water - 1 and trails.has_gained(old trails, start, drop.owner)
   } else {
     identical(drop, old drop) and identical(trails, old trails)
@@ -115,7 +124,7 @@ pub fn shed(edit drop: Drop, edit trails: Trails) {
   if drop.speed == 0 or drop.water == 1 { return }
   behind = Spot { x: drop.at.x, y: drop.at.y - drop.speed }
   has_crossed = drop.at.y >= height_of(line_below(behind.y))
-  if has_crossed and not trails.is_wet(behind) {
+  if has_crossed and not trails.has_mark_below(behind) {
     trails.wet(behind, drop.owner)
     drop.water -= 1
   }

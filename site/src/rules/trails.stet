@@ -6,8 +6,11 @@ import ./glass { Across, Spot, pixel }
 pub const line_count = 40
 pub const line_gap = glass.height / line_count
 
-// The glass is wet this far to each side of a mark.
+// The glass is wet this far to each side of a trail.
 const wet_reach = 7 * pixel
+
+// Marks on neighboring lines are part of one trail if they're no farther apart than this.
+pub const link_reach = 22 * pixel
 
 // A running drop is drawn to a trail from this far away.
 const pull_reach = 26 * pixel
@@ -41,9 +44,22 @@ pub fn Trails.nearest(self, line: Int, x: Int, reach: Int) -> Int? {
   if (mark.x - x).abs() <= reach { mark.x } else { none }
 }
 
-// A drop's own trail is behind it, so it's the line ahead that counts.
-pub fn Trails.is_wet(self, at: Spot) -> Bool {
+// Whether the line ahead is already wet, straight below this spot.
+pub fn Trails.has_mark_below(self, at: Spot) -> Bool {
   @lines[line_below(at.y)].any(mark => (mark.x - at.x).abs() <= wet_reach)
+}
+
+// A trail may slant, so the glass is wet all the way from each of its marks to the next. A drop's
+// own trail doesn't count, since that has no mark on the line ahead.
+pub fn Trails.is_wet(self, at: Spot) -> Bool {
+  if @has_mark_below(at) { return true }
+  line = line_below(at.y)
+  if line == 0 { return false }
+  down = min(at.y, glass.height) - height_of(line - 1)
+  @lines[line - 1].any(behind => @lines[line].any(ahead => {
+    slant = ahead.x - behind.x
+    slant.abs() <= link_reach and (behind.x + slant * down / line_gap - at.x).abs() <= wet_reach
+  }))
 }
 
 // How far to the right the trail that draws a drop at this spot is.
