@@ -39,6 +39,20 @@ test "the mist feeds the older of two drops first, whatever happens elsewhere" {
   expect pane.drops.filter_map(drop => drop.owner) == [older]
 }
 
+test "when the mist makes two rivals touch, both have had their unit and none is spilled" {
+  (older, apart, younger_water, owner) = each<(Player, Int, Int, Player?)>(
+    (:amber, 1670, 19, none),
+    (:amber, 1690, 20, :teal),
+    (:teal, 1650, 18, :teal),
+  )
+  var pane = Pane()
+  _ = pane.land(spot(300, 50), 19, older)
+  _ = pane.land(Spot { x: 30_000 + apart, y: 5_000 }, younger_water, older.rival())
+  expect pane.drops.size == 2
+  _ = mist(edit pane, 19)
+  expect pane.drops.map(drop => (drop.owner, Int(drop.water))) == [(owner, 21 + younger_water)]
+}
+
 test "the mist leaves each drop its color, and the rain colors nothing" {
   var pane = Pane(), rng = random.new(1)
   _ = pane.land(spot(100, 50), 1, :amber)
