@@ -3,14 +3,14 @@ import random { Rng }
 import ./drop { Player }
 import ./glass { Spot, gap_squared, pixel }
 import ./laws {
-  Stake, has_no_new_color, in_drop, in_drops, is_fair, is_left_alone, is_outmatched, on_glass,
-  only_the_outmatched_lose, owners_follow, weight_decides, went_nearest_first, won_in,
+  Stake, each_was_fed, has_no_new_color, in_drop, in_drops, is_fair, is_left_alone, is_outmatched,
+  on_glass, only_the_outmatched_lose, owners_follow, weight_decides, went_nearest_first, won_in,
 }
 import ./motion { grip, margin }
 import ./pane { Landing, Pane, Report, water_in }
 import ./scoring { Scorecard, points_for }
 import ./sill { Sill }
-import ./weather { is_rainfall, mistfall }
+import ./weather { is_misty, is_rainfall, mistfall }
 
 pub const heat_count = 6
 
@@ -211,6 +211,9 @@ pub fn Derby.tick(edit self) -> Report {
   claim if is_racing {
     is_rainfall(@pane.landed - old @pane.landed - mistfall(old @pane, old @ticks), old @ticks)
   }
+
+  // Each unit of mist goes to the drop that it's for.
+  claim if is_racing and is_misty(old @ticks) { each_was_fed(old @pane, result.mergers) }
 
   // A drop moves exactly when its weight overcomes its grip.
   claim if is_racing { weight_decides(old @after_weather(), @pane, result.arrivals) }

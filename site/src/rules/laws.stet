@@ -150,3 +150,13 @@ pub spec fn is_left_alone(drop: Drop, mergers: [Merger], after: [Drop]) -> Bool 
       and later.owner == drop.owner
   }
 }
+
+// Whether each colored drop that was clinging took in a clear unit, while it was still just as it
+// had been. So none met another drop before it had its share.
+pub spec fn each_was_fed(before: Pane, mergers: [Merger]) -> Bool {
+  every drop in before.drops {
+    drop.owner is none or drop.water > grip(drop.at, before.trails) or any merger in mergers {
+      merger.resident == drop and merger.newcomer.water == 1 and merger.newcomer.owner is none
+    }
+  }
+}

@@ -2,7 +2,7 @@
 import random { Rng }
 import ./drop { Water }
 import ./glass { Spot, pixel }
-import ./laws { has_no_new_color, is_left_alone, owners_follow }
+import ./laws { each_was_fed, has_no_new_color, is_left_alone, owners_follow }
 import ./motion { dry_grip, grip, is_heavy, margin }
 import ./pane { Merger, Pane }
 
@@ -37,10 +37,12 @@ pub spec fn is_rainfall(units: Int, tick: Int) -> Bool {
   if tick < 300 and tick % 5 == 0 { 1 <= units <= 20 } else { units == 0 }
 }
 
-// On every twentieth tick of a shower, there's a unit of mist for each colored drop that's
-// clinging.
+// The mist comes on every twentieth tick of a shower.
+pub spec fn is_misty(tick: Int) -> Bool { tick < 300 and tick % 20 == 19 }
+
+// There's a unit of it for each colored drop that's clinging.
 pub spec fn mistfall(pane: Pane, tick: Int) -> Int {
-  if tick >= 300 or tick % 20 != 19 { return 0 }
+  if not is_misty(tick) { return 0 }
   pane.drops.count(drop => drop.owner is not none and drop.water <= grip(drop.at, pane.trails))
 }
 
@@ -62,6 +64,7 @@ pub fn rain(edit pane: Pane, tick: Int, edit rng: Rng) -> List<Merger> {
 // During a shower, mist gathers on each colored drop that's clinging, a unit at a time.
 pub fn mist(edit pane: Pane, tick: Int) -> List<Merger> {
   claim pane.landed == old pane.landed + mistfall(old pane, tick)
+  claim if is_misty(tick) { each_was_fed(old pane, result) }
   claim pane.drained == old pane.drained and pane.is_unmoved_since(old pane)
   claim every drop in old pane.drops { is_left_alone(drop, result, pane.drops) }
 
