@@ -33,7 +33,8 @@ These were decided here, where the brief is silent.
 
 - Neutral water is nobody's rival, so a colored drop of any size dyes it.
 - Dry glass holds 30 units and a wet trail holds 20. During a shower, mist adds up to 15 to a
-  colored drop that's clinging. A drop that doesn't get home stays for the next heat.
+  colored drop that's clinging. It feeds them all at once, so two equal rivals that it brings
+  together are still equal. A drop that doesn't get home stays for the next heat.
 - A merged drop is where the larger one was, whatever their colors. So a smaller bead tugs at a
   running drop and doesn't shift one that's clinging, but a larger bead draws the drop to itself.
   Of two equal drops, the one that was run into keeps its place.
@@ -41,7 +42,7 @@ These were decided here, where the brief is silent.
   with the nearest, middle to middle, and the result then merges with the nearest that it touches.
   So a drop that swallows a bead first can take a rival that was its equal.
 - Where that leaves the order open, the older drop goes first: of two that are equally near, of
-  those that the mist feeds, and of those that run on one tick. Runners are set down one at a time,
+  those that the mist feeds, and of those that run on one tick. Those are set down one at a time,
   and each meets only the drops that are already down. A merged drop is as old as the one whose
   place it keeps.
 - A flick is 5 to 40 units, from a dropper that starts with 40. It gains 20 after each heat, and 10
@@ -57,8 +58,9 @@ a derby. Each point says where its proof stops, and what lies past that is teste
 
 - **Water.** Every unit that has landed is in a drop, in a trail or on the sill. A flick adds just
   its own water. A tick adds just the shower's, which lasts 300 ticks: 1 to 20 units of rain on
-  every fifth, and on every twentieth a unit of mist for each colored drop that's clinging. Where
-  the rain and the mist land is only tested.
+  every fifth, and on every twentieth a unit of mist for each colored drop that's clinging. Each
+  of those takes in its own unit before it meets any other drop. Where the rain lands is only
+  tested.
 - **Colors.** A derby starts with only clear drops, the rain and the mist are clear, and a flick
   lands where it was aimed in its player's color. After that, a drop or its water changes color only
   by merging with one that it touches, and the result has the owner and the place that the rules
@@ -66,7 +68,7 @@ a derby. Each point says where its proof stops, and what lies past that is teste
   by meeting a rival's drop that's at least as large.
 - **Order.** No two drops are ever left touching, or share an id. Each time that a drop lands or is
   set down, it merges with the nearest first, or the older of two that are equally near. That the
-  oldest runner is set down first, and the oldest drop misted first, is only tested.
+  oldest is set down first, of the runners and of those that the mist feeds, is only tested.
 - **Movement.** On each tick of a race, once its weather has landed, every drop that outweighs its
   grip goes down, and no other moves, except by merging into a drop elsewhere. The grip is 20 within
   7 pixels of a trail's next mark, or of the way from one mark to the next, and otherwise 30. That

@@ -151,12 +151,20 @@ pub spec fn is_left_alone(drop: Drop, mergers: [Merger], after: [Drop]) -> Bool 
   }
 }
 
-// Whether each colored drop that was clinging took in a clear unit, while it was still just as it
-// had been. So none met another drop before it had its share.
+pub spec fn is_due_mist(drop: Drop, trails: Trails) -> Bool {
+  drop.owner is not none and drop.water <= grip(drop.at, trails)
+}
+
+// Whether `drop` took in a clear unit while it was still just as it is here, and so before it met
+// any other.
+pub spec fn was_fed(drop: Drop, mergers: [Merger]) -> Bool {
+  any merger in mergers {
+    merger.resident == drop and merger.newcomer.water == 1 and merger.newcomer.owner is none
+  }
+}
+
 pub spec fn each_was_fed(before: Pane, mergers: [Merger]) -> Bool {
   every drop in before.drops {
-    drop.owner is none or drop.water > grip(drop.at, before.trails) or any merger in mergers {
-      merger.resident == drop and merger.newcomer.water == 1 and merger.newcomer.owner is none
-    }
+    not is_due_mist(drop, before.trails) or was_fed(drop, mergers)
   }
 }

@@ -53,8 +53,11 @@ fn Model.land(edit self, at: Spot, water: Int, owner: Player?) {
 fn Model.clings(self, drop: Drop) -> Bool { drop.water <= grip(drop.at, @trails) }
 
 fn Model.mist(edit self) {
-  for drop in @drops.filter(drop => drop.owner is not none and @clings(drop)) {
-    @land(drop.at, 1, none)
+  due = @drops.filter(drop => drop.owner is not none and @clings(drop))
+  @drops.retain(drop => not due.has(drop))
+  for drop in due {
+    @set_down(joined(Drop { id: @next_id, at: drop.at, water: 1 }, drop))
+    @next_id += 1
   }
 }
 

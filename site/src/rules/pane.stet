@@ -2,9 +2,9 @@
 import ./drop { Drop, Player, Water, are_touching, merge }
 import ./glass { Spot }
 import ./laws {
-  Stake, are_apart, has_clung, has_no_new_color, has_run, has_stayed, have_own_ids, in_drop,
-  in_drops, in_trails, is_fair, is_left_alone, on_glass, owners_follow, prefers, weight_decides,
-  went_nearest_first, won_in,
+  Stake, are_apart, each_was_fed, has_clung, has_no_new_color, has_run, has_stayed, have_own_ids,
+  in_drop, in_drops, in_trails, is_due_mist, is_fair, is_left_alone, on_glass, owners_follow,
+  prefers, weight_decides, was_fed, went_nearest_first, won_in,
 }
 import ./motion { grip, is_heavy, shed, slide }
 import ./trails { Trails }
@@ -83,6 +83,66 @@ pub fn Pane.land(edit self, at: Spot, water: Water, owner: Player?) -> Landing {
 
 // `drop` is what a new drop has become, once it has joined all that it touched.
 pub data Landing { drop: Drop, mergers: List<Merger> }
+
+// Adds a clear unit to each colored drop that's clinging. They're all lifted first, and then set
+// down oldest first, so that no two meet until both have had theirs.
+pub fn Pane.feed_clinging(edit self) -> List<Merger> {
+  claim @landed == old @landed + (old @drops).count(drop => is_due_mist(drop, old @trails))
+  claim each_was_fed(old self, result)
+  claim @drained == old @drained and @is_unmoved_since(old self)
+  claim every drop in old @drops { is_left_alone(drop, result, @drops) }
+  claim owners_follow(old self, result, self, []) and has_no_new_color(old @drops, @drops)
+
+  var mergers = List<Merger>()
+  clinging = lift_clinging(edit @drops, @trails)
+  for index, resident in clinging {
+    invariant @landed == old @landed + index and @next_id >= old @next_id
+    invariant @landed == water_in(@drops) + water_in(clinging[index..]) + @trails.water() + @drained
+    invariant are_apart(@drops) and have_own_ids(@drops)
+    invariant every later in clinging[index..] {
+      every drop in @drops { drop.id != later.id }
+    }
+
+    invariant every drop in @drops { has_stayed(drop, old @drops) }
+    invariant every drop in old @drops {
+      is_due_mist(drop, @trails) or is_left_alone(drop, mergers, @drops)
+    }
+
+    invariant every drop in clinging[..index] { was_fed(drop, mergers) }
+    invariant mergers.all(is_fair) and has_no_new_color(old @drops, @drops)
+    invariant every stake: Stake {
+      in_drops(stake, @drops) + in_drops(stake, clinging[index..])
+        == in_drops(stake, old @drops) + won_in(stake, mergers)
+    }
+
+    newcomer = Drop { id: @next_id, at: resident.at, water: 1 }
+    @next_id += 1
+    @landed += 1
+    merged = merge(newcomer, resident)
+    mergers.push(Merger { newcomer, resident, merged })
+    mergers.append(settle(merged, edit @drops).mergers)
+  }
+
+  mergers
+}
+
+// Takes the colored drops that are clinging out of the list, oldest first.
+fn lift_clinging(edit drops: List<Drop>, trails: Trails) -> List<Drop> {
+  proved require are_apart(drops) and have_own_ids(drops)
+  claim are_apart(drops) and have_own_ids(drops) and have_own_ids(result)
+  claim result.size == (old drops).count(drop => is_due_mist(drop, trails))
+  claim every drop in result { (old drops).has(drop) and is_due_mist(drop, trails) }
+  claim every drop in drops { (old drops).has(drop) and not is_due_mist(drop, trails) }
+  claim every drop in old drops { result.has(drop) or drops.has(drop) }
+  claim water_in(result) + water_in(drops) == water_in(old drops)
+  claim every stake: Stake {
+    in_drops(stake, result) + in_drops(stake, drops) == in_drops(stake, old drops)
+  }
+
+  clinging = drops.filter(drop => drop.owner is not none and not is_heavy(drop, trails))
+  drops.retain(drop => drop.owner is none or is_heavy(drop, trails))
+  clinging.sorted_by(drop => drop.id)
+}
 
 // Moves everything on by a sixtieth of a second.
 pub fn Pane.tick(edit self) -> Report {

@@ -2,8 +2,8 @@
 import random { Rng }
 import ./drop { Water }
 import ./glass { Spot, pixel }
-import ./laws { each_was_fed, has_no_new_color, is_left_alone, owners_follow }
-import ./motion { dry_grip, grip, is_heavy, margin }
+import ./laws { each_was_fed, has_no_new_color, is_due_mist, is_left_alone, owners_follow }
+import ./motion { dry_grip, margin }
 import ./pane { Merger, Pane }
 
 // Each race begins with a shower of this many ticks.
@@ -42,8 +42,7 @@ pub spec fn is_misty(tick: Int) -> Bool { tick < 300 and tick % 20 == 19 }
 
 // There's a unit of it for each colored drop that's clinging.
 pub spec fn mistfall(pane: Pane, tick: Int) -> Int {
-  if not is_misty(tick) { return 0 }
-  pane.drops.count(drop => drop.owner is not none and drop.water <= grip(drop.at, pane.trails))
+  if is_misty(tick) { pane.drops.count(drop => is_due_mist(drop, pane.trails)) } else { 0 }
 }
 
 // The rain that falls on one tick of a race.
@@ -72,19 +71,7 @@ pub fn mist(edit pane: Pane, tick: Int) -> List<Merger> {
   claim owners_follow(old pane, result, pane, []) and has_no_new_color(old pane.drops, pane.drops)
 
   if tick >= shower_ticks or tick % ticks_per_misting != ticks_per_misting - 1 { return [] }
-  clinging = pane.drops.filter(drop => drop.owner is not none and not is_heavy(drop, pane.trails))
-  prove clinging.size == mistfall(pane, tick)
-  var mergers = List<Merger>()
-  for index, drop in clinging.sorted_by(drop => drop.id) {
-    invariant pane.landed == old pane.landed + index and pane.is_unmoved_since(old pane)
-    invariant every other in old pane.drops { is_left_alone(other, mergers, pane.drops) }
-    invariant owners_follow(old pane, mergers, pane, [])
-    invariant has_no_new_color(old pane.drops, pane.drops)
-
-    mergers.append(pane.land(drop.at, 1, none).mergers)
-  }
-
-  mergers
+  pane.feed_clinging()
 }
 
 fn drop_rain(edit pane: Pane, edit rng: Rng) -> List<Merger> {

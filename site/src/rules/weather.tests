@@ -26,17 +26,20 @@ test "the rain stops when the shower is over" {
   expect fallen >= 60 and pane.landed == fallen
 }
 
-test "the mist feeds the older of two drops first, whatever happens elsewhere" {
+test "when the mist brings two drops to one bead, the older gets it, whatever happens elsewhere" {
   (older, specks) = (each(Player.amber, Player.teal), each(0, 1))
   var pane = Pane()
   _ = pane.land(spot(600, 50), 1, none)
 
-  // One more unit on either of these makes them touch.
-  _ = pane.land(spot(300, 50), 19, older)
-  _ = pane.land(Spot { x: 31_670, y: 5_000 }, 19, older.rival())
+  // One more unit on either of these makes it touch the bead between them.
+  _ = pane.land(Spot { x: 28_780, y: 5_000 }, 19, older)
+  _ = pane.land(Spot { x: 31_220, y: 5_000 }, 19, older.rival())
+  _ = pane.land(spot(300, 50), 4, none)
   for _ in 0..specks { _ = pane.land(spot(600, 50), 1, none) }
   _ = mist(edit pane, 19)
-  expect pane.drops.filter_map(drop => drop.owner) == [older]
+  colored = pane.drops.filter(drop => drop.owner is not none).sorted_by(drop => drop.at.x)
+  expect colored.map(drop => (drop.owner, Int(drop.water)))
+    == [(some(older), 24), (some(older.rival()), 20)]
 }
 
 test "when the mist makes two rivals touch, both have had their unit and none is spilled" {
