@@ -45,3 +45,15 @@ test "a dry run starts a clinging drop on the tick that the mist makes it heavy,
   _ = run.tick()
   expect run.pane.drops[0].at.y > 50 * pixel
 }
+
+test "the path doesn't go on with a rival that takes the drop" {
+  var pane = Pane()
+  _ = pane.land(spot(300, 20), 70, :teal)
+  expect preview(pane, :amber, flick_of(5)).path == [spot(300, 50)]
+}
+
+test "a drop that only shifts onto a bead isn't shown as setting off" {
+  var pane = Pane()
+  _ = pane.land(spot(310, 50), 8, none)
+  expect preview(pane, :amber, flick_of(5)).path == [spot(300, 50)]
+}
