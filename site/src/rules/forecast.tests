@@ -57,3 +57,32 @@ test "a drop that only shifts onto a bead isn't shown as setting off" {
   _ = pane.land(spot(310, 50), 8, none)
   expect preview(pane, :amber, flick_of(5)).path == [spot(300, 50)]
 }
+
+data Neighbor { right: i8, down: i8, water: u8, is_rival: Bool }
+
+// Amber has only the flicked drop, so that's simply the amber one, for as long as there is one.
+test "among any beads and rivals, the path is just where the player's drop runs" (
+  size: u8,
+  neighbors: List<Neighbor>,
+) {
+  var pane = Pane()
+  for other in neighbors {
+    at = spot(300 + Int(other.right) / 4, 70 + Int(other.down) / 2)
+    _ = pane.land(at, 1 + other.water % 60, if other.is_rival { :teal } else { none })
+  }
+
+  flick = Flick { at: spot(300, 70), size: 5 + size % 36 }
+  path = preview(pane, :amber, flick).path
+  start = pane.land(flick.at, flick.size, :amber).drop
+  if start.owner != some(Player.amber) { return }
+
+  var run = DryRun(pane), route: List<Spot> = [start.at]
+  while not run.is_over() {
+    _ = run.tick()
+    drop = run.pane.drops.first_where(drop => drop.owner == some(Player.amber)) else break
+    if drop.at.y > start.at.y + 150 * pixel { break }
+    if drop.speed > 0 { route.push(drop.at) }
+  }
+
+  expect path == route
+}
