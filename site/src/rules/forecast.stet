@@ -38,6 +38,7 @@ pub fn preview(pane: Pane, player: Player, flick: Flick) -> Preview {
   }
 }
 
+// Where a drop lands, and then each place that it runs to, for as long as it keeps its color.
 fn start_of_path(take run: DryRun, start: Drop) -> List<Spot> {
   var id = start.id, path: List<Spot> = [start.at]
   while not run.is_over() {
@@ -46,8 +47,8 @@ fn start_of_path(take run: DryRun, start: Drop) -> List<Spot> {
     }
 
     drop = run.pane.drop_with_id(id) else break
-    if drop.at.y > start.at.y + preview_length { break }
-    if path.last() != drop.at { path.push(drop.at) }
+    if drop.owner != start.owner or drop.at.y > start.at.y + preview_length { break }
+    if drop.speed > 0 { path.push(drop.at) }
   }
 
   path
