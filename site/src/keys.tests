@@ -16,6 +16,12 @@ test "the keys aim, size and flick a drop" {
   expect hue_at(tab, 360 - 26, 105 - 48) == :amber and headline(tab) == "Teal to flick"
 }
 
+test "+ makes the drop larger, on a keyboard where it's typed with Shift" {
+  tab = open_window(1)
+  tab.press_in(css("canvas"), "shift+=")
+  expect tab.value("Drop size") == "31"
+}
+
 test "Enter shows the aim before it flicks, and holding it down flicks nothing" {
   tab = open_window(1)
   tab.focus(css("canvas"))
