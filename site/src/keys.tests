@@ -22,6 +22,18 @@ test "+ makes the drop larger, on a keyboard where it's typed with Shift" {
   expect tab.value("Drop size") == "31"
 }
 
+// Shift may be needed to type a key, or may still be held from aiming finely.
+test "every key in the help does something, with or without Shift" {
+  (command, has_shift) = (each(main_commands), each(false, true))
+  key = if command.keys == "plus" { "+" } else { command.keys }
+  tab = open_window(1)
+  tab.focus(css("canvas"))
+  before = tab.screen()
+  if has_shift { tab.key_down("shift") }
+  tab.key_down(key)
+  expect tab.screen() != before
+}
+
 test "Enter shows the aim before it flicks, and holding it down flicks nothing" {
   tab = open_window(1)
   tab.focus(css("canvas"))
