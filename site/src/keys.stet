@@ -26,7 +26,10 @@ const variations: List<Command<Order>> = [
   Command { id: :move(0, -fine_stride), label: "Aim a little higher", keys: "shift+up" },
   Command { id: :move(0, fine_stride), label: "Aim a little lower", keys: "shift+down" },
   Command { id: :resize(1), label: "Larger drop", keys: "=" },
+  Command { id: :resize(1), label: "Larger drop", keys: "shift+plus" },
   Command { id: :flick, label: "Flick", keys: "space" },
+  Command { id: :flick, label: "Flick", keys: "shift+space" },
+  Command { id: :flick, label: "Flick", keys: "shift+enter" },
 ]
 
 var listener = shortcuts.Listener()

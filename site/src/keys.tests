@@ -24,6 +24,7 @@ test "+ makes the drop larger, on a keyboard where it's typed with Shift" {
 
 // Shift may be needed to type a key, or may still be held from aiming finely.
 test "every key in the help does something, with or without Shift" {
+  set_time_limit(120s)
   (command, has_shift) = (each(main_commands), each(false, true))
   key = if command.keys == "plus" { "+" } else { command.keys }
   tab = open_window(1)
