@@ -1,4 +1,4 @@
-import test_tabs { css, wait }
+import test_tabs { BrowserTab, css, wait }
 import ./helpers { headline, hue_at, open_window }
 
 with test_tabs
@@ -66,4 +66,25 @@ test "the help opens and closes without disturbing the turn" {
   expect tab.has_text(css("dialog"), "clings until it’s over 30 units, or over 20 on a wet trail")
   tab.click("Back to the window")
   expect tab.count(css("dialog")) == 0 and headline(tab) == "Amber to flick"
+}
+
+// Amber flicks at the keys' starting place, so Teal's aim starts in the middle of Amber's circle.
+fn open_at_answer() -> BrowserTab {
+  tab = open_window(1)
+  tab.focus(css("canvas"))
+  tab.press("enter")
+  tab.press("enter")
+  wait(500ms)
+  tab
+}
+
+test "the keys can aim at every pixel, as a mouse can" {
+  arrow = each("left", "right", "up", "down")
+  tab = open_at_answer()
+  for _ in 0..4 { tab.press(arrow) }
+  for pixels_away in 48..=60 {
+    advice = if pixels_away < 60 { "too close" } else { "Lands as" }
+    expect tab.has_text(css(".turn .advice"), advice)
+    tab.press("shift+{arrow}")
+  }
 }
