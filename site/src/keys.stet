@@ -3,9 +3,9 @@ import widgets/shortcuts { Command }
 import ./aiming
 import ./game
 
-// An arrow key moves the aim this many pixels.
+// An arrow key moves the aim this many pixels, by itself or with Shift.
 const stride = 12
-const fine_stride = 2
+const fine_stride = 1
 
 pub type Order = move(right: Int, down: Int) | resize(Int) | flick
 
