@@ -1,5 +1,5 @@
 import test_tabs { BrowserTab, css, wait }
-import ./helpers { headline, hue_at, open_window }
+import ./helpers { headline, hue_at, on_screen, open_window }
 
 with test_tabs
 
@@ -87,4 +87,18 @@ test "the keys can aim at every pixel, as a mouse can" {
     expect tab.has_text(css(".turn .advice"), advice)
     tab.press("shift+{arrow}")
   }
+}
+
+fn brightness(tab: BrowserTab, x: Int, y: Int) -> Int {
+  color = tab.color_at(css("canvas"), on_screen(tab, x), on_screen(tab, y))
+  color.g + color.b
+}
+
+test "the keys' aim can be seen inside the rival's circle" {
+  tab = open_at_answer()
+  wait(1s)
+  before = brightness(tab, 384, 129)
+  for key in ["right", "right", "down", "down"] { tab.press(key) }
+  wait(500ms)
+  expect brightness(tab, 384, 129) > before + 60
 }
