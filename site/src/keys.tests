@@ -102,3 +102,19 @@ test "the keys' aim can be seen inside the rival's circle" {
   wait(500ms)
   expect brightness(tab, 384, 129) > before + 60
 }
+
+test "the aim is drawn at each place that the keys take it to, and only while it's there" {
+  (arrow, right, down) = each(("left", -12, 0), ("up", 0, -12), ("down", 0, 12))
+  tab = open_at_answer()
+  wait(1s)
+  stops = List.filled_by(7, step => (360 + right * step, 105 + down * step))
+  plain = stops.map(((x, y)) => brightness(tab, x, y))
+  tab.press("enter")
+  for step, (x, y) in stops {
+    wait(500ms)
+    expect brightness(tab, x, y) > plain[step] + 60
+    tab.press(arrow)
+  }
+
+  expect brightness(tab, 360, 105) == plain[0]
+}
