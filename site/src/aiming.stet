@@ -21,6 +21,9 @@ var pressed: Int? = none
 
 live is_crowding = @aim is some(at) and game.derby.is_crowded(at)
 
+// An aim that's too close to the rival's drop has no preview, but the keys still need to see it.
+pub live blocked_aim: Spot? = if game.can_aim and @is_crowding { @aim } else { none }
+
 pub live mistake: Mistake? = if @is_crowding { :too_close } else { @last_mistake }
 
 pub live preview: Preview? = match (game.turn, @aim) {

@@ -48,6 +48,7 @@ fn paint_frame(edit painter: Painter, elapsed: F64) {
   scene = Scene {
     derby: game.derby,
     preview: aiming.preview,
+    blocked_aim: aiming.blocked_aim,
     effects: feed.recent,
     tick_fraction: game.tick_fraction,
     is_calm: Window.matches_media("(prefers-reduced-motion: reduce)"),

@@ -36,6 +36,20 @@ pub fn paint_elbow_room(pen: Pen, at: Spot, owner: Player) {
   stroke_dots(pen, paint(dye_of(owner).bright, 0.6), 2.0)
 }
 
+// Marks an aim that can't be flicked at.
+pub fn paint_cross(pen: Pen, at: Spot) {
+  (x, y) = (pixels(at.x), pixels(at.y))
+  pen.begin_path()
+  for slant in [-6.0, 6.0] {
+    pen.move_to(x - 6.0, y - slant)
+    pen.line_to(x + 6.0, y + slant)
+  }
+
+  pen.line_width = 3
+  pen.stroke_style = paint(dye_of(none).bright, 1.0)
+  pen.stroke()
+}
+
 fn stroke_dots(pen: Pen, color: Str, thickness: F64) {
   pen.save()
   pen.set_line_dash([0.0, thickness * 3.4])

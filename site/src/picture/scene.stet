@@ -54,6 +54,7 @@ pub fn Painter.fitting(canvas: HTMLCanvasElement, pixels_across: Int) -> Painter
 pub data Scene {
   derby: read Derby,
   preview: Preview?,
+  blocked_aim: Spot?,
   effects: [Effect],
 
   // How far the race is toward its next tick, from 0 to 1.
@@ -79,6 +80,8 @@ pub fn Painter.paint(edit self, scene: Scene, elapsed: F64) {
   for effect in scene.effects { effects.paint_effect(@pen, effect, @type_size) }
   if scene.preview is some(preview) {
     marks.paint_preview(@pen, preview, @type_size)
+  } else if scene.blocked_aim is some(at) {
+    marks.paint_cross(@pen, at)
   } else if derby.is_fresh() {
     marks.paint_invitation(@pen, leader_of(1), @type_size)
   }
