@@ -62,6 +62,8 @@ test "a whole derby shows the rules' own scores, water and result, and can be pl
   expect tab.is_focused(css("canvas"))
   expect tab.is_visible("Heat 1 of 6") and figures(tab, ".points") == [0, 0]
   expect figures(tab, ".ledger b")[0] == Derby(2).pane.landed
+  tab.reload()
+  expect tab.browser_messages().is_empty()
 }
 
 test "a flick moves its water from that player's dropper to the glass" {
@@ -84,6 +86,14 @@ test "starting again asks first, but only once there's something to lose" {
   tab.click("New derby")
   tab.click("Abandon")
   expect headline(tab) == "Amber to flick"
+}
+
+test "the browser asks before a reload or a move loses a derby that has begun" {
+  (flicks, reloads) = (each(0..=2), each(true, false))
+  tab = open_window(1)
+  for turn in 0..flicks { flick(tab, 200 + 300 * turn, 100, 17) }
+  if reloads { tab.reload() } else { tab.visit("/?window=2") }
+  expect tab.browser_messages().has("Leave site?") == (flicks > 0)
 }
 
 test "a derby that's abandoned in the middle of a race leaves nothing running" {
