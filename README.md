@@ -18,7 +18,8 @@ preview shows what the drop would weigh and how it would set off. Then a shower 
 drops race. A drop that comes down over a cup scores its water times the cup's number, and the most
 points win. On a keyboard, the arrows aim, `+` and `-` set the size, and Enter flicks.
 
-A link such as `/?window=42` always gives the same beads, rain and cups. A reload starts a new derby.
+A link such as `/?window=42` always gives the same beads, rain and cups. A derby isn't saved, so
+once one has begun, the browser asks before a reload or before leaving the page.
 
 ## The rules
 

@@ -139,3 +139,10 @@ task rest {
   await sleep(resting_time)
   @derby.move_on()
 }
+
+// Nothing saves a derby, so a reload would lose it.
+task guard_derby {
+  run while @is_under_way
+
+  await router.ask_before_leaving("Abandon this derby?")
+}
