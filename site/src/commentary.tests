@@ -27,6 +27,10 @@ test "a tie and a fat bead are worth a remark, but a speck or clear water isn't"
   expect said_of_meeting(drop_of(1, 25, none), drop_of(2, 20, none)) == ""
 }
 
+test "a small drop that dyes a fat bead is worth a remark" {
+  expect said_of_meeting(drop_of(1, 5, :teal), drop_of(2, 28, none)) == "Teal swells to 33."
+}
+
 test "an arrival is told with its sum" {
   expect said(:arrived(drop_of(1, 41, :teal), 3)) == "Teal scores 41 × 3 = 123."
   expect said(:arrived(drop_of(1, 41, :teal), 0)) == "Teal misses the cups and spills 41."
