@@ -31,6 +31,13 @@ test "a small drop that dyes a fat bead is worth a remark" {
   expect said_of_meeting(drop_of(1, 5, :teal), drop_of(2, 28, none)) == "Teal swells to 33."
 }
 
+test "any gain of 12 or more clear units is told, whichever drop is larger or ran into the other" {
+  (own, gain) = (each(1..=40), each(1..=40))
+  (teal, clear) = (drop_of(1, own, :teal), drop_of(2, gain, none))
+  words = if gain >= 12 { "Teal swells to {own + gain}." } else { "" }
+  expect said_of_meeting(teal, clear) == words and said_of_meeting(clear, teal) == words
+}
+
 test "an arrival is told with its sum" {
   expect said(:arrived(drop_of(1, 41, :teal), 3)) == "Teal scores 41 × 3 = 123."
   expect said(:arrived(drop_of(1, 41, :teal), 0)) == "Teal misses the cups and spills 41."
