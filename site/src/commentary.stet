@@ -1,7 +1,7 @@
 // A running account of the race, for those who blinked and for screen readers.
 import ./news { News }
 import ./rules/derby { prize_for_first }
-import ./rules/drop { Player }
+import ./rules/drop { Drop, Player }
 import ./words { name_of }
 
 // Swallowing a bead is only worth a remark if it's at least this large.
@@ -12,7 +12,7 @@ pub data Remark { about: Player?, text: Text }
 pub fn remark_on(event: News, is_last_heat: Bool) -> Remark? {
   match event {
     :flicked(player, size, _) => about(player, "flicks a drop of {size}.")
-    :swallowed(bead, merged) if bead.water >= fat_bead => {
+    :swallowed(smaller, merged) if gain(smaller, merged) >= fat_bead => {
       about(try merged.owner, "swells to {merged.water}.")
     }
     :swallowed(_, _) => none
@@ -31,6 +31,11 @@ pub fn remark_on(event: News, is_last_heat: Bool) -> Remark? {
     :won_race(player) if is_last_heat => about(player, "is first home.")
     :won_race(player) => about(player, "is first home: {prize_for_first} more for the dropper.")
   }
+}
+
+// What a colored drop has gained, whether it was the smaller of the two or the larger.
+fn gain(smaller: Drop, merged: Drop) -> Int {
+  if smaller.owner is none { smaller.water } else { merged.water - smaller.water }
 }
 
 fn about(player: Player, deed: Str) -> Remark {
