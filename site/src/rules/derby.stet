@@ -157,6 +157,9 @@ pub fn Derby.flick(edit self, player: Player, flick: Flick) -> Landing? {
 
   claim @heat == old @heat and @sill == old @sill and identical(@rng, old @rng)
 
+  // A race begins with its whole shower to come.
+  claim @ticks == old @ticks
+
   if @phase != :aiming(player) or @is_crowded(flick.at) or not is_in_range(flick.at) { return none }
   if flick.size < smallest_flick or flick.size > @largest_flick_for(player) { return none }
   @droppers[Int(player)] -= flick.size

@@ -86,6 +86,17 @@ test "a window's rain and cups are the same however it's played" {
   expect bold.rng.next() == timid.rng.next()
 }
 
+test "a race's rain falls all over the glass" {
+  var derby = Derby(each(1..4))
+  _ = derby.flick(:amber, flick_at(200, 100, 5))
+  _ = derby.flick(:teal, flick_at(500, 100, 5))
+  newest = derby.pane.drops.map(drop => drop.id).max() else 0
+  race(edit derby)
+  fresh = derby.pane.drops.filter(drop => drop.id > newest)
+  quarters = Set.of(fresh.map(drop => (drop.at.x < 360 * pixel, drop.at.y < 310 * pixel)))
+  expect fresh.size >= 30 and quarters.size == 4
+}
+
 test "each heat has new cups, and its score is what arrived during it" {
   var derby = Derby(each(1..4))
   for heat in 1..=6 {

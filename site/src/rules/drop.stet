@@ -71,6 +71,10 @@ pub fn merge(newcomer: Drop, resident: Drop) -> Drop {
   claim if bead.at.x >= eater.at.x { result.lean >= eater.lean }
   claim if bead.at.x <= eater.at.x { result.lean <= eater.lean }
 
+  // It does veer, unless the bead is nearly dead ahead or has under a hundredth of its water.
+  spec is_aside = 4 * (bead.at.x - eater.at.x).abs() >= extent(eater) + extent(bead)
+  claim if is_aside and 100 * bead.water >= eater.water { result.lean != eater.lean }
+
   (larger, smaller) = if newcomer.water > resident.water {
     (newcomer, resident)
   } else {

@@ -90,6 +90,8 @@ fn heading(at: Spot, trails: Trails) -> Int {
     if toward >= 0 { result >= 0 } else { result <= 0 }
   }
 
+  claim if trails.pull(at) is some(toward) and toward.abs() >= pixel { result != 0 }
+
   offset = trails.pull(at) else return grain(at)
   (offset * 100 / turning_length).clamp(-steepest_lean, steepest_lean)
 }

@@ -78,6 +78,20 @@ test "when two runners reach one bead on the same tick, the older gets it" {
   expect takers.first() == some(some(older))
 }
 
+// How far across a drop of 60 has got, a little while after it passes a bead of 8 at this place.
+fn across_after_bead(x: Int) -> Int {
+  var pane = Pane()
+  _ = pane.land(spot(x, 75), 8, none)
+  _ = pane.land(spot(300, 50), 60, :amber)
+  for _ in 0..30 { _ = pane.tick() }
+  [drop] = pane.drops else panic("the bead has been swallowed")
+  drop.at.x
+}
+
+test "a running drop swerves toward the side that it swallows a bead on" {
+  expect across_after_bead(288) + 4 * glass.pixel < across_after_bead(312)
+}
+
 test "a running drop takes a smaller rival, and brings both to the sill less its trail" {
   var pane = Pane()
   _ = pane.land(spot(300, 50), 25, :teal)
