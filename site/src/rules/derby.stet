@@ -4,7 +4,8 @@ import ./drop { Player }
 import ./glass { Spot, gap_squared, pixel }
 import ./laws {
   Stake, each_was_fed, has_no_new_color, in_drop, in_drops, is_fair, is_left_alone, is_outmatched,
-  on_glass, only_the_outmatched_lose, owners_follow, weight_decides, went_nearest_first, won_in,
+  on_glass, only_the_outmatched_lose, owners_follow, weight_decides, way_left, went_nearest_first,
+  won_in,
 }
 import ./motion { grip, margin }
 import ./pane { Landing, Pane, Report, water_in }
@@ -234,6 +235,11 @@ pub fn Derby.tick(edit self) -> Report {
   claim if is_racing {
     @ticks == old @ticks + 1
       and @phase == if @ticks >= 300 and @pane.is_still() { Phase.resting } else { Phase.racing }
+  }
+
+  // Every race ends. Once the shower is over, each tick ends it or leaves the drops less far to go.
+  claim if is_racing and old @ticks >= 300 {
+    @phase == :resting or 0 <= way_left(@pane.drops) < way_left(old @pane.drops)
   }
 
   claim @heat == old @heat and @sill == old @sill and @droppers == old @droppers

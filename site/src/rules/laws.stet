@@ -168,3 +168,10 @@ pub spec fn each_was_fed(before: Pane, mergers: [Merger]) -> Bool {
     not is_due_mist(drop, before.trails) or was_fed(drop, mergers)
   }
 }
+
+// How far a drop is above the sill.
+pub spec fn way_down(drop: Drop) -> Int { max(glass.height - drop.at.y, 0) }
+
+// How far these drops have left to go in all, counting at least 1 for each. It's a whole number
+// that's never negative, so it can't go on shrinking forever.
+pub spec fn way_left(drops: [Drop]) -> Int { drops.sum(drop => max(way_down(drop), 1)) }

@@ -4,7 +4,7 @@ import ./glass { Spot }
 import ./laws {
   Stake, are_apart, each_was_fed, has_clung, has_no_new_color, has_run, has_stayed, have_own_ids,
   in_drop, in_drops, in_trails, is_due_mist, is_fair, is_left_alone, on_glass, owners_follow,
-  prefers, weight_decides, was_fed, went_nearest_first, won_in,
+  prefers, weight_decides, was_fed, way_down, way_left, went_nearest_first, won_in,
 }
 import ./motion { grip, is_heavy, shed, slide }
 import ./trails { Trails }
@@ -159,6 +159,9 @@ pub fn Pane.tick(edit self) -> Report {
   claim owners_follow(old self, result.mergers, self, result.arrivals)
   claim has_no_new_color(old @drops, @drops + result.arrivals)
 
+  // With no more water, it comes to rest.
+  claim @is_still() or way_left(@drops) < way_left(old @drops)
+
   var report = Report {}
   runners = set_off(edit @drops, edit @trails)
   for index, runner in runners {
@@ -170,6 +173,12 @@ pub fn Pane.tick(edit self) -> Report {
 
     invariant every drop in old @drops {
       drop.water > grip(drop.at, old @trails) or is_left_alone(drop, report.mergers, @drops)
+    }
+
+    invariant way_left(@drops) + runners[index..].sum(way_down) + runners.size
+      <= way_left(old @drops)
+    invariant if runners.is_empty() {
+      every drop in @drops { drop.speed == 0 and drop.water <= grip(drop.at, @trails) }
     }
 
     invariant report.mergers.all(is_fair)
@@ -214,12 +223,22 @@ fn set_off(edit drops: List<Drop>, edit trails: Trails) -> List<Drop> {
       == in_drops(stake, old drops) + in_trails(stake, old trails)
   }
 
+  claim way_left(drops) + result.sum(way_down) + result.size <= way_left(old drops)
+  claim if result.is_empty() {
+    every drop in drops { drop.speed == 0 and drop.water <= grip(drop.at, trails) }
+  }
+
   var runners = List<Drop>()
   for index in reverse 0..drops.size {
     invariant index <= drops.size and drops[..index] == (old drops)[..index]
     invariant water_in(runners) + water_in(drops) == water_in(old drops)
     invariant every stake: Stake {
       in_drops(stake, runners) + in_drops(stake, drops) == in_drops(stake, old drops)
+    }
+
+    invariant way_left(drops) + runners.sum(way_down) + runners.size <= way_left(old drops)
+    invariant every drop in drops[index..] {
+      drop.speed == 0 and drop.water <= grip(drop.at, trails)
     }
 
     invariant has_no_new_color(old drops, runners)
@@ -238,7 +257,8 @@ fn set_off(edit drops: List<Drop>, edit trails: Trails) -> List<Drop> {
   spec slid = runners
   prove has_no_new_color(old drops, slid)
   for edit runner in runners {
-    invariant runners.size == slid.size
+    invariant runners.size == slid.size and runners.sum(way_down) == slid.sum(way_down)
+    invariant if slid.is_empty() { identical(trails, old trails) }
     invariant every i in 0..slid.size {
       runners[i].id == slid[i].id
         and runners[i].at == slid[i].at
@@ -270,6 +290,7 @@ fn settle(newcomer: Drop, edit drops: List<Drop>) -> Landing {
   }
 
   claim water_in(drops) == water_in(old drops) + newcomer.water
+  claim way_left(drops) <= way_left(old drops) + way_left([newcomer])
   claim every other in drops {
     has_stayed(other, [newcomer]) or has_stayed(other, old drops)
   }
@@ -279,6 +300,7 @@ fn settle(newcomer: Drop, edit drops: List<Drop>) -> Landing {
   var drop = newcomer, mergers = List<Merger>()
   while nearest_touching(drop, drops) is some(index) {
     invariant water_in(drops) + drop.water == water_in(old drops) + newcomer.water
+    invariant way_left(drops) + way_left([drop]) <= way_left(old drops) + way_left([newcomer])
     invariant have_own_ids(drops)
     invariant every other in drops { other.id != drop.id and (old drops).has(other) }
     invariant every other in old drops {

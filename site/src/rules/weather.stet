@@ -63,7 +63,7 @@ pub fn rain(edit pane: Pane, tick: Int, edit rng: Rng) -> List<Merger> {
 // During a shower, mist gathers on each colored drop that's clinging, a unit at a time.
 pub fn mist(edit pane: Pane, tick: Int) -> List<Merger> {
   claim pane.landed == old pane.landed + mistfall(old pane, tick)
-  claim if is_misty(tick) { each_was_fed(old pane, result) }
+  claim if is_misty(tick) { each_was_fed(old pane, result) } else { identical(pane, old pane) }
   claim pane.drained == old pane.drained and pane.is_unmoved_since(old pane)
   claim every drop in old pane.drops { is_left_alone(drop, result, pane.drops) }
 
