@@ -308,6 +308,8 @@ fn settle(newcomer: Drop, edit drops: List<Drop>) -> Landing {
     }
 
     invariant went_nearest_first(newcomer, old drops, Landing { drop, mergers })
+
+    // The growing drop's color always comes from a fair merger.
     invariant mergers.all(is_fair) and has_no_new_color(old drops + [newcomer], [drop])
     invariant every stake: Stake {
       in_drops(stake, drops) + in_drop(stake, drop)
