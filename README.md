@@ -11,12 +11,29 @@ one has been tried only in Chromium.
     stet prove
     stet release        # writes the site to site/dist
 
+## Open questions for the owner
+
+1. **May a larger bead shift a clinging drop?** The brief says that a drop moves only when its
+   weight overcomes its grip. A merged drop is where the larger one was, so a light colored drop can
+   jump by up to about 15 pixels at a merger, and still be too light to run. It could keep its own
+   place instead, and then the bead would be what moves.
+2. **May the second flick ever take the first before the race?** It has to be aimed 60 pixels away,
+   but a chain of larger beads can draw it closer. A search found such a pair of flicks in 2 of
+   9,000 heats. The flick could be refused instead.
+3. **Should a light drop be able to slip off a trail?** One of 21 to 30 units can overshoot a sharp
+   bend and stick at the trail's edge, on about one run in sixteen. A wider wet band would hold it.
+4. **Should a derby survive a reload?** The browser asks first, but a phone that discards the tab
+   can't. The window's number and the flicks could be saved, and played back.
+5. **Should the address follow the window?** After "New derby", it still has the `?window=` that the
+   page was opened with. Only the result's link names the window that was played.
+
 ## How to play
 
 A derby is six heats. In each, both players pick a size and click or tap above the dotted line. A
-preview shows what the drop would weigh and how it would set off. Then a shower begins, and the
-drops race. A drop that comes down over a cup scores its water times the cup's number, and the most
-points win. On a keyboard, the arrows aim, `+` and `-` set the size, and Enter flicks.
+preview shows what the drop would weigh and how it would set off, for as long as it keeps its color.
+Then a shower begins, and the drops race. A drop that comes down over a cup scores its water times
+the cup's number, and the most points win. On a keyboard, the arrows aim, by a pixel at a time with
+Shift, `+` and `-` set the size, and Enter flicks.
 
 A link such as `/?window=42` always gives the same beads, rain and cups. A derby isn't saved, so
 once one has begun, the browser asks before a reload or before leaving the page.
@@ -48,8 +65,8 @@ These were decided here, where the brief is silent.
   place it keeps.
 - A flick is 5 to 40 units, from a dropper that starts with 40. It gains 20 after each heat, and 10
   more for the first colored drop to the sill.
-- The players take turns to flick first. The second has to land 60 pixels clear of the first, or it
-  could take that drop before there was a race.
+- The players take turns to flick first. The second has to aim 60 pixels clear of the first, or it
+  could simply take that drop before there was a race.
 
 ## What's proved
 
@@ -68,19 +85,21 @@ a derby. Each point says where its proof stops, and what lies past that is teste
   above say. So a player with no drop on the glass gets one only by flicking, and loses water only
   by meeting a rival's drop that's at least as large.
 - **Order.** No two drops are ever left touching, or share an id. Each time that a drop lands or is
-  set down, it merges with the nearest first, or the older of two that are equally near. That the
-  oldest is set down first, of the runners and of those that the mist feeds, is only tested.
+  set down, it merges with the nearest first, or the older of two that are equally near. That's
+  proved of a whole flick, but within a tick only of the single step. That the oldest is set down
+  first, of the runners and of those that the mist feeds, is only tested.
 - **Movement.** On each tick of a race, once its weather has landed, every drop that outweighs its
   grip goes down, and no other moves, except by merging into a drop elsewhere. The grip is 20 within
   7 pixels of a trail's next mark, or of the way from one mark to the next, and otherwise 30. That
   this covers everywhere a drop has run is only tested. A light drop keeps its place, water and
   owner until something runs into it. A drop arrives just when it reaches the sill. A flick moves
   nothing except by merging, and outside a race a tick does nothing.
-- **Steering.** Swallowing a smaller bead never leans a drop away from it. The heading that a drop
-  is given never points away from the nearest trail within 26 pixels. A drop never slides against
-  its lean, except where the frame pushes it, and crossing a dry line leaves one unit there. These
-  are proved of the single steps, and not of a whole tick. How fast a drop goes, that it does veer,
-  and that it turns to its heading and joins the trail are only tested.
+- **Steering.** Swallowing a smaller bead never leans a drop away from it, and leans it toward one
+  that's well to the side and has at least a hundredth of its water. The heading that a drop is
+  given points toward the nearest mark on the line ahead, if that's 1 to 26 pixels to the side. A
+  drop never slides against its lean, except where the frame pushes it, and crossing a dry line
+  leaves one unit there. These are proved of the single steps, and not of a whole tick. How fast a
+  drop goes, how far it veers, and that it turns to its heading and joins the trail are only tested.
 - **Scores.** On each tick, a player's score rises by just the water that their drops brought to the
   sill, times the worth of the cup under each. No more water is ever credited than has reached the
   sill. The first colored drops home win the heat's race, and the winner of the derby is whoever has
@@ -89,9 +108,10 @@ a derby. Each point says where its proof stops, and what lies past that is teste
   range, and it's aimed at least 60 pixels from where the heat's first drop settled. It takes just
   its size from their dropper, and one that's refused changes nothing. Whoever's turn it is can
   afford a flick, and any that the computer thinks of is allowed.
-- **Heats.** Amber leads the odd heats and Teal the even ones. A race ends just when the shower is
-  over and every drop is at rest. The droppers are refilled as the rules say, the glass carries
-  over, and a derby finishes only after its sixth heat. That a race does end is only tested.
+- **Heats.** Amber leads the odd heats and Teal the even ones. A race gets its whole shower, and
+  ends just when that's over and every drop is at rest, which always comes. The droppers are
+  refilled as the rules say, the glass carries over, and a derby finishes only after its sixth heat.
+  That a race takes under a minute is only tested.
 
 No rule rests on a check at run time. Sums are guarded against overflow, and it isn't proved that
 those guards never fail.
