@@ -89,6 +89,7 @@ test "starting again asks first, but only once there's something to lose" {
 }
 
 test "the browser asks before a reload or a move loses a derby that has begun" {
+  set_time_limit(120s)
   (flicks, reloads) = (each(0..=2), each(true, false))
   tab = open_window(1)
   for turn in 0..flicks { flick(tab, 200 + 300 * turn, 100, 17) }

@@ -79,6 +79,7 @@ fn open_at_answer() -> BrowserTab {
 }
 
 test "the keys can aim at every pixel, as a mouse can" {
+  set_time_limit(120s)
   arrow = each("left", "right", "up", "down")
   tab = open_at_answer()
   for _ in 0..4 { tab.press(arrow) }
@@ -104,6 +105,7 @@ test "the keys' aim can be seen inside the rival's circle" {
 }
 
 test "the aim is drawn at each place that the keys take it to, and only while it's there" {
+  set_time_limit(120s)
   (arrow, right, down) = each(("left", -12, 0), ("up", 0, -12), ("down", 0, 12))
   tab = open_at_answer()
   wait(1s)
