@@ -1,5 +1,5 @@
 import test_tabs { BrowserTab, css, open_tab, role, wait }
-import ./helpers { flick, headline, open_window, wait_for }
+import ./helpers { figures, flick, headline, open_window, wait_for }
 import ./rules/derby { Derby, Flick }
 import ./rules/glass { spot }
 import ./words { heat_summary }
@@ -11,10 +11,6 @@ test "the window is painted from corner to corner" {
   box = tab.bounding_box(css("canvas"))
   expect tab.color_at(css("canvas"), 2.0, 2.0).a == 255
   expect tab.color_at(css("canvas"), box.width - 3.0, box.height - 3.0).a == 255
-}
-
-fn figures(tab: BrowserTab, selector: Str) -> List<Int> {
-  tab.texts(css(selector)).map(text => text.replace(",", "").to_int() else panic("not a number"))
 }
 
 // Plays a heat on the page, and the same heat straight on the rules.

@@ -32,6 +32,13 @@ pub fn flick(tab: BrowserTab, x: Int, y: Int, size: Int) {
 
 pub fn headline(tab: BrowserTab) -> Text { tab.texts(css(".turn h2")).join("") }
 
+pub fn figures(tab: BrowserTab, selector: Str) -> List<Int> {
+  tab.texts(css(selector)).map(text => text.replace(",", "").to_int() else panic("not a number"))
+}
+
+// All the water that has landed, and then what's in drops, in trails and on the sill.
+pub fn water(tab: BrowserTab) -> List<Int> { figures(tab, ".ledger b") }
+
 pub fn wait_for(tab: BrowserTab, words: Str) {
   expect becomes_true(60s, () => headline(tab) == words)
 }
