@@ -24,8 +24,6 @@ one has been tried only in Chromium.
    bend and stick at the trail's edge, on about one run in sixteen. A wider wet band would hold it.
 4. **Should a derby survive a reload?** The browser asks first, but a phone that discards the tab
    can't. The window's number and the flicks could be saved, and played back.
-5. **Should the address follow the window?** After "New derby", it still has the `?window=` that the
-   page was opened with. Only the result's link names the window that was played.
 
 ## How to play
 
@@ -35,8 +33,9 @@ Then a shower begins, and the drops race. A drop that comes down over a cup scor
 the cup's number, and the most points win. On a keyboard, the arrows aim, by a pixel at a time with
 Shift, `+` and `-` set the size, and Enter flicks.
 
-A link such as `/?window=42` always gives the same beads, rain and cups. A derby isn't saved, so
-once one has begun, the browser asks before a reload or before leaving the page.
+A link such as `/?window=42` always gives the same beads, rain and cups. The address always names
+the window in play, and adds no steps to Back. A derby isn't saved, so once one has begun, the
+browser asks before a reload or before leaving the page.
 
 ## The rules
 

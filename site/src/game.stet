@@ -140,6 +140,13 @@ task rest {
   @derby.move_on()
 }
 
+// The address always names the window in play, so that it can be sent to a friend.
+task name_window {
+  run while router.query("window") != "{@window_number}"
+
+  router.replace(router.with_current_query("?window={@window_number}"))
+}
+
 // Nothing saves a derby, so a reload would lose it.
 task guard_derby {
   run while @is_under_way
