@@ -44,11 +44,18 @@
   box-shadow: 0 0 0 1px #ffffff14, 0 24px 70px #000a, 0 0 120px #6a6ae022;
 }
 
+/* The frame wears the glass's focus ring, just inside its edge, so that the ring has its shape. */
+.frame:has(canvas:focus-visible) {
+  outline: 3px solid var(--ring);
+  outline-offset: -3px;
+}
+
 canvas {
   display: block;
   width: 100%;
   aspect-ratio: 720 / 730;
   border-radius: 13px 13px 0 0;
+  outline: none;
   touch-action: none;
 }
 

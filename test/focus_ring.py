@@ -34,6 +34,10 @@ def ring_on(tab, width, height):
     """Maps each of the ring's pixels to its color with the focus and without."""
     tab.call("Emulation.setDeviceMetricsOverride", width=width, height=height, deviceScaleFactor=1, mobile=False)
     tab.visit("/?window=42")
+
+    # A ring over the canvas puts the panels in another layer, where their curves are shaded anew.
+    tab.run("for (const panel of document.querySelectorAll('main > :not(.frame)')) panel.style.opacity = 0")
+    tab.wait_until("!document.getAnimations().length")
     focused = tab.call("Page.captureScreenshot")["data"]
     tab.run("document.activeElement.blur()")
     tab.wait_until("!document.getAnimations().length")
