@@ -1,5 +1,10 @@
+import random
 import test_tabs { BrowserTab, css, wait }
 import ./helpers { click_glass, figures, flick, headline, open_window, wait_for, water }
+import ./rules/derby { Derby, Flick }
+import ./rules/drop { Player }
+import ./rules/glass { spot }
+import ./words { heat_summary, name_of }
 
 with test_tabs
 
@@ -38,4 +43,77 @@ test "a reload runs a race again if it was under way, but not once it's over" {
   tab.reload()
   expect_lead_of_106(tab)
   expect tab.count(css(".commentary p:not(.advice)")) == 0
+}
+
+// Reloads, and expects the page to show `model`, which has been played straight through.
+fn expect_after_reload(tab: BrowserTab, model: Derby) {
+  tab.reload()
+  expect headline(tab) == match model.phase {
+    :aiming(player) => "{name_of(player)} to flick"
+    :racing => "They’re off!"
+    :resting | :finished => "All still"
+  }
+
+  pane = model.pane
+  in_drops = pane.drops.sum(drop => drop.water)
+  expect water(tab) == [pane.landed, in_drops, pane.trails.water(), pane.drained]
+  expect figures(tab, ".points") == Player.all.map(player => model.scorecard.score(player))
+  expect droppers(tab) == Player.all.map(player => model.dropper(player))
+  expect tab.is_visible("Heat {model.heat} of 6") and tab.browser_messages().is_empty()
+  expect tab.count(css(".commentary p:not(.advice)")) == 0
+}
+
+fn expect_table(tab: BrowserTab, model: Derby) {
+  card = model.scorecard
+  expect tab.texts(css("dialog tbody tr")) == [1, 2, 3, 4, 5, 6].map(heat => {
+    "{heat} {heat_summary(card, :amber, heat)} {heat_summary(card, :teal, heat)}"
+  })
+}
+
+test "a derby that's reloaded in every phase of every heat goes as it would have" {
+  set_time_limit(240s)
+  number = each(5, 777_777)
+  tab = open_window(number)
+  var model = Derby(number), rng = random.new(number)
+  while model.phase is :aiming(player) {
+    (x, y) = (20 + rng.below(680), 20 + rng.below(180))
+    size = 5 + rng.below(model.largest_flick_for(player) - 4)
+    if model.flick(player, Flick { at: spot(x, y), size }) is none { continue }
+    flick(tab, x, y, size)
+    expect_after_reload(tab, model)
+    if model.phase != :racing { continue }
+
+    // Every race lasts at least five seconds.
+    wait(Duration.from_ms(rng.below(5000)))
+    expect_after_reload(tab, model)
+    wait_for(tab, "All still")
+    while model.phase == :racing { _ = model.tick() }
+    expect_after_reload(tab, model)
+    wait(2.5s)
+    model.move_on()
+    if model.phase != :finished { expect_after_reload(tab, model) }
+  }
+
+  expect_table(tab, model)
+}
+
+test "a derby that's reloaded after every flick has the same result, and is then forgotten" {
+  set_time_limit(240s)
+  tab = open_window(2)
+  var model = Derby(2)
+  while model.phase is :aiming(player) {
+    x = model.heat * 40 + (if player == :amber { 60 } else { 380 })
+    wait_for(tab, "{name_of(player)} to flick")
+    flick(tab, x, 150, 20)
+    tab.reload()
+    _ = model.flick(player, Flick { at: spot(x, 150), size: 20 })
+    if model.phase == :racing { wait_for(tab, "All still") }
+    while model.phase == :racing { _ = model.tick() }
+    model.move_on()
+  }
+
+  wait_for(tab, "Amber wins, 761 to 578")
+  expect water(tab)[0] == 3629
+  expect_table(tab, model)
+  expect_after_reload(tab, Derby(2))
 }
