@@ -21,9 +21,8 @@ const thinking_time = 900ms
 
 const usual_size = 30
 
-// The window's number decides its beads, its rain and where its cups go.
-pub var window_number = linked_window() else random_window()
-pub var derby = Derby(@window_number)
+pub var derby = Derby(linked_window() else random_window())
+pub live window_number = @derby.window
 
 pub var opponent = Opponent.drizzle
 
@@ -40,7 +39,7 @@ pub live is_computers_turn = @turn is some(player) and @opponent.plays(player)
 pub live can_aim = @turn is not none and not @is_computers_turn and not hand_over.running
 
 // Whether there's anything to lose by starting again.
-pub live is_under_way = @derby.phase != :finished and not @derby.is_fresh()
+pub live is_under_way = @derby.is_under_way()
 
 // How large the next flick will be.
 pub live size = if @turn is some(player) {
@@ -54,7 +53,6 @@ fn linked_window() -> Int? { (try router.query("window")).to_int() }
 pub fn random_window() -> Int { 1 + Random.below(999_999) }
 
 pub fn start(number: Int) {
-  @window_number = number
   @derby = Derby(number)
   @wanted_sizes = [usual_size; 2]
   feed.clear()

@@ -34,6 +34,10 @@ pub type Phase = aiming(Player) | racing | resting | finished
 pub data Flick { at: Spot, size: Int }
 
 pub type Derby {
+  // The window's number decides its beads, its rain and where its cups go. The flicks, which are
+  // listed oldest first, decide all the rest.
+  pub readonly window: Int,
+  pub readonly flicks: List<Flick>,
   pub readonly pane: Pane,
   pub readonly sill: Sill,
   pub readonly heat: Int,
@@ -63,17 +67,26 @@ pub type Derby {
   claim if @phase is :aiming(_) { @ticks == 0 }
   claim if @phase is :resting | :finished { @ticks >= 300 }
   claim if @phase == :finished { @heat == 6 }
+  // Each turn that has been taken has its flick, and there are no others.
+  claim @flicks.size == match @phase {
+    :aiming(player) => if player == leader_of(@heat) { 2 * @heat - 2 } else { 2 * @heat - 1 }
+    :racing | :resting | :finished => 2 * @heat
+  }
+  claim every flick in @flicks { 5 <= flick.size <= 40 and is_in_range(flick.at) }
 
-pub fn Derby.new(seed: Int) -> Derby {
+pub fn Derby.new(window: Int) -> Derby {
+  claim result.window == window
   claim every drop in result.pane.drops { drop.owner is none }
   claim result.scorecard.deliveries.is_empty()
   claim result.heat == 1 and result.phase == :aiming(:amber)
   claim every player: Player { result.dropper(player) == 40 }
 
-  var rng = random.new(seed)
+  var rng = random.new(window)
   pane = weather.weathered_pane(edit rng)
   sill = Sill.shuffled(edit rng)
   Derby {
+    window,
+    flicks: [],
     pane,
     sill,
     heat: 1,
@@ -96,6 +109,8 @@ pub fn leader_of(heat: Int) -> Player {
 // Whether the first flick is still to come.
 pub fn Derby.is_fresh(self) -> Bool { @heat == 1 and @phase == :aiming(leader_of(1)) }
 
+pub fn Derby.is_under_way(self) -> Bool { @phase != :finished and not @is_fresh() }
+
 pub fn Derby.dropper(self, player: Player) -> Int { @droppers[Int(player)] }
 
 pub fn Derby.largest_flick_for(self, player: Player) -> Int { min(@dropper(player), largest_flick) }
@@ -117,7 +132,7 @@ pub fn Derby.flick(edit self, player: Player, flick: Flick) -> Landing? {
   spec is_affordable = 5 <= flick.size <= 40 and flick.size <= old @dropper(player)
   spec has_room = is_in_range(flick.at) and not old @is_crowded(flick.at)
   claim (result is not none) == (old @phase == :aiming(player) and is_affordable and has_room)
-  claim if result is none { identical(self, old self) }
+  claim if result is none { identical(self, old self) } else { @flicks == old @flicks + [flick] }
 
   // The water goes from that player's dropper to the glass, and scores nothing yet.
   claim if result is not none {
@@ -157,12 +172,15 @@ pub fn Derby.flick(edit self, player: Player, flick: Flick) -> Landing? {
   }
 
   claim @heat == old @heat and @sill == old @sill and identical(@rng, old @rng)
+  claim @window == old @window
 
   // A race begins with its whole shower to come.
   claim @ticks == old @ticks
 
-  if @phase != :aiming(player) or @is_crowded(flick.at) or not is_in_range(flick.at) { return none }
+  // The range comes first, since the distance to a spot that's far off the glass would overflow.
+  if @phase != :aiming(player) or not is_in_range(flick.at) or @is_crowded(flick.at) { return none }
   if flick.size < smallest_flick or flick.size > @largest_flick_for(player) { return none }
+  @flicks.push(flick)
   @droppers[Int(player)] -= flick.size
   landing = @pane.land(flick.at, flick.size, player)
   is_first = player == leader_of(@heat)
@@ -243,6 +261,7 @@ pub fn Derby.tick(edit self) -> Report {
   }
 
   claim @heat == old @heat and @sill == old @sill and @droppers == old @droppers
+  claim @window == old @window and @flicks == old @flicks
 
   if @phase != :racing { return Report {} }
   var mergers = weather.rain(edit @pane, @ticks, edit @rng)
@@ -257,6 +276,7 @@ pub fn Derby.tick(edit self) -> Report {
 // Goes on from a heat that's over, to the next one or to the end.
 pub fn Derby.move_on(edit self) {
   claim @scorecard == old @scorecard and identical(@pane, old @pane)
+  claim @window == old @window and @flicks == old @flicks
   claim if old @phase != :resting {
     identical(self, old self)
   } else if old @heat == 6 {
