@@ -84,13 +84,14 @@ test "starting again asks first, but only once there's something to lose" {
   expect headline(tab) == "Amber to flick"
 }
 
-test "the browser asks before a reload or a move loses a derby that has begun" {
+test "the browser asks before a reload or a move only if the derby couldn't be kept" {
   set_time_limit(120s)
-  (flicks, reloads) = (each(0..=2), each(true, false))
+  (flicks, reloads, is_full) = (each(0..=2), each(true, false), each(true, false))
   tab = open_window(1)
+  tab.set_storage_full(is_full)
   for turn in 0..flicks { flick(tab, 200 + 300 * turn, 100, 17) }
   if reloads { tab.reload() } else { tab.visit("/?window=2") }
-  expect tab.browser_messages().has("Leave site?") == (flicks > 0)
+  expect tab.browser_messages().has("Leave site?") == (flicks > 0 and is_full)
 }
 
 test "a derby that's abandoned in the middle of a race leaves nothing running" {

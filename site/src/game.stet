@@ -8,6 +8,7 @@ import ./rules/computer
 import ./rules/derby { Derby, Flick, heat_count, smallest_flick }
 import ./rules/drop { Player }
 import ./rules/glass { Spot }
+import ./shelf
 
 const ticks_a_second = 60.0
 
@@ -21,10 +22,14 @@ const thinking_time = 900ms
 
 const usual_size = 30
 
-pub var derby = Derby(linked_window() else random_window())
-pub live window_number = @derby.window
+// What the page found when it opened.
+var opened = shelf.open(linked_window() else random_window())
 
-pub var opponent = Opponent.drizzle
+pub var derby = @opened.derby
+pub var opponent = @opened.opponent else Opponent.drizzle
+var keeper = @opened.keeper
+
+pub live window_number = @derby.window
 
 var wanted_sizes = [usual_size; 2]
 
@@ -53,6 +58,7 @@ fn linked_window() -> Int? { (try router.query("window")).to_int() }
 pub fn random_window() -> Int { 1 + Random.below(999_999) }
 
 pub fn start(number: Int) {
+  @keeper.forget(@window_number)
   @derby = Derby(number)
   @wanted_sizes = [usual_size; 2]
   feed.clear()
@@ -60,7 +66,10 @@ pub fn start(number: Int) {
 }
 
 // This can be changed in the middle of a derby, so that a friend can take over.
-pub fn choose_opponent(choice: Opponent) { @opponent = choice }
+pub fn choose_opponent(choice: Opponent) {
+  @opponent = choice
+  @keeper.keep_opponent(@derby, choice)
+}
 
 pub fn choose_size(units: Int) {
   player = @turn else return
@@ -74,6 +83,7 @@ pub fn flick_at(at: Spot) {
 fn play(flick: Flick) {
   player = @turn else return
   landing = @derby.flick(player, flick) else return
+  @keeper.keep_flick(@derby, @opponent)
   announce(:flicked(player, flick.size, landing.drop))
   for merger in landing.mergers { announce(news.of_merger(merger)) }
   hand_over()
@@ -134,8 +144,10 @@ task race {
 task rest {
   run while @derby.phase == :resting
 
+  @keeper.keep_stage(@derby)
   await sleep(resting_time)
   @derby.move_on()
+  @keeper.keep_stage(@derby)
 }
 
 // The address always names the window in play, so that it can be sent to a friend.
@@ -145,9 +157,8 @@ task name_window {
   router.replace(router.with_current_query("?window={@window_number}"))
 }
 
-// Nothing saves a derby, so a reload would lose it.
 task guard_derby {
-  run while @is_under_way
+  run while @is_under_way and @keeper.has_failed
 
   await router.ask_before_leaving("Abandon this derby?")
 }

@@ -112,8 +112,38 @@ test "a derby that's reloaded after every flick has the same result, and is then
     model.move_on()
   }
 
-  wait_for(tab, "Amber wins, 761 to 578")
-  expect water(tab)[0] == 3629
+  wait(3s)
+  expect tab.texts(css("dialog h2")) == ["Amber wins, 761 to 578"] and water(tab)[0] == 3629
   expect_table(tab, model)
   expect_after_reload(tab, Derby(2))
+}
+
+test "with storage full, play goes on, and the browser asks before a reload" {
+  set_time_limit(120s)
+  tab = open_window(42)
+  tab.set_storage_full(true)
+  flick(tab, 200, 100, 30)
+  expect headline(tab) == "Teal to flick"
+  tab.reload()
+  expect tab.browser_messages() == ["Leave site?"]
+}
+
+test "a change of opponent is kept, even between flicks" {
+  set_time_limit(120s)
+  tab = open_window(42)
+  flick(tab, 200, 100, 30)
+  tab.type("Teal is played by", "Downpour (computer)")
+  tab.reload()
+  expect tab.value("Teal is played by") == "downpour" and headline(tab) == "Teal is thinking…"
+}
+
+test "a reload never takes back the computer's flick" {
+  set_time_limit(120s)
+  tab = open_window(42)
+  tab.type("Teal is played by", "Drizzle (computer)")
+  flick(tab, 200, 100, 30)
+  wait_for(tab, "They’re off!")
+  left = droppers(tab)
+  tab.reload()
+  expect headline(tab) == "They’re off!" and droppers(tab) == left and left[1] < 40
 }

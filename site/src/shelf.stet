@@ -1,0 +1,83 @@
+// Keeps unfinished derbies in the browser. Each window has a key of its own, so damage to one costs
+// no other, and tabs on different windows never write over each other.
+import json { Json }
+import ./opponent { Opponent }
+import ./rules/derby { Derby, Flick }
+import ./rules/replay { Stage, replay, stage_of }
+
+const key_prefix = "derby/"
+
+data Kept { opponent: Opponent, flicks: List<Flick>, stage: Stage }
+Kept is Json { is_saved = true }
+
+// One tab's hold on the derby that it's playing. Only a flick replaces what another tab has kept.
+pub type Keeper {
+  // This is what the tab found when it opened, or what it last kept for a flick.
+  own: Kept? = none,
+
+  // Whether leaving now would lose something.
+  pub readonly has_failed: Bool = false,
+}
+
+pub fn Keeper.new() -> Keeper { Keeper {} }
+
+// `opponent` is none for a fresh derby.
+pub data Opened { derby: Derby, opponent: Opponent? = none, keeper: Keeper = Keeper() }
+
+// Resumes a window's derby, or else starts it fresh.
+pub fn open(window: Int) -> Opened {
+  if load(window) is some(kept) and replay(window, kept.flicks, kept.stage) is some(derby) {
+    return Opened { derby, opponent: kept.opponent, keeper: Keeper { own: kept } }
+  }
+
+  Opened { derby: Derby(window) }
+}
+
+// Keeps the whole derby.
+pub fn Keeper.keep_flick(edit self, derby: Derby, opponent: Opponent) {
+  kept = Kept { opponent, flicks: derby.flicks, stage: stage_of(derby) }
+  @has_failed = not store(derby.window, kept)
+  if not @has_failed { @own = kept }
+}
+
+// Notes that a race or a heat is over, which another tab may already have seen.
+pub fn Keeper.keep_stage(edit self, derby: Derby) {
+  if derby.phase == :finished { return @forget(derby.window) }
+  kept = @find_current(derby) else return
+  stage = stage_of(derby)
+  if Int(stage) > Int(kept.stage) { @amend(derby.window, Kept { ..kept, stage }) }
+}
+
+pub fn Keeper.keep_opponent(edit self, derby: Derby, opponent: Opponent) {
+  kept = @find_current(derby) else return
+  @amend(derby.window, Kept { ..kept, opponent })
+}
+
+pub fn Keeper.forget(edit self, window: Int) {
+  if @find_own(window) is not none { remove(window) }
+  self = Keeper()
+}
+
+// What's kept for a window, unless another tab has flicked in it since.
+fn Keeper.find_own(self, window: Int) -> Kept? {
+  (own, kept) = (try @own, try load(window))
+  if kept.flicks == own.flicks { kept } else { none }
+}
+
+// The same, but it's also none if the derby has a flick that couldn't be kept.
+fn Keeper.find_current(self, derby: Derby) -> Kept? {
+  kept = try @find_own(derby.window)
+  if kept.flicks == derby.flicks { kept } else { none }
+}
+
+fn Keeper.amend(edit self, window: Int, kept: Kept) {
+  if not store(window, kept) { @has_failed = true }
+}
+
+fn key_of(window: Int) -> Text { "{key_prefix}{window}" }
+
+fn load(window: Int) -> Kept? { json.try_decode<Kept>(try Storage.get(:local, key_of(window))) }
+
+fn store(window: Int, kept: Kept) -> Bool { Storage.set(:local, key_of(window), json.encode(kept)) }
+
+fn remove(window: Int) { _ = Storage.set(:local, key_of(window), none) }
