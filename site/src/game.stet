@@ -23,7 +23,7 @@ const thinking_time = 900ms
 const usual_size = 30
 
 // What the page found when it opened.
-var opened = shelf.open(linked_window() else random_window())
+var opened = shelf.open(linked_window() else shelf.windows().first() else random_window())
 
 pub var derby = @opened.derby
 pub var opponent = @opened.opponent else Opponent.drizzle
@@ -55,7 +55,13 @@ pub live size = if @turn is some(player) {
 
 fn linked_window() -> Int? { (try router.query("window")).to_int() }
 
-pub fn random_window() -> Int { 1 + Random.below(999_999) }
+// It's never one that has a derby kept, which the first flick would replace.
+pub fn random_window() -> Int {
+  loop {
+    number = 1 + Random.below(999_999)
+    if not shelf.windows().has(number) { return number }
+  }
+}
 
 pub fn start(number: Int) {
   @keeper.forget(@window_number)

@@ -1,5 +1,5 @@
 import random
-import test_tabs { BrowserTab, css, wait }
+import test_tabs { BrowserTab, css, open_tab, wait }
 import ./helpers { click_glass, figures, flick, headline, open_window, wait_for, water }
 import ./rules/derby { Derby, Flick }
 import ./rules/drop { Player }
@@ -146,4 +146,61 @@ test "a reload never takes back the computer's flick" {
   left = droppers(tab)
   tab.reload()
   expect headline(tab) == "They’re off!" and droppers(tab) == left and left[1] < 40
+}
+
+// Plays the first heat on window 42, which leaves Amber leading 106 to 0.
+fn open_at_lead() -> BrowserTab {
+  tab = open_window(42)
+  flick(tab, 200, 100, 30)
+  flick(tab, 500, 100, 35)
+  wait_for(tab, "Teal to flick")
+  tab
+}
+
+test "an address that names no window resumes the derby that was flicked in last" {
+  set_time_limit(120s)
+  address = each("/", "/?window=", "/?window=x")
+  earlier = open_window(900)
+  flick(earlier, 200, 100, 30)
+  earlier.close()
+  open_at_lead().close()
+
+  unplayed = open_tab("/?window=7")
+  expect water(unplayed)[0] == 1831 and droppers(unplayed) == [40, 40]
+  unplayed.close()
+  tab = open_tab(address)
+  expect_lead_of_106(tab)
+  expect tab.address() == "/?window=42"
+}
+
+test "a derby is forgotten once it's abandoned, and not before" {
+  set_time_limit(120s)
+  tab = open_at_lead()
+  tab.click("New derby")
+  tab.click("Play on")
+  tab.reload()
+  expect_lead_of_106(tab)
+
+  tab.click("New derby")
+  tab.click("Abandon")
+  expect tab.address() != "/?window=42"
+  expect water(open_tab(tab.address(), browser: "friend")) == water(tab)
+  tab.visit("/?window=42")
+  expect headline(tab) == "Amber to flick" and water(tab)[0] == 1929
+}
+
+test "of two tabs on one window, the one that flicked last is kept, whatever the other does" {
+  set_time_limit(120s)
+  (first, second) = (open_window(42), open_window(42))
+  flick(first, 300, 150, 20)
+  flick(first, 600, 150, 20)
+  flick(second, 200, 100, 30)
+  wait_for(first, "Teal to flick")
+  first.type("Teal is played by", "Drizzle (computer)")
+  first.type("Teal is played by", "A friend")
+  first.click("New derby")
+  first.click("Abandon")
+  first.visit("/?window=42")
+  expect headline(first) == "Teal to flick" and first.is_visible("Heat 1 of 6")
+  expect droppers(first) == [10, 40] and water(first) == [1959, 1571, 75, 313]
 }

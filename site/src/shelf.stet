@@ -6,8 +6,10 @@ import ./rules/derby { Derby, Flick }
 import ./rules/replay { Stage, replay, stage_of }
 
 const key_prefix = "derby/"
+const most_kept = 10
 
-data Kept { opponent: Opponent, flicks: List<Flick>, stage: Stage }
+// `flicked_at` puts the derbies in order, and tells apart two tabs' that have the same flicks.
+data Kept { flicked_at: Moment, opponent: Opponent, flicks: List<Flick>, stage: Stage }
 Kept is Json { is_saved = true }
 
 // One tab's hold on the derby that it's playing. Only a flick replaces what another tab has kept.
@@ -33,11 +35,30 @@ pub fn open(window: Int) -> Opened {
   Opened { derby: Derby(window) }
 }
 
-// Keeps the whole derby.
+// The windows that have a derby kept, from the latest flicked in to the earliest. Any that can't be
+// read come last.
+pub fn windows() -> List<Int> {
+  numbers = Storage.keys(:local).filter_map(window_of)
+  numbers.sorted_by(window => last_flicked(window) else Moment.epoch()).reversed()
+}
+
+// Keeps the whole derby, as the latest.
 pub fn Keeper.keep_flick(edit self, derby: Derby, opponent: Opponent) {
-  kept = Kept { opponent, flicks: derby.flicks, stage: stage_of(derby) }
+  earlier = windows()
+
+  // It has to come after the others, even if the clock has been set back.
+  var flicked_at = Clock.now()
+  if earlier.filter_map(last_flicked).max() is some(latest) {
+    flicked_at = max(flicked_at, latest + 1ms)
+  }
+
+  kept = Kept { flicked_at, opponent, flicks: derby.flicks, stage: stage_of(derby) }
   @has_failed = not store(derby.window, kept)
-  if not @has_failed { @own = kept }
+  if @has_failed { return }
+  @own = kept
+  for place, window in earlier.filter(window => window != derby.window) {
+    if place + 1 >= most_kept { remove(window) }
+  }
 }
 
 // Notes that a race or a heat is over, which another tab may already have seen.
@@ -61,7 +82,7 @@ pub fn Keeper.forget(edit self, window: Int) {
 // What's kept for a window, unless another tab has flicked in it since.
 fn Keeper.find_own(self, window: Int) -> Kept? {
   (own, kept) = (try @own, try load(window))
-  if kept.flicks == own.flicks { kept } else { none }
+  if kept.flicked_at == own.flicked_at and kept.flicks == own.flicks { kept } else { none }
 }
 
 // The same, but it's also none if the derby has a flick that couldn't be kept.
@@ -76,7 +97,16 @@ fn Keeper.amend(edit self, window: Int, kept: Kept) {
 
 fn key_of(window: Int) -> Text { "{key_prefix}{window}" }
 
-fn load(window: Int) -> Kept? { json.try_decode<Kept>(try Storage.get(:local, key_of(window))) }
+fn window_of(key: Str) -> Int? {
+  window = try key.strip_prefix(key_prefix)?.to_int()
+  if key == key_of(window) { window } else { none }
+}
+
+fn last_flicked(window: Int) -> Moment? { load(window)?.flicked_at }
+
+fn load(window: Int) -> Kept? {
+  json.try_decode<Kept>(try Storage.get(:local, key_of(window)))
+}
 
 fn store(window: Int, kept: Kept) -> Bool { Storage.set(:local, key_of(window), json.encode(kept)) }
 

@@ -1,0 +1,142 @@
+import page { FakeStorage }
+import tasks
+import time
+import ./rules/glass { spot }
+
+with Storage = FakeStorage()
+
+// A tab, which calls its keeper as game.stet does.
+data Tab { derby: Derby, opponent: Opponent, keeper: Keeper }
+
+fn Tab.on(window: Int) -> Tab {
+  Opened { derby, opponent, keeper, .. } = take open(window)
+  Tab { derby, opponent: opponent else :drizzle, keeper }
+}
+
+// Each player has their own side of the glass. It's false if it's nobody's turn.
+fn Tab.flick(edit self, size: Int) -> Bool {
+  :aiming(player) = @derby.phase else return false
+  expect @derby.flick(player, Flick { at: spot(200 + 300 * Int(player), 100), size }) is not none
+  @keeper.keep_flick(@derby, @opponent)
+  true
+}
+
+// Waits for the race to end, or else for the next heat.
+fn Tab.wait(edit self) {
+  @derby.move_on()
+  while @derby.phase == :racing { _ = @derby.tick() }
+  @keeper.keep_stage(@derby)
+}
+
+fn flick_in(window: Int) {
+  var tab = Tab.on(window)
+  expect tab.flick(10)
+}
+
+test "the ten windows that were flicked in last are kept, however long ago they began" {
+  var tab = Tab.on(2)
+  expect tab.flick(10) and tab.flick(10)
+  for window in [1, 3, 4, 5, 6, 7, 8, 9, 10] { flick_in(window) }
+  expect windows() == [10, 9, 8, 7, 6, 5, 4, 3, 1, 2]
+
+  // Only a flick makes a window the latest.
+  flick_in(1)
+  tab.wait()
+  tab.keeper.keep_opponent(tab.derby, :friend)
+  _ = open(2)
+  expect windows() == [1, 10, 9, 8, 7, 6, 5, 4, 3, 2]
+  flick_in(11)
+  expect windows() == [11, 1, 10, 9, 8, 7, 6, 5, 4, 3]
+  expect open(2).derby.is_fresh() and open(3).derby.is_under_way()
+}
+
+test "a key that isn't a window's is neither counted nor removed" {
+  others = ["sound", "derby/", "derby/x", "derby/01"]
+  for key in others { expect Storage.set(:local, key, "false") }
+  for window in 1..=12 { flick_in(window) }
+  expect windows().size == 10 and others.all(key => Storage.get(:local, key) == "false")
+}
+
+fn redate(window: Int, flicked_at: Moment) {
+  expect store(window, Kept { ..load(window) else panic("it was kept"), flicked_at })
+}
+
+test "a flick makes its derby the latest, even after the clock was set back" {
+  flick_in(2)
+  redate(2, Clock.now() + 24h)
+  flick_in(1)
+  expect windows() == [1, 2]
+}
+
+test "a derby that's dated at the end of time stops no other from being kept" {
+  flick_in(1)
+  redate(1, time.parse("9999-12-31T23:59:59.999Z") else panic("it's a time"))
+  flick_in(2)
+  expect open(1).derby.is_under_way() and open(2).derby.is_under_way()
+}
+
+test "abandoning a derby spares a later one that has the same flicks" {
+  var tab = Tab.on(42)
+  expect tab.flick(10)
+  var other = Tab.on(42)
+  tab.keeper.forget(42)
+  _ = tasks.sleep(1s)
+  flick_in(42)
+  other.keeper.forget(42)
+  expect open(42).derby.is_under_way()
+}
+
+type Which = Int where 0 <= it <= 2
+type Act = flick(is_large: Bool, is_refused: Bool) | wait | choose(Opponent) | reload | abandon
+type Acts = List<(Which, Act)> where it.size <= 30
+
+// A whole copy of a derby, and the tabs that flicked it last or have opened it since.
+data Copied { derby: Derby, opponent: Opponent, holders: List<Int> }
+
+fn progress(derby: Derby) -> (Int, Int, Bool) { (derby.heat, derby.flicks.size, derby.ticks > 0) }
+
+test "three tabs on one window leave whole the derby that was flicked in last" (acts: Acts) {
+  set_time_limit(120s)
+  var tabs = List.filled_by(3, _ => Tab.on(42)), model: Copied? = none
+  for (which, act) in acts {
+    _ = tasks.sleep(1s)
+    edit tab = tabs[which]
+    is_holder = model is some(copied) and copied.holders.has(which)
+    is_current = is_holder and model?.derby.flicks == tab.derby.flicks
+    match act {
+      :flick(is_large, is_refused) => if tab.derby.phase is :aiming(_) {
+        if is_refused { Storage.set.answer_next(false) }
+        expect tab.flick(if is_large { 20 } else { 10 }) and tab.keeper.has_failed == is_refused
+        if not is_refused {
+          model = Copied { derby: tab.derby, opponent: tab.opponent, holders: [which] }
+        }
+      }
+      :wait => {
+        tab.wait()
+        if is_holder and tab.derby.phase == :finished { model = none }
+        if is_current and edit model is some(copied) {
+          if progress(tab.derby) > progress(copied.derby) { copied.derby = tab.derby }
+        }
+      }
+      :choose(opponent) => {
+        tab.opponent = opponent
+        tab.keeper.keep_opponent(tab.derby, opponent)
+        if is_current and edit model is some(copied) { copied.opponent = opponent }
+      }
+      :reload => {
+        tab = Tab.on(42)
+        if edit model is some(copied) { copied.holders.push(which) }
+      }
+      :abandon => {
+        tab.keeper.forget(42)
+        tab.derby = Derby(42)
+        if is_holder { model = none }
+      }
+    }
+
+    found = open(42)
+    expected = model?.derby else Derby(42)
+    expect found.opponent == model?.opponent and found.derby.flicks == expected.flicks
+    expect found.derby.phase == expected.phase and found.derby.pane == expected.pane
+  }
+}
