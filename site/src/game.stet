@@ -1,6 +1,7 @@
 // The derby that's being played, and the clock that drives it.
 import random
 import router
+import widgets/toasts
 import ./feed
 import ./news { News }
 import ./opponent { Opponent }
@@ -154,6 +155,13 @@ task rest {
   await sleep(resting_time)
   @derby.move_on()
   @keeper.keep_stage(@derby)
+}
+
+task report_damage {
+  if @opened.was_damaged {
+    message = "The derby couldn’t be brought back, so this window starts fresh."
+    toasts.show(message, kind: :warning, duration: 15s)
+  }
 }
 
 // The address always names the window in play, so that it can be sent to a friend.

@@ -204,3 +204,19 @@ test "of two tabs on one window, the one that flicked last is kept, whatever the
   expect headline(first) == "Teal to flick" and first.is_visible("Heat 1 of 6")
   expect droppers(first) == [10, 40] and water(first) == [1959, 1571, 75, 313]
 }
+
+test "a derby that can't be read, or breaks the rules, starts fresh, and the page says so" {
+  set_time_limit(120s)
+  (is_nonsense, address) = (each(true, false), each("/?window=42", "/"))
+  tab = open_window(42)
+  flick(tab, 200, 100, 30)
+  kept = tab.stored(:local, "derby/42") else ""
+  altered = if is_nonsense { "nonsense" } else { kept.replace(`"size":30`, `"size":41`) }
+  tab.store(:local, "derby/42", altered)
+  tab.visit(address)
+  apology = "The derby couldn’t be brought back, so this window starts fresh."
+  expect tab.is_visible(apology) and tab.address() == "/?window=42"
+  expect headline(tab) == "Amber to flick" and water(tab)[0] == 1929
+  tab.reload()
+  expect not tab.is_visible(apology)
+}

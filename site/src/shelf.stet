@@ -24,15 +24,22 @@ pub type Keeper {
 pub fn Keeper.new() -> Keeper { Keeper {} }
 
 // `opponent` is none for a fresh derby.
-pub data Opened { derby: Derby, opponent: Opponent? = none, keeper: Keeper = Keeper() }
+pub data Opened {
+  derby: Derby,
+  opponent: Opponent? = none,
+  keeper: Keeper = Keeper(),
+  was_damaged: Bool = false,
+}
 
-// Resumes a window's derby, or else starts it fresh.
+// Resumes a window's derby, or else starts it fresh. One that can't be brought back is forgotten.
 pub fn open(window: Int) -> Opened {
   if load(window) is some(kept) and replay(window, kept.flicks, kept.stage) is some(derby) {
     return Opened { derby, opponent: kept.opponent, keeper: Keeper { own: kept } }
   }
 
-  Opened { derby: Derby(window) }
+  was_damaged = Storage.get(:local, key_of(window)) is not none
+  if was_damaged { remove(window) }
+  Opened { derby: Derby(window), was_damaged }
 }
 
 // The windows that have a derby kept, from the latest flicked in to the earliest. Any that can't be

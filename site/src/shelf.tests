@@ -86,6 +86,45 @@ test "abandoning a derby spares a later one that has the same flicks" {
   expect open(42).derby.is_under_way()
 }
 
+// This is how a derby is written in players' browsers, so it has to go on being read.
+const sample =
+  `{"flicked_at":"2027-01-09T12:00:00.000Z","opponent":"friend","stage":"moved_on","flicks":[`
+    + `{"at":{"x":20000,"y":10000},"size":30},{"at":{"x":50000,"y":10000},"size":35}]}`
+
+test "a kept derby is brought back with its score" {
+  expect Storage.set(:local, "derby/42", sample)
+  found = open(42)
+  expect found.derby.scorecard.score(:amber) == 106 and found.derby.heat == 2
+  expect found.opponent == some(Opponent.friend) and not found.was_damaged
+}
+
+test "a damaged derby is reported once, and costs no other window its own" {
+  damaged = each(
+    "",
+    "[]",
+    sample.first_bytes(100),
+    sample.replace("friend", "cheat"),
+    sample.replace("moved_on", "won"),
+    sample.replace(`"size":35`, `"size":41`),
+    sample.replace("50000", "21000"),
+    sample.replace("50000", "-1"),
+    sample.replace("10000", "9223372036854775807"),
+  )
+
+  flick_in(7)
+  expect Storage.set(:local, "derby/42", damaged)
+  found = open(42)
+  expect found.was_damaged and found.derby.is_fresh() and found.opponent is none
+  expect not open(42).was_damaged
+  expect windows() == [7] and open(7).derby.is_under_way()
+}
+
+test "whatever is kept, its window opens on just those flicks, or else fresh" (kept: Kept) {
+  expect store(42, kept)
+  found = open(42)
+  expect found.derby.flicks == if found.was_damaged { [] } else { kept.flicks }
+}
+
 type Which = Int where 0 <= it <= 2
 type Act = flick(is_large: Bool, is_refused: Bool) | wait | choose(Opponent) | reload | abandon
 type Acts = List<(Which, Act)> where it.size <= 30
