@@ -4,10 +4,13 @@ import widgets/dialog
 import widgets/toasts
 import ./game
 import ./help_view { Help }
+import ./opponent { RandomWhims, Whims }
 import ./pane_view { Glass }
 import ./score_view { Ledger, Scores }
 import ./sound
 import ./turn_view { Commentary, OpponentPicker, Turn }
+
+with Whims = RandomWhims {}
 
 view Page() {
   var shows_help = false

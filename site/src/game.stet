@@ -4,7 +4,7 @@ import router
 import widgets/toasts
 import ./feed
 import ./news { News }
-import ./opponent { Opponent }
+import ./opponent { Opponent, Whims }
 import ./rules/computer
 import ./rules/derby { Derby, Flick, heat_count, smallest_flick }
 import ./rules/drop { Player }
@@ -116,7 +116,7 @@ task think {
   run while @is_computers_turn
   restart on @opponent
 
-  var rng = random.new(Random.below(1_000_000)), tried = List<(Flick, Int)>()
+  var rng = random.new(Whims.seed()), tried = List<(Flick, Int)>()
   for _ in 0..@opponent.ideas {
     // Trying one idea at a time keeps the picture moving.
     await sleep(thinking_time / @opponent.ideas)

@@ -9,3 +9,14 @@ pub table Opponent | label: Str            | ideas: Int {
 }
 
 pub fn Opponent.plays(self, player: Player) -> Bool { self != :friend and player == :teal }
+
+// Where the computer's ideas come from. It's a port so that a test can know what they were.
+pub port Whims {
+  seed() -> Int
+}
+
+pub data RandomWhims {}
+
+pub RandomWhims is Whims {
+  fn seed(self) -> Int { Random.below(1_000_000) }
+}

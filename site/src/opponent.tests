@@ -1,0 +1,50 @@
+import json
+import random
+import test_tabs
+import ./helpers { flick, open_window, wait_for }
+import ./rules/computer
+import ./rules/derby { Derby, Flick }
+import ./rules/glass { spot }
+
+data FixedWhims { number: Int }
+
+FixedWhims is Whims {
+  fn seed(self) -> Int { @number }
+}
+
+data Played { flicks: List<Flick> }
+Played is json.Json
+
+// Has the computer answer Amber's flick on the page, and expects the best of its first `count`
+// ideas. It returns which of those is best once one more has been tried too, counting from 1.
+fn expect_best_of(count: Int, opponent: Opponent, seed: Int) -> Int {
+  tab = open_window(42)
+  tab.type("Teal is played by", opponent.label)
+  flick(tab, 200, 100, 30)
+  wait_for(tab, "They’re off!")
+  answer = json.decode<Played>(tab.stored(:local, "derby/42") else "").flicks[1]
+
+  var derby = Derby(42), rng = random.new(seed)
+  _ = derby.flick(:amber, Flick { at: spot(200, 100), size: 30 })
+  ideas = List.filled_by(count + 1, _ => computer.idea(derby, :teal, edit rng))
+  merits = ideas.map(idea => computer.merit(derby, :teal, idea))
+  expect ideas[..count].has(answer)
+  expect computer.merit(derby, :teal, answer) == merits[..count].max()
+  1 + (merits.find(merits.max() else 0) else panic("the best is among them"))
+}
+
+const opponents = [(Opponent.drizzle, 3), (Opponent.downpour, 30)]
+
+test "Drizzle tries 3 flicks and Downpour 30, and plays the best even if it came last"
+    with test_tabs, Whims = FixedWhims { number: 159 } {
+  set_time_limit(120s)
+  (opponent, count) = each(opponents)
+  expect expect_best_of(count, opponent, 159) == count
+}
+
+test "neither tries one more, even if that would have been better"
+    with test_tabs, Whims = FixedWhims { number: 107 } {
+  set_time_limit(120s)
+  (opponent, count) = each(opponents)
+  expect expect_best_of(count, opponent, 107) == count + 1
+}
