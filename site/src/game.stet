@@ -124,7 +124,7 @@ task think {
     tried.push((flick, computer.merit(@derby, :teal, flick)))
   }
 
-  if tried.max_by(((_, merit)) => merit) is some((best, _)) { play(best) }
+  if computer.best_of(tried) is some(best) { play(best) }
 }
 
 action hand_over() {

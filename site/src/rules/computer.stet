@@ -59,6 +59,18 @@ pub fn merit(derby: Derby, player: Player, flick: Flick) -> Int {
   lead + run.pane.drops.sum(drop => side(drop, player) * drop.water) - flick.size
 }
 
+// Picks among the flicks that were tried, each of which comes with its merit.
+pub fn best_of(tried: [(Flick, Int)]) -> Flick? {
+  claim (result is none) == tried.is_empty()
+  claim if result is some(flick) {
+    any best in tried {
+      best.0 == flick and every other in tried { other.1 <= best.1 }
+    }
+  }
+
+  (try tried.max_by(((_, merit)) => merit)).0
+}
+
 fn side(drop: Drop, player: Player) -> Int {
   owner = drop.owner else return 0
   if owner == player { 1 } else { -1 }

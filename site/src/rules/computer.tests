@@ -4,7 +4,8 @@ fn winner(seed: Int, amber_ideas: Int, teal_ideas: Int) -> Player? {
   while derby.phase is :aiming(player) {
     count = if player == :amber { amber_ideas } else { teal_ideas }
     ideas = List.filled_by(count, _ => idea(derby, player, edit rng))
-    best = ideas.max_by(flick => merit(derby, player, flick)) else panic("there's always an idea")
+    tried = ideas.map(flick => (flick, merit(derby, player, flick)))
+    best = best_of(tried) else panic("there's always an idea")
     expect derby.flick(player, best) is not none
     while derby.phase == :racing { _ = derby.tick() }
     derby.move_on()
