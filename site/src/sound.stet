@@ -13,7 +13,8 @@ var audio: AudioContext? = none
 pub fn toggle() { @saved_choice.set(not @is_on) }
 
 pub fn play(note: Note) {
-  if not @is_on { return }
+  // A resumed derby can play before any press. Its notes would wait, and then all ring at once.
+  if not @is_on or not navigator.user_activation.has_been_active { return }
   if @audio is none and window.supports("AudioContext") { @audio = AudioContext() }
   context = @audio else return
   start = context.current_time + note.delay
