@@ -220,3 +220,14 @@ test "a derby that can't be read, or breaks the rules, starts fresh, and the pag
   tab.reload()
   expect not tab.is_visible(apology)
 }
+
+test "Back shows a derby as it's kept now, and not as it was left" {
+  set_time_limit(120s)
+  tab = open_window(42)
+  flick(tab, 200, 100, 30)
+  tab.visit("/")
+  flick(tab, 500, 100, 35)
+  wait_for(tab, "Teal to flick")
+  tab.back()
+  expect_lead_of_106(tab)
+}
