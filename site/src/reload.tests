@@ -231,3 +231,22 @@ test "Back shows a derby as it's kept now, and not as it was left" {
   tab.back()
   expect_lead_of_106(tab)
 }
+
+test "Back agrees with a reload, whatever has happened to the window's derby since" {
+  set_time_limit(120s)
+  (had_flicked, since) = (each(false, true), each("nothing", "a flick", "abandoned"))
+  tab = open_window(42)
+  if had_flicked { flick(tab, 200, 100, 30) }
+  tab.visit("/?window=042")
+  tab.type("Teal is played by", "A friend")
+  if since != "nothing" { flick(tab, 500, 100, 35) }
+  if since == "abandoned" {
+    tab.click("New derby")
+    tab.click("Abandon")
+  }
+
+  tab.back()
+  shown = (headline(tab), droppers(tab))
+  tab.reload()
+  expect shown == (headline(tab), droppers(tab))
+}
