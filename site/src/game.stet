@@ -1,4 +1,5 @@
 // The derby that's being played, and the clock that drives it.
+import browser
 import random
 import router
 import widgets/toasts
@@ -169,6 +170,13 @@ task name_window {
   run while router.query("window") != "{@window_number}"
 
   router.replace(router.with_current_query("?window={@window_number}"))
+}
+
+// Back can bring the page out of the browser's cache, after its derby has gone on without it.
+task catch_up {
+  window.on_pageshow(event => {
+    if event.persisted and @keeper.is_overtaken(@window_number) { window.location.reload() }
+  })
 }
 
 task guard_derby {

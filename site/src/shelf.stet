@@ -86,6 +86,11 @@ pub fn Keeper.forget(edit self, window: Int) {
   self = Keeper()
 }
 
+// Whether another page has flicked in the window, or ended its derby.
+pub fn Keeper.is_overtaken(self, window: Int) -> Bool {
+  if @own is none { load(window) is not none } else { @find_own(window) is none }
+}
+
 // What's kept for a window, unless another tab has flicked in it since.
 fn Keeper.find_own(self, window: Int) -> Kept? {
   (own, kept) = (try @own, try load(window))
