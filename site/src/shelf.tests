@@ -1,6 +1,7 @@
 import page { FakeStorage }
 import tasks
 import time
+import ./game
 import ./rules/glass { spot }
 
 with Storage = FakeStorage()
@@ -55,6 +56,13 @@ test "a key that isn't a window's is neither counted nor removed" {
   for key in others { expect Storage.set(:local, key, "false") }
   for window in 1..=12 { flick_in(window) }
   expect windows().size == 10 and others.all(key => Storage.get(:local, key) == "false")
+}
+
+test "a new window is never one that has a derby kept" {
+  flick_in(42)
+  Random.below.answer_next(41)
+  Random.below.answer_next(6)
+  expect game.random_window() == 7
 }
 
 fn redate(window: Int, flicked_at: Moment) {
