@@ -7,23 +7,9 @@ It's a web page written in Stet, and drawn on a 2D canvas. Stet's pages are expe
 one has been tried only in Chromium.
 
     stet run --watch    # serves it at http://127.0.0.1:8080, with Node 22.15 or later
-    stet test           # the page's tests need Chromium
+    stet test           # the page's tests need Chromium, and --scripts needs Python 3 too
     stet prove
     stet release        # writes the site to site/dist
-
-## Open questions for the owner
-
-1. **May a larger bead shift a clinging drop?** The brief says that a drop moves only when its
-   weight overcomes its grip. A merged drop is where the larger one was, so a light colored drop can
-   jump by up to about 15 pixels at a merger, and still be too light to run. It could keep its own
-   place instead, and then the bead would be what moves.
-2. **May the second flick ever take the first before the race?** It has to be aimed 60 pixels away,
-   but a chain of larger beads can draw it closer. A search found such a pair of flicks in 2 of
-   9,000 heats. The flick could be refused instead.
-3. **Should a light drop be able to slip off a trail?** One of 21 to 30 units can overshoot a sharp
-   bend and stick at the trail's edge, on about one run in sixteen. A wider wet band would hold it.
-4. **Should a derby survive a reload?** The browser asks first, but a phone that discards the tab
-   can't. The window's number and the flicks could be saved, and played back.
 
 ## How to play
 
@@ -34,8 +20,33 @@ the cup's number, and the most points win. On a keyboard, the arrows aim, by a p
 Shift, `+` and `-` set the size, and Enter flicks.
 
 A link such as `/?window=42` always gives the same beads, rain and cups. The address always names
-the window in play, and adds no steps to Back. A derby isn't saved, so once one has begun, the
-browser asks before a reload or before leaving the page.
+the window in play, and adds no steps to Back. Any whole number names a window, even 0 or -4.
+
+## Coming back to a derby
+
+- The browser keeps each window's unfinished derby from its first flick, with who plays Teal. It
+  keeps the ten that were flicked in last, and forgets one that's finished or abandoned.
+- Opening a window's address resumes its derby, or starts it fresh if none is kept. An address with
+  no window, or a nonsense one, resumes the latest, or else starts a new window. A new window is
+  never one that has a derby kept.
+- The glass, cups, heat, turn, scores, stars and droppers come back as they were. The commentary and
+  the chosen size don't. Earlier heats aren't shown or sounded again. A race that was under way runs
+  again from its start, and the page is silent until something is pressed.
+- If two tabs play one window, the derby that was flicked in last is kept whole. Finishing or
+  abandoning the other doesn't forget it.
+- If what's kept can't be read, or couldn't have been played by the rules, it's forgotten, the
+  window starts fresh and the page says so. One that can't be read counts as the oldest.
+- The browser asks before leaving only when the derby couldn't be kept, as when storage is full.
+  Play goes on, and each flick tries to keep all of it again.
+
+These must always hold.
+
+- With the same flicks, a derby ends the same however often it's reloaded.
+- A reload never takes back a kept flick, a person's or the computer's, or scores water twice.
+- Nothing in storage can give a derby that the rules don't allow.
+
+So what's kept is the flicks, which are played through the rules again. A change to the rules or to
+the rain would change the derbies that are kept, too.
 
 ## The rules
 
@@ -54,7 +65,9 @@ These were decided here, where the brief is silent.
   together are still equal. A drop that doesn't get home stays for the next heat.
 - A merged drop is where the larger one was, whatever their colors. So a smaller bead tugs at a
   running drop and doesn't shift one that's clinging, but a larger bead draws the drop to itself.
-  Of two equal drops, the one that was run into keeps its place.
+  That is merging, not running, so it can shift a drop that's too light to run. Of two equal drops,
+  the one that was run into keeps its place.
+- A light drop may slip off a trail at a sharp bend.
 - Drops merge two at a time, so the order can decide the owner. A drop that touches several merges
   with the nearest, middle to middle, and the result then merges with the nearest that it touches.
   So a drop that swallows a bead first can take a rival that was its equal.
@@ -65,13 +78,18 @@ These were decided here, where the brief is silent.
 - A flick is 5 to 40 units, from a dropper that starts with 40. It gains 20 after each heat, and 10
   more for the first colored drop to the sill.
 - The players take turns to flick first. The second has to aim 60 pixels clear of the first, or it
-  could simply take that drop before there was a race.
+  could simply take that drop before there was a race. The 60 pixels apply to the aim, so a flick
+  that beads draw into the rival is a fair trick shot.
+- On each of the computer's turns, Drizzle tries 3 flicks and Downpour tries 30.
+- The computer plays the best flick that it tried: one that it rates at least as high as every
+  other.
 
 ## What's proved
 
 `stet prove` shows these for every call that returns. The claims are in site/src/rules, and they
-reach as far as `Derby.new`, `flick`, `tick` and `move_on`, which are the page's only ways to change
-a derby. Each point says where its proof stops, and what lies past that is tested.
+reach as far as `Derby.new`, `flick`, `tick` and `move_on`, which are the only ways to make or
+change a derby, even one that's kept. Each point says where its proof stops, and what lies past that
+is tested.
 
 - **Water.** Every unit that has landed is in a drop, in a trail or on the sill. A flick adds just
   its own water. A tick adds just the shower's, which lasts 300 ticks: 1 to 20 units of rain on
@@ -111,6 +129,13 @@ a derby. Each point says where its proof stops, and what lies past that is teste
   ends just when that's over and every drop is at rest, which always comes. The droppers are
   refilled as the rules say, the glass carries over, and a derby finishes only after its sixth heat.
   That a race takes under a minute is only tested.
+- **Coming back.** A derby lists each flick that it has accepted, one for each turn taken. If a list
+  of flicks brings a derby back, that has the same window and just those flicks, all of which the
+  rules accepted. It's unfinished, and any race in it is at its start. That a fair derby does come
+  back, just as it was, and ends the same, is only tested.
+- **The computer.** Of the flicks that it's given with their ratings, it picks one that's rated at
+  least as high as every other. How many it tries, and that the page plays its pick, are only
+  tested.
 
 No rule rests on a check at run time. Sums are guarded against overflow, and it isn't proved that
 those guards never fail.
@@ -125,6 +150,10 @@ Besides what's named above:
 - The page, including that it passes the rules the flick that was meant. Its tests play by mouse,
   touch and keys, and read back the scores, the result, the water's account, and the colors of
   drops, trails and cups on the canvas.
+- Keeping derbies: reloads in every phase, the ten latest, three tabs against a plain model, storage
+  that's full or damaged, the address, and Back.
+- That the focus ring follows the frame and is easy to see, and that a resumed race stores up no
+  notes. The scripts in test/ check those on the built site.
 
 The splashes and scenery were only looked at. Which notes ring is partly tested, but nobody has
 listened to them.
@@ -137,7 +166,9 @@ listened to them.
 | rules/laws.stet | The terms that the claims about drops are written in. None of it runs |
 | picture/ | Painting on the canvas |
 | game.stet, aiming.stet, keys.stet | The derby that's being played, its clock and its input |
+| shelf.stet, rules/replay.stet | Keeping derbies in the browser, and playing them back |
 | news.stet, feed.stet | Events, on their way to the splashes, the sounds and the commentary |
 | app.stet and the `_view` files | The markup |
 
-The page uses Stet's look, icons, dialog, toasts, shortcuts and data table.
+The page uses Stet's look, icons, dialog, toasts, shortcuts and data table. Derbies go straight into
+`Storage`, since a `storage.slot` has one fixed key and `storage.records` saves only a moment later.
