@@ -1,7 +1,7 @@
 # The Raindrop Derby
 
 Flick a drop onto a misted window, and watch it swallow beads, swerve along wet trails and race a
-rival's to the sill. Play the computer, or a friend on the same screen.
+rival's to the sill. Play the computer, or a friend on the same screen or by link.
 
 It's a web page written in Stet, and drawn on a 2D canvas. Stet's pages are experimental, and this
 one has been tried only in Chromium.
@@ -22,10 +22,49 @@ Shift, `+` and `-` set the size, and Enter flicks.
 A link such as `/?window=42` always gives the same beads, rain and cups. The address always names
 the window in play, and adds no steps to Back. Any whole number names a window, even 0 or -4.
 
+## Playing by link
+
+Choose "A friend by link", and this screen plays Amber alone. When the friend is to flick, the glass
+takes no flick, and the page offers a link to send. The result offers the last one. There's no
+server: a link such as `/?window=42&flicks=20000.10000.30-50000.10000.35` has the window and every
+flick so far, oldest first, as x, y and size. Places are in hundredths of the glass's pixels.
+
+**Nothing can stop a friend from trying out flicks in another browser,** and so seeing the rain to
+come, before they send one. Play with someone you trust.
+
+What a link does depends on the derby that's kept for its window. The first row that fits applies.
+
+| If | Then |
+|-|-|
+| It names no window, or its flicks are empty, unreadable or against the rules | The page says that it's damaged, and opens as if it had no `flicks` |
+| No derby is kept, or none that can be brought back | It's taken. This screen plays whoever flicks next, or Teal if it's over |
+| The kept derby begins with all its flicks | That resumes. If it has more, the page says that the link is an old one |
+| The kept derby is by link, and it only adds flicks of the friend's color | It's taken, and this screen keeps its color |
+| Anything else | The page asks, and the kept derby stands still meanwhile. "Use the link" takes it as if nothing were kept, and any other answer changes nothing |
+
+- A taken link is kept whole at once, and counts as the latest flick. So, as a flick would, it can
+  push the oldest of ten other derbies out.
+- If this browser hasn't seen the end of the link's latest race, that's shown from its start, with
+  the heat's commentary and summary. A flick after it lands only then. If there is one, a reload
+  goes straight to it.
+- The address goes back to naming only the window.
+- Teal's screen has no choice of opponent. Amber's can hand Teal over in the middle of a derby, which
+  is then no longer by link. A choice that's made once a derby is over is for the next one.
+- A derby by link is kept with this screen's color, even once it's finished. "Same window" forgets
+  it. "New derby", "Play again" and "New window" leave it kept, and ask only if it couldn't be kept.
+  In any new derby, this screen is Amber.
+
+These must always hold.
+
+- Two friends who swap links get exactly the derby that the same flicks give on one screen.
+- Unless you agree, no link takes back or changes a kept flick, or adds one in your color.
+- No link can give a derby that the rules don't allow.
+
 ## Coming back to a derby
 
 - The browser keeps each window's unfinished derby from its first flick, with who plays Teal. It
-  keeps the ten that were flicked in last, and forgets one that's finished or abandoned.
+  keeps the ten that were flicked in last, and forgets one that's finished or abandoned, unless it's
+  by link.
 - Opening a window's address resumes its derby, or starts it fresh if none is kept. An address with
   no window, or a nonsense one, resumes the latest, or else starts a new window. A new window is
   never one that has a derby kept.
@@ -80,6 +119,9 @@ These were decided here, where the brief is silent.
 - The players take turns to flick first. The second has to aim 60 pixels clear of the first, or it
   could simply take that drop before there was a race. The 60 pixels apply to the aim, so a flick
   that beads draw into the rival is a fair trick shot.
+- A heat's summary and its row in the result say "Taken" if a player brought nothing home, and the
+  rival took a drop of theirs in that heat, whether at a flick or in the race. A tie isn't a taking,
+  and a drop that missed the cups did come home.
 - On each of the computer's turns, Drizzle tries 3 flicks and Downpour tries 30.
 - The computer plays the best flick that it tried: one that it rates at least as high as every
   other.
