@@ -17,7 +17,10 @@ pub fn verdict(card: Scorecard) -> Text {
 // What one player brought home in one heat, such as "62 × 2 + 40 × 1 = 164 ★".
 pub fn heat_summary(card: Scorecard, player: Player, heat: Int) -> Text {
   deliveries = card.in_heat(player, heat)
-  if deliveries.is_empty() { return "Nothing home" }
+  if deliveries.is_empty() {
+    return if card.was_taken(player, heat) { "Taken" } else { "Nothing home" }
+  }
+
   star = if card.was_first(player, heat) { " ★" } else { "" }
   sums = deliveries.filter(one => one.worth > 0).map(one => "{one.water} × {one.worth}")
   if sums.is_empty() { return "Missed{star}" }

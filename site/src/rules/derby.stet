@@ -78,6 +78,10 @@ pub fn Derby.new(window: Int) -> Derby {
   claim result.window == window
   claim every drop in result.pane.drops { drop.owner is none }
   claim result.scorecard.deliveries.is_empty()
+  claim every player: Player {
+    every heat: Int { not result.scorecard.was_taken(player, heat) }
+  }
+
   claim result.heat == 1 and result.phase == :aiming(:amber)
   claim every player: Player { result.dropper(player) == 40 }
 
@@ -159,7 +163,11 @@ pub fn Derby.flick(edit self, player: Player, flick: Flick) -> Landing? {
   }
 
   claim @dropper(player.rival()) == old @dropper(player.rival())
-  claim @scorecard == old @scorecard
+  claim @scorecard.deliveries == old @scorecard.deliveries
+  claim if result is some(landing) {
+    @scorecard.adds_takings(old @scorecard, landing.mergers, @heat)
+  }
+
   claim @pane.is_unmoved_since(old @pane) and @pane.drained == old @pane.drained
 
   // The leader's flick hands the turn over, and the answer to it starts the race.
@@ -183,6 +191,7 @@ pub fn Derby.flick(edit self, player: Player, flick: Flick) -> Landing? {
   @flicks.push(flick)
   @droppers[Int(player)] -= flick.size
   landing = @pane.land(flick.at, flick.size, player)
+  @scorecard.record_takings(landing.mergers, @heat)
   is_first = player == leader_of(@heat)
   @opening = if is_first { landing.drop.at } else { none }
   @phase = if is_first { :aiming(player.rival()) } else { :racing }
@@ -224,6 +233,9 @@ pub fn Derby.tick(edit self) -> Report {
     only_the_outmatched_lose(:amber, result.mergers)
     only_the_outmatched_lose(:teal, result.mergers)
   }
+
+  // A drop counts as taken just when it meets a rival's that's larger.
+  claim @scorecard.adds_takings(old @scorecard, result.mergers, @heat)
 
   // Outside a race, nothing happens at all.
   spec is_racing = old @phase == :racing
@@ -267,10 +279,12 @@ pub fn Derby.tick(edit self) -> Report {
   var mergers = weather.rain(edit @pane, @ticks, edit @rng)
   mergers.append(weather.mist(edit @pane, @ticks))
   report = @pane.tick()
+  mergers.extend(report.mergers)
   @scorecard.record(report.arrivals, @heat, @sill)
+  @scorecard.record_takings(mergers, @heat)
   @ticks += 1
   if @ticks >= weather.shower_ticks and @pane.is_still() { @phase = :resting }
-  Report { mergers: mergers + report.mergers, arrivals: report.arrivals }
+  Report { mergers, arrivals: report.arrivals }
 }
 
 // Goes on from a heat that's over, to the next one or to the end.

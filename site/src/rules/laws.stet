@@ -105,6 +105,11 @@ pub spec fn is_outmatched(player: Player, merger: Merger) -> Bool {
     or (b.owner == player and a.owner == player.rival() and b.water <= a.water)
 }
 
+// Whether a drop of this player's met a rival's that was larger.
+pub spec fn is_taken(player: Player, merger: Merger) -> Bool {
+  is_outmatched(player, merger) and merger.newcomer.water != merger.resident.water
+}
+
 pub proof fn only_the_outmatched_lose(player: Player, mergers: [Merger]) {
   require mergers.all(is_fair)
   claim won_in(:water_of(player), mergers) >= 0 or any one in mergers { is_outmatched(player, one) }

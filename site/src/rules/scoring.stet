@@ -1,6 +1,8 @@
-// The record of every colored drop that has reached the sill. Scores are worked out from it.
-import ./drop { Drop, Player, Water }
-import ./pane { water_in }
+// The record of every colored drop that has reached the sill, or been taken on the way. Scores are
+// worked out from it.
+import ./drop { Drop, Player, Water, are_rivals }
+import ./laws { is_fair, is_taken }
+import ./pane { Merger, water_in }
 import ./sill { Sill }
 
 // `worth` is 0 for a drop that missed the cups. Drops that arrive on the same tick are all first.
@@ -8,9 +10,11 @@ pub data Delivery { heat: Int, player: Player, x: Int, water: Water, worth: Int,
 
 pub fn Delivery.points(self) -> Int { @water * @worth }
 
-pub type Scorecard { pub readonly deliveries: List<Delivery> }
+data Taking { heat: Int, loser: Player }
 
-pub fn Scorecard.new() -> Scorecard { Scorecard { deliveries: [] } }
+pub type Scorecard { pub readonly deliveries: List<Delivery>, takings: List<Taking> }
+
+pub fn Scorecard.new() -> Scorecard { Scorecard { deliveries: [], takings: [] } }
 
 pub spec fn Scorecard.water(self) -> Int { @deliveries.sum(delivery => delivery.water) }
 
@@ -79,5 +83,31 @@ pub fn Scorecard.record(edit self, arrivals: [Drop], heat: Int, sill: Sill) {
     player = drop.owner else continue
     worth = sill.worth_at(drop.at.x)
     @deliveries.push(Delivery { heat, player, x: drop.at.x, water: drop.water, worth, is_first })
+  }
+}
+
+// Whether the rival took a drop of this player's in that heat.
+pub fn Scorecard.was_taken(self, player: Player, heat: Int) -> Bool {
+  @takings.has(Taking { heat, loser: player })
+}
+
+// Whether the takings are the earlier ones, and those among these mergers, which were in `heat`.
+pub spec fn Scorecard.adds_takings(self, earlier: Scorecard, mergers: [Merger], heat: Int) -> Bool {
+  every player: Player {
+    every some_heat: Int {
+      is_new = some_heat == heat and any merger in mergers { is_taken(player, merger) }
+      @was_taken(player, some_heat) == (earlier.was_taken(player, some_heat) or is_new)
+    }
+  }
+}
+
+pub fn Scorecard.record_takings(edit self, mergers: [Merger], heat: Int) {
+  claim @deliveries == old @deliveries
+  claim if mergers.all(is_fair) { @adds_takings(old self, mergers, heat) }
+
+  for merger in mergers {
+    if are_rivals(merger.newcomer, merger.resident) and merger.merged.owner is some(winner) {
+      @takings.push(Taking { heat, loser: winner.rival() })
+    }
   }
 }
