@@ -218,6 +218,17 @@ dialog.result {
     min-width: 0;
     padding-inline: 0.4rem;
   }
+
+  /* A rule and some room keep a heat's number from reading as part of Amber's sum. */
+  :is(th, td):first-child {
+    width: 3.2rem;
+    border-right: 1px solid var(--border);
+    color: var(--faint);
+  }
+
+  :is(th, td):nth-child(2) {
+    padding-left: 0.9rem;
+  }
 }
 
 /* On an upright screen the window goes between the scores and the controls. */

@@ -9,7 +9,8 @@ import ./rules/derby { heat_count }
 import ./rules/drop { Player }
 import ./words { heat_summary, name_of, verdict }
 
-data HeatRow { heat: Int, amber: Text, teal: Text }
+// The heat is text, since the table would push a number to the right, against Amber's sums.
+data HeatRow { heat: Text, amber: Text, teal: Text }
 HeatRow is fields.Fields
 
 // The result opens by itself, and can be put aside and opened again.
@@ -69,12 +70,16 @@ view Heats() {
     data_table.column("amber", name_of(:amber), sortable: false, cell_class: "amber"),
     data_table.column("teal", name_of(:teal), sortable: false, cell_class: "teal"),
   ]
-  live table = data_table.table(@rows, row => "{row.heat}", @columns)
+  live table = data_table.table(@rows, row => row.heat, @columns)
 
   <data_table.Table table={@table} label="Heats" cards={false}/>
 }
 
 fn row_for(heat: Int) -> HeatRow {
   card = game.derby.scorecard
-  HeatRow { heat, amber: heat_summary(card, :amber, heat), teal: heat_summary(card, :teal, heat) }
+  HeatRow {
+    heat: "{heat}",
+    amber: heat_summary(card, :amber, heat),
+    teal: heat_summary(card, :teal, heat),
+  }
 }
