@@ -130,6 +130,21 @@ h1 {
   color: var(--dye);
 }
 
+.link-to-send {
+  display: grid;
+  grid-template-columns: minmax(0, 1fr) auto;
+  gap: 0.5rem;
+
+  p {
+    grid-column: 1 / -1;
+    margin: 0;
+  }
+
+  input {
+    text-overflow: ellipsis;
+  }
+}
+
 /* Its size comes from the grid, so older remarks slide out of the top. */
 .commentary {
   display: flex;

@@ -41,9 +41,13 @@ pub var tick_fraction = 0.0
 // Whose flick it is.
 pub live turn: Player? = if @derby.phase is :aiming(player) { player } else { none }
 
-pub live is_computers_turn = @turn is some(player) and @opponent.plays(player)
+pub live is_computers_turn = @turn == some(Player.teal) and @opponent.is_computer()
 
-pub live can_aim = @turn is not none and not @is_computers_turn and not hand_over.running
+// Whether the next flick has to come by link.
+pub live is_waiting = @turn is some(player) and @opponent.own_color == player.rival()
+
+pub live can_aim =
+  @turn is not none and not @is_computers_turn and not @is_waiting and not hand_over.running
 
 // Whether there's anything to lose by starting again.
 pub live is_under_way = @derby.is_under_way()

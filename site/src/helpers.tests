@@ -9,6 +9,21 @@ pub fn open_window(number: Int) -> BrowserTab {
   tab
 }
 
+// Opens a derby in which this screen plays Amber, and a friend plays Teal by link.
+pub fn open_by_link(number: Int) -> BrowserTab {
+  tab = open_window(number)
+  tab.type("Teal is played by", "A friend by link")
+  tab
+}
+
+// Copies the link that's on offer, and gives it without the site's name.
+pub fn offered_link(tab: BrowserTab) -> Text {
+  tab.click("Copy link")
+  link = tab.copied() else ""
+  expect link.starts_with("http") and link == tab.value("Link to send")
+  "/{link.cut_last('/').1 else ""}"
+}
+
 pub fn on_screen(tab: BrowserTab, length: Int) -> F64 {
   F64(length) * tab.bounding_box(css("canvas")).width / 720.0
 }
@@ -34,6 +49,10 @@ pub fn headline(tab: BrowserTab) -> Text { tab.texts(css(".turn h2")).join("") }
 
 pub fn figures(tab: BrowserTab, selector: Str) -> List<Int> {
   tab.texts(css(selector)).map(text => text.replace(",", "").to_int() else panic("not a number"))
+}
+
+pub fn droppers(tab: BrowserTab) -> List<Int> {
+  tab.texts(css(".dropper")).filter_map(text => text.cut(' ').0.to_int())
 }
 
 // All the water that has landed, and then what's in drops, in trails and on the sill.

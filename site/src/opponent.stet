@@ -1,14 +1,18 @@
 // Who plays Teal.
 import ./rules/drop { Player }
 
-// `ideas` is how many flicks the computer tries out before it picks one.
-pub table Opponent | label: Str            | ideas: Int {
-  drizzle          | "Drizzle (computer)"  | 3
-  downpour         | "Downpour (computer)" | 30
-  friend           | "A friend"            | 0
+// `ideas` is how many flicks the computer tries out before it picks one. In a derby by link,
+// `own_color` is the only one that this screen plays.
+pub table Opponent | label: Str            | ideas: Int | own_color: Player? {
+  drizzle          | "Drizzle (computer)"  | 3          | none
+  downpour         | "Downpour (computer)" | 30         | none
+  friend           | "A friend"            | 0          | none
+  by_link          | "A friend by link"    | 0          | :amber
 }
 
-pub fn Opponent.plays(self, player: Player) -> Bool { self != :friend and player == :teal }
+pub fn Opponent.is_computer(self) -> Bool { self is :drizzle | :downpour }
+
+pub fn Opponent.is_by_link(self) -> Bool { @own_color is not none }
 
 // Where the computer's ideas come from. It's a port so that a test can know what they were.
 pub port Whims {

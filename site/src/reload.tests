@@ -1,16 +1,12 @@
 import random
 import test_tabs { BrowserTab, css, open_tab, wait }
-import ./helpers { click_glass, figures, flick, headline, open_window, wait_for, water }
+import ./helpers { click_glass, droppers, figures, flick, headline, open_window, wait_for, water }
 import ./rules/derby { Derby, Flick }
 import ./rules/drop { Player }
 import ./rules/glass { spot }
 import ./words { heat_summary, name_of }
 
 with test_tabs
-
-fn droppers(tab: BrowserTab) -> List<Int> {
-  tab.texts(css(".dropper")).filter_map(text => text.cut(' ').0.to_int())
-}
 
 test "a reload after the first flick asks nothing, and loses nothing" {
   set_time_limit(120s)

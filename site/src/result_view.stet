@@ -1,10 +1,9 @@
 // The result of a derby that's over, heat by heat.
-import browser
 import fields
 import extra/data_table
 import widgets/dialog
-import widgets/toasts
 import ./game
+import ./link_view { LinkToSend, link_to }
 import ./rules/derby { heat_count }
 import ./rules/drop { Player }
 import ./words { heat_summary, name_of, verdict }
@@ -34,15 +33,9 @@ action play_again(window_number: Int) {
   Window.focus("glass")
 }
 
-action copy_link() {
-  skip if running
-
-  link = "{window.location.origin}{window.location.pathname}?window={game.window_number}"
-  if await Clipboard.write(link) {
-    toasts.show("Link copied. It opens the same beads, rain and cups.", kind: :success)
-  } else {
-    toasts.show("This browser wouldn’t copy it. The link is {link}", kind: :error, duration: 0s)
-  }
+fn copy_window_link() {
+  link = link_to("?window={game.window_number}")
+  link_view.copy_link(link, "Link copied. It opens the same beads, rain and cups.")
 }
 
 view Result(on.close) {
@@ -50,10 +43,13 @@ view Result(on.close) {
     <h2 tabindex="-1" autofocus class={game.derby.scorecard.leader()?.name else "nobody"}>
       {verdict(game.derby.scorecard)}
     </h2>
+    if game.opponent.is_by_link() {
+      <LinkToSend>"Send this last link, so that your friend can see the finish."</LinkToSend>
+    }
     <Heats/>
     <p class="advice">
       "★ was first to the sill. "
-      <button class="link" on.click={copy_link()}>"Copy a link to this window"</button>
+      <button class="link" on.click={copy_window_link()}>"Copy a link to this window"</button>
     </p>
     <footer>
       <button class="ghost" on.click={on.close()}>"Close"</button>

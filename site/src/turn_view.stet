@@ -2,6 +2,7 @@
 import ./aiming
 import ./feed
 import ./game
+import ./link_view { LinkToSend }
 import ./opponent { Opponent }
 import ./result_view { Finish }
 import ./rules/derby { heat_count, smallest_flick }
@@ -11,6 +12,7 @@ import ./words { describe_preview, heat_summary, name_of, verdict }
 
 live headline = match game.derby.phase {
   :aiming(player) if game.is_computers_turn => "{name_of(player)} is thinking…"
+  :aiming(player) if game.is_waiting => "Waiting for {name_of(player)}"
   :aiming(player) => "{name_of(player)} to flick"
   :racing => "They’re off!"
   :resting => "All still"
@@ -25,7 +27,9 @@ pub view Turn() {
         <span class="heat">"Heat {game.derby.heat} of {heat_count}"</span>
       }
     </header>
-    if game.turn is some(player) and not game.is_computers_turn {
+    if game.is_waiting {
+      <LinkToSend>"Send your friend this link, and open the one that they send back."</LinkToSend>
+    } else if game.turn is some(player) and not game.is_computers_turn {
       <SizePicker player={player}/>
     } else if game.derby.phase == :resting {
       <HeatSummary/>
