@@ -198,6 +198,11 @@ h1 {
   justify-content: space-between;
 }
 
+/* Notices go at the top, where they cover neither the link to send nor any button. */
+.toasts {
+  --toasts-inset: 1rem 1rem auto auto;
+}
+
 dialog.help {
   width: min(36rem, 100vw - 1.5rem);
   max-width: none;

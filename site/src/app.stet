@@ -44,12 +44,7 @@ view Page() {
 }
 
 fn start_over() {
-  if game.is_under_way {
-    if not await dialog.confirm("Abandon this derby?", accept: "Abandon", decline: "Play on") {
-      return
-    }
-  }
-
+  if not await game.may_leave() { return }
   game.start(game.random_window())
   Window.focus("glass")
 }

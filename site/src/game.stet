@@ -2,6 +2,7 @@
 import browser
 import random
 import router
+import widgets/dialog
 import widgets/toasts
 import ./feed
 import ./news { News }
@@ -10,7 +11,7 @@ import ./rules/computer
 import ./rules/derby { Derby, Flick, heat_count, smallest_flick }
 import ./rules/drop { Player }
 import ./rules/glass { Spot }
-import ./shelf
+import ./shelf { Keeper }
 
 const ticks_a_second = 60.0
 
@@ -31,6 +32,9 @@ pub var derby = @opened.derby
 pub var opponent = @opened.opponent else Opponent.drizzle
 var keeper = @opened.keeper
 
+// Who the next derby will be against. It differs from `opponent` if it was chosen after the finish.
+pub var chosen_opponent = @opponent
+
 pub live window_number = @derby.window
 
 var wanted_sizes = [usual_size; 2]
@@ -49,8 +53,8 @@ pub live is_waiting = @turn is some(player) and @opponent.own_color == player.ri
 pub live can_aim =
   @turn is not none and not @is_computers_turn and not @is_waiting and not hand_over.running
 
-// Whether there's anything to lose by starting again.
-pub live is_under_way = @derby.is_under_way()
+// Whether there's anything to lose by starting on another window.
+live has_stake = if @opponent.is_by_link() { @keeper.has_failed } else { @derby.is_under_way() }
 
 // How large the next flick will be.
 pub live size = if @turn is some(player) {
@@ -69,9 +73,17 @@ pub fn random_window() -> Int {
   }
 }
 
+// Asks first, if starting on another window would lose this derby.
+pub fn may_leave() -> Bool {
+  if not @has_stake { return true }
+  await dialog.confirm("Abandon this derby?", accept: "Abandon", decline: "Play on")
+}
+
 pub fn start(number: Int) {
-  @keeper.forget(@window_number)
+  if number == @window_number or not @opponent.is_by_link() { @keeper.forget(@window_number) }
+  @keeper = Keeper()
   @derby = Derby(number)
+  @opponent = @chosen_opponent
   @wanted_sizes = [usual_size; 2]
   feed.clear()
   hand_over()
@@ -79,6 +91,8 @@ pub fn start(number: Int) {
 
 // This can be changed in the middle of a derby, so that a friend can take over.
 pub fn choose_opponent(choice: Opponent) {
+  @chosen_opponent = choice
+  if @derby.phase == :finished { return }
   @opponent = choice
   @keeper.keep_opponent(@derby, choice)
 }
@@ -159,7 +173,11 @@ task rest {
   @keeper.keep_stage(@derby)
   await sleep(resting_time)
   @derby.move_on()
-  @keeper.keep_stage(@derby)
+  if @derby.phase == :finished {
+    @keeper.finish(@derby, @opponent)
+  } else {
+    @keeper.keep_stage(@derby)
+  }
 }
 
 task report_damage {
@@ -184,7 +202,7 @@ task catch_up {
 }
 
 task guard_derby {
-  run while @is_under_way and @keeper.has_failed
+  run while @has_stake and @keeper.has_failed
 
   await router.ask_before_leaving("Abandon this derby?")
 }

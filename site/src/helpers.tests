@@ -45,7 +45,7 @@ pub fn flick(tab: BrowserTab, x: Int, y: Int, size: Int) {
   wait(500ms)
 }
 
-pub fn headline(tab: BrowserTab) -> Text { tab.texts(css(".turn h2")).join("") }
+pub fn headline(tab: BrowserTab) -> Text { tab.texts(css(".turn > header h2")).join("") }
 
 pub fn figures(tab: BrowserTab, selector: Str) -> List<Int> {
   tab.texts(css(selector)).map(text => text.replace(",", "").to_int() else panic("not a number"))

@@ -1,5 +1,7 @@
-import test_tabs { css, wait }
-import ./helpers { click_glass, droppers, flick, headline, offered_link, open_by_link, wait_for }
+import test_tabs { BrowserTab, css, role, wait }
+import ./helpers {
+  click_glass, droppers, flick, headline, offered_link, open_by_link, open_window, wait_for,
+}
 
 with test_tabs
 
@@ -31,6 +33,7 @@ test "the link and its button fit on the screen with the glass" {
   }
 
   expect offered_link(tab) == first_link
+  expect not tab.bounding_box(css(".toast")).overlaps(tab.bounding_box(css(".turn")))
 }
 
 test "someone at this screen can take Teal over, and hand back to the friend by link" {
@@ -42,4 +45,77 @@ test "someone at this screen can take Teal over, and hand back to the friend by 
   tab.type("Teal is played by", "A friend by link")
   wait_for(tab, "Waiting for Teal")
   expect offered_link(tab) == "{first_link}-50000.10000.35"
+}
+
+test "New derby leaves a derby by link kept, and asks only if it couldn't be" {
+  set_time_limit(120s)
+  is_full = each(false, true)
+  tab = open_by_link(42)
+  tab.set_storage_full(is_full)
+  flick(tab, 200, 100, 30)
+  tab.click("New derby")
+  if is_full { tab.click("Abandon") }
+  expect headline(tab) == "Amber to flick" and tab.value("Teal is played by") == "by_link"
+  tab.visit("/?window=42")
+  expect headline(tab) == if is_full { "Amber to flick" } else { "Waiting for Teal" }
+  expect tab.browser_messages().is_empty()
+}
+
+// Opens window 2 as its last race ends. Every flick was 20, and 150 pixels down.
+fn open_at_last_rest(opponent: Str) -> BrowserTab {
+  xs = [100, 420, 460, 140, 180, 500, 540, 220, 260, 580, 620, 300]
+  flicks = xs.map(x => `{"at":{"x":X00,"y":15000},"size":20}`.replace("X", "{x}")).join(",")
+  kept = `{"flicked_at":"2027-01-09T12:00:00.000Z","opponent":"WHO","stage":"raced","flicks":[ALL]}`
+  tab = open_window(2)
+  tab.store(:local, "derby/2", kept.replace("WHO", opponent).replace("ALL", flicks))
+  tab.reload()
+  tab
+}
+
+const verdict = "Amber wins, 761 to 578"
+
+test "a finished derby by link offers its last link, until Same window forgets it" {
+  set_time_limit(120s)
+  button = each("Same window", "New window", "Play again", "New derby")
+  tab = open_at_last_rest("by_link")
+  wait_for(tab, verdict)
+  link = offered_link(tab)
+  expect link.starts_with("/?window=2&flicks=10000.15000.20-") and link.ends_with("-30000.15000.20")
+  if button == "Play again" or button == "New derby" { tab.click("Close") }
+  tab.click(button)
+  expect headline(tab) == "Amber to flick"
+  tab.visit("/?window=2")
+  expect headline(tab) == if button == "Same window" { "Amber to flick" } else { verdict }
+  if button != "Same window" { expect offered_link(tab) == link }
+}
+
+test "an opponent that's chosen after the finish is for the next derby" {
+  set_time_limit(120s)
+  (was, label, next) =
+    each(("by_link", "A friend", "friend"), ("friend", "A friend by link", "by_link"))
+  tab = open_at_last_rest(was)
+  wait_for(tab, verdict)
+  tab.click("Close")
+  tab.type("Teal is played by", label)
+  tab.click("See the result")
+  expect tab.count("Copy link") == if was == "by_link" { 1 } else { 0 }
+  tab.click("New window")
+  wait(500ms)
+  flick(tab, 200, 100, 30)
+  expect tab.value("Teal is played by") == next
+  expect headline(tab) == if next == "by_link" { "Waiting for Teal" } else { "Teal to flick" }
+  tab.visit("/?window=2")
+  expect headline(tab) == if was == "by_link" { verdict } else { "Amber to flick" }
+}
+
+test "if a finished derby by link couldn't be kept, New window and a reload both ask first" {
+  set_time_limit(120s)
+  tab = open_at_last_rest("by_link")
+  tab.set_storage_full(true)
+  wait_for(tab, verdict)
+  tab.click("New window")
+  tab.click("Play on")
+  expect tab.is_visible(role(:dialog, "Result")) and tab.address() == "/?window=2"
+  tab.reload()
+  expect tab.browser_messages() == ["Leave site?"]
 }

@@ -26,6 +26,7 @@ pub view Finish() {
 action play_again(window_number: Int) {
   restart if running
 
+  if window_number != game.window_number and not await game.may_leave() { return }
   game.start(window_number)
 
   // The button that was pressed has gone, so the keys go back to the glass.

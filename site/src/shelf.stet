@@ -1,8 +1,9 @@
-// Keeps unfinished derbies in the browser. Each window has a key of its own, so damage to one costs
-// no other, and tabs on different windows never write over each other.
+// Keeps derbies in the browser: those that are unfinished, and those by link. Each window has a key
+// of its own, so damage to one costs no other, and tabs on different windows never write over each
+// other.
 import json { Json }
 import ./opponent { Opponent }
-import ./rules/derby { Derby, Flick }
+import ./rules/derby { Derby, Flick, heat_count }
 import ./rules/replay { Stage, replay, stage_of }
 
 const key_prefix = "derby/"
@@ -11,6 +12,8 @@ const most_kept = 10
 // `flicked_at` puts the derbies in order, and tells apart two tabs' that have the same flicks.
 data Kept { flicked_at: Moment, opponent: Opponent, flicks: List<Flick>, stage: Stage }
 Kept is Json { is_saved = true }
+
+fn Kept.is_finished(self) -> Bool { @flicks.size == 2 * heat_count and @stage == :moved_on }
 
 // One tab's hold on the derby that it's playing. Only a flick replaces what another tab has kept.
 pub type Keeper {
@@ -33,8 +36,10 @@ pub data Opened {
 
 // Resumes a window's derby, or else starts it fresh. One that can't be brought back is forgotten.
 pub fn open(window: Int) -> Opened {
-  if load(window) is some(kept) and replay(window, kept.flicks, kept.stage) is some(derby) {
-    return Opened { derby, opponent: kept.opponent, keeper: Keeper { own: kept } }
+  if load(window) is some(kept) and (kept.opponent.is_by_link() or not kept.is_finished()) {
+    if replay(window, kept.flicks, kept.stage) is some(derby) {
+      return Opened { derby, opponent: kept.opponent, keeper: Keeper { own: kept } }
+    }
   }
 
   was_damaged = Storage.get(:local, key_of(window)) is not none
@@ -70,15 +75,21 @@ pub fn Keeper.keep_flick(edit self, derby: Derby, opponent: Opponent) {
 
 // Notes that a race or a heat is over, which another tab may already have seen.
 pub fn Keeper.keep_stage(edit self, derby: Derby) {
-  if derby.phase == :finished { return @forget(derby.window) }
   kept = @find_current(derby) else return
   stage = stage_of(derby)
   if Int(stage) > Int(kept.stage) { @amend(derby.window, Kept { ..kept, stage }) }
 }
 
+// Only a derby by link outlasts its finish, since the friend has still to be sent the last link.
+pub fn Keeper.finish(edit self, derby: Derby, opponent: Opponent) {
+  if not opponent.is_by_link() { return @forget(derby.window) }
+  kept = @find_current(derby) else return
+  @amend(derby.window, Kept { ..kept, opponent, stage: stage_of(derby) })
+}
+
 pub fn Keeper.keep_opponent(edit self, derby: Derby, opponent: Opponent) {
   kept = @find_current(derby) else return
-  @amend(derby.window, Kept { ..kept, opponent })
+  if not kept.is_finished() { @amend(derby.window, Kept { ..kept, opponent }) }
 }
 
 pub fn Keeper.forget(edit self, window: Int) {

@@ -26,7 +26,11 @@ fn Tab.flick(edit self, size: Int) -> Bool {
 fn Tab.wait(edit self) {
   @derby.move_on()
   while @derby.phase == :racing { _ = @derby.tick() }
-  @keeper.keep_stage(@derby)
+  if @derby.phase == :finished {
+    @keeper.finish(@derby, @opponent)
+  } else {
+    @keeper.keep_stage(@derby)
+  }
 }
 
 fn flick_in(window: Int) {
@@ -92,6 +96,48 @@ test "abandoning a derby spares a later one that has the same flicks" {
   flick_in(42)
   other.keeper.forget(42)
   expect open(42).derby.is_under_way()
+}
+
+// Plays window 42 until its last race is over.
+fn at_last_rest(opponent: Opponent) -> Tab {
+  var tab = Tab { ..Tab.on(42), opponent }
+  for heat in 1..=6 {
+    expect tab.flick(10) and tab.flick(10)
+    tab.wait()
+    if heat < 6 { tab.wait() }
+  }
+
+  tab
+}
+
+test "only a derby by link is kept once it's finished, and then as one of the ten" {
+  opponent = each(Opponent.all)
+  var tab = at_last_rest(opponent)
+  tab.wait()
+  for window in 1..=9 { flick_in(window) }
+  found = open(42)
+  expect not found.was_damaged
+  match opponent {
+    :by_link => expect found.derby.phase == :finished and found.opponent == opponent
+    :drizzle | :downpour | :friend => expect found.derby.is_fresh()
+  }
+
+  flick_in(10)
+  expect open(42).derby.is_fresh()
+}
+
+test "a derby that one tab finishes by link stays so, whoever another tab chooses for Teal" {
+  var tab = at_last_rest(:by_link), other = Tab.on(42)
+  other.keeper.keep_opponent(other.derby, :friend)
+  tab.wait()
+  other.keeper.keep_opponent(other.derby, :drizzle)
+  expect open(42).derby.phase == :finished and open(42).opponent == some(Opponent.by_link)
+}
+
+test "a finished derby that isn't by link can't have been kept, and so counts as damaged" {
+  _ = at_last_rest(:friend)
+  expect store(42, Kept { ..load(42) else panic("it was kept"), stage: :moved_on })
+  expect open(42).was_damaged
 }
 
 // This is how a derby is written in players' browsers, so it has to go on being read.
@@ -160,15 +206,19 @@ test "three tabs on one window leave whole the derby that was flicked in last" (
       }
       :wait => {
         tab.wait()
-        if is_holder and tab.derby.phase == :finished { model = none }
+        is_finished = tab.derby.phase == :finished
+        if is_holder and is_finished and tab.opponent != :by_link { model = none }
         if is_current and edit model is some(copied) {
+          if is_finished { (copied.derby, copied.opponent) = (tab.derby, tab.opponent) }
           if progress(tab.derby) > progress(copied.derby) { copied.derby = tab.derby }
         }
       }
       :choose(opponent) => {
         tab.opponent = opponent
         tab.keeper.keep_opponent(tab.derby, opponent)
-        if is_current and edit model is some(copied) { copied.opponent = opponent }
+        if is_current and edit model is some(copied) and copied.derby.phase != :finished {
+          copied.opponent = opponent
+        }
       }
       :reload => {
         tab = Tab.on(42)

@@ -70,7 +70,7 @@ pub view Commentary() {
 pub view OpponentPicker() {
   <label class="opponent">
     <span>"Teal is played by"</span>
-    <select value={game.opponent} on.change={game.choose_opponent(value)}>
+    <select value={game.chosen_opponent} on.change={game.choose_opponent(value)}>
       for choice in Opponent.all { <option value={choice.name}>{choice.label}</option> }
     </select>
   </label>

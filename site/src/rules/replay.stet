@@ -12,7 +12,8 @@ pub fn stage_of(derby: Derby) -> Stage {
   }
 }
 
-// It's none if the rules refuse a flick, or if no derby that's under way has that stage after them.
+// It's none if the rules refuse a flick, if there are none, or if no derby has that stage after
+// them.
 pub fn replay(window: Int, flicks: [Flick], stage: Stage) -> Derby? {
   // No flick is taken back, altered or added.
   claim if result is some(derby) {
@@ -21,7 +22,7 @@ pub fn replay(window: Int, flicks: [Flick], stage: Stage) -> Derby? {
 
   // A race that was under way is back at its start, so nothing that it brings home is scored yet.
   claim if result is some(derby) and derby.phase == :racing { derby.ticks == 0 }
-  claim if result is some(derby) { derby.phase != :finished and 1 <= flicks.size <= 12 }
+  claim if result is not none { 1 <= flicks.size <= 12 }
 
   var derby = Derby(window)
   for flick in flicks {
@@ -31,7 +32,7 @@ pub fn replay(window: Int, flicks: [Flick], stage: Stage) -> Derby? {
   }
 
   advance(edit derby, stage)
-  if derby.is_under_way() and stage_of(derby) == stage { derby } else { none }
+  if not derby.is_fresh() and stage_of(derby) == stage { derby } else { none }
 }
 
 fn advance(edit derby: Derby, stage: Stage) {

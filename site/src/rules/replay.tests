@@ -9,7 +9,7 @@ fn replayed(derby: Derby) -> Derby? { replay(derby.window, derby.flicks, stage_o
 
 // Puts the derby's replay in its place, and expects that to be the same as `straight`.
 fn reload(edit derby: Derby, straight: Derby) {
-  derby = replayed(derby) else panic("a derby that's under way can be replayed")
+  derby = replayed(derby) else panic("a derby that has begun can be replayed")
   expect derby.pane == straight.pane and derby.sill == straight.sill
   expect derby.heat == straight.heat and derby.phase == straight.phase
   expect derby.ticks == straight.ticks and derby.opening == straight.opening
@@ -40,10 +40,10 @@ test "any derby goes the same when it's replayed at every stage" (window: Int, s
 
     straight.move_on()
     derby.move_on()
-    if straight.phase != :finished { reload(edit derby, straight) }
+    reload(edit derby, straight)
   }
 
-  expect derby.phase == :finished and replayed(derby) is none
+  expect derby.phase == :finished
   expect replay(window, derby.flicks + [flick_at(200, 100, 5)], :flicked) is none
 }
 
