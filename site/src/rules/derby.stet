@@ -72,6 +72,8 @@ pub type Derby {
     :aiming(player) => if player == leader_of(@heat) { 2 * @heat - 2 } else { 2 * @heat - 1 }
     :racing | :resting | :finished => 2 * @heat
   }
+  // So a flick's place in the list says whose it was.
+  claim if @phase is :aiming(player) { player == player_after(@flicks.size) }
   claim every flick in @flicks { 5 <= flick.size <= 40 and is_in_range(flick.at) }
 
 pub fn Derby.new(window: Int) -> Derby {
@@ -109,6 +111,17 @@ pub fn leader_of(heat: Int) -> Player {
 
   if heat % 2 == 1 { :amber } else { :teal }
 }
+
+// Whose turn it is once there have been this many flicks.
+pub fn player_after(count: Int) -> Player {
+  claim if 0 <= count < 12 { (result == :amber) == (count is 0 | 3 | 4 | 7 | 8 | 11) }
+
+  leader = leader_of(count / 2 + 1)
+  if count % 2 == 0 { leader } else { leader.rival() }
+}
+
+// How many heats have had their whole race.
+pub fn Derby.races_run(self) -> Int { if @phase is :resting | :finished { @heat } else { @heat - 1 } }
 
 // Whether the first flick is still to come.
 pub fn Derby.is_fresh(self) -> Bool { @heat == 1 and @phase == :aiming(leader_of(1)) }

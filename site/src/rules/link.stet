@@ -1,5 +1,6 @@
 // The links that friends swap. Each has a window and every flick so far.
-import ./derby { Derby, Flick }
+import ./derby { Derby, Flick, heat_count, player_after }
+import ./drop { Player }
 import ./glass { Across, Spot }
 import ./replay { replay }
 
@@ -29,4 +30,71 @@ fn read_flick(text: Str) -> Flick? {
   (y, some(size)) = rest.cut('.') else return none
   at = Spot { x: try Across.of(try x.parse_digits(10)), y: try y.parse_digits(10) }
   Flick { at, size: try size.parse_digits(10) }
+}
+
+// The color that a browser plays if it takes this link with nothing kept.
+pub fn Link.newcomers_color(self) -> Player {
+  claim (result == :amber) == (@flicks.size is 3 | 4 | 7 | 8 | 11)
+
+  if @flicks.size == 2 * heat_count { :teal } else { player_after(@flicks.size) }
+}
+
+// How a link stands to the derby that's kept for its window. One that follows is taken unasked.
+pub type Fit = follows(own_color: Player) | same | old | differs
+
+// `kept` is empty if no derby is, and `own_color` is none unless that derby is by link.
+pub fn Link.fit(self, kept: [Flick], own_color: Player?) -> Fit {
+  claim if kept.is_empty() { result == :follows(@newcomers_color()) }
+  claim (result == :same) == (kept == @flicks)
+  claim (result == :old) == (kept != @flicks and @flicks.is_prefix_of(kept))
+
+  // The friend's reply is always taken.
+  claim if own_color is some(color)
+      and 0 < kept.size < @flicks.size
+      and kept.is_prefix_of(@flicks) {
+    result == :follows(color)
+      or any place in kept.size..@flicks.size { player_after(place) == color }
+  }
+
+  // Unasked, no link takes back or changes a kept flick, changes my color or adds a flick in it.
+  claim if result is :follows(color) and not kept.is_empty() {
+    own_color == color
+      and kept.is_prefix_of(@flicks)
+      and every place in kept.size..@flicks.size { player_after(place) != color }
+  }
+
+  if kept.is_empty() { return :follows(@newcomers_color()) }
+  shared = min(kept.size, @flicks.size)
+  if kept[..shared] != @flicks[..shared] { return :differs }
+  if kept.size == @flicks.size { return :same }
+  if kept.size > @flicks.size { return :old }
+  color = own_color else return :differs
+  for place in shared..@flicks.size {
+    if player_after(place) == color { return :differs }
+  }
+
+  :follows(color)
+}
+
+// The derby to show first, in a browser that has seen this many of the link's races. If there's a
+// later one, it's the start of the latest race's heat. The link's other flicks have still to land.
+pub fn Link.first_view(self, races_seen: Int) -> Derby {
+  require races_seen >= 0
+  claim result.window == @window and result.flicks.is_prefix_of(@flicks)
+  claim if @flicks.size / 2 > races_seen {
+    result.heat == @flicks.size / 2 and result.flicks.size == 2 * result.heat - 2
+  } else {
+    result.flicks == @flicks
+  }
+
+  races = @flicks.size / 2
+  view = if races <= races_seen {
+    replay(@window, @flicks, :flicked)
+  } else if races == 1 {
+    Derby(@window)
+  } else {
+    replay(@window, @flicks[..2 * races - 2], :moved_on)
+  }
+
+  view else panic("the rules accepted these flicks when the link was read")
 }

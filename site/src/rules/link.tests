@@ -56,3 +56,35 @@ test "any derby's link reads back after every flick, but not with a thirteenth" 
 
   expect read(window, "{write(derby.flicks)}-20000.10000.5") is none
 }
+
+fn link_of(text: Str) -> Link { read(42, text) else panic("the link is fair") }
+
+fn fit_of(text: Str, kept: Str, own_color: Player?) -> Fit {
+  link_of(text).fit(link_of(kept).flicks, own_color)
+}
+
+test "with nothing kept, a link is taken for whoever flicks next" {
+  expect link_of(first).fit([], none) == :follows(:teal)
+  expect link_of("{first}-50000.10000.35").fit([], none) == :follows(:teal)
+  expect link_of(third).fit([], none) == :follows(:amber)
+}
+
+test "a link that the kept derby begins with is the same or old, whoever plays it" {
+  own_color = each(none, some(Player.amber), some(Player.teal))
+  expect fit_of(third, third, own_color) == :same and fit_of(first, third, own_color) == :old
+}
+
+test "a link follows only if the kept derby is by link, and it just adds the friend's flicks" {
+  expect fit_of(third, first, :amber) == :follows(:amber)
+  expect fit_of("{first}-50000.10000.35", first, :amber) == :follows(:amber)
+  expect fit_of(third, first, :teal) == :differs and fit_of(third, first, none) == :differs
+  expect fit_of("{third}-42000.8000.40", first, :amber) == :differs
+  expect fit_of(third, "20001.10000.30", :amber) == :differs
+  expect fit_of("20000.10000.29", third, :amber) == :differs
+}
+
+test "a link is first shown from the heat of its latest race, unless that has been seen" {
+  fifth = link_of("{third}-42000.8000.40-60000.12000.20")
+  expect link_of(first).first_view(0).flicks.size == 1 and link_of(third).first_view(0).is_fresh()
+  expect fifth.first_view(each(0, 1)).flicks.size == 2 and fifth.first_view(2).flicks.size == 5
+}
