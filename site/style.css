@@ -184,7 +184,7 @@ h1 {
   display: flex;
   align-items: center;
   gap: 0.8rem;
-  color: var(--faint);
+  color: var(--dye, var(--faint));
   font-weight: normal;
   white-space: nowrap;
 

@@ -5,12 +5,14 @@ import router
 import widgets/dialog
 import widgets/toasts
 import ./feed
+import ./incoming
 import ./news { News }
-import ./opponent { Opponent, Whims }
+import ./opponent { Opponent, Whims, by_link_for }
 import ./rules/computer
 import ./rules/derby { Derby, Flick, heat_count, smallest_flick }
 import ./rules/drop { Player }
 import ./rules/glass { Spot }
+import ./rules/link { Link }
 import ./shelf { Keeper }
 
 const ticks_a_second = 60.0
@@ -26,14 +28,17 @@ const thinking_time = 900ms
 const usual_size = 30
 
 // What the page found when it opened.
-var opened = shelf.open(linked_window() else shelf.windows().first() else random_window())
+var opened = shelf.open(incoming.linked_window() else shelf.windows().first() else random_window())
 
 pub var derby = @opened.derby
 pub var opponent = @opened.opponent else Opponent.drizzle
 var keeper = @opened.keeper
 
-// Who the next derby will be against. It differs from `opponent` if it was chosen after the finish.
-pub var chosen_opponent = @opponent
+// Who the next derby will be against, which can still be chosen once this one is over.
+pub var chosen_opponent = @opponent.for_next_derby()
+
+// The flicks that a link has brought and that have still to land. They're already kept.
+var to_land = List<Flick>()
 
 pub live window_number = @derby.window
 
@@ -63,8 +68,6 @@ pub live size = if @turn is some(player) {
   usual_size
 }
 
-fn linked_window() -> Int? { (try router.query("window")).to_int() }
-
 // It's never one that has a derby kept, which the first flick would replace.
 pub fn random_window() -> Int {
   loop {
@@ -84,9 +87,27 @@ pub fn start(number: Int) {
   @keeper = Keeper()
   @derby = Derby(number)
   @opponent = @chosen_opponent
+  @to_land.clear()
   @wanted_sizes = [usual_size; 2]
   feed.clear()
   hand_over()
+}
+
+// Goes on from the derby that's kept, if any, to a link that follows from it.
+pub fn take_link(link: Link, own_color: Player) {
+  @opponent = by_link_for(own_color)
+  @chosen_opponent = @opponent.for_next_derby()
+  @keeper.keep_link(link, @opponent)
+  @derby = link.first_view(@derby.races_run())
+  @to_land = link.flicks[@derby.flicks.size..]
+  land_linked_flicks()
+}
+
+// They land as soon as there's a turn to take, so nobody else can take it.
+fn land_linked_flicks() {
+  while @turn is not none and not @to_land.is_empty() {
+    if not land(@to_land.remove(0)) { panic("the rules accepted it when the link was read") }
+  }
 }
 
 // This can be changed in the middle of a derby, so that a friend can take over.
@@ -107,12 +128,18 @@ pub fn flick_at(at: Spot) {
 }
 
 fn play(flick: Flick) {
-  player = @turn else return
-  landing = @derby.flick(player, flick) else return
+  if not land(flick) { return }
   @keeper.keep_flick(@derby, @opponent)
+  hand_over()
+}
+
+// It's false if the rules refuse the flick.
+fn land(flick: Flick) -> Bool {
+  player = @turn else return false
+  landing = @derby.flick(player, flick) else return false
   announce(:flicked(player, flick.size, landing.drop))
   for merger in landing.mergers { announce(news.of_merger(merger)) }
-  hand_over()
+  true
 }
 
 fn tick() {
@@ -178,20 +205,25 @@ task rest {
   } else {
     @keeper.keep_stage(@derby)
   }
+
+  land_linked_flicks()
 }
 
 task report_damage {
   if @opened.was_damaged {
-    message = "The derby couldn’t be brought back, so this window starts fresh."
+    how = if incoming.link is none { "fresh" } else { "from the link" }
+    message = "The derby couldn’t be brought back, so this window starts {how}."
     toasts.show(message, kind: :warning, duration: 15s)
   }
 }
 
-// The address always names the window in play, so that it can be sent to a friend.
+// The address always names the window in play, so that it can be sent to a friend. A link's flicks
+// are taken out of it, so that a reload doesn't open the link again.
 task name_window {
-  run while router.query("window") != "{@window_number}"
+  run while router.query("window") != "{@window_number}" or incoming.names_flicks()
 
-  router.replace(router.with_current_query("?window={@window_number}"))
+  address: Href = "?window={@window_number}"
+  router.replace(if incoming.names_flicks() { address } else { router.with_current_query(address) })
 }
 
 // Back can bring the page out of the browser's cache, after its derby has gone on without it.

@@ -16,6 +16,13 @@ pub fn open_by_link(number: Int) -> BrowserTab {
   tab
 }
 
+// Opens a link in a new tab of the browser that has this name.
+pub fn open_link(link: Str, browser: Str = "tab") -> BrowserTab {
+  tab = open_tab(link, browser: browser)
+  tab.set_frame_rate(4)
+  tab
+}
+
 // Copies the link that's on offer, and gives it without the site's name.
 pub fn offered_link(tab: BrowserTab) -> Text {
   tab.click("Copy link")

@@ -4,6 +4,7 @@
 import json { Json }
 import ./opponent { Opponent }
 import ./rules/derby { Derby, Flick, heat_count }
+import ./rules/link { Link }
 import ./rules/replay { Stage, replay, stage_of }
 
 const key_prefix = "derby/"
@@ -56,6 +57,15 @@ pub fn windows() -> List<Int> {
 
 // Keeps the whole derby, as the latest.
 pub fn Keeper.keep_flick(edit self, derby: Derby, opponent: Opponent) {
+  @keep_latest(derby.window, opponent, derby.flicks, stage_of(derby))
+}
+
+// Keeps all of a link as the latest, before any of it has been shown.
+pub fn Keeper.keep_link(edit self, link: Link, opponent: Opponent) {
+  @keep_latest(link.window, opponent, link.flicks, :flicked)
+}
+
+fn Keeper.keep_latest(edit self, window: Int, opponent: Opponent, flicks: [Flick], stage: Stage) {
   earlier = windows()
 
   // It has to come after the others, even if the clock has been set back.
@@ -64,12 +74,12 @@ pub fn Keeper.keep_flick(edit self, derby: Derby, opponent: Opponent) {
     flicked_at = max(flicked_at, latest + 1ms)
   }
 
-  kept = Kept { flicked_at, opponent, flicks: derby.flicks, stage: stage_of(derby) }
-  @has_failed = not store(derby.window, kept)
+  kept = Kept { flicked_at, opponent, flicks, stage }
+  @has_failed = not store(window, kept)
   if @has_failed { return }
   @own = kept
-  for place, window in earlier.filter(window => window != derby.window) {
-    if place + 1 >= most_kept { remove(window) }
+  for place, other in earlier.filter(other => other != window) {
+    if place + 1 >= most_kept { remove(other) }
   }
 }
 
@@ -87,9 +97,11 @@ pub fn Keeper.finish(edit self, derby: Derby, opponent: Opponent) {
   @amend(derby.window, Kept { ..kept, opponent, stage: stage_of(derby) })
 }
 
+// What's kept may be ahead of `derby`, while a link's race is being shown.
 pub fn Keeper.keep_opponent(edit self, derby: Derby, opponent: Opponent) {
-  kept = @find_current(derby) else return
-  if not kept.is_finished() { @amend(derby.window, Kept { ..kept, opponent }) }
+  kept = @find_own(derby.window) else return
+  if kept.is_finished() or kept.flicks.size < derby.flicks.size { return }
+  @amend(derby.window, Kept { ..kept, opponent })
 }
 
 pub fn Keeper.forget(edit self, window: Int) {

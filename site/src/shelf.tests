@@ -3,6 +3,7 @@ import tasks
 import time
 import ./game
 import ./rules/glass { spot }
+import ./rules/link { read }
 
 with Storage = FakeStorage()
 
@@ -53,6 +54,16 @@ test "the ten windows that were flicked in last are kept, however long ago they 
   flick_in(11)
   expect windows() == [11, 1, 10, 9, 8, 7, 6, 5, 4, 3]
   expect open(2).derby.is_fresh() and open(3).derby.is_under_way()
+}
+
+test "a link that's taken counts as the latest flick" {
+  for window in [42, 1, 2, 3, 4, 5, 6, 7, 8, 9] { flick_in(window) }
+  var keeper = Keeper()
+  for window in [42, 10] {
+    keeper.keep_link(read(window, "20000.10000.30") else panic("it's fair"), :this_screen)
+  }
+
+  expect windows() == [10, 42, 9, 8, 7, 6, 5, 4, 3, 2]
 }
 
 test "a key that isn't a window's is neither counted nor removed" {
@@ -118,7 +129,7 @@ test "only a derby by link is kept once it's finished, and then as one of the te
   found = open(42)
   expect not found.was_damaged
   match opponent {
-    :by_link => expect found.derby.phase == :finished and found.opponent == opponent
+    :by_link | :this_screen => expect found.derby.phase == :finished and found.opponent == opponent
     :drizzle | :downpour | :friend => expect found.derby.is_fresh()
   }
 
@@ -207,7 +218,8 @@ test "three tabs on one window leave whole the derby that was flicked in last" (
       :wait => {
         tab.wait()
         is_finished = tab.derby.phase == :finished
-        if is_holder and is_finished and tab.opponent != :by_link { model = none }
+        is_by_link = tab.opponent is :by_link | :this_screen
+        if is_holder and is_finished and not is_by_link { model = none }
         if is_current and edit model is some(copied) {
           if is_finished { (copied.derby, copied.opponent) = (tab.derby, tab.opponent) }
           if progress(tab.derby) > progress(copied.derby) { copied.derby = tab.derby }

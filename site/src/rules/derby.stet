@@ -121,7 +121,9 @@ pub fn player_after(count: Int) -> Player {
 }
 
 // How many heats have had their whole race.
-pub fn Derby.races_run(self) -> Int { if @phase is :resting | :finished { @heat } else { @heat - 1 } }
+pub fn Derby.races_run(self) -> Int {
+  if @phase is :resting | :finished { @heat } else { @heat - 1 }
+}
 
 // Whether the first flick is still to come.
 pub fn Derby.is_fresh(self) -> Bool { @heat == 1 and @phase == :aiming(leader_of(1)) }

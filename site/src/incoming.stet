@@ -1,0 +1,33 @@
+// The link that the page was opened with.
+import router
+import widgets/toasts
+import ./game
+import ./rules/link { Link, read }
+
+// These are read at once, since the address is then put back to naming only the window.
+var had_flicks = names_flicks()
+pub var link = link_in_address()
+
+pub fn linked_window() -> Int? { (try router.query("window")).to_int() }
+
+pub fn names_flicks() -> Bool { router.query("flicks") is not none }
+
+fn link_in_address() -> Link? { read(try linked_window(), try router.query("flicks")) }
+
+task open_link {
+  if @link is some(link) {
+    follow(link)
+  } else if @had_flicks {
+    message = "That link is damaged, so it wasn’t used. Ask your friend to send it again."
+    toasts.show(message, kind: :warning, duration: 15s)
+  }
+}
+
+// The game has already opened the link's window, with any derby that's kept for it.
+fn follow(link: Link) {
+  match link.fit(game.derby.flicks, game.opponent.own_color) {
+    :follows(own_color) => game.take_link(link, own_color)
+    :same | :differs => {}
+    :old => toasts.show("That link is an old one. The derby has gone on since.", duration: 15s)
+  }
+}
