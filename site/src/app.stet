@@ -6,9 +6,15 @@ import ./game
 import ./help_view { Help }
 import ./opponent { RandomWhims, Whims }
 import ./pane_view { Glass }
+import ./rules/link { Link }
 import ./score_view { Ledger, Scores }
 import ./sound
 import ./turn_view { Commentary, OpponentPicker, Turn }
+
+// A link is taken only if it follows from what's kept, or if the player has agreed to use it.
+claim before game.take_link(link, own_color) {
+  Link.fit(self: link) returned :follows(own_color) or dialog.confirm returned true
+}
 
 with Whims = RandomWhims {}
 

@@ -103,6 +103,13 @@ pub fn take_link(link: Link, own_color: Player) {
   land_linked_flicks()
 }
 
+// Takes a link as if nothing were kept.
+pub fn replace_with(link: Link) {
+  @keeper = Keeper()
+  @derby = Derby(link.window)
+  take_link(link, link.newcomers_color())
+}
+
 // They land as soon as there's a turn to take, so nobody else can take it.
 fn land_linked_flicks() {
   while @turn is not none and not @to_land.is_empty() {
@@ -159,7 +166,7 @@ fn first_home() -> List<Player> {
 fn announce(event: News) { feed.publish(event, @derby.heat == heat_count) }
 
 task think {
-  run while @is_computers_turn
+  run while @is_computers_turn and incoming.is_settled
   restart on @opponent
 
   var rng = random.new(Whims.seed()), tried = List<(Flick, Int)>()
@@ -180,7 +187,7 @@ action hand_over() {
 }
 
 task race {
-  run while @derby.phase == :racing
+  run while @derby.phase == :racing and incoming.is_settled
 
   var last_frame = await Window.next_frame()
   loop {
@@ -195,7 +202,7 @@ task race {
 }
 
 task rest {
-  run while @derby.phase == :resting
+  run while @derby.phase == :resting and incoming.is_settled
 
   @keeper.keep_stage(@derby)
   await sleep(resting_time)

@@ -1,7 +1,7 @@
 import test_tabs { BrowserTab, css, wait }
 import ./helpers {
-  click_glass, droppers, figures, flick, headline, offered_link, open_by_link, open_link, wait_for,
-  water,
+  click_glass, droppers, figures, flick, headline, offered_link, open_by_link, open_link,
+  open_window, wait_for, water,
 }
 
 with test_tabs
@@ -133,4 +133,66 @@ test "a link's flick lands to the hundredth of a pixel, and is passed on as it c
   expect figures(tab, ".points") == [lead, 0]
   flick(tab, 300, 150, 20)
   expect offered_link(tab) == "/?window=42&flicks={given}-50000.10000.35-30000.15000.20"
+}
+
+const changed_link = "{first_link}-60000.10000.35-30000.15000.25"
+
+fn is_asking(tab: BrowserTab) -> Bool {
+  tab.texts(css("dialog")).any(text => text.contains("doesn’t follow from the derby kept here"))
+}
+
+test "a link that changes a flick, or adds one of mine, asks first, and only a yes changes anything" {
+  set_time_limit(120s)
+  tab = open_answered()
+  kept = tab.stored(:local, "derby/42")
+  for link in [changed_link, "{third_link}-42000.8000.40"] {
+    for answer in ["Keep mine", "escape", "enter", "reload"] {
+      tab.visit(link)
+      expect is_asking(tab) and tab.address() == "/?window=42"
+      match answer {
+        "Keep mine" => tab.click(answer)
+        "reload" => tab.reload()
+        else => tab.press(answer)
+      }
+
+      expect_answered(tab)
+      expect not is_asking(tab) and tab.stored(:local, "derby/42") == kept
+      expect tab.is_focused(css("canvas"))
+    }
+  }
+}
+
+test "Use the link takes it as if nothing were kept, and shows its race" {
+  set_time_limit(120s)
+  tab = open_answered()
+  tab.visit(changed_link)
+  tab.click("Use the link")
+  expect headline(tab) == "They’re off!" and figures(tab, ".points") == [0, 0]
+  wait_for(tab, "Amber to flick")
+  expect tab.is_visible("Heat 2 of 6") and figures(tab, ".points") == [106, 144]
+  tab.reload()
+  expect headline(tab) == "Amber to flick" and figures(tab, ".points") == [106, 144]
+
+  // This screen then plays whoever flicks next, whatever it played before.
+  tab.visit("/?window=42&flicks=10000.10000.30")
+  tab.click("Use the link")
+  expect headline(tab) == "Teal to flick" and tab.is_visible("You are Teal")
+}
+
+test "a derby that isn't by link is asked about, and stands still until there's an answer" {
+  set_time_limit(120s)
+  shown = each("Teal is thinking…", "They’re off!", "All still")
+  tab = open_window(42)
+  flick(tab, 200, 100, 30)
+  if shown != "Teal is thinking…" { flick(tab, 500, 100, 35) }
+  tab.type("Teal is played by", "Drizzle (computer)")
+  wait_for(tab, shown)
+  tab.visit(third_link)
+  before = (tab.stored(:local, "derby/42"), water(tab))
+  wait(10s)
+  expect is_asking(tab) and headline(tab) == shown
+  expect (tab.stored(:local, "derby/42"), water(tab)) == before
+  tab.click("Keep mine")
+  wait_for(tab, "Amber to flick")
+  expect tab.value("Teal is played by") == "drizzle"
 }

@@ -3,6 +3,7 @@ import fields
 import extra/data_table
 import widgets/dialog
 import ./game
+import ./incoming
 import ./link_view { LinkToSend, link_to }
 import ./rules/derby { heat_count }
 import ./rules/drop { Player }
@@ -20,7 +21,7 @@ pub view Finish() {
     <button on.click={@is_open = true}>"See the result"</button>
     <button class="primary" on.click={play_again(game.random_window())}>"Play again"</button>
   </div>
-  if @is_open { <Result on.close={@is_open = false}/> }
+  if @is_open and incoming.is_settled { <Result on.close={@is_open = false}/> }
 }
 
 action play_again(window_number: Int) {
