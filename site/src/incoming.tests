@@ -3,6 +3,10 @@ import ./helpers {
   click_glass, droppers, figures, flick, headline, offered_link, open_by_link, open_link,
   open_window, wait_for, water,
 }
+import ./rules/derby { Derby, Flick }
+import ./rules/drop { Player }
+import ./rules/glass { spot }
+import ./words { heat_summary, name_of }
 
 with test_tabs
 
@@ -195,4 +199,151 @@ test "a derby that isn't by link is asked about, and stands still until there's 
   tab.click("Keep mine")
   wait_for(tab, "Amber to flick")
   expect tab.value("Teal is played by") == "drizzle"
+}
+
+// Expects a screen to be running the race that `model` has just run, and to end it the same.
+fn expect_race(tab: BrowserTab, model: Derby) {
+  expect headline(tab) == "They’re off!" and tab.is_visible("Heat {model.heat} of 6")
+  wait_for(tab, "All still")
+  expect tab.texts(css(".summary")) == Player.all.map(player => {
+    "{name_of(player)} {heat_summary(model.scorecard, player, model.heat)}"
+  })
+
+  expect figures(tab, ".points") == Player.all.map(player => model.scorecard.score(player))
+  expect water(tab)[0] == model.pane.landed and water(tab)[3] == model.pane.drained
+}
+
+// Takes the turn on one screen, and straight on the rules too.
+fn take_turn(tab: BrowserTab, player: Player, edit model: Derby) {
+  x = model.heat * 40 + (if player == :amber { 60 } else { 380 })
+  wait_for(tab, "{name_of(player)} to flick")
+  flick(tab, x, 150, 20)
+  expect model.flick(player, Flick { at: spot(x, 150), size: 20 }) is not none
+}
+
+test "two friends who swap links both see the whole derby that one screen would have shown" {
+  set_time_limit(300s)
+  screens = [open_by_link(2), open_link("/", browser: "friend")]
+  var model = Derby(2), links = List<Text>()
+  take_turn(screens[0], :amber, edit model)
+  links.push(offered_link(screens[0]))
+  screens[1].visit(links[0])
+  while model.phase is :aiming(player) {
+    (own, other) = (screens[Int(player)], screens[Int(player.rival())])
+    take_turn(own, player, edit model)
+    while model.phase == :racing { _ = model.tick() }
+    raced = copy model
+    expect_race(own, raced)
+    model.move_on()
+    if model.phase == :finished { wait(3s) } else { take_turn(own, player, edit model) }
+    reply = offered_link(own)
+    other.visit(reply)
+    expect_race(other, raced)
+    links.push(reply)
+  }
+
+  expect links.map(link => link.split('-').list().size) == [1, 3, 5, 7, 9, 11, 12]
+  wait(3s)
+  for tab in screens { expect_result(tab, model, links[6]) }
+
+  amber = screens[0]
+  amber.reload()
+  expect_result(amber, model, links[6])
+  amber.visit(links[5])
+  expect says(amber, "That link is an old one.")
+  expect_result(amber, model, links[6])
+  amber.visit("{links[6]}-20000.10000.5")
+  expect says(amber, "That link is damaged")
+  expect_result(amber, model, links[6])
+
+  // The result doesn't open over a question.
+  amber.visit("/?window=2&flicks=20000.10000.30")
+  expect is_asking(amber) and amber.count(css("dialog")) == 1
+  amber.click("Keep mine")
+  expect_result(amber, model, links[6])
+
+  onlooker = open_link(links[6], browser: "onlooker")
+  expect headline(onlooker) == "They’re off!" and onlooker.is_visible("Heat 6 of 6")
+  expect onlooker.is_visible("You are Teal")
+}
+
+fn expect_result(tab: BrowserTab, model: Derby, last_link: Str) {
+  card = model.scorecard
+  expect tab.texts(css("dialog h2")) == ["Amber wins, 761 to 578"] and water(tab)[0] == 3629
+  expect tab.texts(css("dialog tbody tr")) == [1, 2, 3, 4, 5, 6].map(heat => {
+    "{heat} {heat_summary(card, :amber, heat)} {heat_summary(card, :teal, heat)}"
+  })
+
+  expect offered_link(tab) == last_link
+}
+
+test "a tab that shows a link's race late takes back nothing that another has flicked since" {
+  set_time_limit(120s)
+  waiting = open_waiting()
+  late = open_link(third_link)
+  late.hide()
+  prompt = open_link(third_link)
+  flick(prompt, 420, 80, 40)
+  late.show()
+  wait_for(late, "Amber to flick")
+  waiting.click("New derby")
+  wait_for(prompt, "Amber to flick")
+  late.reload()
+  expect figures(late, ".points") == [258, 96] and late.is_visible("Heat 3 of 6")
+}
+
+test "the flick after a link's race is the friend's, even if the computer takes over meanwhile" {
+  set_time_limit(120s)
+  tab = open_link(third_link)
+  tab.type("Teal is played by", "Drizzle (computer)")
+  wait_for(tab, "Amber to flick")
+  expect_answered(tab)
+  tab.reload()
+  expect_answered(tab)
+  expect tab.value("Teal is played by") == "drizzle"
+}
+
+test "a new derby that's started during a link's race gets none of its flicks" {
+  set_time_limit(120s)
+  tab = open_link(third_link)
+  tab.click("New derby")
+  tab.type("Teal is played by", "A friend")
+  wait(500ms)
+  flick(tab, 200, 100, 30)
+  flick(tab, 500, 100, 35)
+  wait_for(tab, "Teal to flick")
+  tab.visit("/?window=42")
+  expect_answered(tab)
+}
+
+test "with storage full, a link is still played, and the browser asks before leaving" {
+  set_time_limit(120s)
+  tab = open_waiting()
+  tab.set_storage_full(true)
+  tab.visit(third_link)
+  wait_for(tab, "Amber to flick")
+  expect_answered(tab)
+  tab.reload()
+  expect tab.browser_messages() == ["Leave site?"] and headline(tab) == "Waiting for Teal"
+}
+
+test "a link is taken in place of a kept derby that's damaged, and the page says so" {
+  set_time_limit(120s)
+  tab = open_link("/?window=1")
+  tab.store(:local, "derby/42", "nonsense")
+  tab.visit(first_link)
+  expect says(tab, "couldn’t be brought back, so this window starts from the link")
+  expect headline(tab) == "Teal to flick" and tab.is_visible("You are Teal")
+}
+
+test "whatever becomes of a link, the address names only the window, and Back gains no step" {
+  set_time_limit(120s)
+  address = each(first_link, third_link, "{first_link}-", "/?window=42&flicks=10000.10000.30")
+  tab = open_waiting()
+  tab.visit("/?window=1")
+  tab.visit("{address}&from=chat#top")
+  expect tab.address() == "/?window=42"
+  if is_asking(tab) { tab.click("Use the link") }
+  tab.back()
+  expect tab.address() == "/?window=1"
 }
