@@ -33,6 +33,11 @@ pub view Help(on.close) {
         "the cups move and your dropper gets {refill} units, and {prize_for_first} more if you were "
         "first to the sill."
       </Rule>
+      <Rule title="By link">
+        "To play from two places, have Teal played by “A friend by link”. When it’s your friend’s "
+        "turn, copy the link and send it. They open it, flick, and send one back. This browser keeps "
+        "the derby while you wait. Send the last link too, so that they see the finish."
+      </Rule>
     </div>
     <details>
       <summary>"Keys"</summary>
