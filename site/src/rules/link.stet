@@ -19,6 +19,12 @@ fn write_flick(flick: Flick) -> Text { "{flick.at.x}.{flick.at.y}.{flick.size}" 
 pub fn read(window: Int, text: Str) -> Link? {
   claim if result is some(link) { link.window == window }
 
+  // No flick is skipped, altered or added.
+  claim if result is some(link) {
+    link.flicks.size == text.parts('-').size
+      and every place, part in text.parts('-') { read_flick(part) == link.flicks[place] }
+  }
+
   var flicks = List<Flick>()
   for part in text.split('-') { flicks.push(try read_flick(part)) }
   _ = try replay(window, flicks, :flicked)
@@ -97,4 +103,41 @@ pub fn Link.first_view(self, races_seen: Int) -> Derby {
   }
 
   view else panic("the rules accepted these flicks when the link was read")
+}
+
+// The friend who opens a link gets just the flicks of the derby that it was written from.
+pub proof fn a_link_reads_back(derby: Derby) {
+  claim if read(derby.window, write(derby.flicks)) is some(link) { link.flicks == derby.flicks }
+
+  if derby.flicks.size > 0 { each_flick_is_one_part(derby.flicks) }
+  prove every flick in derby.flicks { read_flick(write_flick(flick)) == flick } by {
+    a_flick_reads_back(flick)
+  }
+}
+
+proof fn a_flick_reads_back(flick: Flick) {
+  require flick.at.y >= 0 and flick.size >= 0
+  claim read_flick(write_flick(flick)) == flick and not write_flick(flick).bytes.has('-')
+
+  (x, y, size) =
+    (signed_decimal(flick.at.x), signed_decimal(flick.at.y), signed_decimal(flick.size))
+  prove not x.has('.') and not y.has('.')
+  prove write_flick(flick).bytes == x + ['.'] + (y + ['.'] + size)
+  cut_join(x, '.', y + ['.'] + size)
+  cut_join(y, '.', size)
+}
+
+proof fn each_flick_is_one_part(flicks: [Flick]) {
+  require flicks.size > 0 and every flick in flicks { flick.at.y >= 0 and flick.size >= 0 }
+  claim write(flicks).parts('-').size == flicks.size
+  claim every place, flick in flicks { write(flicks).parts('-')[place] == write_flick(flick).bytes }
+
+  last = flicks.size - 1
+  a_flick_reads_back(flicks[last])
+  if last > 0 {
+    each_flick_is_one_part(flicks[..last])
+    prove write(flicks).bytes
+      == write(flicks[..last]).bytes + ['-'] + write_flick(flicks[last]).bytes
+    parts_join(write(flicks[..last]), '-', write_flick(flicks[last]))
+  }
 }
