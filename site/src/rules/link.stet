@@ -121,10 +121,7 @@ proof fn a_flick_reads_back(flick: Flick) {
 
   (x, y, size) =
     (signed_decimal(flick.at.x), signed_decimal(flick.at.y), signed_decimal(flick.size))
-  prove not x.has('.') and not y.has('.')
   prove write_flick(flick).bytes == x + ['.'] + (y + ['.'] + size)
-  cut_join(x, '.', y + ['.'] + size)
-  cut_join(y, '.', size)
 }
 
 proof fn each_flick_is_one_part(flicks: [Flick]) {
@@ -134,10 +131,5 @@ proof fn each_flick_is_one_part(flicks: [Flick]) {
 
   last = flicks.size - 1
   a_flick_reads_back(flicks[last])
-  if last > 0 {
-    each_flick_is_one_part(flicks[..last])
-    prove write(flicks).bytes
-      == write(flicks[..last]).bytes + ['-'] + write_flick(flicks[last]).bytes
-    parts_join(write(flicks[..last]), '-', write_flick(flicks[last]))
-  }
+  if last > 0 { each_flick_is_one_part(flicks[..last]) }
 }
