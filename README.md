@@ -45,11 +45,11 @@ What a link does depends on the derby that's kept for its window. The first row 
 - A taken link is kept whole at once, and counts as the latest flick. So, as a flick would, it can
   push the oldest of ten other derbies out.
 - If this browser hasn't seen the end of the link's latest race, that's shown from its start, with
-  the heat's commentary and summary. A flick after it lands only then. If there is one, a reload
-  goes straight to it.
+  the heat's commentary and summary. Any flick after it lands only then. A reload meanwhile goes
+  straight to that flick, or shows the race again if there's none.
 - The address goes back to naming only the window.
-- Teal's screen has no choice of opponent. Amber's can hand Teal over in the middle of a derby, which
-  is then no longer by link. A choice that's made once a derby is over is for the next one.
+- Teal's screen has no choice of opponent. Amber's can hand Teal over in the middle of a derby,
+  which is then no longer by link. A choice that's made once a derby is over is for the next one.
 - A derby by link is kept with this screen's color, even once it's finished. "Same window" forgets
   it. "New derby", "Play again" and "New window" leave it kept, and ask only if it couldn't be kept.
   In any new derby, this screen is Amber.
@@ -128,10 +128,10 @@ These were decided here, where the brief is silent.
 
 ## What's proved
 
-`stet prove` shows these for every call that returns. The claims are in site/src/rules, and they
-reach as far as `Derby.new`, `flick`, `tick` and `move_on`, which are the only ways to make or
-change a derby, even one that's kept. Each point says where its proof stops, and what lies past that
-is tested.
+`stet prove` shows these for every call that returns. Nearly all the claims are in site/src/rules,
+and they reach as far as `Derby.new`, `flick`, `tick` and `move_on`, which are the only ways to make
+or change a derby, even one that's kept or comes by link. Each point says where its proof stops, and
+what lies past that is tested.
 
 - **Water.** Every unit that has landed is in a drop, in a trail or on the sill. A flick adds just
   its own water. A tick adds just the shower's, which lasts 300 ticks: 1 to 20 units of rain on
@@ -163,6 +163,8 @@ is tested.
   sill, times the worth of the cup under each. No more water is ever credited than has reached the
   sill. The first colored drops home win the heat's race, and the winner of the derby is whoever has
   more points. The cups' sizes, numbers and places, and the scores heat by heat, are only tested.
+- **Takings.** A player is marked as taken in a heat just when a drop of theirs met a larger one of
+  the rival's in that heat, at a flick or in the race. What the page then says is only tested.
 - **Flicks.** A flick is accepted exactly when it's that player's turn, its size is allowed, it's in
   range, and it's aimed at least 60 pixels from where the heat's first drop settled. It takes just
   its size from their dropper, and one that's refused changes nothing. Whoever's turn it is can
@@ -173,13 +175,20 @@ is tested.
   That a race takes under a minute is only tested.
 - **Coming back.** A derby lists each flick that it has accepted, one for each turn taken. If a list
   of flicks brings a derby back, that has the same window and just those flicks, all of which the
-  rules accepted. It's unfinished, and any race in it is at its start. That a fair derby does come
-  back, just as it was, and ends the same, is only tested.
+  rules accepted. Any race in it is at its start. That a fair derby does come back, just as it was,
+  and ends the same, is only tested.
+- **Links.** If a derby's flicks are written in a link and that's accepted, it gives just those
+  flicks. That a fair link is accepted, and that both screens then show the same derby, are only
+  tested. Set against a kept derby's flicks and color, a link is old just when it stops short of
+  them. It follows just when that derby is by link and it only adds flicks of the friend's color,
+  and then the color stays. The page takes a link only if it follows, or nothing is kept, or a
+  question was answered yes, which rests on Stet's experimental model of a page. That the page sets
+  it against the right derby, keeps it whole and lands the rest after its race is only tested.
 - **The computer.** Of the flicks that it's given with their ratings, it picks one that's rated at
   least as high as every other. How many it tries, and that the page plays its pick, are only
   tested.
 
-No rule rests on a check at run time. Sums are guarded against overflow, and it isn't proved that
+No rule rests on a check of the code's own answer at run time. Sums are guarded against overflow, and it isn't proved that
 those guards never fail.
 
 ## What's only tested
@@ -194,8 +203,11 @@ Besides what's named above:
   drops, trails and cups on the canvas.
 - Keeping derbies: reloads in every phase, the ten latest, three tabs against a plain model, storage
   that's full or damaged, the address, and Back.
-- That the focus ring follows the frame and is easy to see, and that a resumed race stores up no
-  notes. The scripts in test/ check those on the built site.
+- Playing by link: a whole derby between two browsers, the turn that takes no flick, links that are
+  old, damaged or asked about, and links among several tabs or with storage full.
+- That the focus ring follows the frame and is easy to see, that a resumed race stores up no notes,
+  that the heat numbers stand apart, and that the longest link opens. The scripts in test/ check
+  those on the built site.
 
 The splashes and scenery were only looked at. Which notes ring is partly tested, but nobody has
 listened to them.
@@ -209,6 +221,7 @@ listened to them.
 | picture/ | Painting on the canvas |
 | game.stet, aiming.stet, keys.stet | The derby that's being played, its clock and its input |
 | shelf.stet, rules/replay.stet | Keeping derbies in the browser, and playing them back |
+| incoming.stet, rules/link.stet | The link that the page was opened with, and writing, reading and judging links |
 | news.stet, feed.stet | Events, on their way to the splashes, the sounds and the commentary |
 | app.stet and the `_view` files | The markup |
 
