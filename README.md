@@ -188,8 +188,8 @@ what lies past that is tested.
   least as high as every other. How many it tries, and that the page plays its pick, are only
   tested.
 
-No rule rests on a check of the code's own answer at run time. Sums are guarded against overflow, and it isn't proved that
-those guards never fail.
+No rule rests on a check of the code's own answer at run time. Sums are guarded against overflow,
+and it isn't proved that those guards never fail.
 
 ## What's only tested
 
