@@ -13,14 +13,32 @@ one has been tried only in Chromium.
 
 ## How to play
 
-A derby is six heats. In each, both players pick a size and click or tap above the dotted line. A
-preview shows what the drop would weigh and how it would set off, for as long as it keeps its color.
-Then a shower begins, and the drops race. A drop that comes down over a cup scores its water times
-the cup's number, and the most points win. On a keyboard, the arrows aim, by a pixel at a time with
-Shift, `+` and `-` set the size, and Enter flicks.
+A derby is six heats, or two or four if you choose that under "Heats". In each, both players pick a
+size and click or tap above the dotted line. A preview shows what the drop would weigh and how it
+would set off, for as long as it keeps its color. Then a shower begins, and the drops race. A drop
+that comes down over a cup scores its water times the cup's number, and the most points win. On a
+keyboard, the arrows aim, by a pixel at a time with Shift, `+` and `-` set the size, and Enter
+flicks.
 
 A link such as `/?window=42` always gives the same beads, rain and cups. The address always names
 the window in play, and adds no steps to Back. Any whole number names a window, even 0 or -4.
+
+## A quick derby
+
+- "Heats" starts at 6, and can be changed until the first flick, which changes nothing on the glass.
+  From then until the derby is over, it shows that derby's length, even if it was resumed or came by
+  link.
+- A choice that's made once a derby is over is for the next one, on Teal's screen too. "New derby",
+  "Play again", "Same window" and "New window" keep the choice. Like the choice of opponent, it
+  outlasts a reload only as part of a kept derby.
+- A short derby is played just as the first heats of a long one on that window. In the last heat of
+  any derby, there's no refill or prize to come, and the computer saves nothing for later.
+
+These must always hold.
+
+- A derby ends after just the number of heats that was chosen for it, even if it's reloaded or sent
+  by link.
+- A derby of six heats is just as it was before there was a choice, and so are its links.
 
 ## Playing by link
 
@@ -28,6 +46,8 @@ Choose "A friend by link", and this screen plays Amber alone. When the friend is
 takes no flick, and the page offers a link to send. The result offers the last one. There's no
 server: a link such as `/?window=42&flicks=20000.10000.30-50000.10000.35` has the window and every
 flick so far, oldest first, as x, y and size. Places are in hundredths of the glass's pixels.
+A short derby's link has its length too, as in `/?window=42&heats=2&flicks=20000.10000.30`. One with
+no `heats` is for six, and `heats` means nothing without `flicks`.
 
 **Nothing can stop a friend from trying out flicks in another browser,** and so seeing the rain to
 come, before they send one. Play with someone you trust.
@@ -36,10 +56,10 @@ What a link does depends on the derby that's kept for its window. The first row 
 
 | If | Then |
 |-|-|
-| It names no window, or its flicks are empty, unreadable or against the rules | The page says that it's damaged, and opens as if it had no `flicks` |
+| It names no window, its `heats` isn't 2, 4 or 6, or its flicks are empty, unreadable or against the rules | The page says that it's damaged, and opens as if it had no `flicks` |
 | No derby is kept, or none that can be brought back | It's taken. This screen plays whoever flicks next, or Teal if it's over |
-| The kept derby begins with all its flicks | That resumes. If it has more, the page says that the link is an old one |
-| The kept derby is by link, and it only adds flicks of the friend's color | It's taken, and this screen keeps its color |
+| The kept derby has the same length, and begins with all its flicks | That resumes. If it has more, the page says that the link is an old one |
+| The kept derby has the same length and is by link, and it only adds flicks of the friend's color | It's taken, and this screen keeps its color |
 | Anything else | The page asks, and the kept derby stands still meanwhile. "Use the link" takes it as if nothing were kept, and any other answer changes nothing |
 
 - A taken link is kept whole at once, and counts as the latest flick. So, as a flick would, it can
@@ -57,14 +77,15 @@ What a link does depends on the derby that's kept for its window. The first row 
 These must always hold.
 
 - Two friends who swap links get exactly the derby that the same flicks give on one screen.
-- Unless you agree, no link takes back or changes a kept flick, or adds one in your color.
+- Unless you agree, no link takes back or changes a kept flick, adds one in your color, or changes
+  a kept derby's length.
 - No link can give a derby that the rules don't allow.
 
 ## Coming back to a derby
 
-- The browser keeps each window's unfinished derby from its first flick, with who plays Teal. It
-  keeps the ten that were flicked in last, and forgets one that's finished or abandoned, unless it's
-  by link.
+- The browser keeps each window's unfinished derby from its first flick, with its length and who
+  plays Teal. It keeps the ten that were flicked in last, and forgets one that's finished or
+  abandoned, unless it's by link. One that was kept with no length has six heats.
 - Opening a window's address resumes its derby, or starts it fresh if none is kept. An address with
   no window, or a nonsense one, resumes the latest, or else starts a new window. A new window is
   never one that has a derby kept.
