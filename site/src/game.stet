@@ -9,7 +9,7 @@ import ./incoming
 import ./news { News }
 import ./opponent { Opponent, Whims, by_link_for }
 import ./rules/computer
-import ./rules/derby { Derby, Flick, heat_count, smallest_flick }
+import ./rules/derby { Derby, Flick, smallest_flick }
 import ./rules/drop { Player }
 import ./rules/glass { Spot }
 import ./rules/link { Link }
@@ -163,7 +163,7 @@ fn first_home() -> List<Player> {
   Player.all.filter(player => @derby.scorecard.was_first(player, @derby.heat))
 }
 
-fn announce(event: News) { feed.publish(event, @derby.heat == heat_count) }
+fn announce(event: News) { feed.publish(event, @derby.is_last_heat()) }
 
 task think {
   run while @is_computers_turn and incoming.is_settled

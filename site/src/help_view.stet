@@ -2,7 +2,7 @@
 import widgets/dialog
 import widgets/shortcuts
 import ./keys
-import ./rules/derby { heat_count, largest_flick, prize_for_first, refill, smallest_flick }
+import ./rules/derby { full_length, largest_flick, prize_for_first, refill, smallest_flick }
 import ./rules/motion { dry_grip, wet_grip }
 import ./rules/weather { mist_per_shower }
 
@@ -11,7 +11,7 @@ pub view Help(on.close) {
     <h2 tabindex="-1" autofocus>"How to play"</h2>
     <div>
       <Rule title="Flick">
-        "In each of {heat_count} heats you both flick one drop, of {smallest_flick} to "
+        "In each of {full_length} heats you both flick one drop, of {smallest_flick} to "
         "{largest_flick} units, above the dotted line, and not too close together. "
         "Then the rain starts, and the drops race."
       </Rule>

@@ -5,7 +5,6 @@ import widgets/dialog
 import ./game
 import ./incoming
 import ./link_view { LinkToSend, link_to }
-import ./rules/derby { heat_count }
 import ./rules/drop { Player }
 import ./words { heat_summary, name_of, verdict }
 
@@ -62,7 +61,7 @@ view Result(on.close) {
 }
 
 view Heats() {
-  live rows = List.filled_by(heat_count, index => row_for(index + 1))
+  live rows = List.filled_by(game.derby.length, index => row_for(index + 1))
   live columns = [
     data_table.column("heat", "Heat", sortable: false),
     data_table.column("amber", name_of(:amber), sortable: false, cell_class: "amber"),

@@ -3,7 +3,7 @@
 // other.
 import json { Json }
 import ./opponent { Opponent }
-import ./rules/derby { Derby, Flick, heat_count }
+import ./rules/derby { Derby, Flick, full_length }
 import ./rules/link { Link }
 import ./rules/replay { Stage, replay, stage_of }
 
@@ -14,7 +14,7 @@ const most_kept = 10
 data Kept { flicked_at: Moment, opponent: Opponent, flicks: List<Flick>, stage: Stage }
 Kept is Json { is_saved = true }
 
-fn Kept.is_finished(self) -> Bool { @flicks.size == 2 * heat_count and @stage == :moved_on }
+fn Kept.is_finished(self) -> Bool { @flicks.size == 2 * full_length and @stage == :moved_on }
 
 // One tab's hold on the derby that it's playing. Only a flick replaces what another tab has kept.
 pub type Keeper {

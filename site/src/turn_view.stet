@@ -5,7 +5,7 @@ import ./game
 import ./link_view { LinkToSend }
 import ./opponent { Opponent }
 import ./result_view { Finish }
-import ./rules/derby { heat_count, smallest_flick }
+import ./rules/derby { smallest_flick }
 import ./rules/drop { Player }
 import ./rules/motion { dry_grip, wet_grip }
 import ./words { describe_preview, heat_summary, name_of, verdict }
@@ -24,7 +24,7 @@ pub view Turn() {
     <header>
       <h2 role="status">{@headline}</h2>
       if game.derby.phase != :finished {
-        <span class="heat">"Heat {game.derby.heat} of {heat_count}"</span>
+        <span class="heat">"Heat {game.derby.heat} of {game.derby.length}"</span>
       }
     </header>
     if game.is_waiting {

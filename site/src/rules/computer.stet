@@ -1,7 +1,7 @@
 // The computer's play. It thinks of a few flicks, tries each in a dry run, and keeps the best. It
 // knows no more about the coming rain than a person does.
 import random { Rng }
-import ./derby { Derby, Flick, elbow_room, heat_count, is_in_range, smallest_flick, starting_line }
+import ./derby { Derby, Flick, elbow_room, is_in_range, smallest_flick, starting_line }
 import ./drop { Drop, Player }
 import ./forecast { DryRun }
 import ./glass { Spot, pixel }
@@ -55,7 +55,7 @@ pub fn merit(derby: Derby, player: Player, flick: Flick) -> Int {
   }
 
   // Water that's saved, or left on the glass, is of no use after the last heat.
-  if derby.heat == heat_count { return lead }
+  if derby.is_last_heat() { return lead }
   lead + run.pane.drops.sum(drop => side(drop, player) * drop.water) - flick.size
 }
 

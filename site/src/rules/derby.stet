@@ -1,4 +1,4 @@
-// A whole derby: six heats, in each of which both players flick a drop and then watch them race.
+// A whole derby. In each of its heats, both players flick a drop and then watch them race.
 import random { Rng }
 import ./drop { Player }
 import ./glass { Spot, gap_squared, pixel }
@@ -13,7 +13,10 @@ import ./scoring { Scorecard, points_for }
 import ./sill { Sill }
 import ./weather { is_misty, is_rainfall, mistfall }
 
-pub const heat_count = 6
+// How many heats a derby has.
+pub type Length = Int where it is 2 | 4 | 6
+
+pub const full_length: Length = 6
 
 pub const smallest_flick = 5
 pub const largest_flick = 40
@@ -34,9 +37,10 @@ pub type Phase = aiming(Player) | racing | resting | finished
 pub data Flick { at: Spot, size: Int }
 
 pub type Derby {
-  // The window's number decides its beads, its rain and where its cups go. The flicks, which are
-  // listed oldest first, decide all the rest.
+  // The window's number decides its beads, its rain and where its cups go, and the length only says
+  // when to stop. The flicks, which are listed oldest first, decide all the rest.
   pub readonly window: Int,
+  pub readonly length: Length,
   pub readonly flicks: List<Flick>,
   pub readonly pane: Pane,
   pub readonly sill: Sill,
@@ -52,7 +56,7 @@ pub type Derby {
   droppers: [Int; 2],
   rng: Rng,
 }
-  claim 1 <= @heat <= heat_count
+  claim 1 <= @heat <= @length
   // Nobody flicks water that they haven't got.
   claim @droppers[0] >= 0 and @droppers[1] >= 0
   // Nobody is credited with water that never reached the sill.
@@ -63,10 +67,10 @@ pub type Derby {
   }
   // Only the second flick of a heat has a drop to keep clear of.
   claim (@opening is not none) == (@phase == :aiming(leader_of(@heat).rival()))
-  // Every race gets its whole shower, and a derby lasts all six heats.
+  // Every race gets its whole shower, and a derby lasts all its heats.
   claim if @phase is :aiming(_) { @ticks == 0 }
   claim if @phase is :resting | :finished { @ticks >= 300 }
-  claim if @phase == :finished { @heat == 6 }
+  claim if @phase == :finished { @heat == @length }
   // Each turn that has been taken has its flick, and there are no others.
   claim @flicks.size == match @phase {
     :aiming(player) => if player == leader_of(@heat) { 2 * @heat - 2 } else { 2 * @heat - 1 }
@@ -76,8 +80,8 @@ pub type Derby {
   claim if @phase is :aiming(player) { player == player_after(@flicks.size) }
   claim every flick in @flicks { 5 <= flick.size <= 40 and is_in_range(flick.at) }
 
-pub fn Derby.new(window: Int) -> Derby {
-  claim result.window == window
+pub fn Derby.new(window: Int, length: Length = full_length) -> Derby {
+  claim result.window == window and result.length == length
   claim every drop in result.pane.drops { drop.owner is none }
   claim result.scorecard.deliveries.is_empty()
   claim every player: Player {
@@ -92,6 +96,7 @@ pub fn Derby.new(window: Int) -> Derby {
   sill = Sill.shuffled(edit rng)
   Derby {
     window,
+    length,
     flicks: [],
     pane,
     sill,
@@ -129,6 +134,8 @@ pub fn Derby.races_run(self) -> Int {
 pub fn Derby.is_fresh(self) -> Bool { @heat == 1 and @phase == :aiming(leader_of(1)) }
 
 pub fn Derby.is_under_way(self) -> Bool { @phase != :finished and not @is_fresh() }
+
+pub fn Derby.is_last_heat(self) -> Bool { @heat == @length }
 
 pub fn Derby.dropper(self, player: Player) -> Int { @droppers[Int(player)] }
 
@@ -195,7 +202,7 @@ pub fn Derby.flick(edit self, player: Player, flick: Flick) -> Landing? {
   }
 
   claim @heat == old @heat and @sill == old @sill and identical(@rng, old @rng)
-  claim @window == old @window
+  claim @window == old @window and @length == old @length
 
   // A race begins with its whole shower to come.
   claim @ticks == old @ticks
@@ -288,7 +295,7 @@ pub fn Derby.tick(edit self) -> Report {
   }
 
   claim @heat == old @heat and @sill == old @sill and @droppers == old @droppers
-  claim @window == old @window and @flicks == old @flicks
+  claim @window == old @window and @length == old @length and @flicks == old @flicks
 
   if @phase != :racing { return Report {} }
   var mergers = weather.rain(edit @pane, @ticks, edit @rng)
@@ -305,10 +312,10 @@ pub fn Derby.tick(edit self) -> Report {
 // Goes on from a heat that's over, to the next one or to the end.
 pub fn Derby.move_on(edit self) {
   claim @scorecard == old @scorecard and identical(@pane, old @pane)
-  claim @window == old @window and @flicks == old @flicks
+  claim @window == old @window and @length == old @length and @flicks == old @flicks
   claim if old @phase != :resting {
     identical(self, old self)
-  } else if old @heat == 6 {
+  } else if old @heat == @length {
     @phase == :finished and @droppers == old @droppers
   } else {
     @heat == old @heat + 1 and @phase == :aiming(leader_of(@heat)) and every player: Player {
@@ -318,7 +325,7 @@ pub fn Derby.move_on(edit self) {
   }
 
   if @phase != :resting { return }
-  if @heat == heat_count {
+  if @is_last_heat() {
     @phase = :finished
     return
   }

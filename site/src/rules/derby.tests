@@ -1,3 +1,4 @@
+import ./computer
 import ./drop { Drop }
 import ./glass { spot }
 
@@ -118,4 +119,32 @@ test "each heat has new cups, and its score is what arrived during it" {
     derby.move_on()
     expect (derby.sill != cups) == (heat < 6)
   }
+}
+
+// All that can be seen of a derby, apart from its length.
+fn expect_alike(short: Derby, long: Derby) {
+  expect short.pane == long.pane and short.sill == long.sill and short.scorecard == long.scorecard
+  expect short.heat == long.heat and short.droppers == long.droppers
+}
+
+test "a short derby goes as the first heats of a long one, and then ends with no refill" {
+  set_time_limit(120s)
+  (seed, length) = (each(0..6), each<Length>(2, 4))
+  var short = Derby(seed, length: length), long = Derby(seed), rng = random.new(seed)
+  for heat in 1..=length {
+    while short.phase is :aiming(player) {
+      expect_alike(short, long)
+      flick = computer.idea(long, player, edit rng)
+      expect short.flick(player, flick) is not none and long.flick(player, flick) is not none
+    }
+
+    race(edit short)
+    race(edit long)
+    short.move_on()
+    if heat < length { long.move_on() }
+  }
+
+  expect_alike(short, long)
+  expect short.phase == :finished and short.flicks.size == 2 * length
+  expect short.flick(each(Player.all), flick_at(200, 100, 5)) is none
 }

@@ -1,5 +1,5 @@
 // The links that friends swap. Each has a window and every flick so far.
-import ./derby { Derby, Flick, heat_count, player_after }
+import ./derby { Derby, Flick, full_length, player_after }
 import ./drop { Player }
 import ./glass { Across, Spot }
 import ./replay { replay }
@@ -42,7 +42,7 @@ fn read_flick(text: Str) -> Flick? {
 pub fn Link.newcomers_color(self) -> Player {
   claim (result == :amber) == (@flicks.size is 3 | 4 | 7 | 8 | 11)
 
-  if @flicks.size == 2 * heat_count { :teal } else { player_after(@flicks.size) }
+  if @flicks.size == 2 * full_length { :teal } else { player_after(@flicks.size) }
 }
 
 // How a link stands to the derby that's kept for its window. One that follows is taken unasked.
