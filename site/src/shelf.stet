@@ -3,7 +3,7 @@
 // other.
 import json { Json }
 import ./opponent { Opponent }
-import ./rules/derby { Derby, Flick, full_length }
+import ./rules/derby { Derby, Flick, Length, full_length }
 import ./rules/link { Link }
 import ./rules/replay { Stage, replay, stage_of }
 
@@ -11,10 +11,19 @@ const key_prefix = "derby/"
 const most_kept = 10
 
 // `flicked_at` puts the derbies in order, and tells apart two tabs' that have the same flicks.
-data Kept { flicked_at: Moment, opponent: Opponent, flicks: List<Flick>, stage: Stage }
+data Kept {
+  flicked_at: Moment,
+  opponent: Opponent,
+  flicks: List<Flick>,
+  stage: Stage,
+
+  // A derby that was kept before there was a choice has no length written.
+  length: Length = full_length,
+}
+
 Kept is Json { is_saved = true }
 
-fn Kept.is_finished(self) -> Bool { @flicks.size == 2 * full_length and @stage == :moved_on }
+fn Kept.is_finished(self) -> Bool { @flicks.size == 2 * @length and @stage == :moved_on }
 
 // One tab's hold on the derby that it's playing. Only a flick replaces what another tab has kept.
 pub type Keeper {
@@ -38,7 +47,7 @@ pub data Opened {
 // Resumes a window's derby, or else starts it fresh. One that can't be brought back is forgotten.
 pub fn open(window: Int) -> Opened {
   if load(window) is some(kept) and (kept.opponent.is_by_link() or not kept.is_finished()) {
-    if replay(window, kept.flicks, kept.stage) is some(derby) {
+    if replay(window, kept.length, kept.flicks, kept.stage) is some(derby) {
       return Opened { derby, opponent: kept.opponent, keeper: Keeper { own: kept } }
     }
   }
@@ -57,15 +66,22 @@ pub fn windows() -> List<Int> {
 
 // Keeps the whole derby, as the latest.
 pub fn Keeper.keep_flick(edit self, derby: Derby, opponent: Opponent) {
-  @keep_latest(derby.window, opponent, derby.flicks, stage_of(derby))
+  @keep_latest(derby.window, derby.length, opponent, derby.flicks, stage_of(derby))
 }
 
 // Keeps all of a link as the latest, before any of it has been shown.
 pub fn Keeper.keep_link(edit self, link: Link, opponent: Opponent) {
-  @keep_latest(link.window, opponent, link.flicks, :flicked)
+  @keep_latest(link.window, full_length, opponent, link.flicks, :flicked)
 }
 
-fn Keeper.keep_latest(edit self, window: Int, opponent: Opponent, flicks: [Flick], stage: Stage) {
+fn Keeper.keep_latest(
+  edit self,
+  window: Int,
+  length: Length,
+  opponent: Opponent,
+  flicks: [Flick],
+  stage: Stage,
+) {
   earlier = windows()
 
   // It has to come after the others, even if the clock has been set back.
@@ -74,7 +90,7 @@ fn Keeper.keep_latest(edit self, window: Int, opponent: Opponent, flicks: [Flick
     flicked_at = max(flicked_at, latest + 1ms)
   }
 
-  kept = Kept { flicked_at, opponent, flicks, stage }
+  kept = Kept { flicked_at, opponent, flicks, stage, length }
   @has_failed = not store(window, kept)
   if @has_failed { return }
   @own = kept

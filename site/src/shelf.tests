@@ -15,6 +15,11 @@ fn Tab.on(window: Int) -> Tab {
   Tab { derby, opponent: opponent else :drizzle, keeper }
 }
 
+// The length can be chosen until the first flick.
+fn Tab.choose_length(edit self, length: Length) {
+  if @derby.is_fresh() { @derby = Derby(@derby.window, length: length) }
+}
+
 // Each player has their own side of the glass. It's false if it's nobody's turn.
 fn Tab.flick(edit self, size: Int) -> Bool {
   :aiming(player) = @derby.phase else return false
@@ -110,12 +115,13 @@ test "abandoning a derby spares a later one that has the same flicks" {
 }
 
 // Plays window 42 until its last race is over.
-fn at_last_rest(opponent: Opponent) -> Tab {
+fn at_last_rest(opponent: Opponent, length: Length) -> Tab {
   var tab = Tab { ..Tab.on(42), opponent }
-  for heat in 1..=6 {
+  tab.choose_length(length)
+  for heat in 1..=length {
     expect tab.flick(10) and tab.flick(10)
     tab.wait()
-    if heat < 6 { tab.wait() }
+    if heat < length { tab.wait() }
   }
 
   tab
@@ -123,7 +129,7 @@ fn at_last_rest(opponent: Opponent) -> Tab {
 
 test "only a derby by link is kept once it's finished, and then as one of the ten" {
   opponent = each(Opponent.all)
-  var tab = at_last_rest(opponent)
+  var tab = at_last_rest(opponent, each(2, 4, 6))
   tab.wait()
   for window in 1..=9 { flick_in(window) }
   found = open(42)
@@ -138,7 +144,7 @@ test "only a derby by link is kept once it's finished, and then as one of the te
 }
 
 test "a derby that one tab finishes by link stays so, whoever another tab chooses for Teal" {
-  var tab = at_last_rest(:by_link), other = Tab.on(42)
+  var tab = at_last_rest(:by_link, each(2, 4, 6)), other = Tab.on(42)
   other.keeper.keep_opponent(other.derby, :friend)
   tab.wait()
   other.keeper.keep_opponent(other.derby, :drizzle)
@@ -146,7 +152,7 @@ test "a derby that one tab finishes by link stays so, whoever another tab choose
 }
 
 test "a finished derby that isn't by link can't have been kept, and so counts as damaged" {
-  _ = at_last_rest(:friend)
+  _ = at_last_rest(:friend, each(2, 4, 6))
   expect store(42, Kept { ..load(42) else panic("it was kept"), stage: :moved_on })
   expect open(42).was_damaged
 }
@@ -163,6 +169,22 @@ test "a kept derby is brought back with its score" {
   expect found.opponent == some(Opponent.friend) and not found.was_damaged
 }
 
+fn sample_of_length(length: Str) -> Text {
+  sample.replace(`"stage"`, `"length":` + length + `,"stage"`)
+}
+
+test "a kept derby has the length that's written, or six if none is" {
+  (kept, length) = each((sample, 6), (sample_of_length("2"), 2), (sample_of_length("4"), 4))
+  expect Storage.set(:local, "derby/42", kept)
+  expect open(42).derby.length == length and open(42).derby.heat == 2
+}
+
+test "a kept derby that goes on past its last heat counts as damaged" {
+  _ = at_last_rest(:by_link, 4)
+  expect store(42, Kept { ..load(42) else panic("it was kept"), length: 2 })
+  expect open(42).was_damaged
+}
+
 test "a damaged derby is reported once, and costs no other window its own" {
   damaged = each(
     "",
@@ -174,6 +196,9 @@ test "a damaged derby is reported once, and costs no other window its own" {
     sample.replace("50000", "21000"),
     sample.replace("50000", "-1"),
     sample.replace("10000", "9223372036854775807"),
+    sample_of_length("0"),
+    sample_of_length("3"),
+    sample_of_length("8"),
   )
 
   flick_in(7)
@@ -188,10 +213,19 @@ test "whatever is kept, its window opens on just those flicks, or else fresh" (k
   expect store(42, kept)
   found = open(42)
   expect found.derby.flicks == if found.was_damaged { [] } else { kept.flicks }
+  expect found.derby.length == if found.was_damaged { 6 } else { kept.length }
 }
 
 type Which = Int where 0 <= it <= 2
-type Act = flick(is_large: Bool, is_refused: Bool) | wait | choose(Opponent) | reload | abandon
+
+type Act =
+  | flick(is_large: Bool, is_refused: Bool)
+  | wait
+  | choose(Opponent)
+  | choose_length(Length)
+  | reload
+  | abandon
+
 type Acts = List<(Which, Act)> where it.size <= 30
 
 // A whole copy of a derby, and the tabs that flicked it last or have opened it since.
@@ -232,6 +266,7 @@ test "three tabs on one window leave whole the derby that was flicked in last" (
           copied.opponent = opponent
         }
       }
+      :choose_length(length) => tab.choose_length(length)
       :reload => {
         tab = Tab.on(42)
         if edit model is some(copied) { copied.holders.push(which) }
@@ -247,5 +282,6 @@ test "three tabs on one window leave whole the derby that was flicked in last" (
     expected = model?.derby else Derby(42)
     expect found.opponent == model?.opponent and found.derby.flicks == expected.flicks
     expect found.derby.phase == expected.phase and found.derby.pane == expected.pane
+    expect found.derby.length == expected.length
   }
 }

@@ -27,7 +27,7 @@ pub fn read(window: Int, text: Str) -> Link? {
 
   var flicks = List<Flick>()
   for part in text.split('-') { flicks.push(try read_flick(part)) }
-  _ = try replay(window, flicks, :flicked)
+  _ = try replay(window, full_length, flicks, :flicked)
   Link { window, flicks }
 }
 
@@ -95,11 +95,11 @@ pub fn Link.first_view(self, races_seen: Int) -> Derby {
 
   races = @flicks.size / 2
   view = if races <= races_seen {
-    replay(@window, @flicks, :flicked)
+    replay(@window, full_length, @flicks, :flicked)
   } else if races == 1 {
     Derby(@window)
   } else {
-    replay(@window, @flicks[..2 * races - 2], :moved_on)
+    replay(@window, full_length, @flicks[..2 * races - 2], :moved_on)
   }
 
   view else panic("the rules accepted these flicks when the link was read")

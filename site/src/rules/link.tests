@@ -11,7 +11,7 @@ test "a link gives each flick's place in hundredths of a pixel, and then its siz
     Flick { at: spot(500, 100), size: 35 },
   ]
 
-  derby = replay(42, flicks, :flicked) else panic("the flicks are fair")
+  derby = replay(42, 6, flicks, :flicked) else panic("the flicks are fair")
   expect query_for(derby) == "?window=42&flicks=17149.17925.30-50000.10000.35"
   expect read(42, "17149.17925.30-50000.10000.35")?.flicks == flicks
 }

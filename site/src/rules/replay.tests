@@ -5,7 +5,9 @@ import ./glass { Spot, spot }
 
 fn flick_at(x: Int, y: Int, size: Int) -> Flick { Flick { at: spot(x, y), size } }
 
-fn replayed(derby: Derby) -> Derby? { replay(derby.window, derby.flicks, stage_of(derby)) }
+fn replayed(derby: Derby) -> Derby? {
+  replay(derby.window, derby.length, derby.flicks, stage_of(derby))
+}
 
 // Puts the derby's replay in its place, and expects that to be the same as `straight`.
 fn reload(edit derby: Derby, straight: Derby) {
@@ -21,9 +23,13 @@ fn race(edit derby: Derby) {
   while derby.phase == :racing { _ = derby.tick() }
 }
 
-test "any derby goes the same when it's replayed at every stage" (window: Int, seed: Int) {
+test "any derby goes the same when it's replayed at every stage" (
+  window: Int,
+  length: Length,
+  seed: Int,
+) {
   set_time_limit(120s)
-  var straight = Derby(window), derby = Derby(window), rng = random.new(seed)
+  var straight = Derby(window, length: length), derby = copy straight, rng = random.new(seed)
   while straight.phase is :aiming(player) {
     flick = computer.idea(straight, player, edit rng)
     expect straight.flick(player, flick) is not none and derby.flick(player, flick) is not none
@@ -43,27 +49,27 @@ test "any derby goes the same when it's replayed at every stage" (window: Int, s
     reload(edit derby, straight)
   }
 
-  expect derby.phase == :finished
-  expect replay(window, derby.flicks + [flick_at(200, 100, 5)], :flicked) is none
+  expect derby.phase == :finished and derby.heat == length
+  expect replay(window, length, derby.flicks + [flick_at(200, 100, 5)], :flicked) is none
 }
 
 test "a flick that the rules would have refused brings nothing back" {
   (amber, teal) = (flick_at(200, 100, 30), flick_at(500, 100, 35))
-  expect replay(42, [flick_at(200, 100, each(4, 41))], :flicked) is none
-  expect replay(42, [flick_at(200, 211, 30)], :flicked) is none
-  expect replay(42, [amber, flick_at(210, 100, 35)], :flicked) is none
+  expect replay(42, 6, [flick_at(200, 100, each(4, 41))], :flicked) is none
+  expect replay(42, 6, [flick_at(200, 211, 30)], :flicked) is none
+  expect replay(42, 6, [amber, flick_at(210, 100, 35)], :flicked) is none
 
   // Teal has 25 in the dropper for the second heat.
-  expect replay(42, [amber, teal, flick_at(500, 100, 25)], :flicked) is not none
-  expect replay(42, [amber, teal, flick_at(500, 100, 26)], :flicked) is none
+  expect replay(42, 6, [amber, teal, flick_at(500, 100, 25)], :flicked) is not none
+  expect replay(42, 6, [amber, teal, flick_at(500, 100, 26)], :flicked) is none
 }
 
 test "a stage that the flicks can't have led to brings nothing back" {
-  expect replay(42, [], each(Stage.all)) is none
-  expect replay(42, [flick_at(200, 100, 30)], each(Stage.raced, :moved_on)) is none
+  expect replay(42, 6, [], each(Stage.all)) is none
+  expect replay(42, 6, [flick_at(200, 100, 30)], each(Stage.raced, :moved_on)) is none
 }
 
 test "an answer that's far off the glass is refused" {
   answer = Flick { at: Spot { x: 0, y: each(Int.max_value(), -Int.max_value()) }, size: 30 }
-  expect replay(42, [flick_at(200, 100, 30), answer], :flicked) is none
+  expect replay(42, 6, [flick_at(200, 100, 30), answer], :flicked) is none
 }
