@@ -16,7 +16,9 @@ pub fn linked_window() -> Int? { (try router.query("window")).to_int() }
 
 pub fn names_flicks() -> Bool { router.query("flicks") is not none }
 
-fn link_in_address() -> Link? { read(try linked_window(), try router.query("flicks")) }
+fn link_in_address() -> Link? {
+  read(try linked_window(), router.query("heats"), try router.query("flicks"))
+}
 
 task open_link {
   if @link is some(link) {
@@ -30,7 +32,7 @@ task open_link {
 
 // The game has already opened the link's window, with any derby that's kept for it.
 fn follow(link: Link) {
-  match link.fit(game.derby.flicks, game.opponent.own_color) {
+  match link.fit(game.derby.flicks, game.derby.length, game.opponent.own_color) {
     :follows(own_color) => game.take_link(link, own_color)
     :differs => if await agrees_to_replace() { game.replace_with(link) }
     :same => {}

@@ -71,7 +71,7 @@ pub fn Keeper.keep_flick(edit self, derby: Derby, opponent: Opponent) {
 
 // Keeps all of a link as the latest, before any of it has been shown.
 pub fn Keeper.keep_link(edit self, link: Link, opponent: Opponent) {
-  @keep_latest(link.window, full_length, opponent, link.flicks, :flicked)
+  @keep_latest(link.window, link.length, opponent, link.flicks, :flicked)
 }
 
 fn Keeper.keep_latest(

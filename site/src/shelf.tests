@@ -65,7 +65,7 @@ test "a link that's taken counts as the latest flick" {
   for window in [42, 1, 2, 3, 4, 5, 6, 7, 8, 9] { flick_in(window) }
   var keeper = Keeper()
   for window in [42, 10] {
-    keeper.keep_link(read(window, "20000.10000.30") else panic("it's fair"), :this_screen)
+    keeper.keep_link(read(window, none, "20000.10000.30") else panic("it's fair"), :this_screen)
   }
 
   expect windows() == [10, 42, 9, 8, 7, 6, 5, 4, 3, 2]

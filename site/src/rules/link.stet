@@ -1,23 +1,37 @@
-// The links that friends swap. Each has a window and every flick so far.
-import ./derby { Derby, Flick, full_length, player_after }
+// The links that friends swap. Each has a window, a length and every flick so far.
+import ./derby { Derby, Flick, Length, full_length, player_after }
 import ./drop { Player }
 import ./glass { Across, Spot }
 import ./replay { replay }
 
 // Only `read` makes one, so the rules have accepted its flicks.
-pub type Link { pub readonly window: Int, pub readonly flicks: List<Flick> }
-  claim 1 <= @flicks.size <= 12
+pub type Link {
+  pub readonly window: Int,
+  pub readonly length: Length,
+  pub readonly flicks: List<Flick>,
+}
+  claim 1 <= @flicks.size <= 2 * @length
 
-// What follows the page's own address in a link to this derby.
-pub fn query_for(derby: Derby) -> Text { "?window={derby.window}&flicks={write(derby.flicks)}" }
+// What follows the page's own address in a link to this derby. The length comes before the flicks,
+// so that a link that's cut short can't pass for a longer derby's.
+pub fn query_for(derby: Derby) -> Text {
+  heats = if write_length(derby.length) is some(number) { "&heats={number}" } else { "" }
+  "?window={derby.window}{heats}&flicks={write(derby.flicks)}"
+}
+
+// A full derby's link gives no length, like those that were sent before there was a choice.
+fn write_length(length: Length) -> Text? {
+  if length == full_length { none } else { "{length}" }
+}
 
 fn write(flicks: [Flick]) -> Text { flicks.map(write_flick).join("-") }
 
 fn write_flick(flick: Flick) -> Text { "{flick.at.x}.{flick.at.y}.{flick.size}" }
 
-// It's none if the flicks are empty or unreadable, or if the rules refuse any of them.
-pub fn read(window: Int, text: Str) -> Link? {
-  claim if result is some(link) { link.window == window }
+// It's none if no derby has that many heats, if the flicks are empty or unreadable, or if the rules
+// refuse any of them.
+pub fn read(window: Int, heats: Str?, text: Str) -> Link? {
+  claim if result is some(link) { link.window == window and read_length(heats) == link.length }
 
   // No flick is skipped, altered or added.
   claim if result is some(link) {
@@ -25,10 +39,16 @@ pub fn read(window: Int, text: Str) -> Link? {
       and every place, part in text.parts('-') { read_flick(part) == link.flicks[place] }
   }
 
+  length = try read_length(heats)
   var flicks = List<Flick>()
   for part in text.split('-') { flicks.push(try read_flick(part)) }
-  _ = try replay(window, full_length, flicks, :flicked)
-  Link { window, flicks }
+  _ = try replay(window, length, flicks, :flicked)
+  Link { window, length, flicks }
+}
+
+fn read_length(heats: Str?) -> Length? {
+  number = heats else return full_length
+  Length.of(try number.parse_digits(10))
 }
 
 fn read_flick(text: Str) -> Flick? {
@@ -40,38 +60,42 @@ fn read_flick(text: Str) -> Flick? {
 
 // The color that a browser plays if it takes this link with nothing kept.
 pub fn Link.newcomers_color(self) -> Player {
-  claim (result == :amber) == (@flicks.size is 3 | 4 | 7 | 8 | 11)
+  claim (result == :amber) == (@flicks.size is 3 | 4 | 7 | 8 | 11 and @flicks.size < 2 * @length)
 
-  if @flicks.size == 2 * full_length { :teal } else { player_after(@flicks.size) }
+  if @flicks.size == 2 * @length { :teal } else { player_after(@flicks.size) }
 }
 
 // How a link stands to the derby that's kept for its window. One that follows is taken unasked.
 pub type Fit = follows(own_color: Player) | same | old | differs
 
-// `kept` is empty if no derby is, and `own_color` is none unless that derby is by link.
-pub fn Link.fit(self, kept: [Flick], own_color: Player?) -> Fit {
+// `kept` and `length` are that derby's, and `kept` is empty if there's none. `own_color` is none
+// unless it's by link.
+pub fn Link.fit(self, kept: [Flick], length: Length, own_color: Player?) -> Fit {
   claim if kept.is_empty() { result == :follows(@newcomers_color()) }
-  claim (result == :same) == (kept == @flicks)
-  claim (result == :old) == (kept != @flicks and @flicks.is_prefix_of(kept))
+  claim (result == :same) == (length == @length and kept == @flicks)
+  claim (result == :old) == (length == @length and kept != @flicks and @flicks.is_prefix_of(kept))
 
   // The friend's reply is always taken.
   claim if own_color is some(color)
+      and length == @length
       and 0 < kept.size < @flicks.size
       and kept.is_prefix_of(@flicks) {
     result == :follows(color)
       or any place in kept.size..@flicks.size { player_after(place) == color }
   }
 
-  // Unasked, no link takes back or changes a kept flick, changes my color or adds a flick in it.
+  // Unasked, no link takes back or changes a kept flick, changes the length or my color, or adds a
+  // flick in my color.
   claim if result is :follows(color) and not kept.is_empty() {
     own_color == color
+      and length == @length
       and kept.is_prefix_of(@flicks)
       and every place in kept.size..@flicks.size { player_after(place) != color }
   }
 
   if kept.is_empty() { return :follows(@newcomers_color()) }
   shared = min(kept.size, @flicks.size)
-  if kept[..shared] != @flicks[..shared] { return :differs }
+  if length != @length or kept[..shared] != @flicks[..shared] { return :differs }
   if kept.size == @flicks.size { return :same }
   if kept.size > @flicks.size { return :old }
   color = own_color else return :differs
@@ -86,7 +110,9 @@ pub fn Link.fit(self, kept: [Flick], own_color: Player?) -> Fit {
 // later one, it's the start of the latest race's heat. The link's other flicks have still to land.
 pub fn Link.first_view(self, races_seen: Int) -> Derby {
   require races_seen >= 0
-  claim result.window == @window and result.flicks.is_prefix_of(@flicks)
+  claim result.window == @window
+    and result.length == @length
+    and result.flicks.is_prefix_of(@flicks)
   claim if @flicks.size / 2 > races_seen {
     result.heat == @flicks.size / 2 and result.flicks.size == 2 * result.heat - 2
   } else {
@@ -95,19 +121,22 @@ pub fn Link.first_view(self, races_seen: Int) -> Derby {
 
   races = @flicks.size / 2
   view = if races <= races_seen {
-    replay(@window, full_length, @flicks, :flicked)
+    replay(@window, @length, @flicks, :flicked)
   } else if races == 1 {
-    Derby(@window)
+    Derby(@window, length: @length)
   } else {
-    replay(@window, full_length, @flicks[..2 * races - 2], :moved_on)
+    replay(@window, @length, @flicks[..2 * races - 2], :moved_on)
   }
 
   view else panic("the rules accepted these flicks when the link was read")
 }
 
-// The friend who opens a link gets just the flicks of the derby that it was written from.
+// The friend who opens a link gets just the length and flicks of the derby that it was written
+// from.
 pub proof fn a_link_reads_back(derby: Derby) {
-  claim if read(derby.window, write(derby.flicks)) is some(link) { link.flicks == derby.flicks }
+  claim if read(derby.window, write_length(derby.length), write(derby.flicks)) is some(link) {
+    link.length == derby.length and link.flicks == derby.flicks
+  }
 
   if derby.flicks.size > 0 { each_flick_is_one_part(derby.flicks) }
   prove every flick in derby.flicks { read_flick(write_flick(flick)) == flick } by {
