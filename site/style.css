@@ -27,7 +27,7 @@
   display: grid;
   grid-template-columns: var(--window-width) 21rem;
   grid-template-rows: auto auto auto 1fr auto auto auto;
-  gap: 0.9rem 2rem;
+  gap: 0.75rem 2rem;
   place-content: center;
   min-height: 100dvh;
   padding-block: max(1rem, (100dvh - var(--window-width) * 730 / 720) / 2);
@@ -180,16 +180,32 @@ h1 {
   }
 }
 
-.opponent {
-  display: flex;
-  align-items: center;
-  gap: 0.8rem;
-  color: var(--dye, var(--faint));
-  font-weight: normal;
-  white-space: nowrap;
+/* The names go above the choices, so that both fit on one line. */
+.choices {
+  display: grid;
+  grid-template-columns: minmax(0, 1fr) 4.5rem;
+  align-items: end;
+  gap: 0.6rem;
 
-  select {
-    flex: 1;
+  label {
+    gap: 0.15rem;
+    color: var(--faint);
+    font-weight: normal;
+  }
+
+  span {
+    font-size: 0.8rem;
+    line-height: 1.1;
+  }
+
+  /* A derby's length is still there to be read once it can't be changed. */
+  select:disabled {
+    opacity: 0.75;
+  }
+
+  p {
+    padding-bottom: 0.35rem;
+    color: var(--dye);
   }
 }
 

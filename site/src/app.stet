@@ -9,7 +9,7 @@ import ./pane_view { Glass }
 import ./rules/link { Link }
 import ./score_view { Ledger, Scores }
 import ./sound
-import ./turn_view { Commentary, OpponentPicker, Turn }
+import ./turn_view { Commentary, LengthPicker, OpponentPicker, Turn }
 
 // A link is taken only if it follows from what's kept, or if the player has agreed to use it.
 claim before game.take_link(link, own_color) {
@@ -28,7 +28,10 @@ view Page() {
     <Turn/>
     <Commentary/>
     <Ledger/>
-    <OpponentPicker/>
+    <div class="choices">
+      <OpponentPicker/>
+      <LengthPicker/>
+    </div>
     <footer class="tools">
       <button class="ghost small" on.click={@shows_help = true}>
         <Icon name={icons.circle_question_mark}/>

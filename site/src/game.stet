@@ -9,7 +9,7 @@ import ./incoming
 import ./news { News }
 import ./opponent { Opponent, Whims, by_link_for }
 import ./rules/computer
-import ./rules/derby { Derby, Flick, smallest_flick }
+import ./rules/derby { Derby, Flick, Length, smallest_flick }
 import ./rules/drop { Player }
 import ./rules/glass { Spot }
 import ./rules/link { Link }
@@ -36,6 +36,9 @@ var keeper = @opened.keeper
 
 // Who the next derby will be against, which can still be chosen once this one is over.
 pub var chosen_opponent = @opponent.for_next_derby()
+
+// How many heats it will have. Until this derby is over, that's just as many as this one has.
+pub var chosen_length = @derby.length
 
 // The flicks that a link has brought and that have still to land. They're already kept.
 var to_land = List<Flick>()
@@ -85,7 +88,7 @@ pub fn may_leave() -> Bool {
 pub fn start(number: Int) {
   if number == @window_number or not @opponent.is_by_link() { @keeper.forget(@window_number) }
   @keeper = Keeper()
-  @derby = Derby(number)
+  @derby = Derby(number, length: @chosen_length)
   @opponent = @chosen_opponent
   @to_land.clear()
   @wanted_sizes = [usual_size; 2]
@@ -97,6 +100,7 @@ pub fn start(number: Int) {
 pub fn take_link(link: Link, own_color: Player) {
   @opponent = by_link_for(own_color)
   @chosen_opponent = @opponent.for_next_derby()
+  @chosen_length = link.length
   @keeper.keep_link(link, @opponent)
   @derby = link.first_view(@derby.races_run())
   @to_land = link.flicks[@derby.flicks.size..]
@@ -123,6 +127,12 @@ pub fn choose_opponent(choice: Opponent) {
   if @derby.phase == :finished { return }
   @opponent = choice
   @keeper.keep_opponent(@derby, choice)
+}
+
+pub fn choose_length(choice: Length) {
+  if @derby.is_under_way() { return }
+  @chosen_length = choice
+  if @derby.is_fresh() { @derby = Derby(@window_number, length: choice) }
 }
 
 pub fn choose_size(units: Int) {

@@ -54,6 +54,8 @@ pub fn flick(tab: BrowserTab, x: Int, y: Int, size: Int) {
 
 pub fn headline(tab: BrowserTab) -> Text { tab.texts(css(".turn > header h2")).join("") }
 
+pub fn remarks(tab: BrowserTab) -> List<Text> { tab.texts(css(".commentary p:not(.advice)")) }
+
 pub fn figures(tab: BrowserTab, selector: Str) -> List<Int> {
   tab.texts(css(selector)).map(text => text.replace(",", "").to_int() else panic("not a number"))
 }

@@ -1,7 +1,7 @@
 import test_tabs { BrowserTab, css, wait }
 import ./helpers {
   click_glass, droppers, figures, flick, headline, offered_link, open_by_link, open_link,
-  open_window, wait_for, water,
+  open_window, remarks, wait_for, water,
 }
 import ./rules/derby { Derby, Flick }
 import ./rules/drop { Player }
@@ -16,8 +16,6 @@ const third_link = "{first_link}-50000.10000.35-30000.15000.25"
 fn says(tab: BrowserTab, words: Str) -> Bool {
   tab.texts(css(".toast")).any(notice => notice.contains(words))
 }
-
-fn remarks(tab: BrowserTab) -> List<Text> { tab.texts(css(".commentary p:not(.advice)")) }
 
 // Amber's screen, once it has offered the first link.
 fn open_waiting() -> BrowserTab {
@@ -44,7 +42,7 @@ test "a friend who opens the first link is Teal, and answers it with two flicks"
   set_time_limit(120s)
   tab = open_link(first_link)
   if each(false, true) { tab.reload() }
-  expect tab.is_visible("You are Teal") and tab.count(css("select")) == 0
+  expect tab.is_visible("You are Teal") and tab.count(css(".opponent select")) == 0
   expect headline(tab) == "Teal to flick" and droppers(tab) == [10, 40]
   expect water(tab) == [1959, 1571, 75, 313] and tab.address() == "/?window=42"
   flick(tab, 500, 100, 35)
@@ -58,7 +56,7 @@ test "in a new derby, Teal's screen is Amber's" {
   tab = open_link(first_link)
   tab.click("New derby")
   expect headline(tab) == "Amber to flick" and tab.value("Teal is played by") == "by_link"
-  expect tab.texts(css("option"))
+  expect tab.texts(css(".opponent option"))
     == ["Drizzle (computer)", "Downpour (computer)", "A friend", "A friend by link"]
   tab.visit("/?window=42")
   expect tab.is_visible("You are Teal") and headline(tab) == "Teal to flick"

@@ -5,7 +5,7 @@ import ./game
 import ./link_view { LinkToSend }
 import ./opponent { Opponent }
 import ./result_view { Finish }
-import ./rules/derby { smallest_flick }
+import ./rules/derby { lengths, smallest_flick }
 import ./rules/drop { Player }
 import ./rules/motion { dry_grip, wet_grip }
 import ./words { describe_preview, heat_summary, name_of, verdict }
@@ -80,6 +80,19 @@ pub view OpponentPicker() {
       </select>
     </label>
   }
+}
+
+pub view LengthPicker() {
+  <label>
+    <span>"Heats"</span>
+    <select
+      value={game.chosen_length}
+      disabled={game.derby.is_under_way()}
+      on.change={game.choose_length(value)}
+    >
+      for length in lengths { <option value="{length}">"{length}"</option> }
+    </select>
+  </label>
 }
 
 view SizePicker(player: Player) {

@@ -16,6 +16,7 @@ import ./weather { is_misty, is_rainfall, mistfall }
 // How many heats a derby has.
 pub type Length = Int where it is 2 | 4 | 6
 
+pub const lengths: List<Length> = [2, 4, 6]
 pub const full_length: Length = 6
 
 pub const smallest_flick = 5
