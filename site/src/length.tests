@@ -1,5 +1,8 @@
 import test_tabs { BrowserTab, css, role, wait }
-import ./helpers { droppers, figures, flick, headline, open_window, remarks, wait_for, water }
+import ./helpers {
+  droppers, figures, flick, headline, offered_link, open_link, open_window, remarks, wait_for,
+  water,
+}
 
 with test_tabs
 
@@ -149,4 +152,108 @@ test "both choices have room to be read whole, side by side" {
 
   // The longest name takes about 135 pixels, and a select's padding and arrow take 45.
   expect opponent.width >= 200.0 and heats.width >= 60.0
+}
+
+test "a short derby keeps its length through reloads, and is forgotten once it's finished" {
+  set_time_limit(120s)
+  tab = open_with_heats(42, 2)
+  for (name, x, y, size) in [
+    ("Amber", 200, 100, 30),
+    ("Teal", 500, 100, 35),
+    ("Teal", 300, 150, 25),
+    ("Amber", 420, 80, 40),
+  ] {
+    wait_for(tab, "{name} to flick")
+    flick(tab, x, y, size)
+    tab.reload()
+    expect_fixed_at(tab, 2)
+  }
+
+  wait_for(tab, "Amber wins, 258 to 96")
+  expect_258_to_96(tab)
+  tab.reload()
+  expect_fresh(tab, 6)
+  expect tab.count(css(".toast")) == 0
+}
+
+test "each window's derby resumes with its own length, which New derby then keeps" {
+  set_time_limit(120s)
+  (two, four) = (open_with_heats(42, 2), open_with_heats(7, 4))
+  for tab in [two, four] { flick(tab, 200, 100, 30) }
+  two.visit("/?window=7")
+  four.visit("/?window=42")
+  expect_fixed_at(two, 4)
+  expect_fixed_at(four, 2)
+  two.click("New derby")
+  two.click("Abandon")
+  expect_fresh(two, 4)
+}
+
+const first_link = "/?window=42&heats=2&flicks=20000.10000.30"
+const third_link = "{first_link}-50000.10000.35-30000.15000.25"
+const last_link = "{third_link}-42000.8000.40"
+
+// Amber's screen, once it has offered the first link of two heats.
+fn open_waiting() -> BrowserTab {
+  tab = open_with_heats(42, 2)
+  tab.type("Teal is played by", "A friend by link")
+  flick(tab, 200, 100, 30)
+  tab
+}
+
+test "two friends who swap links both get the short derby, and can each choose the next one's length" {
+  set_time_limit(240s)
+  amber = open_waiting()
+  expect offered_link(amber) == first_link
+  teal = open_link(first_link, browser: "friend")
+  expect teal.is_visible("Heat 1 of 2") and teal.address() == "/?window=42"
+  expect_fixed_at(teal, 2)
+  flick(teal, 500, 100, 35)
+  wait_for(teal, "Teal to flick")
+  flick(teal, 300, 150, 25)
+  expect offered_link(teal) == third_link
+  amber.visit(third_link)
+  wait_for(amber, "Amber to flick")
+  flick(amber, 420, 80, 40)
+  teal.visit(last_link)
+  for tab in [amber, teal] {
+    wait_for(tab, "Amber wins, 258 to 96")
+    expect_258_to_96(tab)
+    tab.reload()
+    tab.click("Close")
+    expect tab.value("Heats") == "2"
+    tab.type("Heats", "4")
+    tab.click("See the result")
+    expect_258_to_96(tab)
+    expect offered_link(tab) == last_link
+    tab.click("Same window")
+    expect_fresh(tab, 4)
+  }
+}
+
+test "no link changes a kept derby's length unless the player agrees" {
+  set_time_limit(120s)
+  (heats, length) = each(("&heats=4", 4), ("", 6))
+  tab = open_waiting()
+  for link in [first_link, third_link] {
+    tab.visit(link.replace("&heats=2", heats))
+    tab.click("Keep mine")
+    expect_fixed_at(tab, 2)
+    expect offered_link(tab) == first_link
+  }
+
+  tab.visit(third_link.replace("&heats=2", heats))
+  tab.click("Use the link")
+  for _ in 0..2 {
+    expect_fixed_at(tab, length)
+    expect tab.has_text(css(".heat"), "of {length}")
+    tab.reload()
+  }
+}
+
+test "a link is damaged if no derby has its length, or if it goes on past the last heat" {
+  set_time_limit(120s)
+  tab = open_link(each(first_link.replace("=2&", "=3&"), "{last_link}-60000.12000.20"))
+  expect tab.has_text(css(".toast"), "That link is damaged") and tab.address() == "/?window=42"
+  expect_fresh(tab, 6)
 }
