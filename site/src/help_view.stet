@@ -2,7 +2,7 @@
 import widgets/dialog
 import widgets/shortcuts
 import ./keys
-import ./rules/derby { full_length, largest_flick, prize_for_first, refill, smallest_flick }
+import ./rules/derby { largest_flick, prize_for_first, refill, smallest_flick }
 import ./rules/motion { dry_grip, wet_grip }
 import ./rules/weather { mist_per_shower }
 
@@ -10,8 +10,11 @@ pub view Help(on.close) {
   <dialog.Dialog aria-label="How to play" class="help dark" on.close={on.close()}>
     <h2 tabindex="-1" autofocus>"How to play"</h2>
     <div>
+      <Rule title="Heats">
+        "A derby has 6 heats. For a quicker one, set “Heats” to 2 or 4 before the first flick."
+      </Rule>
       <Rule title="Flick">
-        "In each of {full_length} heats you both flick one drop, of {smallest_flick} to "
+        "In each heat you both flick one drop, of {smallest_flick} to "
         "{largest_flick} units, above the dotted line, and not too close together. "
         "Then the rain starts, and the drops race."
       </Rule>

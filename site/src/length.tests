@@ -257,3 +257,9 @@ test "a link is damaged if no derby has its length, or if it goes on past the la
   expect tab.has_text(css(".toast"), "That link is damaged") and tab.address() == "/?window=42"
   expect_fresh(tab, 6)
 }
+
+test "How to play mentions the choice" {
+  tab = open_window(42)
+  tab.click("How to play")
+  expect tab.has_text(css("dialog .rule", showing: "quicker"), "set “Heats” to 2 or 4")
+}
