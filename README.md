@@ -192,19 +192,25 @@ what lies past that is tested.
   afford a flick, and any that the computer thinks of is allowed.
 - **Heats.** Amber leads the odd heats and Teal the even ones. A race gets its whole shower, and
   ends just when that's over and every drop is at rest, which always comes. The droppers are
-  refilled as the rules say, the glass carries over, and a derby finishes only after its sixth heat.
-  That a race takes under a minute is only tested.
+  refilled as the rules say, and the glass carries over. That a race takes under a minute is only
+  tested.
+- **Length.** A derby keeps the length that it began with, and finishes just when that many heats
+  are over, with no refill after the last. Derbies of any two lengths start alike on one window, and
+  the same flicks keep them alike until the shorter one's last race is over. That the page starts a
+  derby with the chosen length, and how the commentary and the computer treat the last heat, are
+  only tested.
 - **Coming back.** A derby lists each flick that it has accepted, one for each turn taken. If a list
-  of flicks brings a derby back, that has the same window and just those flicks, all of which the
-  rules accepted. Any race in it is at its start. That a fair derby does come back, just as it was,
-  and ends the same, is only tested.
-- **Links.** If a derby's flicks are written in a link and that's accepted, it gives just those
-  flicks. That a fair link is accepted, and that both screens then show the same derby, are only
-  tested. Set against a kept derby's flicks and color, a link is old just when it stops short of
-  them. It follows just when that derby is by link and it only adds flicks of the friend's color,
-  and then the color stays. The page takes a link only if it follows, or nothing is kept, or a
-  question was answered yes, which rests on Stet's experimental model of a page. That the page sets
-  it against the right derby, keeps it whole and lands the rest after its race is only tested.
+  of flicks brings a derby back, that has the window and length that were asked for and just those
+  flicks, all of which the rules accepted. Any race in it is at its start. That a fair derby does
+  come back, just as it was and with its own length, and ends the same, is only tested.
+- **Links.** If a derby's length and flicks are written for a link and those are accepted, they give
+  just that length and those flicks. That they get through the address, that a fair link is
+  accepted, and that both screens then show the same derby, are only tested. Set against a kept
+  derby, a link is old just when it has the same length and stops short of its flicks. It follows
+  just when that derby is by link and as long, and it only adds flicks of the friend's color, and
+  then the color stays. The page takes a link only if it follows, or nothing is kept, or a question
+  was answered yes, which rests on Stet's experimental model of a page. That the page sets it
+  against the right derby, keeps it whole and lands the rest after its race is only tested.
 - **The computer.** Of the flicks that it's given with their ratings, it picks one that's rated at
   least as high as every other. How many it tries, and that the page plays its pick, are only
   tested.
@@ -226,6 +232,8 @@ Besides what's named above:
   that's full or damaged, the address, and Back.
 - Playing by link: a whole derby between two browsers, the turn that takes no flick, links that are
   old, damaged or asked about, and links among several tabs or with storage full.
+- The choice of heats: when it can be changed, each length's result, short derbies that are
+  reloaded or sent by link, and that it fits on a phone.
 - That the focus ring follows the frame and is easy to see, that a resumed race stores up no notes,
   that the heat numbers stand apart, and that the longest link opens. The scripts in test/ check
   those on the built site.

@@ -310,6 +310,13 @@ pub fn Derby.tick(edit self) -> Report {
   Report { mergers, arrivals: report.arrivals }
 }
 
+// The next heat's cups, and what's left of the window's numbers. It's only for `move_on`'s claim.
+fn next_cups(rng: Rng) -> (Sill, Rng) {
+  var rest = copy rng
+  sill = Sill.shuffled(edit rest)
+  (sill, rest)
+}
+
 // Goes on from a heat that's over, to the next one or to the end.
 pub fn Derby.move_on(edit self) {
   claim @scorecard == old @scorecard and identical(@pane, old @pane)
@@ -324,6 +331,9 @@ pub fn Derby.move_on(edit self) {
       @dropper(player) == old @dropper(player) + 20 + prize
     }
   }
+
+  // The new cups come from the window's numbers alone.
+  claim if @heat != old @heat { identical((@sill, @rng), next_cups(old @rng)) }
 
   if @phase != :resting { return }
   if @is_last_heat() {
@@ -340,4 +350,49 @@ pub fn Derby.move_on(edit self) {
   @ticks = 0
   @sill = Sill.shuffled(edit @rng)
   @phase = :aiming(leader_of(@heat))
+}
+
+// Whether two derbies are the same in all but their length.
+spec fn are_alike(a: Derby, b: Derby) -> Bool {
+  a.window == b.window
+    and a.flicks == b.flicks
+    and a.heat == b.heat
+    and a.phase == b.phase
+    and a.ticks == b.ticks
+    and a.opening == b.opening
+    and a.droppers == b.droppers
+    and identical(a.pane, b.pane)
+    and identical(a.sill, b.sill)
+    and identical(a.scorecard, b.scorecard)
+    and identical(a.rng, b.rng)
+}
+
+// A short derby is played just as the first heats of a long one: they start alike, and each step
+// keeps them so until one of them ends. The functions that say so are never run.
+pub proof fn any_lengths_start_alike(window: Int, short: Length, long: Length) {
+  claim are_alike(Derby(window, length: short), Derby(window, length: long))
+}
+
+pub fn a_flick_keeps_alike(edit a: Derby, edit b: Derby, player: Player, flick: Flick) {
+  proved require are_alike(a, b)
+  claim are_alike(a, b)
+
+  _ = a.flick(player, flick)
+  _ = b.flick(player, flick)
+}
+
+pub fn a_tick_keeps_alike(edit a: Derby, edit b: Derby) {
+  proved require are_alike(a, b)
+  claim are_alike(a, b)
+
+  _ = a.tick()
+  _ = b.tick()
+}
+
+pub fn moving_on_keeps_alike(edit a: Derby, edit b: Derby) {
+  proved require are_alike(a, b) and a.heat < a.length and b.heat < b.length
+  claim are_alike(a, b)
+
+  a.move_on()
+  b.move_on()
 }
