@@ -10,9 +10,7 @@ pub view Help(on.close) {
   <dialog.Dialog aria-label="How to play" class="help dark" on.close={on.close()}>
     <h2 tabindex="-1" autofocus>"How to play"</h2>
     <div>
-      <Rule title="Heats">
-        "A derby has 6 heats. For a quicker one, set “Heats” to 2 or 4 before the first flick."
-      </Rule>
+      <Rule title="Heats">"A derby has 2, 4 or 6 heats. Set “Heats” before the first flick."</Rule>
       <Rule title="Flick">
         "In each heat you both flick one drop, of {smallest_flick} to "
         "{largest_flick} units, above the dotted line, and not too close together. "

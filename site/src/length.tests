@@ -261,5 +261,5 @@ test "a link is damaged if no derby has its length, or if it goes on past the la
 test "How to play mentions the choice" {
   tab = open_window(42)
   tab.click("How to play")
-  expect tab.has_text(css("dialog .rule", showing: "quicker"), "set “Heats” to 2 or 4")
+  expect tab.has_text(css("dialog .rule", showing: "2, 4 or 6 heats"), "Set “Heats” before")
 }
