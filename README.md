@@ -149,74 +149,82 @@ These were decided here, where the brief is silent.
 
 ## What's proved
 
-`stet prove` shows these for every call that returns. Nearly all the claims are in site/src/rules,
-and they reach as far as `Derby.new`, `flick`, `tick` and `move_on`, which are the only ways to make
-or change a derby, even one that's kept or comes by link. Each point says where its proof stops, and
-what lies past that is tested.
+`stet prove` shows the rules below for every derby, whether it's new, kept or sent by link. The
+claims are nearly all in site/src/rules. A tick is one step of a race, a sixtieth of a second.
 
-- **Water.** Every unit that has landed is in a drop, in a trail or on the sill. A flick adds just
-  its own water. A tick adds just the shower's, which lasts 300 ticks: 1 to 20 units of rain on
-  every fifth, and on every twentieth a unit of mist for each colored drop that's clinging. Each
-  of those takes in its own unit before it meets any other drop. Where the rain lands is only
-  tested.
-- **Colors.** A derby starts with only clear drops, the rain and the mist are clear, and a flick
-  lands where it was aimed in its player's color. After that, a drop or its water changes color only
-  by merging with one that it touches, and the result has the owner and the place that the rules
-  above say. So a player with no drop on the glass gets one only by flicking, and loses water only
-  by meeting a rival's drop that's at least as large.
-- **Order.** No two drops are ever left touching, or share an id. Each time that a drop lands or is
-  set down, it merges with the nearest first, or the older of two that are equally near. That's
-  proved of a whole flick, but within a tick only of the single step. That the oldest is set down
-  first, of the runners and of those that the mist feeds, is only tested.
-- **Movement.** On each tick of a race, once its weather has landed, every drop that outweighs its
-  grip goes down, and no other moves, except by merging into a drop elsewhere. The grip is 20 within
-  7 pixels of a trail's next mark, or of the way from one mark to the next, and otherwise 30. That
-  this covers everywhere a drop has run is only tested. A light drop keeps its place, water and
-  owner until something runs into it. A drop arrives just when it reaches the sill. A flick moves
-  nothing except by merging, and outside a race a tick does nothing.
-- **Steering.** Swallowing a smaller bead never leans a drop away from it, and leans it toward one
-  that's well to the side and has at least a hundredth of its water. The heading that a drop is
-  given points toward the nearest mark on the line ahead, if that's 1 to 26 pixels to the side. A
-  drop never slides against its lean, except where the frame pushes it, and crossing a dry line
-  leaves one unit there. These are proved of the single steps, and not of a whole tick. How fast a
-  drop goes, how far it veers, and that it turns to its heading and joins the trail are only tested.
-- **Scores.** On each tick, a player's score rises by just the water that their drops brought to the
-  sill, times the worth of the cup under each. No more water is ever credited than has reached the
-  sill. The first colored drops home win the heat's race, and the winner of the derby is whoever has
-  more points. The cups' sizes, numbers and places, and the scores heat by heat, are only tested.
-- **Takings.** A player is marked as taken in a heat just when a drop of theirs met a larger one of
-  the rival's in that heat, at a flick or in the race. What the page then says is only tested.
-- **Flicks.** A flick is accepted exactly when it's that player's turn, its size is allowed, it's in
-  range, and it's aimed at least 60 pixels from where the heat's first drop settled. It takes just
-  its size from their dropper, and one that's refused changes nothing. Whoever's turn it is can
-  afford a flick, and any that the computer thinks of is allowed.
-- **Heats.** Amber leads the odd heats and Teal the even ones. A race gets its whole shower, and
-  ends just when that's over and every drop is at rest, which always comes. The droppers are
-  refilled as the rules say, and the glass carries over. That a race takes under a minute is only
-  tested.
+Two gaps apply throughout.
+
+- The proofs are about the rules, and not the page. It's only tested that the page gives the rules
+  the flick and the length that were chosen, and shows what they answer. Whatever goes through the
+  browser's storage or the address, such as the window's number and who plays Teal, is only tested
+  too.
+- They hold for each step that finishes. An overflow would stop a step with an error, and it isn't
+  proved that there's never one.
+
+The rules:
+
+- **Water.** Every unit that has landed is in a drop, in a trail or on the sill. Only flicks and
+  showers add any, and a flick adds just its size.
+- **Showers.** Each lasts 300 ticks. Every fifth tick brings 1 to 20 units of rain. Every twentieth
+  gives each clinging colored drop a unit of mist, before it can meet another drop. Where the rain
+  lands is only tested.
+- **Colors.** A derby starts with only clear drops, and rain and mist are clear. A flick lands where
+  it was aimed, in its player's color. After that, color changes only when touching drops merge, and
+  the merged drop has the owner and the place that "The rules" give. So a player with no drop on the
+  glass gets one only by flicking, and a player's water loses its color only by meeting a rival's
+  drop that's at least as large.
+- **Merging.** No two drops are ever left touching. A flicked drop merges with the nearest first, or
+  with the older of two that are equally near. In a race, that's proved of one drop at a time. That
+  the oldest drop goes first is only tested.
+- **Movement.** On each tick, once its rain and mist have landed, every drop that outweighs its grip
+  runs down. No other drop moves except by merging, and nothing runs between races. A light drop
+  keeps its place, water and owner until other water meets it. A drop is home just when it reaches
+  the sill.
+- **Grip.** A trail is a chain of marks, each of one unit. The grip is 20 within 7 pixels of the
+  next mark down, or of the way from one mark to the next, and otherwise 30. That this covers
+  everywhere a drop has run is only tested.
+- **Steering.** Swallowing a smaller bead never leans a drop away from it. It leans the drop toward
+  a bead that's well to the side and has at least a hundredth of its water. A drop never slides
+  against its lean, unless the frame pushes it. It aims for the nearest trail just ahead, if that's
+  1 to 26 pixels to the side. On dry glass, it leaves a mark of its own water at each step of its
+  trail. Each of these is proved by itself. That a race puts them together, a drop's speed, how far
+  it veers, and that it does turn and join the trail are only tested.
+- **Scores.** A score rises by just the water that the player's drops bring to the sill, times the
+  number of the cup under each. No more water is credited than has reached the sill. The first
+  colored drops home win the heat's race, and whoever has more points wins the derby. The cups'
+  sizes, numbers and places, and the scores heat by heat, are only tested.
+- **Takings.** A player counts as taken in a heat just when a drop of theirs met a larger one of the
+  rival's in that heat, at a flick or in the race.
+- **Flicks.** A flick is accepted just when it's that player's turn, it's 5 to 40 units that their
+  dropper holds, and it's aimed inside the frame and above the dotted line. A heat's second flick
+  also has to be aimed at least 60 pixels from where the first drop settled. A flick takes just its
+  size from the dropper, and one that's refused changes nothing. Whoever's turn it is can afford
+  one.
+- **Heats.** Amber leads the odd heats and Teal the even ones. Every race ends, and does so just
+  when its shower is over and every drop is at rest. The droppers are then refilled as "The rules"
+  say, and the glass carries over. That a race takes under a minute is only tested.
 - **Length.** A derby keeps the length that it began with, and finishes just when that many heats
-  are over, with no refill after the last. Derbies of any two lengths start alike on one window, and
-  the same flicks keep them alike until the shorter one's last race is over. That the page starts a
-  derby with the chosen length, and how the commentary and the computer treat the last heat, are
-  only tested.
-- **Coming back.** A derby lists each flick that it has accepted, one for each turn taken. If a list
-  of flicks brings a derby back, that has the window and length that were asked for and just those
-  flicks, all of which the rules accepted. Any race in it is at its start. That a fair derby does
-  come back, just as it was and with its own length, and ends the same, is only tested.
-- **Links.** If a derby's length and flicks are written for a link and those are accepted, they give
-  just that length and those flicks. That they get through the address, that a fair link is
-  accepted, and that both screens then show the same derby, are only tested. Set against a kept
-  derby, a link is old just when it has the same length and stops short of its flicks. It follows
-  just when that derby is by link and as long, and it only adds flicks of the friend's color, and
-  then the color stays. The page takes a link only if it follows, or nothing is kept, or a question
-  was answered yes, which rests on Stet's experimental model of a page. That the page sets it
-  against the right derby, keeps it whole and lands the rest after its race is only tested.
-- **The computer.** Of the flicks that it's given with their ratings, it picks one that's rated at
-  least as high as every other. How many it tries, and that the page plays its pick, are only
+  are over, with no refill after the last. With the same window and flicks, a short derby plays just
+  as the first heats of a long one. How the commentary and the computer treat the last heat is only
   tested.
-
-No rule rests on a check of the code's own answer at run time. Sums are guarded against overflow,
-and it isn't proved that those guards never fail.
+- **Coming back.** A derby records each flick that it accepts. One that's brought back from such a
+  record has just that window, length and flicks, and the rules have accepted every flick again. A
+  race that was under way is at its start. That a fair derby does come back, just as it was, and
+  ends the same, is only tested.
+- **Reading a link.** If a link that a derby wrote is accepted, it gives just that derby's length
+  and flicks. That a fair link is accepted, and that both screens then show the same derby, are only
+  tested.
+- **Taking a link.** A link counts as old just when the kept derby has the same length, begins with
+  all its flicks and has more. It follows just when the kept derby is by link and has the same
+  length, and the link only adds flicks of the friend's color. This screen then keeps its color. The
+  page takes a link only if it follows, or nothing is kept, or a question was answered yes. That
+  last proof is the only one about the page, and rests on Stet's experimental model of pages. It's
+  only tested that the page compares the link with the right derby, and then keeps and plays all of
+  it.
+- **The computer.** Any flick that it thinks of is allowed. It checks each aim as it plays, and
+  picks again until one passes. Of the flicks that it has rated, it chooses one that's rated at
+  least as high as every other. The ratings, how many flicks it tries, and that it plays its choice
+  are only tested.
 
 ## What's only tested
 
