@@ -1,0 +1,104 @@
+import json
+import test_tabs { BrowserTab, becomes_true, css, wait }
+import ./helpers {
+  click_glass, droppers, figures, flick, headline, offered_link, open_by_link, open_link,
+  open_window, wait_for, water,
+}
+import ./rules/derby { Flick }
+
+with test_tabs
+
+const notice = "The derby went on in another tab."
+
+data Record { flicks: List<Flick>, opponent: Text }
+Record is json.Json
+
+fn kept(tab: BrowserTab) -> Record {
+  json.decode<Record>(tab.stored(:local, "derby/42") else panic("a derby is kept"))
+}
+
+fn standing(tab: BrowserTab) -> (Text, List<Text>, List<Int>, List<Int>, List<Int>) {
+  (headline(tab), tab.texts(css(".heat")), figures(tab, ".points"), droppers(tab), water(tab))
+}
+
+// The rival's drop can be too close to one of these places, but not to both.
+fn flick_anywhere(tab: BrowserTab) {
+  before = headline(tab)
+  flick(tab, 690, 30, 10)
+  if headline(tab) == before { flick(tab, 30, 30, 10) }
+}
+
+fn wait_for_amber(tab: BrowserTab, heat: Int) {
+  expect becomes_true(60s, () => {
+    headline(tab) == "Amber to flick" and tab.is_visible("Heat {heat} of 6")
+  })
+
+  wait(500ms)
+}
+
+test "a tab that's shown again catches up, and its computer takes back no heat" {
+  set_time_limit(240s)
+  old_tab = open_link("/?window=42")
+  flick(old_tab, 200, 100, 30)
+  wait_for(old_tab, "They’re off!")
+  old_tab.hide()
+  new_tab = open_link("/")
+  for heat in 2..=3 {
+    wait_for_amber(new_tab, heat)
+    flick_anywhere(new_tab)
+  }
+
+  wait_for_amber(new_tab, 4)
+  (flicks, shown) = (kept(new_tab).flicks, standing(new_tab))
+  new_tab.hide()
+  old_tab.show()
+  has_told = old_tab.is_visible(notice)
+  wait(30s)
+  expect flicks.size == 7 and kept(old_tab).flicks == flicks
+  expect standing(old_tab) == shown and has_told
+}
+
+test "a flick at a glass that's out of date isn't made, and the tab plays on from what's kept" {
+  set_time_limit(120s)
+  left = open_window(42)
+  left.type("Heats", "2")
+  flick(left, 200, 100, 30)
+  right = open_link("/")
+  flick(right, 500, 100, 35)
+  wait_for(right, "Teal to flick")
+  flick(right, 300, 150, 25)
+  click_glass(left, 600, 150)
+  expect kept(left).flicks.size == 3 and left.is_visible(notice)
+  expect headline(left) == "Amber to flick" and left.is_visible("Heat 2 of 2")
+  expect figures(left, ".points") == [106, 0]
+  wait(500ms)
+  flick(left, 420, 80, 40)
+  wait_for(left, "Amber wins, 258 to 96")
+}
+
+const third_link = "/?window=42&flicks=20000.10000.30-50000.10000.35-30000.15000.25"
+
+test "an old tab offers the latest link, and the computer takes over from there" {
+  set_time_limit(240s)
+  is_hidden = each(true, false)
+  old_tab = open_by_link(42)
+  flick(old_tab, 200, 100, 30)
+  if is_hidden { old_tab.hide() }
+  new_tab = open_link(third_link)
+  wait_for(new_tab, "Amber to flick")
+  flick(new_tab, 420, 80, 40)
+  wait_for_amber(new_tab, 3)
+  flick(new_tab, 100, 150, 20)
+  flicks = kept(new_tab).flicks
+  if is_hidden {
+    old_tab.show()
+    expect headline(old_tab) == "Waiting for Teal" and old_tab.is_visible("Heat 3 of 6")
+    expect figures(old_tab, ".points") == [258, 96]
+    expect offered_link(old_tab) == "{third_link}-42000.8000.40-10000.15000.20"
+  }
+
+  old_tab.type("Teal is played by", "Drizzle (computer)")
+  wait_for(old_tab, "They’re off!")
+  expect kept(old_tab).flicks.size == 6 and kept(old_tab).flicks[..5] == flicks
+  expect kept(old_tab).opponent == "drizzle"
+}
