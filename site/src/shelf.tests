@@ -228,12 +228,13 @@ type Act =
 
 type Acts = List<(Which, Act)> where it.size <= 30
 
-// A whole copy of a derby, and the tabs that flicked it last or have opened it since.
+// A whole copy of a derby, and the tabs that flicked it last or have opened it since. Any other tab
+// is out of date.
 data Copied { derby: Derby, opponent: Opponent, holders: List<Int> }
 
 fn progress(derby: Derby) -> (Int, Int, Bool) { (derby.heat, derby.flicks.size, derby.ticks > 0) }
 
-test "three tabs on one window leave whole the derby that was flicked in last" (acts: Acts) {
+test "of three tabs on one window, only those that are up to date change what's kept" (acts: Acts) {
   set_time_limit(120s)
   var tabs = List.filled_by(3, _ => Tab.on(42)), model: Copied? = none
   for (which, act) in acts {
@@ -241,7 +242,9 @@ test "three tabs on one window leave whole the derby that was flicked in last" (
     edit tab = tabs[which]
     is_holder = model is some(copied) and copied.holders.has(which)
     is_current = is_holder and model?.derby.flicks == tab.derby.flicks
+    is_out_of_date = model is not none and not is_holder
     match act {
+      :flick(is_large, _) if is_out_of_date => _ = tab.flick(if is_large { 20 } else { 10 })
       :flick(is_large, is_refused) => if tab.derby.phase is :aiming(_) {
         if is_refused { Storage.set.answer_next(false) }
         expect tab.flick(if is_large { 20 } else { 10 }) and tab.keeper.has_failed == is_refused

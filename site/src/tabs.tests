@@ -1,9 +1,11 @@
 import json
+import random
 import test_tabs { BrowserTab, becomes_true, css, wait }
 import ./helpers {
   click_glass, droppers, figures, flick, headline, offered_link, open_by_link, open_link,
   open_window, wait_for, water,
 }
+import ./opponent { Opponent }
 import ./rules/derby { Flick }
 
 with test_tabs
@@ -101,4 +103,34 @@ test "an old tab offers the latest link, and the computer takes over from there"
   wait_for(old_tab, "They’re off!")
   expect kept(old_tab).flicks.size == 6 and kept(old_tab).flicks[..5] == flicks
   expect kept(old_tab).opponent == "drizzle"
+}
+
+test "whatever is done in two tabs, in view or not, the kept flicks are only added to" {
+  set_time_limit(240s)
+  var rng = random.new(each(1, 2, 3))
+  first = open_window(42)
+  flick(first, 200, 100, 30)
+  tabs = [first, open_link("/")]
+  var before = kept(first)
+
+  // The derby stops short of its last heat, after which it would be forgotten.
+  for _ in 0..40 {
+    if before.flicks.size >= 10 { break }
+    tab = tabs[rng.below(2)]
+    tab.show()
+    match rng.below(6) {
+      0 => tab.hide()
+      1 => tab.type("Teal is played by", Opponent.all[rng.below(4)].label)
+      2 => for _ in 0..2 { tab.press_in(css("canvas"), "enter") }
+      3 => wait(8s)
+      else => click_glass(tab, 20 + rng.below(680), 20 + rng.below(180))
+    }
+
+    wait(500ms)
+    now = kept(tab)
+    expect now.flicks.starts_with(before.flicks)
+    before = now
+  }
+
+  expect before.flicks.size >= 4
 }
