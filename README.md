@@ -92,8 +92,6 @@ These must always hold.
 - The glass, cups, heat, turn, scores, stars and droppers come back as they were. The commentary and
   the chosen size don't. Earlier heats aren't shown or sounded again. A race that was under way runs
   again from its start, and the page is silent until something is pressed.
-- If two tabs play one window, the derby that was flicked in last is kept whole. Finishing or
-  abandoning the other doesn't forget it.
 - If what's kept can't be read, or couldn't have been played by the rules, it's forgotten, the
   window starts fresh and the page says so. One that can't be read counts as the oldest.
 - The browser asks before leaving only when the derby couldn't be kept, as when storage is full.
@@ -107,6 +105,28 @@ These must always hold.
 
 So what's kept is the flicks, which are played through the rules again. A change to the rules or to
 the rain would change the derbies that are kept, too.
+
+## Several tabs
+
+A tab is out of date once another page has kept a flick or taken a link on its window.
+
+- It catches up when it's next shown, by Back too, and always before a person or the computer flicks
+  in it. So a tab that stays in view shows the old glass, and offers the old link, until it's used.
+- It then shows the kept derby as a reload would, with a notice that the derby went on in another
+  tab. A flick that was aimed at the old glass isn't made, and a question about leaving the old
+  derby is withdrawn.
+- Choosing an opponent in it, or "Same window", catches up too. The choice applies to the kept
+  derby, unless this screen is Teal's there.
+- Finishing or abandoning its derby doesn't forget the kept one.
+- If nothing that can be brought back is kept for its window any more, it plays on, and its next
+  flick keeps its own derby. Back starts that window fresh.
+
+This must always hold.
+
+- Unless you agree, a page that's out of date never takes back or changes a kept flick.
+
+A browser has no lock on its storage, so two tabs that flick within a few milliseconds can't see
+each other. One of the two flicks is kept, and the other tab is then out of date.
 
 ## The rules
 

@@ -34,10 +34,16 @@ pub live preview: Preview? = match (game.turn, @aim) {
 }
 
 task forget_old_press {
-  restart on game.turn, game.can_aim
+  restart on game.turn, game.can_aim, game.catch_ups
 
   @pressed = none
   @last_mistake = none
+}
+
+task forget_old_aim {
+  restart on game.catch_ups
+
+  @aim = none
 }
 
 pub fn follow(event: PointerEvent) {

@@ -13,7 +13,7 @@ import ./rules/derby { Derby, Flick, Length, smallest_flick }
 import ./rules/drop { Player }
 import ./rules/glass { Spot }
 import ./rules/link { Link }
-import ./shelf { Keeper }
+import ./shelf { Keeper, Opened }
 
 const ticks_a_second = 60.0
 
@@ -42,6 +42,9 @@ pub var chosen_length = @derby.length
 
 // The flicks that a link has brought and that have still to land. They're already kept.
 var to_land = List<Flick>()
+
+// How often this tab has been found out of date. Whatever was begun on the old derby ends then.
+pub var catch_ups = 0
 
 pub live window_number = @derby.window
 
@@ -82,18 +85,56 @@ pub fn random_window() -> Int {
 // Asks first, if starting on another window would lose this derby.
 pub fn may_leave() -> Bool {
   if not @has_stake { return true }
-  await dialog.confirm("Abandon this derby?", accept: "Abandon", decline: "Play on")
+  await agrees(() => {
+    await dialog.confirm("Abandon this derby?", accept: "Abandon", decline: "Play on")
+  })
+}
+
+// A question about the derby that's shown is withdrawn, as a no, if another takes its place.
+pub fn agrees(ask: fn() -> Bool) -> Bool {
+  asked_at = @catch_ups
+  await race(
+    () => await ask(),
+    () => {
+      await until @catch_ups != asked_at
+      false
+    },
+  )
 }
 
 pub fn start(number: Int) {
   if number == @window_number or not @opponent.is_by_link() { @keeper.forget(@window_number) }
-  @keeper = Keeper()
-  @derby = Derby(number, length: @chosen_length)
-  @opponent = @chosen_opponent
+  show(Opened { derby: Derby(number, length: @chosen_length) })
+  _ = catch_up()
+  hand_over()
+}
+
+// If this tab is out of date, it goes on to the derby that's kept, and the answer is true.
+fn catch_up() -> Bool {
+  show(@keeper.find_newer(@window_number) else return false)
+  @catch_ups += 1
+  report_catch_up()
+  true
+}
+
+// The computer's turn can come while the tab is hidden, and a notice would be gone before it's
+// seen.
+action report_catch_up() {
+  skip if running
+
+  while not Window.is_visible() { await document.next_visibilitychange() }
+  toasts.show("The derby went on in another tab.", duration: 15s)
+}
+
+fn show(next: Opened) {
+  @keeper = next.keeper
+  @derby = next.derby
+  @opponent = next.opponent else @chosen_opponent
+  @chosen_opponent = @opponent.for_next_derby()
+  @chosen_length = @derby.length
   @to_land.clear()
   @wanted_sizes = [usual_size; 2]
   feed.clear()
-  hand_over()
 }
 
 // Goes on from the derby that's kept, if any, to a link that follows from it.
@@ -109,7 +150,7 @@ pub fn take_link(link: Link, own_color: Player) {
 
 // Takes a link as if nothing were kept.
 pub fn replace_with(link: Link) {
-  @keeper = Keeper()
+  @keeper = Keeper.replacing(link.window)
   @derby = Derby(link.window)
   take_link(link, link.newcomers_color())
 }
@@ -123,6 +164,8 @@ fn land_linked_flicks() {
 
 // This can be changed in the middle of a derby, so that a friend can take over.
 pub fn choose_opponent(choice: Opponent) {
+  // The derby that the tab catches up with may be one in which this screen has no choice.
+  if catch_up() and @opponent == :this_screen { return }
   @chosen_opponent = choice
   if @derby.phase == :finished { return }
   @opponent = choice
@@ -144,7 +187,9 @@ pub fn flick_at(at: Spot) {
   if @can_aim { play(Flick { at, size: @size }) }
 }
 
+// A flick that was aimed at a glass that's out of date isn't made.
 fn play(flick: Flick) {
+  if catch_up() { return hand_over() }
   if not land(flick) { return }
   @keeper.keep_flick(@derby, @opponent)
   hand_over()
@@ -177,7 +222,7 @@ fn announce(event: News) { feed.publish(event, @derby.is_last_heat()) }
 
 task think {
   run while @is_computers_turn and incoming.is_settled
-  restart on @opponent
+  restart on @opponent, @catch_ups
 
   var rng = random.new(Whims.seed()), tried = List<(Flick, Int)>()
   for _ in 0..@opponent.ideas {
@@ -196,7 +241,7 @@ action hand_over() {
   await sleep(handover_time)
 }
 
-task race {
+task run_race {
   run while @derby.phase == :racing and incoming.is_settled
 
   var last_frame = await Window.next_frame()
@@ -213,6 +258,7 @@ task race {
 
 task rest {
   run while @derby.phase == :resting and incoming.is_settled
+  restart on @catch_ups
 
   @keeper.keep_stage(@derby)
   await sleep(resting_time)
@@ -243,10 +289,13 @@ task name_window {
   router.replace(if incoming.names_flicks() { address } else { router.with_current_query(address) })
 }
 
-// Back can bring the page out of the browser's cache, after its derby has gone on without it.
-task catch_up {
+task catch_up_when_shown {
+  document.on_visibilitychange(_ => if Window.is_visible() { _ = catch_up() })
+
+  // Back can bring the page out of the browser's cache, after its derby has gone on or ended.
   window.on_pageshow(event => {
-    if event.persisted and @keeper.is_overtaken(@window_number) { window.location.reload() }
+    if not event.persisted or catch_up() { return }
+    if @keeper.is_overtaken(@window_number) { window.location.reload() }
   })
 }
 

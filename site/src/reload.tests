@@ -185,20 +185,18 @@ test "a derby is forgotten once it's abandoned, and not before" {
   expect headline(tab) == "Amber to flick" and water(tab)[0] == 1929
 }
 
-test "of two tabs on one window, the one that flicked last is kept, whatever the other does" {
+test "abandoning a derby that's out of date doesn't forget the one that's kept" {
   set_time_limit(120s)
-  (first, second) = (open_window(42), open_window(42))
-  flick(first, 300, 150, 20)
-  flick(first, 600, 150, 20)
-  flick(second, 200, 100, 30)
-  wait_for(first, "Teal to flick")
-  first.type("Teal is played by", "Drizzle (computer)")
-  first.type("Teal is played by", "A friend")
+  first = open_window(42)
+  flick(first, 200, 100, 30)
+  second = open_tab("/")
+  second.set_frame_rate(4)
+  flick(second, 500, 100, 35)
+  wait_for(second, "Teal to flick")
   first.click("New derby")
   first.click("Abandon")
   first.visit("/?window=42")
-  expect headline(first) == "Teal to flick" and first.is_visible("Heat 1 of 6")
-  expect droppers(first) == [10, 40] and water(first) == [1959, 1571, 75, 313]
+  expect_lead_of_106(first)
 }
 
 test "a derby that can't be read, or breaks the rules, starts fresh, and the page says so" {

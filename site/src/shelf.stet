@@ -25,7 +25,8 @@ Kept is Json { is_saved = true }
 
 fn Kept.is_finished(self) -> Bool { @flicks.size == 2 * @length and @stage == :moved_on }
 
-// One tab's hold on the derby that it's playing. Only a flick replaces what another tab has kept.
+// One tab's hold on the derby that it's playing. While the tab is out of date, it changes nothing
+// that's kept.
 pub type Keeper {
   // This is what the tab found when it opened, or what it last kept for a flick.
   own: Kept? = none,
@@ -35,6 +36,9 @@ pub type Keeper {
 }
 
 pub fn Keeper.new() -> Keeper { Keeper {} }
+
+// This is for a player who has agreed to lose whatever is kept for the window.
+pub fn Keeper.replacing(window: Int) -> Keeper { Keeper { own: load(window) } }
 
 // `opponent` is none for a fresh derby.
 pub data Opened {
@@ -46,15 +50,17 @@ pub data Opened {
 
 // Resumes a window's derby, or else starts it fresh. One that can't be brought back is forgotten.
 pub fn open(window: Int) -> Opened {
-  if load(window) is some(kept) and (kept.opponent.is_by_link() or not kept.is_finished()) {
-    if replay(window, kept.length, kept.flicks, kept.stage) is some(derby) {
-      return Opened { derby, opponent: kept.opponent, keeper: Keeper { own: kept } }
-    }
-  }
-
+  if resume(window) is some(opened) { return opened }
   was_damaged = Storage.get(:local, key_of(window)) is not none
   if was_damaged { remove(window) }
   Opened { derby: Derby(window), was_damaged }
+}
+
+fn resume(window: Int) -> Opened? {
+  kept = try load(window)
+  if kept.is_finished() and not kept.opponent.is_by_link() { return none }
+  derby = try replay(window, kept.length, kept.flicks, kept.stage)
+  Opened { derby, opponent: kept.opponent, keeper: Keeper { own: kept } }
 }
 
 // The windows that have a derby kept, from the latest flicked in to the earliest. Any that can't be
@@ -82,6 +88,7 @@ fn Keeper.keep_latest(
   flicks: [Flick],
   stage: Stage,
 ) {
+  if @find_newer(window) is not none { return }
   earlier = windows()
 
   // It has to come after the others, even if the clock has been set back.
@@ -128,6 +135,11 @@ pub fn Keeper.forget(edit self, window: Int) {
 // Whether another page has flicked in the window, or ended its derby.
 pub fn Keeper.is_overtaken(self, window: Int) -> Bool {
   if @own is none { load(window) is not none } else { @find_own(window) is none }
+}
+
+// The derby as a reload would find it, if this tab is out of date and there's one to go on with.
+pub fn Keeper.find_newer(self, window: Int) -> Opened? {
+  if @is_overtaken(window) { resume(window) } else { none }
 }
 
 // What's kept for a window, unless another tab has flicked in it since.

@@ -63,8 +63,8 @@ test "the ten windows that were flicked in last are kept, however long ago they 
 
 test "a link that's taken counts as the latest flick" {
   for window in [42, 1, 2, 3, 4, 5, 6, 7, 8, 9] { flick_in(window) }
-  var keeper = Keeper()
   for window in [42, 10] {
+    var keeper = open(window).keeper
     keeper.keep_link(read(window, none, "20000.10000.30") else panic("it's fair"), :this_screen)
   }
 
@@ -224,6 +224,7 @@ type Act =
   | choose(Opponent)
   | choose_length(Length)
   | reload
+  | show
   | abandon
 
 type Acts = List<(Which, Act)> where it.size <= 30
@@ -273,6 +274,20 @@ test "of three tabs on one window, only those that are up to date change what's 
       :reload => {
         tab = Tab.on(42)
         if edit model is some(copied) { copied.holders.push(which) }
+      }
+      :show => {
+        newer = tab.keeper.find_newer(42)
+        expect (newer is not none) == is_out_of_date
+        if newer is some(found) and edit model is some(copied) {
+          tab = Tab {
+            derby: found.derby,
+            opponent: found.opponent else :drizzle,
+            keeper: found.keeper,
+          }
+
+          expect tab.derby.flicks == copied.derby.flicks and tab.opponent == copied.opponent
+          copied.holders.push(which)
+        }
       }
       :abandon => {
         tab.keeper.forget(42)

@@ -105,6 +105,93 @@ test "an old tab offers the latest link, and the computer takes over from there"
   expect kept(old_tab).opponent == "drizzle"
 }
 
+test "a tab that catches up shows what a reload would, and forgets its aim" {
+  set_time_limit(120s)
+  old_tab = open_link("/?window=42")
+  old_tab.type("Drop size", "12")
+  old_tab.press_in(css("canvas"), "enter")
+  old_tab.hide()
+  new_tab = open_window(42)
+  new_tab.type("Heats", "4")
+  flick(new_tab, 200, 100, 30)
+  old_tab.show()
+  wait(500ms)
+  caught_up = old_tab.texts(css(".turn, .scores, .ledger, .commentary"))
+  expect old_tab.value("Teal is played by") == "friend" and old_tab.value("Heats") == "4"
+  old_tab.press_in(css("canvas"), "enter")
+  expect kept(old_tab).flicks.size == 1
+  old_tab.reload()
+  expect old_tab.texts(css(".turn, .scores, .ledger, .commentary")) == caught_up
+}
+
+test "a tab whose derby another has only watched isn't out of date" {
+  set_time_limit(120s)
+  old_tab = open_window(42)
+  flick(old_tab, 200, 100, 30)
+  flick(old_tab, 500, 100, 35)
+  old_tab.hide()
+  wait_for(open_link("/"), "Teal to flick")
+  old_tab.show()
+  wait_for(old_tab, "Teal to flick")
+  flick(old_tab, 300, 150, 25)
+  expect not old_tab.is_visible(notice) and kept(old_tab).flicks.size == 3
+}
+
+const second_heat =
+  `{"flicked_at":"2028-01-09T12:00:00.000Z","opponent":"drizzle","stage":"moved_on","flicks":[`
+    + `{"at":{"x":20000,"y":10000},"size":30},{"at":{"x":50000,"y":10000},"size":35}]}`
+
+test "a computer that's overtaken as it thinks takes its next turn, and the notice waits to be seen" {
+  set_time_limit(120s)
+  tab = open_link("/?window=42")
+  flick(tab, 200, 100, 30)
+  tab.hide()
+  tab.store(:local, "derby/42", second_heat)
+  wait(1m)
+  tab.show()
+  expect headline(tab) == "Amber to flick" and figures(tab, ".points") == [106, 0]
+  expect kept(tab).flicks.size == 3 and tab.is_visible(notice)
+}
+
+test "a question about the old derby is withdrawn when the tab catches up" {
+  set_time_limit(120s)
+  tab = open_window(42)
+  flick(tab, 200, 100, 30)
+  tab.click("New derby")
+  expect tab.is_visible("Abandon")
+  tab.hide()
+  flick(open_link("/"), 500, 100, 35)
+  tab.show()
+  expect not tab.is_visible("Abandon") and headline(tab) == "They’re off!"
+  tab.click("New derby")
+  tab.click("Abandon")
+  expect tab.stored(:local, "derby/42") is none
+}
+
+test "a tab plays on from its own glass if nothing that can be brought back is kept any more" {
+  set_time_limit(120s)
+  tab = open_window(42)
+  flick(tab, 200, 100, 30)
+  tab.hide()
+  left = each(none, some("nonsense"), some(second_heat.replace(":35", ":41")))
+  tab.store(:local, "derby/42", left)
+  tab.show()
+  flick(tab, 500, 100, 35)
+  expect not tab.is_visible(notice) and kept(tab).flicks.size == 2
+}
+
+test "a link that was agreed to is played on, even if the derby that it replaced is still kept" {
+  set_time_limit(120s)
+  tab = open_window(42)
+  flick(tab, 600, 100, 30)
+  tab.visit("/?window=42&flicks=20000.10000.30")
+  tab.set_storage_full(true)
+  tab.click("Use the link")
+  tab.set_storage_full(false)
+  flick(tab, 500, 100, 35)
+  expect not tab.is_visible(notice) and kept(tab).flicks.map(made => made.at.x) == [20000, 50000]
+}
+
 test "whatever is done in two tabs, in view or not, the kept flicks are only added to" {
   set_time_limit(240s)
   var rng = random.new(each(1, 2, 3))
