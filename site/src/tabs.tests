@@ -105,6 +105,21 @@ test "an old tab offers the latest link, and the computer takes over from there"
   expect kept(old_tab).opponent == "drizzle"
 }
 
+test "Back doesn't undo a change of opponent" {
+  set_time_limit(120s)
+  tab = open_link("/?window=42")
+  flick(tab, 200, 100, 30)
+  wait_for(tab, "They’re off!")
+  tab.visit("/")
+  tab.type("Teal is played by", "A friend")
+  tab.back()
+  expect tab.value("Teal is played by") == "friend"
+  wait_for(tab, "Teal to flick")
+  wait(3s)
+  expect headline(tab) == "Teal to flick" and tab.is_visible("Heat 2 of 6")
+  expect kept(tab).flicks.size == 2 and kept(tab).opponent == "friend"
+}
+
 test "a tab that catches up shows what a reload would, and forgets its aim" {
   set_time_limit(120s)
   old_tab = open_link("/?window=42")
