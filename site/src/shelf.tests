@@ -143,9 +143,17 @@ test "only a derby by link is kept once it's finished, and then as one of the te
   expect open(42).derby.is_fresh()
 }
 
-test "a derby that one tab finishes by link stays so, whoever another tab chooses for Teal" {
+test "a tab that finishes a derby neither undoes another's change of opponent nor forgets it" {
+  (was, chosen) = (each(Opponent.all), each(Opponent.all))
+  if was == chosen { return }
+  var tab = at_last_rest(was, 2), other = Tab.on(42)
+  other.keeper.keep_opponent(other.derby, chosen)
+  tab.wait()
+  expect open(42).derby.phase == :resting and open(42).opponent == chosen
+}
+
+test "a derby that one tab has finished by link stays so, whoever another then chooses for Teal" {
   var tab = at_last_rest(:by_link, each(2, 4, 6)), other = Tab.on(42)
-  other.keeper.keep_opponent(other.derby, :friend)
   tab.wait()
   other.keeper.keep_opponent(other.derby, :drizzle)
   expect open(42).derby.phase == :finished and open(42).opponent == some(Opponent.by_link)
@@ -229,8 +237,8 @@ type Act =
 
 type Acts = List<(Which, Act)> where it.size <= 30
 
-// A whole copy of a derby, and the tabs that flicked it last or have opened it since. Any other tab
-// is out of date.
+// A whole copy of a derby, and the tabs that last flicked in it or changed its opponent, or have
+// opened it since. Any other tab is out of date.
 data Copied { derby: Derby, opponent: Opponent, holders: List<Int> }
 
 fn progress(derby: Derby) -> (Int, Int, Bool) { (derby.heat, derby.flicks.size, derby.ticks > 0) }
@@ -267,6 +275,7 @@ test "of three tabs on one window, only those that are up to date change what's 
         tab.opponent = opponent
         tab.keeper.keep_opponent(tab.derby, opponent)
         if is_current and edit model is some(copied) and copied.derby.phase != :finished {
+          if copied.opponent != opponent { copied.holders = [which] }
           copied.opponent = opponent
         }
       }

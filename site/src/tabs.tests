@@ -207,13 +207,13 @@ test "a link that was agreed to is played on, even if the derby that it replaced
   expect not tab.is_visible(notice) and kept(tab).flicks.map(made => made.at.x) == [20000, 50000]
 }
 
-test "whatever is done in two tabs, in view or not, the kept flicks are only added to" {
+test "whatever is done in two tabs, flicks are only added, and Teal is who was chosen last" {
   set_time_limit(240s)
   var rng = random.new(each(1, 2, 3))
   first = open_window(42)
   flick(first, 200, 100, 30)
   tabs = [first, open_link("/")]
-  var before = kept(first)
+  var before = kept(first), chosen = Opponent.friend
 
   // The derby stops short of its last heat, after which it would be forgotten.
   for _ in 0..40 {
@@ -222,7 +222,11 @@ test "whatever is done in two tabs, in view or not, the kept flicks are only add
     tab.show()
     match rng.below(6) {
       0 => tab.hide()
-      1 => tab.type("Teal is played by", Opponent.all[rng.below(4)].label)
+      1 => {
+        others = Opponent.all[..4].filter(other => other.name != tab.value("Teal is played by"))
+        chosen = others[rng.below(3)]
+        tab.type("Teal is played by", chosen.label)
+      }
       2 => for _ in 0..2 { tab.press_in(css("canvas"), "enter") }
       3 => wait(8s)
       else => click_glass(tab, 20 + rng.below(680), 20 + rng.below(180))
@@ -230,7 +234,7 @@ test "whatever is done in two tabs, in view or not, the kept flicks are only add
 
     wait(500ms)
     now = kept(tab)
-    expect now.flicks.starts_with(before.flicks)
+    expect now.flicks.starts_with(before.flicks) and now.opponent == chosen.name
     before = now
   }
 
