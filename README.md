@@ -108,7 +108,8 @@ the rain would change the derbies that are kept, too.
 
 ## Several tabs
 
-A tab is out of date once another page has kept a flick or taken a link on its window.
+A tab is out of date once another page has kept a flick, taken a link or kept a change of opponent
+on its window.
 
 - It catches up when it's next shown, by Back too, and always before a person or the computer flicks
   in it. So a tab that stays in view shows the old glass, and offers the old link, until it's used.
@@ -123,7 +124,8 @@ A tab is out of date once another page has kept a flick or taken a link on its w
 
 This must always hold.
 
-- Unless you agree, a page that's out of date never takes back or changes a kept flick.
+- Unless you agree, a page that's out of date never takes back or changes a kept flick, or undoes a
+  change of opponent.
 
 A browser has no lock on its storage, so two tabs that flick within a few milliseconds can't see
 each other. One of the two flicks is kept, and the other tab is then out of date.

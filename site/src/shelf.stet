@@ -28,7 +28,7 @@ fn Kept.is_finished(self) -> Bool { @flicks.size == 2 * @length and @stage == :m
 // One tab's hold on the derby that it's playing. While the tab is out of date, it changes nothing
 // that's kept.
 pub type Keeper {
-  // This is what the tab found when it opened, or what it last kept for a flick.
+  // This is what the tab found when it opened, or what it last kept.
   own: Kept? = none,
 
   // Whether leaving now would lose something.
@@ -132,7 +132,7 @@ pub fn Keeper.forget(edit self, window: Int) {
   self = Keeper()
 }
 
-// Whether another page has flicked in the window, or ended its derby.
+// Whether another page has flicked in the window, changed its opponent or ended its derby.
 pub fn Keeper.is_overtaken(self, window: Int) -> Bool {
   if @own is none { load(window) is not none } else { @find_own(window) is none }
 }
@@ -142,10 +142,10 @@ pub fn Keeper.find_newer(self, window: Int) -> Opened? {
   if @is_overtaken(window) { resume(window) } else { none }
 }
 
-// What's kept for a window, unless another tab has flicked in it since.
+// What's kept for a window, unless another tab has changed more of it than its stage.
 fn Keeper.find_own(self, window: Int) -> Kept? {
   (own, kept) = (try @own, try load(window))
-  if kept.flicked_at == own.flicked_at and kept.flicks == own.flicks { kept } else { none }
+  if kept == (Kept { ..own, stage: kept.stage }) { kept } else { none }
 }
 
 // The same, but it's also none if the derby has a flick that couldn't be kept.
@@ -155,7 +155,7 @@ fn Keeper.find_current(self, derby: Derby) -> Kept? {
 }
 
 fn Keeper.amend(edit self, window: Int, kept: Kept) {
-  if not store(window, kept) { @has_failed = true }
+  if store(window, kept) { @own = kept } else { @has_failed = true }
 }
 
 fn key_of(window: Int) -> Text { "{key_prefix}{window}" }

@@ -99,7 +99,8 @@ test "a flick makes its derby the latest, even after the clock was set back" {
 test "a derby that's dated at the end of time stops no other from being kept" {
   flick_in(1)
   redate(1, time.parse("9999-12-31T23:59:59.999Z") else panic("it's a time"))
-  flick_in(2)
+  var tab = Tab.on(2)
+  expect tab.flick(10) and tab.keeper.find_newer(2) is none
   expect open(1).derby.is_under_way() and open(2).derby.is_under_way()
 }
 
