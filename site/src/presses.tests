@@ -1,5 +1,5 @@
 import test_tabs { BrowserTab, css, open_blank_tab, wait }
-import ./helpers { click_glass, headline, on_screen, open_window, point }
+import ./helpers { click_glass, flick, headline, on_screen, open_by_link, open_window, point }
 
 with test_tabs
 
@@ -76,8 +76,7 @@ fn double_click_here(tab: BrowserTab) {
 }
 
 test "neither a double click that closes the help nor a press from below the line flicks" {
-  tab = open_window(42)
-  tab.type("Teal is played by", "A friend by link")
+  tab = open_by_link(42)
   point(tab, 30, 100)
   tab.press_in("How to play", "enter")
   double_click_here(tab)
@@ -91,4 +90,103 @@ test "neither a double click that closes the help nor a press from below the lin
 
   click_glass(tab, 200, 100)
   expect flicked(tab) == some((200, 100)) and headline(tab) == "Waiting for Teal"
+}
+
+// The mouse is 0, and the others are fingers.
+type Pointer = Int where 0 <= it <= 3
+
+// A pointer that's up goes down at a place. One that's down slides there, or else is let go.
+data Step { pointer: Pointer, is_above: Bool, slides: Bool }
+type Steps = List<Step> where it.size <= 8
+
+data Held { at: (Int, Int), may_flick: Bool }
+
+fn let_go(tab: BrowserTab, pointer: Pointer) {
+  if pointer == 0 { tab.pointer_up() } else { tab.finger_up(finger: pointer) }
+}
+
+test "only a lone press from above the line flicks, and it does so where it's let go" (
+  steps: Steps,
+) {
+  set_time_limit(120s)
+  tab = open_by_link(42)
+  var held = Map<Int, Held>()
+  for index, step in steps {
+    (pointer, x, y) = (step.pointer, 100 + 70 * index, if step.is_above { 200 } else { 220 })
+    var expected: (Int, Int)? = none
+    if not held.has(pointer) {
+      for _, edit other in held { other.may_flick = false }
+      held[pointer] = Held { at: (x, y), may_flick: step.is_above and held.size == 0 }
+      if pointer == 0 {
+        point(tab, x, y)
+        tab.pointer_down()
+      } else {
+        touch(tab, x, y, finger: pointer)
+      }
+    } else if step.slides {
+      held[pointer].at = (x, y)
+      if pointer == 0 { point(tab, x, y) } else { slide(tab, x, y, finger: pointer) }
+    } else if held.swap_remove(pointer) is some(press) {
+      if press.may_flick and press.at.1 < 210 { expected = press.at }
+      let_go(tab, pointer)
+    }
+
+    expect flicked(tab) == expected
+    if expected is not none { return }
+  }
+
+  // Whatever went before, the next lone press counts.
+  if held.any((_, press) => press.may_flick) { return }
+  for pointer, _ in held { let_go(tab, pointer) }
+  touch(tab, 50, 50)
+  tab.finger_up()
+  expect flicked(tab) == some((50, 50))
+}
+
+// Clicks or taps a point of the screen, where `target` is expected to be on top.
+fn press_screen(tab: BrowserTab, target: Str, x: F64, y: F64, is_finger: Bool) {
+  box = tab.bounding_box(target)
+  if is_finger {
+    tab.finger_down(target, x - box.x, y - box.y)
+    tab.finger_up()
+  } else {
+    tab.point_at(target, x - box.x, y - box.y)
+    tab.pointer_down()
+    tab.pointer_up()
+  }
+}
+
+test "a double click or tap that dismisses any box flicks nothing, though a later one there does" {
+  set_time_limit(240s)
+  (is_finger, gap) = (each(false, true), each(50ms, 450ms))
+  (address, target) = each(
+    ("/?window=42", css("dialog")),
+    ("/?window=42&flicks=", "Dismiss"),
+    ("/?window=42&flicks=3000.3000.20", "Keep mine"),
+    ("/?window=42&flicks=3000.3000.20", "Use the link"),
+  )
+
+  tab = open_window(42)
+  flick(tab, 30, 30, 30)
+
+  // The screen is one on which the box is dismissed above the dotted line.
+  if target != css("dialog") { tab.resize(360, 340) }
+  tab.visit(address)
+  if target == css("dialog") { tab.click("How to play") }
+  if target == "Keep mine" or target == "Use the link" { tab.scroll_by(css("dialog"), 0.0, -500.0) }
+
+  box = tab.bounding_box(target)
+  (x, y) = if target == css("dialog") {
+    (box.x - 40.0, 150.0)
+  } else {
+    (box.x + box.width / 2.0, box.y + box.height / 2.0)
+  }
+
+  press_screen(tab, target, x, y, is_finger)
+  wait(gap)
+  press_screen(tab, css("canvas"), x + 2.0, y - 2.0, is_finger)
+  expect headline(tab) == "Teal to flick"
+  wait(1s)
+  press_screen(tab, css("canvas"), x, y, is_finger)
+  expect headline(tab) == "They’re off!"
 }
