@@ -23,6 +23,18 @@ flicks.
 A link such as `/?window=42` always gives the same beads, rain and cups. The address always names
 the window in play, and adds no steps to Back. Any whole number names a window, even 0 or -4.
 
+## Presses
+
+- A press flicks only if it began above the dotted line, and no other finger or pointer was on the
+  glass at any time before it was let go. It can be dragged to aim, and flicks where it's let go.
+- A swipe that begins below the line scrolls the page. Any other press there is out of range,
+  wherever it's let go. Two fingers on the glass don't zoom.
+
+This must always hold.
+
+- A pointer flicks only by a lone press that began above the dotted line, and the drop lands where
+  the picture showed the aim.
+
 ## A quick derby
 
 - "Heats" starts at 6, and can be changed until the first flick, which changes nothing on the glass.

@@ -56,7 +56,7 @@ canvas {
   aspect-ratio: 720 / 730;
   border-radius: 13px 13px 0 0;
   outline: none;
-  touch-action: none;
+  touch-action: pan-y;
 }
 
 canvas.aiming {

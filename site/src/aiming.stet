@@ -16,8 +16,14 @@ var last_mistake: Mistake? = none
 // The keys start from here.
 const home = Spot { x: glass.width / 2, y: starting_line / 2 }
 
-// The pointer that was pressed during this turn, and will flick when it's let go.
+// The pointers that are down on the glass, and whether each began above the dotted line.
+var held = Map<Int, Bool>()
+
+// The one that was pressed during this turn, if it has had the glass to itself ever since.
 var pressed: Int? = none
+
+// A drag from above the line is for aiming, and any other is left to scroll the page.
+pub live is_dragging = @held.any((_, began_in_range) => began_in_range)
 
 live is_crowding = @aim is some(at) and game.derby.is_crowded(at)
 
@@ -47,20 +53,22 @@ task forget_old_aim {
 }
 
 pub fn follow(event: PointerEvent) {
-  if @pressed is some(id) and id != event.id { return }
-  @aim = spot_under(event)
+  if @held.size == 0 or (@pressed == event.id and @is_dragging) { @aim = spot_under(event) }
 }
 
 pub fn press(event: PointerEvent) {
-  if event.button != 0 or not game.can_aim or @pressed is not none { return }
-  @pressed = event.id
+  if event.button != 0 { return }
+  @held[event.id] = spot_under(event) is not none
+  @pressed = if game.can_aim and @held.size == 1 { event.id } else { none }
+  @aim = none
   follow(event)
 }
 
 pub fn release(event: PointerEvent) {
-  if @pressed != event.id { return }
+  began_in_range = @held.swap_remove(event.id) else return
+  if @pressed != event.id { return follow(event) }
   @pressed = none
-  follow(event)
+  @aim = if began_in_range { spot_under(event) } else { none }
   let_fly()
 }
 
@@ -90,6 +98,7 @@ fn let_fly() {
 
 // The pointer has left the glass, or the browser has taken it over.
 pub fn lose(event: PointerEvent) {
+  _ = @held.swap_remove(event.id)
   if @pressed is some(id) and id != event.id { return }
   @pressed = none
   @aim = none

@@ -57,22 +57,23 @@ test "a finger aims until it's lifted, and an interrupted touch flicks nothing" 
   tab.cancel_touch()
   expect headline(tab) == "Amber to flick"
 
-  tab.finger_down(css("canvas"), on_screen(tab, 100), on_screen(tab, 300))
+  tab.finger_down(css("canvas"), on_screen(tab, 100), on_screen(tab, 200))
   tab.finger_move(css("canvas"), on_screen(tab, 200), on_screen(tab, 100))
   tab.finger_up()
   wait(500ms)
   expect hue_at(tab, 200, 100) == :amber
 }
 
-test "a second finger neither moves the aim nor flicks" {
+test "a second finger takes the aim away, and neither finger flicks" {
   tab = open_window(1)
   tab.finger_down(css("canvas"), on_screen(tab, 200), on_screen(tab, 100))
+  expect advice(tab).starts_with("Lands as")
   tab.finger_down(css("canvas"), on_screen(tab, 500), on_screen(tab, 100), finger: 2)
   tab.finger_up(finger: 2)
-  expect headline(tab) == "Amber to flick"
+  tab.finger_move(css("canvas"), on_screen(tab, 220), on_screen(tab, 100))
+  expect advice(tab).starts_with("Pick a size")
   tab.finger_up()
-  wait(500ms)
-  expect hue_at(tab, 200, 100) == :amber and hue_at(tab, 500, 100) == :other
+  expect headline(tab) == "Amber to flick"
 }
 
 test "each player keeps their own size, as far as their dropper allows" {

@@ -25,6 +25,7 @@ pub view Glass() {
       on.pointerup={aiming.release(event)}
       on.pointerleave={aiming.lose(event)}
       on.pointercancel={aiming.lose(event)}
+      on.touchmove={if aiming.is_dragging { event.prevent_default() }}
     ></canvas>
   </div>
 }

@@ -1,3 +1,4 @@
+import random
 import test_tabs { BrowserTab, css, open_blank_tab, wait }
 import ./helpers { click_glass, flick, headline, on_screen, open_by_link, open_window, point }
 
@@ -92,23 +93,18 @@ test "neither a double click that closes the help nor a press from below the lin
   expect flicked(tab) == some((200, 100)) and headline(tab) == "Waiting for Teal"
 }
 
-// The mouse is 0, and the others are fingers.
-type Pointer = Int where 0 <= it <= 3
-
-// A pointer that's up goes down at a place. One that's down slides there, or else is let go.
-data Step { pointer: Pointer, is_above: Bool, slides: Bool }
-type Steps = List<Step> where it.size <= 8
+// Pointer 0 is the mouse, and the others are fingers. One that's up goes down at a place. One
+// that's down slides there, or else is let go.
+data Step { pointer: Int, is_above: Bool = true, slides: Bool = false }
 
 data Held { at: (Int, Int), may_flick: Bool }
 
-fn let_go(tab: BrowserTab, pointer: Pointer) {
+fn let_go(tab: BrowserTab, pointer: Int) {
   if pointer == 0 { tab.pointer_up() } else { tab.finger_up(finger: pointer) }
 }
 
-test "only a lone press from above the line flicks, and it does so where it's let go" (
-  steps: Steps,
-) {
-  set_time_limit(120s)
+// Expects a flick from just a lone press that began above the line, where it's let go.
+fn expect_lone_presses_to_flick(steps: [Step]) {
   tab = open_by_link(42)
   var held = Map<Int, Held>()
   for index, step in steps {
@@ -141,6 +137,39 @@ test "only a lone press from above the line flicks, and it does so where it's le
   touch(tab, 50, 50)
   tab.finger_up()
   expect flicked(tab) == some((50, 50))
+}
+
+test "whatever the mouse and three fingers do, only a lone press from above the line flicks" {
+  set_time_limit(120s)
+  var rng = random.new(each(0..16)), steps = List<Step>()
+  pointers = 2 + rng.below(3)
+  for _ in 0..8 {
+    steps.push(Step {
+      pointer: rng.below(pointers),
+      is_above: rng.chance(0.6),
+      slides: rng.chance(0.4),
+    })
+  }
+
+  expect_lone_presses_to_flick(steps)
+}
+
+test "a tap isn't alone while another pointer is down, even one that's scrolling the page" {
+  set_time_limit(120s)
+  (other, is_above, slides) = (each(0, 2), each(true, false), each(false, true))
+  var steps: List<Step> = [Step { pointer: other, is_above }]
+  if slides { steps.push(Step { pointer: other, is_above: true, slides }) }
+  expect_lone_presses_to_flick(steps + List.filled(4, Step { pointer: 1 }))
+}
+
+test "a finger that's on the glass as a box opens doesn't stop the next press from flicking" {
+  tab = open_by_link(42)
+  touch(tab, 200, 400)
+  tab.press_in("How to play", "enter")
+  tab.finger_up()
+  tab.press("escape")
+  click_glass(tab, 200, 100)
+  expect flicked(tab) == some((200, 100))
 }
 
 // Clicks or taps a point of the screen, where `target` is expected to be on top.
