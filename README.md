@@ -29,6 +29,8 @@ the window in play, and adds no steps to Back. Any whole number names a window, 
   glass at any time before it was let go. It can be dragged to aim, and flicks where it's let go.
 - A swipe that begins below the line scrolls the page. Any other press there is out of range,
   wherever it's let go. Two fingers on the glass don't zoom.
+- A double click or tap that dismisses a box or a notice flicks nothing. That's a second press
+  within half a second, and 40 of the screen's pixels, of the first.
 
 This must always hold.
 

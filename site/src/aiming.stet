@@ -1,4 +1,5 @@
 // Turns the pointer or the keys into an aim, and then into a flick.
+import browser
 import ./game
 import ./rules/derby { Flick, starting_line }
 import ./rules/forecast { Preview }
@@ -24,6 +25,15 @@ var pressed: Int? = none
 
 // A drag from above the line is for aiming, and any other is left to scroll the page.
 pub live is_dragging = @held.any((_, began_in_range) => began_in_range)
+
+// A double click's second press comes within this many milliseconds and screen pixels of its first.
+const double_click_time = 500.0
+const double_click_reach = 40.0
+
+data Click { time: F64, x: F64, y: F64 }
+
+// The latest click on a dialog, outside one or on a notice, any of which can uncover the glass.
+var click_on_box: Click? = none
 
 live is_crowding = @aim is some(at) and game.derby.is_crowded(at)
 
@@ -52,6 +62,19 @@ task forget_old_aim {
   @aim = none
 }
 
+task watch_boxes {
+  document.on_pointerup(event => {
+    if event.target?.as<Element>()?.closest("dialog, .toast") is none { return }
+    @click_on_box = Click { time: event.time_stamp, x: event.client_x, y: event.client_y }
+  }, capture: true)
+}
+
+fn repeats_click_on_box(event: PointerEvent) -> Bool {
+  @click_on_box is some(first)
+    and event.time_stamp - first.time < double_click_time
+    and (event.client_x - first.x).hypot(event.client_y - first.y) < double_click_reach
+}
+
 pub fn follow(event: PointerEvent) {
   if @held.size == 0 or (@pressed == event.id and @is_dragging) { @aim = spot_under(event) }
 }
@@ -59,7 +82,8 @@ pub fn follow(event: PointerEvent) {
 pub fn press(event: PointerEvent) {
   if event.button != 0 { return }
   @held[event.id] = spot_under(event) is not none
-  @pressed = if game.can_aim and @held.size == 1 { event.id } else { none }
+  is_meant = game.can_aim and @held.size == 1 and not repeats_click_on_box(event)
+  @pressed = if is_meant { event.id } else { none }
   @aim = none
   follow(event)
 }

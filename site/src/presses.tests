@@ -199,11 +199,9 @@ test "a double click or tap that dismisses any box flicks nothing, though a late
   flick(tab, 30, 30, 30)
 
   // The screen is one on which the box is dismissed above the dotted line.
-  if target != css("dialog") { tab.resize(360, 340) }
+  if target == "Dismiss" { tab.resize(360, 300) }
   tab.visit(address)
-  if target == css("dialog") { tab.click("How to play") }
-  if target == "Keep mine" or target == "Use the link" { tab.scroll_by(css("dialog"), 0.0, -500.0) }
-
+  if target == css("dialog") { tab.click("How to play") } else { tab.resize(360, 300) }
   box = tab.bounding_box(target)
   (x, y) = if target == css("dialog") {
     (box.x - 40.0, 150.0)
@@ -213,9 +211,9 @@ test "a double click or tap that dismisses any box flicks nothing, though a late
 
   press_screen(tab, target, x, y, is_finger)
   wait(gap)
-  press_screen(tab, css("canvas"), x + 2.0, y - 2.0, is_finger)
+  press_screen(tab, css("main"), x + 2.0, y - 2.0, is_finger)
   expect headline(tab) == "Teal to flick"
   wait(1s)
-  press_screen(tab, css("canvas"), x, y, is_finger)
+  press_screen(tab, css("main"), x, y, is_finger)
   expect headline(tab) == "They’re off!"
 }
