@@ -56,3 +56,32 @@ test "it doesn't ask once the last link has been copied, or on Teal's screen" {
     expect_fresh(tab)
   }
 }
+
+const at_last_rest =
+  `{"flicked_at":"2027-01-09T12:00:00.000Z","opponent":"by_link","stage":"raced","length":2,`
+    + `"flicks":[{"at":{"x":20000,"y":10000},"size":30},{"at":{"x":50000,"y":10000},"size":35},`
+    + `{"at":{"x":30000,"y":15000},"size":25},{"at":{"x":42000,"y":8000},"size":40}]}`
+
+test "no way of starting again loses the last link unasked, unless this page has copied it" {
+  set_time_limit(120s)
+  button = each("Same window", "New window", "Play again", "New derby")
+  before = each("nothing", "copy", "copy and reload", "copy another link", "choose a friend")
+  tab = open_link("/?window=42")
+  tab.store(:local, "derby/42", at_last_rest)
+  tab.reload()
+  wait_for(tab, verdict)
+  match before {
+    "copy" | "copy and reload" => tab.click("Copy link")
+    "copy another link" => tab.click("Copy a link to this window")
+    else => {}
+  }
+
+  if before == "copy and reload" { tab.reload() }
+  tab.click("Close")
+  if before == "choose a friend" { tab.type("Teal is played by", "A friend") }
+  if button.ends_with("window") { tab.click("See the result") }
+  tab.click(button)
+  expect is_asking(tab) == (button == "Same window" and before != "copy")
+  tab.visit("/?window=42")
+  expect before == "copy" or offers_last_link(tab)
+}
