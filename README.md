@@ -87,6 +87,9 @@ What a link does depends on the derby that's kept for its window. The first row 
 - A derby by link is kept with this screen's color, even once it's finished. "Same window" forgets
   it. "New derby", "Play again" and "New window" leave it kept, and ask only if it couldn't be kept.
   In any new derby, this screen is Amber.
+- On Amber's screen, "Same window" first asks, and says that the last link will be lost, unless
+  "Copy link" has copied that link since the page was opened. Declining changes nothing. Teal's
+  screen isn't asked, since Amber has seen the finish.
 
 These must always hold.
 

@@ -1,4 +1,4 @@
-import test_tabs { BrowserTab, css, role, wait }
+import test_tabs { BrowserTab, css, wait }
 import ./helpers { flick, headline, offered_link, open_link, wait_for }
 
 with test_tabs
@@ -84,4 +84,20 @@ test "no way of starting again loses the last link unasked, unless this page has
   expect is_asking(tab) == (button == "Same window" and before != "copy")
   tab.visit("/?window=42")
   expect before == "copy" or offers_last_link(tab)
+}
+
+test "agreeing to lose the last link never forgets a derby that another tab has begun since" {
+  set_time_limit(120s)
+  is_hidden = each(false, true)
+  old_tab = open_at_result()
+  old_tab.click("Same window")
+  if is_hidden { old_tab.hide() }
+  new_tab = open_link("/")
+  new_tab.click("Same window")
+  new_tab.click("Start again")
+  wait(500ms)
+  flick(new_tab, 600, 100, 20)
+  if is_hidden { old_tab.show() } else { old_tab.click("Start again") }
+  expect old_tab.count(css("dialog")) == 0 and headline(old_tab) == "Waiting for Teal"
+  expect offered_link(old_tab) == "/?window=42&heats=2&flicks=60000.10000.20"
 }

@@ -4,12 +4,18 @@ import widgets/toasts
 import ./game
 import ./rules/link { query_for }
 
+// The links that have been copied since the page was opened.
+var copied = Set<Text>()
+
 pub fn link_to(query: Str) -> Text { "{window.location.origin}{window.location.pathname}{query}" }
+
+pub fn has_copied_derby() -> Bool { @copied.has(link_to(query_for(game.derby))) }
 
 pub action copy_link(link: Text, notice: Text) {
   skip if running
 
   if await Clipboard.write(link) {
+    @copied.add(link)
     toasts.show(notice, kind: :success)
   } else {
     toasts.show("This browser wouldn’t copy it. The link is {link}", kind: :error, duration: 0s)

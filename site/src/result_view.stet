@@ -26,12 +26,32 @@ pub view Finish() {
 action play_again(window_number: Int) {
   restart if running
 
-  if window_number != game.window_number and not await game.may_leave() { return }
+  may_start = if window_number == game.window_number {
+    await may_forget()
+  } else {
+    await game.may_leave()
+  }
+
+  if not may_start { return }
   game.start(window_number)
 
   // The button that was pressed has gone, so the keys go back to the glass.
   await next_draw()
   Window.focus("glass")
+}
+
+// Amber makes the last flick, so only her screen has a link that the friend still needs.
+fn may_forget() -> Bool {
+  if game.opponent != :by_link or link_view.has_copied_derby() { return true }
+  await game.agrees(() => {
+    await dialog.confirm(
+      "Start this window again?",
+      detail: "The last link will be lost, and your friend needs it to see the finish.",
+      accept: "Start again",
+      decline: "Keep the link",
+      is_destructive: true,
+    )
+  })
 }
 
 fn copy_window_link() {
