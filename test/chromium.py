@@ -65,7 +65,7 @@ class Tab:
 
 
 @contextlib.contextmanager
-def open_tab():
+def open_tab(*flags):
     signal.signal(signal.SIGALRM, lambda *_: exit("The script took over three minutes."))
     signal.alarm(180)
     handler = functools.partial(QuietHandler, directory=os.environ["SITE"])
@@ -75,7 +75,7 @@ def open_tab():
     with tempfile.TemporaryDirectory(ignore_cleanup_errors=True) as profile:
         # Chromium reads its commands from file 3, and answers on file 4.
         command = ["sh", "-c", 'exec "$@" 3<&0 4>&1 >/dev/null 2>&1', "sh", chromium, "--headless",
-                   "--no-sandbox", "--remote-debugging-pipe", f"--user-data-dir={profile}"]
+                   "--no-sandbox", "--remote-debugging-pipe", f"--user-data-dir={profile}", *flags]
         with subprocess.Popen(command, stdin=subprocess.PIPE, stdout=subprocess.PIPE) as browser:
             try:
                 yield Tab(browser, f"http://127.0.0.1:{server.server_port}")
