@@ -23,7 +23,7 @@ flicks.
 A link such as `/?window=42` always gives the same beads, rain and cups. The address always names
 the window in play, and adds no steps to Back. Any whole number names a window, even 0 or -4.
 
-## Presses
+## Presses and the picture
 
 - A press flicks only if it began above the dotted line, and no other finger or pointer was on the
   glass at any time before it was let go. It can be dragged to aim, and flicks where it's let go.
@@ -31,6 +31,8 @@ the window in play, and adds no steps to Back. Any whole number names a window, 
   wherever it's let go. Two fingers on the glass don't zoom.
 - A double click or tap that dismisses a box or a notice flicks nothing. That's a second press
   within half a second, and 40 of the screen's pixels, of the first.
+- If the browser's graphics restart, the glass is painted afresh as soon as they're back, and the
+  derby goes on meanwhile. While the glass is blank, a press flicks nothing.
 
 This must always hold.
 

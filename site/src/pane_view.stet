@@ -4,10 +4,14 @@ import ./aiming
 import ./feed
 import ./game
 import ./keys
+import ./picture/pen { is_lost }
 import ./picture/scene { Painter, Scene }
 
 // More pixels than this cost time, and can't be seen.
 const most_pixels_across = 1600
+
+// While the browser's graphics are away, the glass shows no aim, so a press on it mustn't flick.
+var is_blank = false
 
 pub view Glass() {
   <div class="frame">
@@ -22,7 +26,7 @@ pub view Glass() {
       on.keydown={keys.press(event)}
       on.pointermove={aiming.follow(event)}
       on.pointerdown={aiming.press(event)}
-      on.pointerup={aiming.release(event)}
+      on.pointerup={if @is_blank { aiming.lose(event) } else { aiming.release(event) }}
       on.pointerleave={aiming.lose(event)}
       on.pointercancel={aiming.lose(event)}
       on.touchmove={if aiming.is_dragging { event.prevent_default() }}
@@ -33,13 +37,20 @@ pub view Glass() {
 fn animate(canvas: HTMLCanvasElement) {
   var last_frame = await Window.next_frame()
   loop {
+    @is_blank = is_lost(canvas)
+    if @is_blank {
+      last_frame = await Window.next_frame()
+      continue
+    }
+
     size = pixels_across(canvas)
     var painter = Painter.fitting(canvas, size) else return
     var elapsed = 0.0
-    while pixels_across(canvas) == size {
+    loop {
       paint_frame(edit painter, elapsed)
       now = await Window.next_frame()
       (elapsed, last_frame) = ((now - last_frame) / 1000.0, now)
+      if pixels_across(canvas) != size or not painter.is_intact() { break }
     }
   }
 }

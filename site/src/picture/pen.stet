@@ -35,9 +35,27 @@ pub fn new_layer(across: F64, down: F64, scale: F64) -> Pen {
   canvas = document.create_element("canvas")
   canvas.width = (across * scale).ceil()
   canvas.height = (down * scale).ceil()
-  pen = canvas.get_context("2d") else panic("a new canvas has a 2D context")
+  pen_for(canvas, scale) else panic("a new canvas has a 2D context")
+}
+
+// When its graphics restart, a browser wipes some or all of its canvases, and resets their pens. So
+// each pen is marked by a setting that's too near its default of 10 to be seen.
+const marked_miter_limit = 11.0
+
+pub fn pen_for(canvas: HTMLCanvasElement, scale: F64) -> Pen? {
+  pen = try canvas.get_context("2d")
   pen.scale(scale, scale)
+  pen.miter_limit = marked_miter_limit
   pen
+}
+
+pub fn was_wiped(canvas: HTMLCanvasElement) -> Bool {
+  canvas.get_context("2d")?.miter_limit != marked_miter_limit
+}
+
+// Whether the browser has taken a canvas away, and has still to give it back.
+pub fn is_lost(canvas: HTMLCanvasElement) -> Bool {
+  canvas.get_context("2d") is some(pen) and pen.supports("isContextLost") and pen.is_context_lost()
 }
 
 pub fn fill_circle(pen: Pen, x: F64, y: F64, radius: F64) {

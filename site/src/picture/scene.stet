@@ -11,7 +11,7 @@ import ../rules/weather { shower_ticks }
 import ./crockery
 import ./effects { Effect }
 import ./marks
-import ./pen { Pen, glass_height, height, new_layer, pixels, width }
+import ./pen { Pen, glass_height, height, new_layer, pen_for, pixels, was_wiped, width }
 import ./streaks
 import ./street
 import ./water { Lenses }
@@ -37,8 +37,7 @@ pub fn Painter.fitting(canvas: HTMLCanvasElement, pixels_across: Int) -> Painter
   scale = F64(pixels_across) / width
   canvas.width = pixels_across
   canvas.height = (height * scale).floor()
-  pen = try canvas.get_context("2d")
-  pen.scale(scale, scale)
+  pen = try pen_for(canvas, scale)
   view = street.clear_view(scale)
   Painter {
     pen,
@@ -48,6 +47,11 @@ pub fn Painter.fitting(canvas: HTMLCanvasElement, pixels_across: Int) -> Painter
     type_size: max(14.0, 11.0 * width / F64(max(canvas.client_width, 200))),
     trails: none,
   }
+}
+
+// Once it isn't, the picture needs a new painter.
+pub fn Painter.is_intact(self) -> Bool {
+  not [@pen.canvas, @lenses.street, @lenses.stamp, @mist, @backdrop.canvas].any(was_wiped)
 }
 
 // All that's needed to paint one frame.
