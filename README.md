@@ -131,12 +131,12 @@ A tab is out of date once another page has kept a flick, taken a link or kept a 
 on its window.
 
 - It catches up when it's next shown, by Back too, and always before a person or the computer flicks
-  in it. So a tab that stays in view shows the old glass, and offers the old link, until it's used.
+  in it. So a tab that stays in view can go on showing the old glass.
 - It then shows the kept derby as a reload would, with a notice that the derby went on in another
   tab. A flick that was aimed at the old glass isn't made, and a question about leaving the old
   derby is withdrawn.
-- Choosing an opponent in it, or "Same window", catches up too. The choice applies to the kept
-  derby, unless this screen is Teal's there.
+- It also catches up at "Same window", at "Copy link", which then copies nothing, and at a choice of
+  opponent. The choice applies to the kept derby, unless this screen is Teal's there.
 - Finishing or abandoning its derby doesn't forget the kept one.
 - If nothing that can be brought back is kept for its window any more, it plays on, and its next
   flick keeps its own derby. Back starts that window fresh.

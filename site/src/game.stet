@@ -110,7 +110,7 @@ pub fn start(number: Int) {
 }
 
 // If this tab is out of date, it goes on to the derby that's kept, and the answer is true.
-fn catch_up() -> Bool {
+pub fn catch_up() -> Bool {
   show(@keeper.find_newer(@window_number) else return false)
   @catch_ups += 1
   report_catch_up()

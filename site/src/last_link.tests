@@ -101,3 +101,13 @@ test "agreeing to lose the last link never forgets a derby that another tab has 
   expect old_tab.count(css("dialog")) == 0 and headline(old_tab) == "Waiting for Teal"
   expect offered_link(old_tab) == "/?window=42&heats=2&flicks=60000.10000.20"
 }
+
+test "a tab that catches up with another finished derby opens that one's result" {
+  set_time_limit(120s)
+  tab = open_at_result()
+  tab.click("Close")
+  tab.hide()
+  tab.store(:local, "derby/42", at_last_rest.replace("raced", "moved_on").replace(":40", ":20"))
+  tab.show()
+  expect offered_link(tab) == "{third_link}-42000.8000.20"
+}

@@ -30,6 +30,8 @@ pub view LinkToSend(children: view()) {
   <div class="link-to-send">
     <p class="advice">children()</p>
     <input readonly aria-label="Link to send" value={@link}/>
-    <button class="primary" on.click={copy_link(@link, "Link copied.")}>"Copy link"</button>
+    <button class="primary" on.click={if not game.catch_up() { copy_link(@link, "Link copied.") }}>
+      "Copy link"
+    </button>
   </div>
 }

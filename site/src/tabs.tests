@@ -105,6 +105,16 @@ test "an old tab offers the latest link, and the computer takes over from there"
   expect kept(old_tab).opponent == "drizzle"
 }
 
+test "a tab that has stayed in view copies no link that's out of date" {
+  set_time_limit(120s)
+  old_tab = open_by_link(42)
+  flick(old_tab, 200, 100, 30)
+  _ = open_link(third_link)
+  old_tab.click("Copy link")
+  expect old_tab.copied() is none and old_tab.is_visible(notice)
+  expect headline(old_tab) == "Amber to flick" and old_tab.is_visible("Heat 2 of 6")
+}
+
 test "Back doesn't undo a change of opponent" {
   set_time_limit(120s)
   tab = open_link("/?window=42")

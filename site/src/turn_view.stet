@@ -34,7 +34,7 @@ pub view Turn() {
     } else if game.derby.phase == :resting {
       <HeatSummary/>
     } else if game.derby.phase == :finished {
-      <Finish/>
+      <Finish key={game.catch_ups}/>
     } else {
       <p class="advice">
         "A drop runs once it’s over {dry_grip} units, or over {wet_grip} on a wet trail. "
