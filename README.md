@@ -277,15 +277,22 @@ Besides what's named above:
 - The page, including that it passes the rules the flick that was meant. Its tests play by mouse,
   touch and keys, and read back the scores, the result, the water's account, and the colors of
   drops, trails and cups on the canvas.
+- Which presses flick: drawn gestures of a mouse and three fingers, scrolling on a phone, and double
+  clicks on each kind of box. Fingers were only emulated.
+- Tabs that are out of date: drawn play in two tabs, each way of catching up, and that no kept flick
+  or change of opponent is undone.
 - Keeping derbies: reloads in every phase, the ten latest, three tabs against a plain model, storage
   that's full or damaged, the address, and Back.
 - Playing by link: a whole derby between two browsers, the turn that takes no flick, links that are
-  old, damaged or asked about, and links among several tabs or with storage full.
+  old, damaged or asked about, links among several tabs or with storage full, and when the last
+  link is asked about.
 - The choice of heats: when it can be changed, each length's result, short derbies that are
   reloaded or sent by link, and that it fits on a phone.
 - That the focus ring follows the frame and is easy to see, that a resumed race stores up no notes,
-  that the heat numbers stand apart, and that the longest link opens. The scripts in test/ check
-  those on the built site.
+  that the heat numbers stand apart, that the longest link opens, that a refused copy doesn't count,
+  and that the glass survives losing any canvas. The scripts in test/ check those on the built site.
+- That the glass survives a real restart of the browser's graphics. That takes a minute, so it's
+  left to slow/graphics_restart.py, which says how to run it.
 
 The splashes and scenery were only looked at. Which notes ring is partly tested, but nobody has
 listened to them.
