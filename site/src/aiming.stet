@@ -62,11 +62,11 @@ task forget_old_aim {
   @aim = none
 }
 
-task watch_boxes {
-  document.on_pointerup(event => {
-    if event.target?.as<Element>()?.closest("dialog, .toast") is none { return }
-    @click_on_box = Click { time: event.time_stamp, x: event.client_x, y: event.client_y }
-  }, capture: true)
+// This hears a pointer that's let go anywhere on the page.
+pub fn note_click(event: PointerEvent) {
+  target = browser.event_of(event.handle)?.target?.as<Element>() else return
+  if target.closest("dialog, .toast") is none { return }
+  @click_on_box = Click { time: event.time_stamp, x: event.client_x, y: event.client_y }
 }
 
 fn repeats_click_on_box(event: PointerEvent) -> Bool {

@@ -2,6 +2,7 @@
 import icons { Icon }
 import widgets/dialog
 import widgets/toasts
+import ./aiming
 import ./game
 import ./help_view { Help }
 import ./opponent { RandomWhims, Whims }
@@ -21,7 +22,7 @@ with Whims = RandomWhims {}
 view Page() {
   var shows_help = false
 
-  <main class="derby dark">
+  <main class="derby dark" on.pointerup={aiming.note_click(event)}>
     <h1>"The Raindrop Derby"</h1>
     <Scores/>
     <Glass/>

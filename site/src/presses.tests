@@ -202,6 +202,7 @@ test "a double click or tap that dismisses any box flicks nothing, though a late
   if target == "Dismiss" { tab.resize(360, 300) }
   tab.visit(address)
   if target == css("dialog") { tab.click("How to play") } else { tab.resize(360, 300) }
+  wait(3s)
   box = tab.bounding_box(target)
   (x, y) = if target == css("dialog") {
     (box.x - 40.0, 150.0)
