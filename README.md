@@ -1,29 +1,114 @@
 # The Raindrop Derby
 
-Flick a drop onto a misted window, and watch it swallow beads, swerve along wet trails and race a
-rival's to the sill. Play the computer, or a friend on the same screen or by link.
+The Raindrop Derby is a game for two. You flick a drop onto a misted window, and watch it swallow
+beads, swerve along wet trails and race a rival's to the sill. You can play the computer, a friend
+on the same screen, or a friend who swaps links with you.
 
-It's a web page written in Stet, and drawn on a 2D canvas. Stet's pages are experimental, and this
-one has been tried only in Chromium.
+It's a web page with no server. It's written in Stet from [a short brief](SPEC.md), and is drawn on
+a 2D canvas.
 
-    stet run --watch    # serves it at http://127.0.0.1:8080, with Node 22.15 or later
-    stet test           # the page's tests need Chromium, and --scripts needs Python 3 too
-    stet prove
-    stet release        # writes the site to site/dist
+## Starting it
 
-## How to play
+Run this, which needs Node 22.15 or later, and open <http://127.0.0.1:8080>.
 
-A derby is six heats, or two or four if you choose that under "Heats". In each, both players pick a
-size and click or tap above the dotted line. A preview shows what the drop would weigh and how it
-would set off, for as long as it keeps its color. Then a shower begins, and the drops race. A drop
-that comes down over a cup scores its water times the cup's number, and the most points win. On a
-keyboard, the arrows aim, by a pixel at a time with Shift, `+` and `-` set the size, and Enter
-flicks.
+    stet run --watch
 
-A link such as `/?window=42` always gives the same beads, rain and cups. The address always names
-the window in play, and adds no steps to Back. Any whole number names a window, even 0 or -4.
+To put the page on a host, run `stet release`, which writes the site to site/dist.
 
-## Presses and the picture
+## Playing a derby
+
+The two players are Amber and Teal. You're Amber, and "Teal is played by" chooses your opponent. A
+derby is six heats, or two or four if you choose that under "Heats".
+
+In each heat, both players pick a size and click or tap above the dotted line. A preview shows what
+the drop would weigh and how it would set off, for as long as it keeps its color. Then a shower
+begins, and the drops race. A drop that comes down over a cup scores its water times the cup's
+number, and the most points win. On a keyboard, the arrows aim, by a pixel at a time with Shift, `+`
+and `-` set the size, and Enter flicks.
+
+To see how a derby ends, open this link, which holds all four flicks of a short one.
+
+    http://127.0.0.1:8080/?window=42&heats=2&flicks=20000.10000.30-50000.10000.35-30000.15000.25-42000.8000.40
+
+The page runs the last race, and then says "Amber wins, 258 to 96" over this table. A star marks
+whoever was first to the sill.
+
+| Heat | Amber | Teal |
+|-|-|-|
+| 1 | 106 × 1 = 106 ★ | Missed |
+| 2 | 152 × 1 = 152 ★ | 96 × 1 = 96 |
+
+## The rules
+
+### What must always hold
+
+The first four of these come from the brief. Every other rule in this file was decided here.
+
+- Water is counted in whole units, and merging or leaving a trail never changes the total.
+- When rival drops merge, the larger one's owner takes the result, and equal drops turn neutral.
+- A drop moves only when its weight overcomes its grip.
+- Colored drops score for the water that they bring to the marked spots on the sill.
+- A pointer flicks only by a lone press that began above the dotted line, and the drop lands where
+  the picture showed the aim.
+- A derby ends after just the number of heats that was chosen for it, even if it's reloaded or sent
+  by link.
+- A link or a kept derby that gives no length has six heats, and a link to six heats gives none.
+- The same window and flicks give exactly the same derby, whether it's played on one screen or by
+  swapping links, and however often it's reloaded.
+- No link, and nothing in storage, can give a derby that the rules don't allow.
+- A reload never takes back a kept flick, a person's or the computer's, or scores water twice.
+- Unless you agree, no link takes back or changes a kept flick, adds one in your color, or changes
+  a kept derby's length.
+- Unless you agree, a tab that's out of date never takes back or changes a kept flick, or undoes a
+  change of opponent.
+
+### The water
+
+- Any whole number names a window, even 0 or -4. A link such as `/?window=42` always gives the same
+  beads, rain and cups.
+- Dry glass holds 30 units and a wet trail holds 20. A light drop may slip off a trail at a sharp
+  bend. A drop that doesn't get home stays for the next heat.
+- During a shower, mist adds up to 15 to a colored drop that's clinging. It feeds them all at once,
+  so two equal rivals that it brings together are still equal.
+- Neutral water is nobody's rival, so a colored drop of any size dyes it.
+- A merged drop is where the larger one was, whatever their colors. So a smaller bead tugs at a
+  running drop and doesn't shift one that's clinging, but a larger bead draws the drop to itself.
+  That is merging, not running, so it can shift a drop that's too light to run. Of two equal drops,
+  the one that was run into keeps its place.
+- Drops merge two at a time, so the order can decide the owner. A drop that touches several merges
+  with the nearest, middle to middle, and the result then merges with the nearest that it touches.
+  So a drop that swallows a bead first can take a rival that was its equal.
+- Where that leaves the order open, the older drop goes first: of two that are equally near, of
+  those that the mist feeds, and of those that run on one tick. Those are set down one at a time,
+  and each meets only the drops that are already down. A merged drop is as old as the one whose
+  place it keeps.
+
+### Flicks and heats
+
+- A flick is 5 to 40 units, from a dropper that starts with 40. It gains 20 after each heat, and 10
+  more for the first colored drop to the sill. There's no refill or prize after the last heat.
+- The players take turns to flick first. The second has to aim 60 pixels clear of the first, or it
+  could simply take that drop before there was a race. The 60 pixels apply to the aim, so a flick
+  that beads draw into the rival is a fair trick shot.
+- A heat's summary and its row in the result say "Taken" if a player brought nothing home, and the
+  rival took a drop of theirs in that heat, whether at a flick or in the race. A tie isn't a taking,
+  and a drop that missed the cups did come home.
+- A short derby is played just as the first heats of a long one on that window.
+- On each of the computer's turns, Drizzle tries 3 flicks and Downpour tries 30. It plays one that
+  it rates at least as high as every other, and in the last heat it saves nothing for later.
+
+### Choosing the heats and the opponent
+
+- "Heats" starts at 6, and can be changed until the first flick, which changes nothing on the glass.
+  From then until the derby is over, it shows that derby's length, even if it was resumed or came by
+  link.
+- The opponent can be changed in the middle of a derby. If Amber hands Teal over in a derby by link,
+  it's no longer by link. Teal's screen has no choice of opponent.
+- A choice that's made once a derby is over is for the next one. Teal's screen can choose the next
+  one's heats too.
+- Both choices outlast a reload only as part of a kept derby.
+
+### Presses
 
 - A press flicks only if it began above the dotted line, and no other finger or pointer was on the
   glass at any time before it was let go. It can be dragged to aim, and flicks where it's let go.
@@ -34,39 +119,33 @@ the window in play, and adds no steps to Back. Any whole number names a window, 
 - If the browser's graphics restart, the glass is painted afresh as soon as they're back, and the
   derby goes on meanwhile. While the glass is blank, a press flicks nothing.
 
-This must always hold.
+### Coming back to a derby
 
-- A pointer flicks only by a lone press that began above the dotted line, and the drop lands where
-  the picture showed the aim.
+- The browser keeps each window's derby from its first flick, with its length and who plays Teal. It
+  keeps the ten that were flicked in last, and forgets one that's finished or abandoned. A derby by
+  link is kept with this screen's color, even once it's finished.
+- What's kept is the flicks, which are played through the rules again. So a change to the rules or
+  to the rain would change the derbies that are kept, and those in links.
+- The address always names the window in play, and adds no steps to Back.
+- Opening a window's address resumes its derby, or starts it fresh if none is kept. An address with
+  no window, or a nonsense one, resumes the latest, or else starts a new window.
+- The glass, cups, heat, turn, scores, stars and droppers come back as they were. The commentary and
+  the chosen size don't. Earlier heats aren't shown or sounded again. A race that was under way runs
+  again from its start, and the page is silent until something is pressed.
+- If what's kept can't be read, or couldn't have been played by the rules, it's forgotten, the
+  window starts fresh and the page says so. One that can't be read counts as the oldest.
+- The browser asks before leaving only when the derby couldn't be kept, as when storage is full.
+  Play goes on, and each flick tries to keep all of it again.
 
-## A quick derby
-
-- "Heats" starts at 6, and can be changed until the first flick, which changes nothing on the glass.
-  From then until the derby is over, it shows that derby's length, even if it was resumed or came by
-  link.
-- A choice that's made once a derby is over is for the next one, on Teal's screen too. "New derby",
-  "Play again", "Same window" and "New window" keep the choice. Like the choice of opponent, it
-  outlasts a reload only as part of a kept derby.
-- A short derby is played just as the first heats of a long one on that window. In the last heat of
-  any derby, there's no refill or prize to come, and the computer saves nothing for later.
-
-These must always hold.
-
-- A derby ends after just the number of heats that was chosen for it, even if it's reloaded or sent
-  by link.
-- A derby of six heats is just as it was before there was a choice, and so are its links.
-
-## Playing by link
+### Playing by link
 
 Choose "A friend by link", and this screen plays Amber alone. When the friend is to flick, the glass
-takes no flick, and the page offers a link to send. The result offers the last one. There's no
-server: a link such as `/?window=42&flicks=20000.10000.30-50000.10000.35` has the window and every
-flick so far, oldest first, as x, y and size. Places are in hundredths of the glass's pixels.
-A short derby's link has its length too, as in `/?window=42&heats=2&flicks=20000.10000.30`. One with
-no `heats` is for six, and `heats` means nothing without `flicks`.
+takes no flick, and the page offers a link to send. The result offers the last one.
 
-**Nothing can stop a friend from trying out flicks in another browser,** and so seeing the rain to
-come, before they send one. Play with someone you trust.
+A link such as `/?window=42&flicks=20000.10000.30-50000.10000.35` has the window and every flick so
+far, oldest first, as x, y and size. Places are in hundredths of the glass's pixels. A short derby's
+link has its length too, as in `/?window=42&heats=2&flicks=20000.10000.30`, and `heats` means
+nothing without `flicks`.
 
 What a link does depends on the derby that's kept for its window. The first row that fits applies.
 
@@ -83,49 +162,20 @@ What a link does depends on the derby that's kept for its window. The first row 
 - If this browser hasn't seen the end of the link's latest race, that's shown from its start, with
   the heat's commentary and summary. Any flick after it lands only then. A reload meanwhile goes
   straight to that flick, or shows the race again if there's none.
-- The address goes back to naming only the window.
-- Teal's screen has no choice of opponent. Amber's can hand Teal over in the middle of a derby,
-  which is then no longer by link. A choice that's made once a derby is over is for the next one.
-- A derby by link is kept with this screen's color, even once it's finished. "Same window" forgets
-  it. "New derby", "Play again" and "New window" leave it kept, and ask only if it couldn't be kept.
-  In any new derby, this screen is Amber.
-- On Amber's screen, "Same window" first asks, and says that the last link will be lost, unless
-  "Copy link" has copied that link since the page was opened. Declining changes nothing. Teal's
-  screen isn't asked, since Amber has seen the finish.
+- Whatever becomes of the link, the address goes back to naming only the window.
 
-These must always hold.
+### Starting again
 
-- Two friends who swap links get exactly the derby that the same flicks give on one screen.
-- Unless you agree, no link takes back or changes a kept flick, adds one in your color, or changes
-  a kept derby's length.
-- No link can give a derby that the rules don't allow.
+- "New derby", "Play again" and "New window" start on a new window, which is never one that has a
+  derby kept. The result's "Same window" starts on this one. All four keep the choice of heats and
+  of opponent, and in the new derby this screen is Amber.
+- Starting on a new window asks first if it would abandon a derby that's under way. It leaves a
+  derby by link kept, so it asks about one of those only if it couldn't be kept.
+- "Same window" forgets a derby by link. On Amber's screen it first asks, and says that the last
+  link will be lost, unless "Copy link" has copied that link since the page was opened. Declining
+  changes nothing. Teal's screen isn't asked, since Amber has seen the finish.
 
-## Coming back to a derby
-
-- The browser keeps each window's unfinished derby from its first flick, with its length and who
-  plays Teal. It keeps the ten that were flicked in last, and forgets one that's finished or
-  abandoned, unless it's by link. One that was kept with no length has six heats.
-- Opening a window's address resumes its derby, or starts it fresh if none is kept. An address with
-  no window, or a nonsense one, resumes the latest, or else starts a new window. A new window is
-  never one that has a derby kept.
-- The glass, cups, heat, turn, scores, stars and droppers come back as they were. The commentary and
-  the chosen size don't. Earlier heats aren't shown or sounded again. A race that was under way runs
-  again from its start, and the page is silent until something is pressed.
-- If what's kept can't be read, or couldn't have been played by the rules, it's forgotten, the
-  window starts fresh and the page says so. One that can't be read counts as the oldest.
-- The browser asks before leaving only when the derby couldn't be kept, as when storage is full.
-  Play goes on, and each flick tries to keep all of it again.
-
-These must always hold.
-
-- With the same flicks, a derby ends the same however often it's reloaded.
-- A reload never takes back a kept flick, a person's or the computer's, or scores water twice.
-- Nothing in storage can give a derby that the rules don't allow.
-
-So what's kept is the flicks, which are played through the rules again. A change to the rules or to
-the rain would change the derbies that are kept, too.
-
-## Several tabs
+### Several tabs
 
 A tab is out of date once another page has kept a flick, taken a link or kept a change of opponent
 on its window.
@@ -141,52 +191,18 @@ on its window.
 - If nothing that can be brought back is kept for its window any more, it plays on, and its next
   flick keeps its own derby. Back starts that window fresh.
 
-This must always hold.
+## Limits
 
-- Unless you agree, a page that's out of date never takes back or changes a kept flick, or undoes a
-  change of opponent.
-
-A browser has no lock on its storage, so two tabs that flick within a few milliseconds can't see
-each other. One of the two flicks is kept, and the other tab is then out of date.
-
-## The rules
-
-These come from [the brief](SPEC.md).
-
-- Water is counted in whole units, and merging or leaving a trail never changes the total.
-- When rival drops merge, the larger one's owner takes the result, and equal drops turn neutral.
-- A drop moves only when its weight overcomes its grip.
-- Colored drops score for the water that they bring to the marked spots on the sill.
-
-These were decided here, where the brief is silent.
-
-- Neutral water is nobody's rival, so a colored drop of any size dyes it.
-- Dry glass holds 30 units and a wet trail holds 20. During a shower, mist adds up to 15 to a
-  colored drop that's clinging. It feeds them all at once, so two equal rivals that it brings
-  together are still equal. A drop that doesn't get home stays for the next heat.
-- A merged drop is where the larger one was, whatever their colors. So a smaller bead tugs at a
-  running drop and doesn't shift one that's clinging, but a larger bead draws the drop to itself.
-  That is merging, not running, so it can shift a drop that's too light to run. Of two equal drops,
-  the one that was run into keeps its place.
-- A light drop may slip off a trail at a sharp bend.
-- Drops merge two at a time, so the order can decide the owner. A drop that touches several merges
-  with the nearest, middle to middle, and the result then merges with the nearest that it touches.
-  So a drop that swallows a bead first can take a rival that was its equal.
-- Where that leaves the order open, the older drop goes first: of two that are equally near, of
-  those that the mist feeds, and of those that run on one tick. Those are set down one at a time,
-  and each meets only the drops that are already down. A merged drop is as old as the one whose
-  place it keeps.
-- A flick is 5 to 40 units, from a dropper that starts with 40. It gains 20 after each heat, and 10
-  more for the first colored drop to the sill.
-- The players take turns to flick first. The second has to aim 60 pixels clear of the first, or it
-  could simply take that drop before there was a race. The 60 pixels apply to the aim, so a flick
-  that beads draw into the rival is a fair trick shot.
-- A heat's summary and its row in the result say "Taken" if a player brought nothing home, and the
-  rival took a drop of theirs in that heat, whether at a flick or in the race. A tie isn't a taking,
-  and a drop that missed the cups did come home.
-- On each of the computer's turns, Drizzle tries 3 flicks and Downpour tries 30.
-- The computer plays the best flick that it tried: one that it rates at least as high as every
-  other.
+- Nothing can stop a friend from trying out flicks in another browser, and so seeing the rain to
+  come, before they send one. Play by link with someone you trust.
+- A browser has no lock on its storage, so two tabs that flick within a few milliseconds can't see
+  each other. One of the two flicks is kept, and the other tab is then out of date.
+- A rematch by link that opens with the same flick is called old, until Teal presses "Same window"
+  and opens it again.
+- Finished derbies by link count among the ten, and can push out an unfinished one.
+- Teal can't give up a derby by link, so its window can't be started afresh, and `/` may go back to
+  it.
+- Stet's pages are experimental, and this one has been tried only in Chromium.
 
 ## What's proved
 
