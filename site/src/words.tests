@@ -1,22 +1,18 @@
-import ./rules/drop { Drop, Water, merge }
-import ./rules/glass { spot }
+import ./rules/drop { Drop, merge }
+import ./rules/fixtures { arriving }
 import ./rules/pane { Merger }
 import ./rules/sill { Cup, Sill }
 
 // There's a bowl from 100 to 192 pixels, and a dish from 300 to 436.
-const two_cups = Sill {
+const bowl_and_dish = Sill {
   cups: [Cup { vessel: :bowl, left: 10_000 }, Cup { vessel: :dish, left: 30_000 }],
-}
-
-fn arriving(x: Int, water: Water, owner: Player?) -> Drop {
-  Drop { id: x, at: spot(x, 620), water, owner }
 }
 
 test "a heat's summary shows its sums, its misses and who was first" {
   var card = Scorecard()
-  card.record([arriving(20, 50, :teal)], 1, two_cups)
-  card.record([arriving(120, 62, :amber), arriving(20, 9, :amber)], 1, two_cups)
-  card.record([arriving(310, 40, :amber)], 1, two_cups)
+  card.record([arriving(20, 50, :teal)], 1, bowl_and_dish)
+  card.record([arriving(120, 62, :amber), arriving(20, 9, :amber)], 1, bowl_and_dish)
+  card.record([arriving(310, 40, :amber)], 1, bowl_and_dish)
   expect heat_summary(card, :amber, 1) == "62 × 2 + 40 × 1 = 164"
   expect heat_summary(card, :teal, 1) == "Missed ★"
   expect heat_summary(card, :teal, 2) == "Nothing home"
@@ -37,14 +33,14 @@ test "a summary says Taken only if the rival took a drop in that heat, and nothi
   card.record_takings(others.map(other => meeting(amber, other)), 2)
   expect Player.all.all(player => heat_summary(card, player, 2) == "Nothing home")
 
-  card.record([arriving(20, 9, :amber)], 1, two_cups)
+  card.record([arriving(20, 9, :amber)], 1, bowl_and_dish)
   expect heat_summary(card, :amber, 1) == "Missed ★"
 }
 
 test "the verdict names the winner, or calls a tie" {
   var card = Scorecard()
-  card.record([arriving(120, 30, :amber), arriving(310, 60, :teal)], 1, two_cups)
+  card.record([arriving(120, 30, :amber), arriving(310, 60, :teal)], 1, bowl_and_dish)
   expect verdict(card) == "A tie, at 60 each"
-  card.record([arriving(120, 500, :teal)], 2, two_cups)
+  card.record([arriving(120, 500, :teal)], 2, bowl_and_dish)
   expect verdict(card) == "Teal wins, 1,060 to 60"
 }

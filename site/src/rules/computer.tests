@@ -1,5 +1,5 @@
 import ./derby { Length }
-import ./glass { spot }
+import ./fixtures { flick_at, race }
 
 // Plays a derby in which each side tries this many ideas a turn, and returns who won.
 fn winner(seed: Int, amber_ideas: Int, teal_ideas: Int) -> Player? {
@@ -10,7 +10,7 @@ fn winner(seed: Int, amber_ideas: Int, teal_ideas: Int) -> Player? {
     tried = ideas.map(flick => (flick, merit(derby, player, flick)))
     best = best_of(tried) else panic("there's always an idea")
     expect derby.flick(player, best) is not none
-    while derby.phase == :racing { _ = derby.tick() }
+    race(edit derby)
     derby.move_on()
   }
 
@@ -29,13 +29,13 @@ test "the computer saves nothing for later in a derby's last heat, and only then
   length = each<Length>(2, 4, 6)
   var derby = Derby(2, length: length), savings = List<Int>()
   while derby.phase is :aiming(player) {
-    flick = Flick { at: spot(100 + 320 * Int(player), 20), size: 5 }
+    flick = flick_at(100 + 320 * Int(player), 20, 5)
     if player == :teal {
       savings.push(merit(derby, player, flick) - points_ahead(derby, flick))
     }
 
     expect derby.flick(player, flick) is not none
-    while derby.phase == :racing { _ = derby.tick() }
+    race(edit derby)
     derby.move_on()
   }
 

@@ -1,15 +1,6 @@
 import ./computer
 import ./drop { Drop }
-import ./glass { spot }
-
-fn flick_at(x: Int, y: Int, size: Int) -> Flick { Flick { at: spot(x, y), size } }
-
-fn race(edit derby: Derby) {
-  while derby.phase == :racing {
-    _ = derby.tick()
-    expect derby.ticks < 60 * 60
-  }
-}
+import ./fixtures { flick_at, race }
 
 test "nothing moves until both players have flicked" {
   var derby = Derby(1)

@@ -1,5 +1,6 @@
 import random
 import ./computer
+import ./fixtures { race }
 import ./glass { spot }
 
 const first = "20000.10000.30"
@@ -53,7 +54,7 @@ test "any derby's link reads back after every flick, but not with one too many" 
     expect derby.flick(player, computer.idea(derby, player, edit rng)) is not none
     link = read(window, heats, write(derby.flicks))
     expect link?.flicks == derby.flicks and link?.length == length
-    while derby.phase == :racing { _ = derby.tick() }
+    race(edit derby)
     derby.move_on()
   }
 

@@ -1,9 +1,8 @@
 import random
 import ./computer
 import ./drop { Player }
-import ./glass { Spot, spot }
-
-fn flick_at(x: Int, y: Int, size: Int) -> Flick { Flick { at: spot(x, y), size } }
+import ./fixtures { flick_at, race }
+import ./glass { Spot }
 
 fn replayed(derby: Derby) -> Derby? {
   replay(derby.window, derby.length, derby.flicks, stage_of(derby))
@@ -17,10 +16,6 @@ fn reload(edit derby: Derby, straight: Derby) {
   expect derby.ticks == straight.ticks and derby.opening == straight.opening
   expect derby.scorecard == straight.scorecard
   expect Player.all.all(player => derby.dropper(player) == straight.dropper(player))
-}
-
-fn race(edit derby: Derby) {
-  while derby.phase == :racing { _ = derby.tick() }
 }
 
 test "any derby goes the same when it's replayed at every stage" (
