@@ -1,8 +1,7 @@
 import test_tabs { BrowserTab, css, wait }
 import ./helpers {
-  Hue, click_glass, flick, headline, hue_at, on_screen, open_window, point, wait_for,
+  Hue, advice, click_glass, flick, headline, hue_at, on_screen, open_window, point, wait_for,
 }
-
 import ./rules/derby { Derby }
 import ./rules/glass { spot }
 
@@ -88,8 +87,6 @@ test "each player keeps their own size, as far as their dropper allows" {
   flick(tab, 500, 200, 5)
   expect tab.value("Drop size") == "12" and tab.attribute("Drop size", "max") == "40"
 }
-
-fn advice(tab: BrowserTab) -> Text { tab.texts(css(".turn .advice")).join("") }
 
 // In window 1, the glass is bare and dry around this point.
 const bare = (330, 60)

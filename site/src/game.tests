@@ -1,11 +1,10 @@
-import test_tabs { css, open_tab, wait }
-import ./helpers { click_glass, flick, headline, open_window, wait_for }
+import test_tabs { css, wait }
+import ./helpers { click_glass, flick, headline, open_page, open_window, wait_for }
 
 with test_tabs
 
 test "the computer answers a flick, and then leads off the next heat" {
-  tab = open_tab("/?window=1")
-  tab.set_frame_rate(4)
+  tab = open_page("/?window=1")
   flick(tab, 200, 100, 30)
   expect headline(tab) == "Teal is thinking…"
   wait_for(tab, "They’re off!")

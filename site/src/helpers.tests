@@ -1,25 +1,33 @@
 // Steps that the page tests share. Points on the glass are given in the picture's own pixels.
 import test_tabs { BrowserTab, TestColor, becomes_true, css, open_tab, wait }
 
-// Opens a derby between two people.
-pub fn open_window(number: Int) -> BrowserTab {
-  tab = open_tab("/?window={number}")
+// Opens any address in a new tab of the browser that has this name, with few frames to wait
+// through.
+pub fn open_page(address: Str, browser: Str = "tab") -> BrowserTab {
+  tab = open_tab(address, browser: browser)
   tab.set_frame_rate(4)
+  tab
+}
+
+// Opens a derby between two people.
+pub fn open_window(number: Int, heats: Int? = none) -> BrowserTab {
+  tab = open_page("/?window={number}")
   tab.type("Teal is played by", "A friend")
+  if heats is some(length) { tab.type("Heats", "{length}") }
   tab
 }
 
 // Opens a derby in which this screen plays Amber, and a friend plays Teal by link.
-pub fn open_by_link(number: Int) -> BrowserTab {
-  tab = open_window(number)
+pub fn open_by_link(number: Int, heats: Int? = none) -> BrowserTab {
+  tab = open_window(number, heats: heats)
   tab.type("Teal is played by", "A friend by link")
   tab
 }
 
-// Opens a link in a new tab of the browser that has this name.
-pub fn open_link(link: Str, browser: Str = "tab") -> BrowserTab {
-  tab = open_tab(link, browser: browser)
-  tab.set_frame_rate(4)
+// Amber's screen on window 42, once it has offered the first link.
+pub fn open_waiting(heats: Int? = none) -> BrowserTab {
+  tab = open_by_link(42, heats: heats)
+  flick(tab, 200, 100, 30)
   tab
 }
 
@@ -54,7 +62,19 @@ pub fn flick(tab: BrowserTab, x: Int, y: Int, size: Int) {
 
 pub fn headline(tab: BrowserTab) -> Text { tab.texts(css(".turn > header h2")).join("") }
 
+pub fn advice(tab: BrowserTab) -> Text { tab.texts(css(".turn .advice")).join("") }
+
 pub fn remarks(tab: BrowserTab) -> List<Text> { tab.texts(css(".commentary p:not(.advice)")) }
+
+// Whether a notice has these words.
+pub fn says(tab: BrowserTab, words: Str) -> Bool {
+  tab.texts(css(".toast")).any(notice => notice.contains(words))
+}
+
+// Whether a question with these words is open.
+pub fn is_asking(tab: BrowserTab, words: Str) -> Bool {
+  tab.texts(css("dialog")).any(text => text.contains(words))
+}
 
 pub fn figures(tab: BrowserTab, selector: Str) -> List<Int> {
   tab.texts(css(selector)).map(text => text.replace(",", "").to_int() else panic("not a number"))
@@ -69,6 +89,12 @@ pub fn water(tab: BrowserTab) -> List<Int> { figures(tab, ".ledger b") }
 
 pub fn wait_for(tab: BrowserTab, words: Str) {
   expect becomes_true(60s, () => headline(tab) == words)
+}
+
+// Expects a derby of this length to be waiting for its first flick.
+pub fn expect_fresh(tab: BrowserTab, length: Int) {
+  expect tab.is_visible("Heat 1 of {length}") and headline(tab) == "Amber to flick"
+  expect tab.value("Heats") == "{length}" and not tab.is_disabled("Heats")
 }
 
 pub type Hue = amber | teal | other

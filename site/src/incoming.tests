@@ -1,28 +1,15 @@
 import test_tabs { BrowserTab, css, wait }
 import ./helpers {
-  click_glass, droppers, figures, flick, headline, offered_link, open_by_link, open_link,
-  open_window, remarks, wait_for, water,
+  click_glass, droppers, figures, flick, headline, is_asking, offered_link, open_by_link, open_page,
+  open_waiting, open_window, remarks, says, wait_for, water,
 }
 import ./rules/derby { Derby, Flick }
 import ./rules/drop { Player }
 import ./rules/glass { spot }
+import ./samples { first_link, third_link }
 import ./words { heat_summary, name_of }
 
 with test_tabs
-
-const first_link = "/?window=42&flicks=20000.10000.30"
-const third_link = "{first_link}-50000.10000.35-30000.15000.25"
-
-fn says(tab: BrowserTab, words: Str) -> Bool {
-  tab.texts(css(".toast")).any(notice => notice.contains(words))
-}
-
-// Amber's screen, once it has offered the first link.
-fn open_waiting() -> BrowserTab {
-  tab = open_by_link(42)
-  flick(tab, 200, 100, 30)
-  tab
-}
 
 // Amber's screen, once it has taken and shown the third link.
 fn open_answered() -> BrowserTab {
@@ -40,7 +27,7 @@ fn expect_answered(tab: BrowserTab) {
 
 test "a friend who opens the first link is Teal, and answers it with two flicks" {
   set_time_limit(120s)
-  tab = open_link(first_link)
+  tab = open_page(first_link)
   if each(false, true) { tab.reload() }
   expect tab.is_visible("You are Teal") and tab.count(css(".opponent select")) == 0
   expect headline(tab) == "Teal to flick" and droppers(tab) == [10, 40]
@@ -53,7 +40,7 @@ test "a friend who opens the first link is Teal, and answers it with two flicks"
 
 test "in a new derby, Teal's screen is Amber's" {
   set_time_limit(120s)
-  tab = open_link(first_link)
+  tab = open_page(first_link)
   tab.click("New derby")
   expect headline(tab) == "Amber to flick" and tab.value("Teal is played by") == "by_link"
   expect tab.texts(css(".opponent option"))
@@ -64,7 +51,7 @@ test "in a new derby, Teal's screen is Amber's" {
 
 test "a link's new race is shown from its start, and the flick after it lands only then" {
   set_time_limit(120s)
-  tab = if each(true, false) { open_waiting() } else { open_link("/?window=42") }
+  tab = if each(true, false) { open_waiting() } else { open_page("/?window=42") }
   tab.visit(third_link)
   expect headline(tab) == "They’re off!" and figures(tab, ".points") == [0, 0]
   expect remarks(tab).has("Teal flicks a drop of 35.") and droppers(tab) == [10, 5]
@@ -129,7 +116,7 @@ test "a damaged link is refused whole, and the page opens as if it had no flicks
 test "a link's flick lands to the hundredth of a pixel, and is passed on as it came" {
   set_time_limit(120s)
   (given, lead) = each(("17149.17925.30", 107), ("17100.17900.30", 122))
-  tab = open_link("/?window=42&flicks={given}")
+  tab = open_page("/?window=42&flicks={given}")
   flick(tab, 500, 100, 35)
   wait_for(tab, "Teal to flick")
   expect figures(tab, ".points") == [lead, 0]
@@ -138,10 +125,7 @@ test "a link's flick lands to the hundredth of a pixel, and is passed on as it c
 }
 
 const changed_link = "{first_link}-60000.10000.35-30000.15000.25"
-
-fn is_asking(tab: BrowserTab) -> Bool {
-  tab.texts(css("dialog")).any(text => text.contains("doesn’t follow from the derby kept here"))
-}
+const question = "doesn’t follow from the derby kept here"
 
 test "a link that changes a flick, or adds one of mine, asks first, and only a yes changes anything" {
   set_time_limit(120s)
@@ -150,7 +134,7 @@ test "a link that changes a flick, or adds one of mine, asks first, and only a y
   for link in [changed_link, "{third_link}-42000.8000.40"] {
     for answer in ["Keep mine", "escape", "enter", "reload"] {
       tab.visit(link)
-      expect is_asking(tab) and tab.address() == "/?window=42"
+      expect is_asking(tab, question) and tab.address() == "/?window=42"
       match answer {
         "Keep mine" => tab.click(answer)
         "reload" => tab.reload()
@@ -158,7 +142,7 @@ test "a link that changes a flick, or adds one of mine, asks first, and only a y
       }
 
       expect_answered(tab)
-      expect not is_asking(tab) and tab.stored(:local, "derby/42") == kept
+      expect not is_asking(tab, question) and tab.stored(:local, "derby/42") == kept
       expect tab.is_focused(css("canvas"))
     }
   }
@@ -192,7 +176,7 @@ test "a derby that isn't by link is asked about, and stands still until there's 
   tab.visit(third_link)
   before = (tab.stored(:local, "derby/42"), water(tab))
   wait(10s)
-  expect is_asking(tab) and headline(tab) == shown
+  expect is_asking(tab, question) and headline(tab) == shown
   expect (tab.stored(:local, "derby/42"), water(tab)) == before
   tab.click("Keep mine")
   wait_for(tab, "Amber to flick")
@@ -221,7 +205,7 @@ fn take_turn(tab: BrowserTab, player: Player, edit model: Derby) {
 
 test "two friends who swap links both see the whole derby that one screen would have shown" {
   set_time_limit(300s)
-  screens = [open_by_link(2), open_link("/", browser: "friend")]
+  screens = [open_by_link(2), open_page("/", browser: "friend")]
   var model = Derby(2), links = List<Text>()
   take_turn(screens[0], :amber, edit model)
   links.push(offered_link(screens[0]))
@@ -256,11 +240,11 @@ test "two friends who swap links both see the whole derby that one screen would 
 
   // The result doesn't open over a question.
   amber.visit("/?window=2&flicks=20000.10000.30")
-  expect is_asking(amber) and amber.count(css("dialog")) == 1
+  expect is_asking(amber, question) and amber.count(css("dialog")) == 1
   amber.click("Keep mine")
   expect_result(amber, model, links[6])
 
-  onlooker = open_link(links[6], browser: "onlooker")
+  onlooker = open_page(links[6], browser: "onlooker")
   expect headline(onlooker) == "They’re off!" and onlooker.is_visible("Heat 6 of 6")
   expect onlooker.is_visible("You are Teal")
 }
@@ -278,9 +262,9 @@ fn expect_result(tab: BrowserTab, model: Derby, last_link: Str) {
 test "a tab that shows a link's race late takes back nothing that another has flicked since" {
   set_time_limit(120s)
   waiting = open_waiting()
-  late = open_link(third_link)
+  late = open_page(third_link)
   late.hide()
-  prompt = open_link(third_link)
+  prompt = open_page(third_link)
   flick(prompt, 420, 80, 40)
   late.show()
   wait_for(late, "Amber to flick")
@@ -292,7 +276,7 @@ test "a tab that shows a link's race late takes back nothing that another has fl
 
 test "the flick after a link's race is the friend's, even if the computer takes over meanwhile" {
   set_time_limit(120s)
-  tab = open_link(third_link)
+  tab = open_page(third_link)
   tab.type("Teal is played by", "Drizzle (computer)")
   wait_for(tab, "Amber to flick")
   expect_answered(tab)
@@ -303,7 +287,7 @@ test "the flick after a link's race is the friend's, even if the computer takes 
 
 test "a new derby that's started during a link's race gets none of its flicks" {
   set_time_limit(120s)
-  tab = open_link(third_link)
+  tab = open_page(third_link)
   tab.click("New derby")
   tab.type("Teal is played by", "A friend")
   wait(500ms)
@@ -327,7 +311,7 @@ test "with storage full, a link is still played, and the browser asks before lea
 
 test "a link is taken in place of a kept derby that's damaged, and the page says so" {
   set_time_limit(120s)
-  tab = open_link("/?window=1")
+  tab = open_page("/?window=1")
   tab.store(:local, "derby/42", "nonsense")
   tab.visit(first_link)
   expect says(tab, "couldn’t be brought back, so this window starts from the link")
@@ -341,7 +325,7 @@ test "whatever becomes of a link, the address names only the window, and Back ga
   tab.visit("/?window=1")
   tab.visit("{address}&from=chat#top")
   expect tab.address() == "/?window=42"
-  if is_asking(tab) { tab.click("Use the link") }
+  if is_asking(tab, question) { tab.click("Use the link") }
   tab.back()
   expect tab.address() == "/?window=1"
 }

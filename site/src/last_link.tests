@@ -1,59 +1,55 @@
 import test_tabs { BrowserTab, css, wait }
-import ./helpers { flick, headline, offered_link, open_link, wait_for }
+import ./helpers { expect_fresh, flick, headline, is_asking, offered_link, open_page, wait_for }
+import ./samples { short_last_link, short_third_link, short_verdict }
 
 with test_tabs
 
-const third_link = "/?window=42&heats=2&flicks=20000.10000.30-50000.10000.35-30000.15000.25"
-const last_link = "{third_link}-42000.8000.40"
-const verdict = "Amber wins, 258 to 96"
+const question = "The last link will be lost"
 
 // Amber's screen, once she has made the last flick and the result has opened.
-fn open_at_result() -> BrowserTab {
-  tab = open_link(third_link)
+fn open_at_last_link() -> BrowserTab {
+  tab = open_page(short_third_link)
   wait_for(tab, "Amber to flick")
   flick(tab, 420, 80, 40)
-  wait_for(tab, verdict)
+  wait_for(tab, short_verdict)
   tab
 }
 
-fn is_asking(tab: BrowserTab) -> Bool {
-  tab.texts(css("dialog")).any(text => text.contains("The last link will be lost"))
-}
-
 fn offers_last_link(tab: BrowserTab) -> Bool {
-  headline(tab) == verdict and tab.value("Link to send").ends_with(last_link)
+  headline(tab) == short_verdict and tab.value("Link to send").ends_with(short_last_link)
 }
 
-fn expect_fresh(tab: BrowserTab) {
+fn expect_started_again(tab: BrowserTab) {
+  expect_fresh(tab, 2)
   expect tab.count(css("dialog")) == 0 and tab.is_focused(css("canvas"))
-  expect tab.is_visible("Heat 1 of 2") and tab.address() == "/?window=42"
+  expect tab.address() == "/?window=42"
 }
 
 test "Same window asks before it loses the last link, and only a yes changes anything" {
   set_time_limit(120s)
-  tab = open_at_result()
+  tab = open_at_last_link()
   for answer in ["Keep the link", "escape", "enter"] {
     tab.click("Same window")
-    expect is_asking(tab)
+    expect is_asking(tab, question)
     if answer == "Keep the link" { tab.click(answer) } else { tab.press(answer) }
-    expect not is_asking(tab) and offers_last_link(tab)
+    expect not is_asking(tab, question) and offers_last_link(tab)
   }
 
   tab.reload()
   expect offers_last_link(tab)
   tab.click("Same window")
   tab.click("Start again")
-  expect_fresh(tab)
+  expect_started_again(tab)
 }
 
 test "it doesn't ask once the last link has been copied, or on Teal's screen" {
   set_time_limit(120s)
-  amber = open_at_result()
-  teal = open_link(offered_link(amber), browser: "friend")
-  wait_for(teal, verdict)
+  amber = open_at_last_link()
+  teal = open_page(offered_link(amber), browser: "friend")
+  wait_for(teal, short_verdict)
   for tab in [amber, teal] {
     tab.click("Same window")
-    expect_fresh(tab)
+    expect_started_again(tab)
   }
 }
 
@@ -66,10 +62,10 @@ test "no way of starting again loses the last link unasked, unless this page has
   set_time_limit(120s)
   button = each("Same window", "New window", "Play again", "New derby")
   before = each("nothing", "copy", "copy and reload", "copy another link", "choose a friend")
-  tab = open_link("/?window=42")
+  tab = open_page("/?window=42")
   tab.store(:local, "derby/42", at_last_rest)
   tab.reload()
-  wait_for(tab, verdict)
+  wait_for(tab, short_verdict)
   match before {
     "copy" | "copy and reload" => tab.click("Copy link")
     "copy another link" => tab.click("Copy a link to this window")
@@ -81,7 +77,7 @@ test "no way of starting again loses the last link unasked, unless this page has
   if before == "choose a friend" { tab.type("Teal is played by", "A friend") }
   if button.ends_with("window") { tab.click("See the result") }
   tab.click(button)
-  expect is_asking(tab) == (button == "Same window" and before != "copy")
+  expect is_asking(tab, question) == (button == "Same window" and before != "copy")
   tab.visit("/?window=42")
   expect before == "copy" or offers_last_link(tab)
 }
@@ -89,10 +85,10 @@ test "no way of starting again loses the last link unasked, unless this page has
 test "agreeing to lose the last link never forgets a derby that another tab has begun since" {
   set_time_limit(120s)
   is_hidden = each(false, true)
-  old_tab = open_at_result()
+  old_tab = open_at_last_link()
   old_tab.click("Same window")
   if is_hidden { old_tab.hide() }
-  new_tab = open_link("/")
+  new_tab = open_page("/")
   new_tab.click("Same window")
   new_tab.click("Start again")
   wait(500ms)
@@ -104,10 +100,10 @@ test "agreeing to lose the last link never forgets a derby that another tab has 
 
 test "a tab that catches up with another finished derby opens that one's result" {
   set_time_limit(120s)
-  tab = open_at_result()
+  tab = open_at_last_link()
   tab.click("Close")
   tab.hide()
   tab.store(:local, "derby/42", at_last_rest.replace("raced", "moved_on").replace(":40", ":20"))
   tab.show()
-  expect offered_link(tab) == "{third_link}-42000.8000.20"
+  expect offered_link(tab) == "{short_third_link}-42000.8000.20"
 }

@@ -1,37 +1,27 @@
 import test_tabs { BrowserTab, css, role, wait }
 import ./helpers {
-  droppers, figures, flick, headline, offered_link, open_link, open_window, remarks, wait_for,
-  water,
+  droppers, expect_fresh, flick, headline, offered_link, open_page, open_waiting, open_window,
+  remarks, wait_for, water,
 }
+import ./samples { short_first_link, short_last_link, short_third_link, short_verdict }
 
 with test_tabs
-
-fn open_with_heats(number: Int, length: Int) -> BrowserTab {
-  tab = open_window(number)
-  tab.type("Heats", "{length}")
-  tab
-}
 
 fn expect_fixed_at(tab: BrowserTab, length: Int) {
   expect tab.value("Heats") == "{length}" and tab.is_disabled("Heats")
 }
 
-fn expect_fresh(tab: BrowserTab, length: Int) {
-  expect tab.is_visible("Heat 1 of {length}") and headline(tab) == "Amber to flick"
-  expect tab.value("Heats") == "{length}" and not tab.is_disabled("Heats")
-}
-
 fn rows(tab: BrowserTab) -> List<Text> { tab.texts(css("dialog tbody tr")) }
 
 fn expect_258_to_96(tab: BrowserTab) {
-  expect tab.texts(css("dialog h2")) == ["Amber wins, 258 to 96"]
+  expect tab.texts(css("dialog h2")) == [short_verdict]
   expect rows(tab) == ["1 106 × 1 = 106 ★ Missed", "2 152 × 1 = 152 ★ 96 × 1 = 96"]
   expect droppers(tab) == [0, 0] and water(tab) == [2557, 1648, 176, 733]
 }
 
 // Plays two heats on window 42, until the result opens.
 fn open_at_result() -> BrowserTab {
-  tab = open_with_heats(42, 2)
+  tab = open_window(42, heats: 2)
   flick(tab, 200, 100, 30)
   flick(tab, 500, 100, 35)
   expect_fixed_at(tab, 2)
@@ -92,7 +82,7 @@ test "the same flicks give each length its own result" {
   (length, verdict) =
     each((2, "Amber wins, 282 to 43"), (4, "Teal wins, 500 to 445"), (6, "Amber wins, 761 to 578"))
 
-  tab = open_with_heats(2, length)
+  tab = open_window(2, heats: length)
   for heat in 1..=length {
     wait_for(tab, if heat % 2 == 1 { "Amber to flick" } else { "Teal to flick" })
     expect tab.is_visible("Heat {heat} of {length}")
@@ -111,7 +101,7 @@ test "the same flicks give each length its own result" {
 
 test "a short derby that's tied has no extra heat" {
   set_time_limit(120s)
-  tab = open_with_heats(2, 2)
+  tab = open_window(2, heats: 2)
   for x in [100, 420] { flick(tab, x, 150, 5) }
   wait_for(tab, "Teal to flick")
   for x in [620, 300] { flick(tab, x, 150, 5) }
@@ -123,7 +113,7 @@ test "a short derby that's tied has no extra heat" {
 
 test "the computer plays a short derby, with one flick in each heat" {
   set_time_limit(120s)
-  tab = open_with_heats(42, 2)
+  tab = open_window(42, heats: 2)
   tab.type("Teal is played by", "Downpour (computer)")
   flick(tab, 200, 100, 30)
   wait_for(tab, "Amber to flick")
@@ -156,7 +146,7 @@ test "both choices have room to be read whole, side by side" {
 
 test "a short derby keeps its length through reloads, and is forgotten once it's finished" {
   set_time_limit(120s)
-  tab = open_with_heats(42, 2)
+  tab = open_window(42, heats: 2)
   for (name, x, y, size) in [
     ("Amber", 200, 100, 30),
     ("Teal", 500, 100, 35),
@@ -169,7 +159,7 @@ test "a short derby keeps its length through reloads, and is forgotten once it's
     expect_fixed_at(tab, 2)
   }
 
-  wait_for(tab, "Amber wins, 258 to 96")
+  wait_for(tab, short_verdict)
   expect_258_to_96(tab)
   tab.reload()
   expect_fresh(tab, 6)
@@ -178,7 +168,7 @@ test "a short derby keeps its length through reloads, and is forgotten once it's
 
 test "each window's derby resumes with its own length, which New derby then keeps" {
   set_time_limit(120s)
-  (two, four) = (open_with_heats(42, 2), open_with_heats(7, 4))
+  (two, four) = (open_window(42, heats: 2), open_window(7, heats: 4))
   for tab in [two, four] { flick(tab, 200, 100, 30) }
   two.visit("/?window=7")
   four.visit("/?window=42")
@@ -189,35 +179,23 @@ test "each window's derby resumes with its own length, which New derby then keep
   expect_fresh(two, 4)
 }
 
-const first_link = "/?window=42&heats=2&flicks=20000.10000.30"
-const third_link = "{first_link}-50000.10000.35-30000.15000.25"
-const last_link = "{third_link}-42000.8000.40"
-
-// Amber's screen, once it has offered the first link of two heats.
-fn open_waiting() -> BrowserTab {
-  tab = open_with_heats(42, 2)
-  tab.type("Teal is played by", "A friend by link")
-  flick(tab, 200, 100, 30)
-  tab
-}
-
 test "two friends who swap links both get the short derby, and can each choose the next one's length" {
   set_time_limit(240s)
-  amber = open_waiting()
-  expect offered_link(amber) == first_link
-  teal = open_link(first_link, browser: "friend")
+  amber = open_waiting(heats: 2)
+  expect offered_link(amber) == short_first_link
+  teal = open_page(short_first_link, browser: "friend")
   expect teal.is_visible("Heat 1 of 2") and teal.address() == "/?window=42"
   expect_fixed_at(teal, 2)
   flick(teal, 500, 100, 35)
   wait_for(teal, "Teal to flick")
   flick(teal, 300, 150, 25)
-  expect offered_link(teal) == third_link
-  amber.visit(third_link)
+  expect offered_link(teal) == short_third_link
+  amber.visit(short_third_link)
   wait_for(amber, "Amber to flick")
   flick(amber, 420, 80, 40)
-  teal.visit(last_link)
+  teal.visit(short_last_link)
   for tab in [amber, teal] {
-    wait_for(tab, "Amber wins, 258 to 96")
+    wait_for(tab, short_verdict)
     expect_258_to_96(tab)
     tab.reload()
     tab.click("Close")
@@ -225,7 +203,7 @@ test "two friends who swap links both get the short derby, and can each choose t
     tab.type("Heats", "4")
     tab.click("See the result")
     expect_258_to_96(tab)
-    expect offered_link(tab) == last_link
+    expect offered_link(tab) == short_last_link
     tab.click("Same window")
     expect_fresh(tab, 4)
   }
@@ -234,15 +212,15 @@ test "two friends who swap links both get the short derby, and can each choose t
 test "no link changes a kept derby's length unless the player agrees" {
   set_time_limit(120s)
   (heats, length) = each(("&heats=4", 4), ("", 6))
-  tab = open_waiting()
-  for link in [first_link, third_link] {
+  tab = open_waiting(heats: 2)
+  for link in [short_first_link, short_third_link] {
     tab.visit(link.replace("&heats=2", heats))
     tab.click("Keep mine")
     expect_fixed_at(tab, 2)
-    expect offered_link(tab) == first_link
+    expect offered_link(tab) == short_first_link
   }
 
-  tab.visit(third_link.replace("&heats=2", heats))
+  tab.visit(short_third_link.replace("&heats=2", heats))
   tab.click("Use the link")
   for _ in 0..2 {
     expect_fixed_at(tab, length)
@@ -253,7 +231,7 @@ test "no link changes a kept derby's length unless the player agrees" {
 
 test "a link is damaged if no derby has its length, or if it goes on past the last heat" {
   set_time_limit(120s)
-  tab = open_link(each(first_link.replace("=2&", "=3&"), "{last_link}-60000.12000.20"))
+  tab = open_page(each(short_first_link.replace("=2&", "=3&"), "{short_last_link}-60000.12000.20"))
   expect tab.has_text(css(".toast"), "That link is damaged") and tab.address() == "/?window=42"
   expect_fresh(tab, 6)
 }

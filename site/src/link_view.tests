@@ -1,11 +1,11 @@
 import test_tabs { BrowserTab, css, role, wait }
 import ./helpers {
-  click_glass, droppers, flick, headline, offered_link, open_by_link, open_window, wait_for,
+  click_glass, droppers, flick, headline, offered_link, open_by_link, open_waiting, open_window,
+  wait_for,
 }
+import ./samples { first_link }
 
 with test_tabs
-
-const first_link = "/?window=42&flicks=20000.10000.30"
 
 test "when the friend is to flick, the page offers a link and takes no flick, even after a reload" {
   set_time_limit(120s)
@@ -38,8 +38,7 @@ test "the link and its button fit on the screen with the glass" {
 
 test "someone at this screen can take Teal over, and hand back to the friend by link" {
   set_time_limit(120s)
-  tab = open_by_link(42)
-  flick(tab, 200, 100, 30)
+  tab = open_waiting()
   tab.type("Teal is played by", "A friend")
   flick(tab, 500, 100, 35)
   tab.type("Teal is played by", "A friend by link")

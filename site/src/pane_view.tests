@@ -22,8 +22,8 @@ fn expect_marks(tab: BrowserTab, sill: Sill) {
   }
 }
 
-// Plays one heat on the page, and returns the same heat as the rules play it.
-fn play_heat(tab: BrowserTab) -> Derby {
+// Plays the first heat of window 2 on the page, and returns the same heat as the rules play it.
+fn play_first_heat(tab: BrowserTab) -> Derby {
   var model = Derby(2)
   flick(tab, 300, 180, 40)
   flick(tab, 600, 60, 35)
@@ -38,7 +38,7 @@ test "the marks on the sill are where the cups score, before and after they move
   tab = open_window(2)
   wait(500ms)
   expect_marks(tab, Derby(2).sill)
-  var model = play_heat(tab)
+  var model = play_first_heat(tab)
   model.move_on()
   wait_for(tab, "Teal to flick")
   wait(1s)
@@ -47,7 +47,7 @@ test "the marks on the sill are where the cups score, before and after they move
 
 test "each cup shows the color that it caught, and is emptied for the next heat" {
   tab = open_window(2)
-  var model = play_heat(tab)
+  var model = play_first_heat(tab)
   wait(1s)
   hues = model.sill.cups.map(cup => hue_at(tab, middle(cup), 700))
 
@@ -61,7 +61,7 @@ test "each cup shows the color that it caught, and is emptied for the next heat"
 
 test "a trail is drawn where its water is, in the color of the drop that left it" {
   tab = open_window(2)
-  model = play_heat(tab)
+  model = play_first_heat(tab)
   for line in [8, 14, 20] {
     mark = model.pane.trails.lines[line].first_where(mark => mark.tint == some(:teal))
     (x, y) = ((mark?.x else panic("Teal wet this line")) / pixel, height_of(line) / pixel)

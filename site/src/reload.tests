@@ -1,6 +1,8 @@
 import random
 import test_tabs { BrowserTab, css, open_tab, wait }
-import ./helpers { click_glass, droppers, figures, flick, headline, open_window, wait_for, water }
+import ./helpers {
+  click_glass, droppers, figures, flick, headline, open_page, open_window, wait_for, water,
+}
 import ./rules/derby { Derby, Flick }
 import ./rules/drop { Player }
 import ./rules/glass { spot }
@@ -189,8 +191,7 @@ test "abandoning a derby that's out of date doesn't forget the one that's kept" 
   set_time_limit(120s)
   first = open_window(42)
   flick(first, 200, 100, 30)
-  second = open_tab("/")
-  second.set_frame_rate(4)
+  second = open_page("/")
   flick(second, 500, 100, 35)
   wait_for(second, "Teal to flick")
   first.click("New derby")

@@ -2,11 +2,12 @@ import json
 import random
 import test_tabs { BrowserTab, becomes_true, css, wait }
 import ./helpers {
-  click_glass, droppers, figures, flick, headline, offered_link, open_by_link, open_link,
+  click_glass, droppers, figures, flick, headline, offered_link, open_page, open_waiting,
   open_window, wait_for, water,
 }
 import ./opponent { Opponent }
 import ./rules/derby { Flick }
+import ./samples { short_verdict, third_link }
 
 with test_tabs
 
@@ -40,11 +41,11 @@ fn wait_for_amber(tab: BrowserTab, heat: Int) {
 
 test "a tab that's shown again catches up, and its computer takes back no heat" {
   set_time_limit(240s)
-  old_tab = open_link("/?window=42")
+  old_tab = open_page("/?window=42")
   flick(old_tab, 200, 100, 30)
   wait_for(old_tab, "They’re off!")
   old_tab.hide()
-  new_tab = open_link("/")
+  new_tab = open_page("/")
   for heat in 2..=3 {
     wait_for_amber(new_tab, heat)
     flick_anywhere(new_tab)
@@ -62,10 +63,9 @@ test "a tab that's shown again catches up, and its computer takes back no heat" 
 
 test "a flick at a glass that's out of date isn't made, and the tab plays on from what's kept" {
   set_time_limit(120s)
-  left = open_window(42)
-  left.type("Heats", "2")
+  left = open_window(42, heats: 2)
   flick(left, 200, 100, 30)
-  right = open_link("/")
+  right = open_page("/")
   flick(right, 500, 100, 35)
   wait_for(right, "Teal to flick")
   flick(right, 300, 150, 25)
@@ -75,18 +75,15 @@ test "a flick at a glass that's out of date isn't made, and the tab plays on fro
   expect figures(left, ".points") == [106, 0]
   wait(500ms)
   flick(left, 420, 80, 40)
-  wait_for(left, "Amber wins, 258 to 96")
+  wait_for(left, short_verdict)
 }
-
-const third_link = "/?window=42&flicks=20000.10000.30-50000.10000.35-30000.15000.25"
 
 test "an old tab offers the latest link, and the computer takes over from there" {
   set_time_limit(240s)
   is_hidden = each(true, false)
-  old_tab = open_by_link(42)
-  flick(old_tab, 200, 100, 30)
+  old_tab = open_waiting()
   if is_hidden { old_tab.hide() }
-  new_tab = open_link(third_link)
+  new_tab = open_page(third_link)
   wait_for(new_tab, "Amber to flick")
   flick(new_tab, 420, 80, 40)
   wait_for_amber(new_tab, 3)
@@ -107,9 +104,8 @@ test "an old tab offers the latest link, and the computer takes over from there"
 
 test "a tab that has stayed in view copies no link that's out of date" {
   set_time_limit(120s)
-  old_tab = open_by_link(42)
-  flick(old_tab, 200, 100, 30)
-  _ = open_link(third_link)
+  old_tab = open_waiting()
+  _ = open_page(third_link)
   old_tab.click("Copy link")
   expect old_tab.copied() is none and old_tab.is_visible(notice)
   expect headline(old_tab) == "Amber to flick" and old_tab.is_visible("Heat 2 of 6")
@@ -117,7 +113,7 @@ test "a tab that has stayed in view copies no link that's out of date" {
 
 test "Back doesn't undo a change of opponent" {
   set_time_limit(120s)
-  tab = open_link("/?window=42")
+  tab = open_page("/?window=42")
   flick(tab, 200, 100, 30)
   wait_for(tab, "They’re off!")
   tab.visit("/")
@@ -132,12 +128,11 @@ test "Back doesn't undo a change of opponent" {
 
 test "a tab that catches up shows what a reload would, and forgets its aim" {
   set_time_limit(120s)
-  old_tab = open_link("/?window=42")
+  old_tab = open_page("/?window=42")
   old_tab.type("Drop size", "12")
   old_tab.press_in(css("canvas"), "enter")
   old_tab.hide()
-  new_tab = open_window(42)
-  new_tab.type("Heats", "4")
+  new_tab = open_window(42, heats: 4)
   flick(new_tab, 200, 100, 30)
   old_tab.show()
   wait(500ms)
@@ -155,7 +150,7 @@ test "a tab whose derby another has only watched isn't out of date" {
   flick(old_tab, 200, 100, 30)
   flick(old_tab, 500, 100, 35)
   old_tab.hide()
-  wait_for(open_link("/"), "Teal to flick")
+  wait_for(open_page("/"), "Teal to flick")
   old_tab.show()
   wait_for(old_tab, "Teal to flick")
   flick(old_tab, 300, 150, 25)
@@ -168,7 +163,7 @@ const second_heat =
 
 test "a computer that's overtaken as it thinks takes its next turn, and the notice waits to be seen" {
   set_time_limit(120s)
-  tab = open_link("/?window=42")
+  tab = open_page("/?window=42")
   flick(tab, 200, 100, 30)
   tab.hide()
   tab.store(:local, "derby/42", second_heat)
@@ -185,7 +180,7 @@ test "a question about the old derby is withdrawn when the tab catches up" {
   tab.click("New derby")
   expect tab.is_visible("Abandon")
   tab.hide()
-  flick(open_link("/"), 500, 100, 35)
+  flick(open_page("/"), 500, 100, 35)
   tab.show()
   expect not tab.is_visible("Abandon") and headline(tab) == "They’re off!"
   tab.click("New derby")
@@ -222,7 +217,7 @@ test "whatever is done in two tabs, flicks are only added, and Teal is who was c
   var rng = random.new(each(1, 2, 3))
   first = open_window(42)
   flick(first, 200, 100, 30)
-  tabs = [first, open_link("/")]
+  tabs = [first, open_page("/")]
   var before = kept(first), chosen = Opponent.friend
 
   // The derby stops short of its last heat, after which it would be forgotten.
