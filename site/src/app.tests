@@ -1,8 +1,8 @@
-import test_tabs { BrowserTab, css, open_tab, role, wait }
-import ./helpers { figures, flick, headline, open_window, wait_for }
-import ./rules/derby { Derby, Flick }
-import ./rules/glass { spot }
-import ./words { heat_summary }
+import test_tabs { css, open_tab, role, wait }
+import ./helpers { expect_table, figures, flick, headline, open_window, take_turn, wait_for }
+import ./rules/derby { Derby }
+import ./rules/fixtures { race }
+import ./samples { twenties }
 
 with test_tabs
 
@@ -13,25 +13,14 @@ test "the window is painted from corner to corner" {
   expect tab.color_at(css("canvas"), box.width - 3.0, box.height - 3.0).a == 255
 }
 
-// Plays a heat on the page, and the same heat straight on the rules.
-fn play_heat(tab: BrowserTab, edit model: Derby) {
-  while model.phase is :aiming(player) {
-    wait_for(tab, if player == :amber { "Amber to flick" } else { "Teal to flick" })
-    (x, y) = (model.heat * 40 + (if player == :amber { 60 } else { 380 }), 150)
-    flick(tab, x, y, 20)
-    expect model.flick(player, Flick { at: spot(x, y), size: 20 }) is not none
-  }
-
-  while model.phase == :racing { _ = model.tick() }
-  wait_for(tab, "All still")
-}
-
 test "a whole derby shows the rules' own scores, water and result, and can be played again" {
   set_time_limit(120s)
   tab = open_window(2)
   var model = Derby(2)
   for heat in 1..=6 {
-    play_heat(tab, edit model)
+    for made in twenties[2 * heat - 2..2 * heat] { take_turn(tab, edit model, made) }
+    race(edit model)
+    wait_for(tab, "All still")
     expect tab.is_visible("Heat {heat} of 6")
     expect figures(tab, ".points") == [model.scorecard.score(:amber), model.scorecard.score(:teal)]
     [landed, in_drops, in_trails, on_sill] = figures(tab, ".ledger b") else panic("four figures")
@@ -43,9 +32,7 @@ test "a whole derby shows the rules' own scores, water and result, and can be pl
   wait(3s)
   card = model.scorecard
   expect tab.texts(css("dialog h2")) == ["Amber wins, {card.score(:amber)} to {card.score(:teal)}"]
-  expect tab.texts(css("dialog tbody tr")) == [1, 2, 3, 4, 5, 6].map(heat => {
-    "{heat} {heat_summary(card, :amber, heat)} {heat_summary(card, :teal, heat)}"
-  })
+  expect_table(tab, model)
 
   tab.resize(390, 800)
   expect not tab.overflows_horizontally(css("dialog"))

@@ -1,5 +1,10 @@
 // Steps that the page tests share. Points on the glass are given in the picture's own pixels.
+import json
 import test_tabs { BrowserTab, TestColor, becomes_true, css, open_tab, wait }
+import ./rules/derby { Derby, Flick }
+import ./rules/glass { pixel }
+import ./samples { Stored }
+import ./words { heat_summary, name_of }
 
 // Opens any address in a new tab of the browser that has this name, with few frames to wait
 // through.
@@ -60,6 +65,19 @@ pub fn flick(tab: BrowserTab, x: Int, y: Int, size: Int) {
   wait(500ms)
 }
 
+// The same, for a flick that's at whole pixels.
+pub fn flick_as(tab: BrowserTab, made: Flick) {
+  flick(tab, made.at.x / pixel, made.at.y / pixel, made.size)
+}
+
+// Waits for the turn that `model` is at. It then takes that on the page, and straight on the rules.
+pub fn take_turn(tab: BrowserTab, edit model: Derby, made: Flick) {
+  :aiming(player) = model.phase else panic("it's nobody's turn")
+  wait_for(tab, "{name_of(player)} to flick")
+  flick_as(tab, made)
+  expect model.flick(player, made) is not none
+}
+
 pub fn headline(tab: BrowserTab) -> Text { tab.texts(css(".turn > header h2")).join("") }
 
 pub fn advice(tab: BrowserTab) -> Text { tab.texts(css(".turn .advice")).join("") }
@@ -87,6 +105,14 @@ pub fn droppers(tab: BrowserTab) -> List<Int> {
 // All the water that has landed, and then what's in drops, in trails and on the sill.
 pub fn water(tab: BrowserTab) -> List<Int> { figures(tab, ".ledger b") }
 
+// The rows of the result's table.
+pub fn rows(tab: BrowserTab) -> List<Text> { tab.texts(css("dialog tbody tr")) }
+
+// The derby that's kept for window 42.
+pub fn kept(tab: BrowserTab) -> Stored {
+  json.decode<Stored>(tab.stored(:local, "derby/42") else panic("a derby is kept"))
+}
+
 pub fn wait_for(tab: BrowserTab, words: Str) {
   expect becomes_true(60s, () => headline(tab) == words)
 }
@@ -95,6 +121,14 @@ pub fn wait_for(tab: BrowserTab, words: Str) {
 pub fn expect_fresh(tab: BrowserTab, length: Int) {
   expect tab.is_visible("Heat 1 of {length}") and headline(tab) == "Amber to flick"
   expect tab.value("Heats") == "{length}" and not tab.is_disabled("Heats")
+}
+
+// Expects the result's table to have the six heats that the rules gave `model`.
+pub fn expect_table(tab: BrowserTab, model: Derby) {
+  card = model.scorecard
+  expect rows(tab) == [1, 2, 3, 4, 5, 6].map(heat => {
+    "{heat} {heat_summary(card, :amber, heat)} {heat_summary(card, :teal, heat)}"
+  })
 }
 
 pub type Hue = amber | teal | other

@@ -1,12 +1,12 @@
 import test_tabs { BrowserTab, css, wait }
 import ./helpers {
-  click_glass, droppers, figures, flick, headline, is_asking, offered_link, open_by_link, open_page,
-  open_waiting, open_window, remarks, says, wait_for, water,
+  click_glass, droppers, expect_table, figures, flick, headline, is_asking, offered_link,
+  open_by_link, open_page, open_waiting, open_window, remarks, says, take_turn, wait_for, water,
 }
-import ./rules/derby { Derby, Flick }
+import ./rules/derby { Derby }
 import ./rules/drop { Player }
-import ./rules/glass { spot }
-import ./samples { first_link, third_link }
+import ./rules/fixtures { race }
+import ./samples { first_link, third_link, twenties, twenties_verdict }
 import ./words { heat_summary, name_of }
 
 with test_tabs
@@ -130,7 +130,7 @@ const question = "doesn’t follow from the derby kept here"
 test "a link that changes a flick, or adds one of mine, asks first, and only a yes changes anything" {
   set_time_limit(120s)
   tab = open_answered()
-  kept = tab.stored(:local, "derby/42")
+  before = tab.stored(:local, "derby/42")
   for link in [changed_link, "{third_link}-42000.8000.40"] {
     for answer in ["Keep mine", "escape", "enter", "reload"] {
       tab.visit(link)
@@ -142,7 +142,7 @@ test "a link that changes a flick, or adds one of mine, asks first, and only a y
       }
 
       expect_answered(tab)
-      expect not is_asking(tab, question) and tab.stored(:local, "derby/42") == kept
+      expect not is_asking(tab, question) and tab.stored(:local, "derby/42") == before
       expect tab.is_focused(css("canvas"))
     }
   }
@@ -195,29 +195,26 @@ fn expect_race(tab: BrowserTab, model: Derby) {
   expect water(tab)[0] == model.pane.landed and water(tab)[3] == model.pane.drained
 }
 
-// Takes the turn on one screen, and straight on the rules too.
-fn take_turn(tab: BrowserTab, player: Player, edit model: Derby) {
-  x = model.heat * 40 + (if player == :amber { 60 } else { 380 })
-  wait_for(tab, "{name_of(player)} to flick")
-  flick(tab, x, 150, 20)
-  expect model.flick(player, Flick { at: spot(x, 150), size: 20 }) is not none
-}
-
 test "two friends who swap links both see the whole derby that one screen would have shown" {
   set_time_limit(300s)
   screens = [open_by_link(2), open_page("/", browser: "friend")]
   var model = Derby(2), links = List<Text>()
-  take_turn(screens[0], :amber, edit model)
+  take_turn(screens[0], edit model, twenties[0])
   links.push(offered_link(screens[0]))
   screens[1].visit(links[0])
   while model.phase is :aiming(player) {
     (own, other) = (screens[Int(player)], screens[Int(player.rival())])
-    take_turn(own, player, edit model)
-    while model.phase == :racing { _ = model.tick() }
+    take_turn(own, edit model, twenties[model.flicks.size])
+    race(edit model)
     raced = copy model
     expect_race(own, raced)
     model.move_on()
-    if model.phase == :finished { wait(3s) } else { take_turn(own, player, edit model) }
+    if model.phase == :finished {
+      wait(3s)
+    } else {
+      take_turn(own, edit model, twenties[model.flicks.size])
+    }
+
     reply = offered_link(own)
     other.visit(reply)
     expect_race(other, raced)
@@ -250,12 +247,8 @@ test "two friends who swap links both see the whole derby that one screen would 
 }
 
 fn expect_result(tab: BrowserTab, model: Derby, last_link: Str) {
-  card = model.scorecard
-  expect tab.texts(css("dialog h2")) == ["Amber wins, 761 to 578"] and water(tab)[0] == 3629
-  expect tab.texts(css("dialog tbody tr")) == [1, 2, 3, 4, 5, 6].map(heat => {
-    "{heat} {heat_summary(card, :amber, heat)} {heat_summary(card, :teal, heat)}"
-  })
-
+  expect tab.texts(css("dialog h2")) == [twenties_verdict] and water(tab)[0] == 3629
+  expect_table(tab, model)
   expect offered_link(tab) == last_link
 }
 

@@ -1,6 +1,7 @@
 import test_tabs { BrowserTab, css, wait }
 import ./helpers { expect_fresh, flick, headline, is_asking, offered_link, open_page, wait_for }
-import ./samples { short_last_link, short_third_link, short_verdict }
+import ./rules/fixtures { flick_at }
+import ./samples { short_flicks, short_last_link, short_third_link, short_verdict, stored_text }
 
 with test_tabs
 
@@ -53,17 +54,12 @@ test "it doesn't ask once the last link has been copied, or on Teal's screen" {
   }
 }
 
-const at_last_rest =
-  `{"flicked_at":"2027-01-09T12:00:00.000Z","opponent":"by_link","stage":"raced","length":2,`
-    + `"flicks":[{"at":{"x":20000,"y":10000},"size":30},{"at":{"x":50000,"y":10000},"size":35},`
-    + `{"at":{"x":30000,"y":15000},"size":25},{"at":{"x":42000,"y":8000},"size":40}]}`
-
 test "no way of starting again loses the last link unasked, unless this page has copied it" {
   set_time_limit(120s)
   button = each("Same window", "New window", "Play again", "New derby")
   before = each("nothing", "copy", "copy and reload", "copy another link", "choose a friend")
   tab = open_page("/?window=42")
-  tab.store(:local, "derby/42", at_last_rest)
+  tab.store(:local, "derby/42", stored_text("by_link", short_flicks, "raced", heats: 2))
   tab.reload()
   wait_for(tab, short_verdict)
   match before {
@@ -103,7 +99,8 @@ test "a tab that catches up with another finished derby opens that one's result"
   tab = open_at_last_link()
   tab.click("Close")
   tab.hide()
-  tab.store(:local, "derby/42", at_last_rest.replace("raced", "moved_on").replace(":40", ":20"))
+  flicks = short_flicks[..3] + [flick_at(420, 80, 20)]
+  tab.store(:local, "derby/42", stored_text("by_link", flicks, "moved_on", heats: 2))
   tab.show()
   expect offered_link(tab) == "{short_third_link}-42000.8000.20"
 }

@@ -1,17 +1,17 @@
 import test_tabs { BrowserTab, css, role, wait }
 import ./helpers {
-  droppers, expect_fresh, flick, headline, offered_link, open_page, open_waiting, open_window,
-  remarks, wait_for, water,
+  droppers, expect_fresh, flick, flick_as, headline, offered_link, open_page, open_waiting,
+  open_window, remarks, rows, wait_for, water,
 }
-import ./samples { short_first_link, short_last_link, short_third_link, short_verdict }
+import ./samples {
+  short_first_link, short_last_link, short_third_link, short_verdict, twenties, twenties_verdict,
+}
 
 with test_tabs
 
 fn expect_fixed_at(tab: BrowserTab, length: Int) {
   expect tab.value("Heats") == "{length}" and tab.is_disabled("Heats")
 }
-
-fn rows(tab: BrowserTab) -> List<Text> { tab.texts(css("dialog tbody tr")) }
 
 fn expect_258_to_96(tab: BrowserTab) {
   expect tab.texts(css("dialog h2")) == [short_verdict]
@@ -80,15 +80,13 @@ test "a length that's chosen after the finish is for the next derby" {
 test "the same flicks give each length its own result" {
   set_time_limit(240s)
   (length, verdict) =
-    each((2, "Amber wins, 282 to 43"), (4, "Teal wins, 500 to 445"), (6, "Amber wins, 761 to 578"))
+    each((2, "Amber wins, 282 to 43"), (4, "Teal wins, 500 to 445"), (6, twenties_verdict))
 
   tab = open_window(2, heats: length)
   for heat in 1..=length {
     wait_for(tab, if heat % 2 == 1 { "Amber to flick" } else { "Teal to flick" })
     expect tab.is_visible("Heat {heat} of {length}")
-    for left in if heat % 2 == 1 { [60, 380] } else { [380, 60] } {
-      flick(tab, left + 40 * heat, 150, 20)
-    }
+    for made in twenties[2 * heat - 2..2 * heat] { flick_as(tab, made) }
   }
 
   wait_for(tab, verdict)

@@ -3,7 +3,7 @@ import ./helpers {
   click_glass, droppers, flick, headline, offered_link, open_by_link, open_waiting, open_window,
   wait_for,
 }
-import ./samples { first_link }
+import ./samples { first_link, stored_text, twenties, twenties_verdict }
 
 with test_tabs
 
@@ -60,31 +60,26 @@ test "New derby leaves a derby by link kept, and asks only if it couldn't be" {
   expect tab.browser_messages().is_empty()
 }
 
-// Opens window 2 as its last race ends. Every flick was 20, and 150 pixels down.
+// Opens the derby of twenties as its last race ends.
 fn open_at_last_rest(opponent: Str) -> BrowserTab {
-  xs = [100, 420, 460, 140, 180, 500, 540, 220, 260, 580, 620, 300]
-  flicks = xs.map(x => `{"at":{"x":X00,"y":15000},"size":20}`.replace("X", "{x}")).join(",")
-  kept = `{"flicked_at":"2027-01-09T12:00:00.000Z","opponent":"WHO","stage":"raced","flicks":[ALL]}`
   tab = open_window(2)
-  tab.store(:local, "derby/2", kept.replace("WHO", opponent).replace("ALL", flicks))
+  tab.store(:local, "derby/2", stored_text(opponent, twenties, "raced"))
   tab.reload()
   tab
 }
-
-const verdict = "Amber wins, 761 to 578"
 
 test "a finished derby by link offers its last link, until Same window forgets it" {
   set_time_limit(120s)
   button = each("Same window", "New window", "Play again", "New derby")
   tab = open_at_last_rest("by_link")
-  wait_for(tab, verdict)
+  wait_for(tab, twenties_verdict)
   link = offered_link(tab)
   expect link.starts_with("/?window=2&flicks=10000.15000.20-") and link.ends_with("-30000.15000.20")
   if button == "Play again" or button == "New derby" { tab.click("Close") }
   tab.click(button)
   expect headline(tab) == "Amber to flick"
   tab.visit("/?window=2")
-  expect headline(tab) == if button == "Same window" { "Amber to flick" } else { verdict }
+  expect headline(tab) == if button == "Same window" { "Amber to flick" } else { twenties_verdict }
   if button != "Same window" { expect offered_link(tab) == link }
 }
 
@@ -93,7 +88,7 @@ test "an opponent that's chosen after the finish is for the next derby" {
   (was, label, next) =
     each(("by_link", "A friend", "friend"), ("friend", "A friend by link", "by_link"))
   tab = open_at_last_rest(was)
-  wait_for(tab, verdict)
+  wait_for(tab, twenties_verdict)
   tab.click("Close")
   tab.type("Teal is played by", label)
   tab.click("See the result")
@@ -104,14 +99,14 @@ test "an opponent that's chosen after the finish is for the next derby" {
   expect tab.value("Teal is played by") == next
   expect headline(tab) == if next == "by_link" { "Waiting for Teal" } else { "Teal to flick" }
   tab.visit("/?window=2")
-  expect headline(tab) == if was == "by_link" { verdict } else { "Amber to flick" }
+  expect headline(tab) == if was == "by_link" { twenties_verdict } else { "Amber to flick" }
 }
 
 test "if a finished derby by link couldn't be kept, New window and a reload both ask first" {
   set_time_limit(120s)
   tab = open_at_last_rest("by_link")
   tab.set_storage_full(true)
-  wait_for(tab, verdict)
+  wait_for(tab, twenties_verdict)
   tab.click("New window")
   tab.click("Play on")
   expect tab.is_visible(role(:dialog, "Result")) and tab.address() == "/?window=2"

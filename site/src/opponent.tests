@@ -1,19 +1,15 @@
-import json
 import random
 import test_tabs
-import ./helpers { flick, open_window, wait_for }
+import ./helpers { flick, kept, open_window, wait_for }
 import ./rules/computer
-import ./rules/derby { Derby, Flick }
-import ./rules/glass { spot }
+import ./rules/derby { Derby }
+import ./rules/fixtures { flick_at }
 
 data FixedWhims { number: Int }
 
 FixedWhims is Whims {
   fn seed(self) -> Int { @number }
 }
-
-data Played { flicks: List<Flick> }
-Played is json.Json
 
 // Has the computer answer Amber's flick on the page, and expects the best of its first `count`
 // ideas. It returns which of those is best once one more has been tried too, counting from 1.
@@ -22,10 +18,10 @@ fn expect_best_of(count: Int, opponent: Opponent, seed: Int) -> Int {
   tab.type("Teal is played by", opponent.label)
   flick(tab, 200, 100, 30)
   wait_for(tab, "They’re off!")
-  answer = json.decode<Played>(tab.stored(:local, "derby/42") else "").flicks[1]
+  answer = kept(tab).flicks[1]
 
   var derby = Derby(42), rng = random.new(seed)
-  _ = derby.flick(:amber, Flick { at: spot(200, 100), size: 30 })
+  _ = derby.flick(:amber, flick_at(200, 100, 30))
   ideas = List.filled_by(count + 1, _ => computer.idea(derby, :teal, edit rng))
   merits = ideas.map(idea => computer.merit(derby, :teal, idea))
   expect ideas[..count].has(answer)

@@ -1,7 +1,8 @@
 import test_tabs { BrowserTab, css, wait }
-import ./helpers { flick, hue_at, on_screen, open_window, wait_for }
-import ./rules/derby { Derby, Flick }
-import ./rules/glass { pixel, spot }
+import ./helpers { hue_at, on_screen, open_window, take_turn, wait_for }
+import ./rules/derby { Derby }
+import ./rules/fixtures { flick_at, race }
+import ./rules/glass { pixel }
 import ./rules/sill { Cup, Sill }
 import ./rules/trails { height_of }
 
@@ -25,11 +26,9 @@ fn expect_marks(tab: BrowserTab, sill: Sill) {
 // Plays the first heat of window 2 on the page, and returns the same heat as the rules play it.
 fn play_first_heat(tab: BrowserTab) -> Derby {
   var model = Derby(2)
-  flick(tab, 300, 180, 40)
-  flick(tab, 600, 60, 35)
-  _ = model.flick(:amber, Flick { at: spot(300, 180), size: 40 })
-  _ = model.flick(:teal, Flick { at: spot(600, 60), size: 35 })
-  while model.phase == :racing { _ = model.tick() }
+  take_turn(tab, edit model, flick_at(300, 180, 40))
+  take_turn(tab, edit model, flick_at(600, 60, 35))
+  race(edit model)
   wait_for(tab, "All still")
   model
 }

@@ -1,12 +1,14 @@
 import random
 import test_tabs { BrowserTab, css, open_tab, wait }
 import ./helpers {
-  click_glass, droppers, figures, flick, headline, open_page, open_window, wait_for, water,
+  click_glass, droppers, expect_table, figures, flick, headline, open_page, open_window, take_turn,
+  wait_for, water,
 }
-import ./rules/derby { Derby, Flick }
+import ./rules/derby { Derby }
 import ./rules/drop { Player }
-import ./rules/glass { spot }
-import ./words { heat_summary, name_of }
+import ./rules/fixtures { flick_at, race }
+import ./samples { twenties, twenties_verdict }
+import ./words { name_of }
 
 with test_tabs
 
@@ -61,13 +63,6 @@ fn expect_after_reload(tab: BrowserTab, model: Derby) {
   expect tab.count(css(".commentary p:not(.advice)")) == 0
 }
 
-fn expect_table(tab: BrowserTab, model: Derby) {
-  card = model.scorecard
-  expect tab.texts(css("dialog tbody tr")) == [1, 2, 3, 4, 5, 6].map(heat => {
-    "{heat} {heat_summary(card, :amber, heat)} {heat_summary(card, :teal, heat)}"
-  })
-}
-
 test "a derby that's reloaded in every phase of every heat goes as it would have" {
   set_time_limit(240s)
   number = each(5, 777_777)
@@ -76,7 +71,7 @@ test "a derby that's reloaded in every phase of every heat goes as it would have
   while model.phase is :aiming(player) {
     (x, y) = (20 + rng.below(680), 20 + rng.below(180))
     size = 5 + rng.below(model.largest_flick_for(player) - 4)
-    if model.flick(player, Flick { at: spot(x, y), size }) is none { continue }
+    if model.flick(player, flick_at(x, y, size)) is none { continue }
     flick(tab, x, y, size)
     expect_after_reload(tab, model)
     if model.phase != :racing { continue }
@@ -85,7 +80,7 @@ test "a derby that's reloaded in every phase of every heat goes as it would have
     wait(Duration.from_ms(rng.below(5000)))
     expect_after_reload(tab, model)
     wait_for(tab, "All still")
-    while model.phase == :racing { _ = model.tick() }
+    race(edit model)
     expect_after_reload(tab, model)
     wait(2.5s)
     model.move_on()
@@ -99,19 +94,16 @@ test "a derby that's reloaded after every flick has the same result, and is then
   set_time_limit(240s)
   tab = open_window(2)
   var model = Derby(2)
-  while model.phase is :aiming(player) {
-    x = model.heat * 40 + (if player == :amber { 60 } else { 380 })
-    wait_for(tab, "{name_of(player)} to flick")
-    flick(tab, x, 150, 20)
+  for made in twenties {
+    take_turn(tab, edit model, made)
     tab.reload()
-    _ = model.flick(player, Flick { at: spot(x, 150), size: 20 })
     if model.phase == :racing { wait_for(tab, "All still") }
-    while model.phase == :racing { _ = model.tick() }
+    race(edit model)
     model.move_on()
   }
 
   wait(3s)
-  expect tab.texts(css("dialog h2")) == ["Amber wins, 761 to 578"] and water(tab)[0] == 3629
+  expect tab.texts(css("dialog h2")) == [twenties_verdict] and water(tab)[0] == 3629
   expect_table(tab, model)
   expect_after_reload(tab, Derby(2))
 }
@@ -205,8 +197,8 @@ test "a derby that can't be read, or breaks the rules, starts fresh, and the pag
   (is_nonsense, address) = (each(true, false), each("/?window=42", "/"))
   tab = open_window(42)
   flick(tab, 200, 100, 30)
-  kept = tab.stored(:local, "derby/42") else ""
-  altered = if is_nonsense { "nonsense" } else { kept.replace(`"size":30`, `"size":41`) }
+  before = tab.stored(:local, "derby/42") else ""
+  altered = if is_nonsense { "nonsense" } else { before.replace(`"size":30`, `"size":41`) }
   tab.store(:local, "derby/42", altered)
   tab.visit(address)
   apology = "The derby couldn’t be brought back, so this window starts fresh."

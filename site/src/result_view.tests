@@ -1,5 +1,5 @@
 import test_tabs { BrowserTab, css, wait }
-import ./helpers { flick, open_window, wait_for }
+import ./helpers { flick, open_window, rows, wait_for }
 
 with test_tabs
 
@@ -27,5 +27,5 @@ test "a heat's summary and its row say whether a drop was taken, with or without
   if reloads { tab.reload() }
   expect tab.texts(css(".summary")) == ["Amber {amber}", "Teal {teal}"]
   play_out(tab)
-  expect tab.texts(css("dialog tbody tr"))[0] == "1 {amber} {teal}"
+  expect rows(tab)[0] == "1 {amber} {teal}"
 }

@@ -1,24 +1,16 @@
-import json
 import random
 import test_tabs { BrowserTab, becomes_true, css, wait }
 import ./helpers {
-  click_glass, droppers, figures, flick, headline, offered_link, open_page, open_waiting,
+  click_glass, droppers, figures, flick, headline, kept, offered_link, open_page, open_waiting,
   open_window, wait_for, water,
 }
 import ./opponent { Opponent }
-import ./rules/derby { Flick }
-import ./samples { short_verdict, third_link }
+import ./rules/fixtures { flick_at }
+import ./samples { short_flicks, short_verdict, stored_text, third_link }
 
 with test_tabs
 
 const notice = "The derby went on in another tab."
-
-data Record { flicks: List<Flick>, opponent: Text }
-Record is json.Json
-
-fn kept(tab: BrowserTab) -> Record {
-  json.decode<Record>(tab.stored(:local, "derby/42") else panic("a derby is kept"))
-}
 
 fn standing(tab: BrowserTab) -> (Text, List<Text>, List<Int>, List<Int>, List<Int>) {
   (headline(tab), tab.texts(css(".heat")), figures(tab, ".points"), droppers(tab), water(tab))
@@ -157,16 +149,12 @@ test "a tab whose derby another has only watched isn't out of date" {
   expect not old_tab.is_visible(notice) and kept(old_tab).flicks.size == 3
 }
 
-const second_heat =
-  `{"flicked_at":"2028-01-09T12:00:00.000Z","opponent":"drizzle","stage":"moved_on","flicks":[`
-    + `{"at":{"x":20000,"y":10000},"size":30},{"at":{"x":50000,"y":10000},"size":35}]}`
-
 test "a computer that's overtaken as it thinks takes its next turn, and the notice waits to be seen" {
   set_time_limit(120s)
   tab = open_page("/?window=42")
   flick(tab, 200, 100, 30)
   tab.hide()
-  tab.store(:local, "derby/42", second_heat)
+  tab.store(:local, "derby/42", stored_text("drizzle", short_flicks[..2], "moved_on"))
   wait(1m)
   tab.show()
   expect headline(tab) == "Amber to flick" and figures(tab, ".points") == [106, 0]
@@ -193,8 +181,8 @@ test "a tab plays on from its own glass if nothing that can be brought back is k
   tab = open_window(42)
   flick(tab, 200, 100, 30)
   tab.hide()
-  left = each(none, some("nonsense"), some(second_heat.replace(":35", ":41")))
-  tab.store(:local, "derby/42", left)
+  unfair = stored_text("drizzle", [short_flicks[0], flick_at(500, 100, 41)], "moved_on")
+  tab.store(:local, "derby/42", each(none, some("nonsense"), some(unfair)))
   tab.show()
   flick(tab, 500, 100, 35)
   expect not tab.is_visible(notice) and kept(tab).flicks.size == 2
