@@ -8,7 +8,8 @@ import sys
 
 sys.path.insert(0, str(pathlib.Path(__file__).parents[1] / "test"))
 from chromium import open_tab
-from glass import CHOOSE, KEPT_FLICKS, click, open_window, picture
+from glass import choose, click, kept_flicks, open_window, picture, wait_for
+from samples import ONE_HEAT
 
 ON_THE_GPU = ["--enable-gpu", "--use-angle=swiftshader", "--enable-unsafe-swiftshader",
               "--ignore-gpu-blocklist", "--enable-gpu-rasterization"]
@@ -29,17 +30,16 @@ def play_through_restarts(tab):
     restart_graphics(tab)
     assert picture(tab) == before, "the glass has changed"
     click(tab, 300, 290)
-    assert tab.run(KEPT_FLICKS) == []
+    assert kept_flicks(tab) is None
 
-    for x, size in [(200, 30), (500, 35)]:
+    for x, y, size in ONE_HEAT.flicks:
         pause(tab, 0.5)
-        tab.run(f"({CHOOSE})('.size input', {size}, 'input')")
-        click(tab, x, 100)
-    flicks = [(round(it["at"]["x"] / 100), round(it["at"]["y"] / 100), it["size"]) for it in tab.run(KEPT_FLICKS)]
-    assert flicks == [(200, 100, 30), (500, 100, 35)], flicks
+        choose(tab, ".size input", size, "input")
+        click(tab, x, y)
+    assert kept_flicks(tab) == ONE_HEAT.flicks, kept_flicks(tab)
 
     restart_graphics(tab)
-    tab.wait_until("document.querySelector('.turn h2').textContent == 'Teal to flick'")
+    wait_for(tab, "Teal to flick")
     assert tab.run("[...document.querySelectorAll('.points')].map(it => it.textContent)") == ["106", "0"]
     after_race = picture(tab)
     tab.visit("/?window=42")

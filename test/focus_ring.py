@@ -3,6 +3,7 @@
 import math
 
 from chromium import open_tab
+from glass import hold_still, set_screen
 
 # Lists each pixel that differs between two screenshots.
 CHANGES = """async (...pictures) => {
@@ -32,7 +33,7 @@ FRAME = """(() => {
 
 def ring_on(tab, width, height):
     """Maps each of the ring's pixels to its color with the focus and without."""
-    tab.call("Emulation.setDeviceMetricsOverride", width=width, height=height, deviceScaleFactor=1, mobile=False)
+    set_screen(tab, width, height)
     tab.visit("/?window=42")
 
     # A ring over the canvas puts the panels in another layer, where their curves are shaded anew.
@@ -64,8 +65,7 @@ def contrast(*colors):
 
 
 with open_tab() as tab:
-    # With less motion, the picture stands still.
-    tab.call("Emulation.setEmulatedMedia", features=[{"name": "prefers-reduced-motion", "value": "reduce"}])
+    hold_still(tab)
     for width, height in [(1280, 800), (1920, 1080), (820, 1100), (390, 760)]:
         ring, frame = ring_on(tab, width, height), tab.run(FRAME)
 

@@ -1,20 +1,67 @@
-"""Steps for the scripts that look at the glass and click on it."""
+"""Steps that the scripts share: setting up the screen and storage, playing, and reading back."""
+import json
 
-KEPT_FLICKS = "JSON.parse(localStorage.getItem('derby/42'))?.flicks ?? []"
 
-CHOOSE = """(selector, value, event) => {
-  const field = document.querySelector(selector)
-  field.value = value
-  field.dispatchEvent(new Event(event, { bubbles: true }))
-}"""
+def set_screen(tab, width, height, density=1):
+    tab.call("Emulation.setDeviceMetricsOverride", width=width, height=height, deviceScaleFactor=density, mobile=False)
+
+
+def hold_still(tab):
+    """With less motion, the picture stands still."""
+    tab.call("Emulation.setEmulatedMedia", features=[{"name": "prefers-reduced-motion", "value": "reduce"}])
+
+
+def run_before_each_page(tab, script):
+    tab.call("Page.addScriptToEvaluateOnNewDocument", source=script)
 
 
 def open_window(tab, width, height, density):
-    # With less motion, the picture stands still.
-    tab.call("Emulation.setEmulatedMedia", features=[{"name": "prefers-reduced-motion", "value": "reduce"}])
-    tab.call("Emulation.setDeviceMetricsOverride", width=width, height=height, deviceScaleFactor=density, mobile=False)
+    """Opens a derby between two people on window 42, with a picture that stands still."""
+    hold_still(tab)
+    set_screen(tab, width, height, density)
     tab.visit("/?window=42")
-    tab.run(f"({CHOOSE})('.opponent select', 'friend', 'change')")
+    choose(tab, ".opponent select", "friend", "change")
+
+
+def store(tab, derby, stage, opponent="friend"):
+    """Keeps a derby as another tab would."""
+    flicks = [{"at": {"x": x * 100, "y": y * 100}, "size": size} for x, y, size in derby.flicks]
+    kept = {"flicked_at": "2027-01-09T12:00:00.000Z", "opponent": opponent, "flicks": flicks, "stage": stage,
+            "length": derby.length}
+    tab.run(f"localStorage.setItem('derby/{derby.window}', {json.dumps(json.dumps(kept))})")
+
+
+def resume(tab, derby, stage, opponent="friend"):
+    """Opens the page with this derby kept. Storage can only be reached from a page that's open."""
+    tab.visit(f"/?window={derby.window}")
+    store(tab, derby, stage, opponent)
+    tab.visit(f"/?window={derby.window}")
+
+
+def kept_flicks(tab, window=42):
+    """A kept derby's flicks, to the nearest pixel. It's None if nothing is kept."""
+    kept = tab.run(f"JSON.parse(localStorage.getItem('derby/{window}'))")
+    return kept and [(round(it["at"]["x"] / 100), round(it["at"]["y"] / 100), it["size"]) for it in kept["flicks"]]
+
+
+def text_of(tab, selector):
+    return tab.run(f"document.querySelector('{selector}').textContent")
+
+
+def wait_for(tab, headline):
+    tab.wait_until(f"document.querySelector('.turn h2').textContent == '{headline}'")
+
+
+def choose(tab, selector, value, event):
+    tab.run(f"""{{
+      const field = document.querySelector('{selector}')
+      field.value = '{value}'
+      field.dispatchEvent(new Event('{event}', {{ bubbles: true }}))
+    }}""")
+
+
+def press_button(tab, label):
+    tab.run(f"[...document.querySelectorAll('button')].find(it => it.textContent == '{label}').click()")
 
 
 def bounds(tab):

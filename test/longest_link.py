@@ -3,10 +3,10 @@
 import time
 
 from chromium import open_tab
+from glass import kept_flicks, text_of
+from samples import TWENTIES
 
-ACROSS = [100, 420, 460, 140, 180, 500, 540, 220, 260, 580, 620, 300]
-LAST_LINK = "/?window=2&flicks=" + "-".join(f"{x}00.15000.20" for x in ACROSS)
-KEPT_FLICKS = "JSON.parse(localStorage.getItem('derby/2'))?.flicks.length"
+LAST_LINK = "/?window=2&flicks=" + "-".join(f"{x}00.{y}00.{size}" for x, y, size in TWENTIES.flicks)
 
 
 def open_link(tab, link):
@@ -18,12 +18,12 @@ def open_link(tab, link):
 
 with open_tab() as tab:
     open_link(tab, LAST_LINK + "-20000.10000.5" * 4300)
-    assert "damaged" in tab.run("document.querySelector('.toast').textContent")
-    assert tab.run(KEPT_FLICKS) is None
+    assert "damaged" in text_of(tab, ".toast")
+    assert kept_flicks(tab, window=2) is None
 
     open_link(tab, LAST_LINK)
-    assert tab.run(KEPT_FLICKS) == 12
-    assert tab.run("document.querySelector('.heat').textContent") == "Heat 6 of 6"
+    assert kept_flicks(tab, window=2) == TWENTIES.flicks
+    assert text_of(tab, ".heat") == "Heat 6 of 6"
     tab.wait_until("document.querySelector('dialog h2')")
-    assert tab.run("document.querySelector('dialog h2').textContent") == "Amber wins, 761 to 578"
+    assert text_of(tab, "dialog h2") == "Amber wins, 761 to 578"
     assert tab.run("document.querySelector('dialog input').value") == tab.origin + LAST_LINK

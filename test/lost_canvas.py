@@ -3,10 +3,9 @@
 
 The losses are acted out here. slow/graphics_restart.py really restarts the browser's graphics.
 """
-import json
-
 from chromium import open_tab
-from glass import KEPT_FLICKS, click, open_window, picture
+from glass import click, kept_flicks, open_window, picture, run_before_each_page, store
+from samples import ONE_HEAT
 
 # Lists the pen of every canvas that the page makes, on the screen or off it.
 WATCH_PENS = """
@@ -22,13 +21,6 @@ WATCH_PENS = """
     pen.canvas.dispatchEvent(new Event(isLost ? "contextlost" : "contextrestored"))
   }"""
 
-SECOND_HEAT = {
-    "flicked_at": "2027-01-09T12:00:00.000Z",
-    "opponent": "friend",
-    "stage": "moved_on",
-    "flicks": [{"at": {"x": 20000, "y": 10000}, "size": 30}, {"at": {"x": 50000, "y": 10000}, "size": 35}],
-}
-
 
 def pictures_after(tab, script):
     """The glass after `script`, and again once it has new trails, for which every layer is used."""
@@ -36,7 +28,7 @@ def pictures_after(tab, script):
     tab.visit("/?window=42")
     tab.run(script)
     first = picture(tab)
-    tab.run(f"localStorage.setItem('derby/42', {json.dumps(json.dumps(SECOND_HEAT))})")
+    store(tab, ONE_HEAT, "moved_on")
     tab.run("document.dispatchEvent(new Event('visibilitychange'))")
     return first, picture(tab)
 
@@ -57,12 +49,12 @@ def click_blind(tab):
         tab.run(f"setLost(glass.getContext('2d'), {is_lost})")
         tab.wait_until("true")
         click(tab, 200, 100)
-        assert len(tab.run(KEPT_FLICKS)) == flicks, f"a click with the glass lost ({is_lost}) went wrong"
+        assert len(kept_flicks(tab) or []) == flicks, f"a click with the glass lost ({is_lost}) went wrong"
 
 
 # On this screen, the canvas has just one pixel for each of the glass's.
 for check in [lose_each_canvas, click_blind]:
     with open_tab() as tab:
-        tab.call("Page.addScriptToEvaluateOnNewDocument", source=WATCH_PENS)
+        run_before_each_page(tab, WATCH_PENS)
         open_window(tab, 1156, 900, 1)
         check(tab)
