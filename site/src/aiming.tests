@@ -16,65 +16,6 @@ test "each player's drop lands where they click, in their color" {
   expect hue_at(tab, 560, 60) == :teal and headline(tab) == "They’re off!"
 }
 
-test "a click below the line flicks nothing, and says why" {
-  tab = open_window(1)
-  click_glass(tab, 200, 220)
-  expect headline(tab) == "Amber to flick"
-  expect tab.is_visible("That was out of range. Flick above the dotted line.")
-  flick(tab, 200, 200, 20)
-  expect not tab.is_visible("That was out of range. Flick above the dotted line.")
-}
-
-test "a double click flicks only once" {
-  tab = open_window(1)
-  point(tab, 200, 100)
-  tab.double_click(css("canvas"))
-  wait(1s)
-  expect headline(tab) == "Teal to flick"
-}
-
-test "a right click flicks nothing" {
-  tab = open_window(1)
-  point(tab, 200, 100)
-  tab.right_click(css("canvas"))
-  expect headline(tab) == "Amber to flick"
-}
-
-test "a press that began during the race doesn't flick in the next heat" {
-  tab = open_window(1)
-  flick(tab, 200, 200, 40)
-  flick(tab, 500, 200, 40)
-  tab.pointer_down()
-  wait_for(tab, "Teal to flick")
-  tab.pointer_up()
-  expect headline(tab) == "Teal to flick"
-}
-
-test "a finger aims until it's lifted, and an interrupted touch flicks nothing" {
-  tab = open_window(1)
-  tab.finger_down(css("canvas"), on_screen(tab, 100), on_screen(tab, 100))
-  tab.cancel_touch()
-  expect headline(tab) == "Amber to flick"
-
-  tab.finger_down(css("canvas"), on_screen(tab, 100), on_screen(tab, 200))
-  tab.finger_move(css("canvas"), on_screen(tab, 200), on_screen(tab, 100))
-  tab.finger_up()
-  wait(500ms)
-  expect hue_at(tab, 200, 100) == :amber
-}
-
-test "a second finger takes the aim away, and neither finger flicks" {
-  tab = open_window(1)
-  tab.finger_down(css("canvas"), on_screen(tab, 200), on_screen(tab, 100))
-  expect advice(tab).starts_with("Lands as")
-  tab.finger_down(css("canvas"), on_screen(tab, 500), on_screen(tab, 100), finger: 2)
-  tab.finger_up(finger: 2)
-  tab.finger_move(css("canvas"), on_screen(tab, 220), on_screen(tab, 100))
-  expect advice(tab).starts_with("Pick a size")
-  tab.finger_up()
-  expect headline(tab) == "Amber to flick"
-}
-
 test "each player keeps their own size, as far as their dropper allows" {
   tab = open_window(1)
   flick(tab, 200, 200, 12)
@@ -140,25 +81,6 @@ test "a flick onto a rival's straggler does what its preview said" {
   click_glass(tab, bare.0 + 1, bare.1)
   wait(300ms)
   expect hue_at(tab, bare.0, bare.1 + 2) == hue
-}
-
-test "a stray second click doesn't flick for the next player, even far from the first" {
-  tab = open_window(1)
-  click_glass(tab, 200, 100)
-  click_glass(tab, 500, 100)
-  wait(1s)
-  expect headline(tab) == "Teal to flick"
-}
-
-test "a press that's held while the keys flick doesn't carry over to the next player" {
-  tab = open_window(1)
-  point(tab, 200, 100)
-  tab.pointer_down()
-  tab.press("enter")
-  wait(1s)
-  point(tab, 500, 100)
-  tab.pointer_up()
-  expect headline(tab) == "Teal to flick"
 }
 
 test "the dotted path is drawn along the forecast" {

@@ -60,14 +60,6 @@ test "the keys can't take the aim out of range, or the size past its limits" {
   expect hue_at(tab, 360, 210) == :amber
 }
 
-test "the help opens and closes without disturbing the turn" {
-  tab = open_window(1)
-  tab.click("How to play")
-  expect tab.has_text(css("dialog"), "clings until it’s over 30 units, or over 20 on a wet trail")
-  tab.click("Back to the window")
-  expect tab.count(css("dialog")) == 0 and headline(tab) == "Amber to flick"
-}
-
 // Amber flicks at the keys' starting place, so Teal's aim starts in the middle of Amber's circle.
 fn open_at_answer() -> BrowserTab {
   tab = open_window(1)

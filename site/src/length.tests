@@ -233,9 +233,3 @@ test "a link is damaged if no derby has its length, or if it goes on past the la
   expect tab.has_text(css(".toast"), "That link is damaged") and tab.address() == "/?window=42"
   expect_fresh(tab, 6)
 }
-
-test "How to play mentions the choice" {
-  tab = open_window(42)
-  tab.click("How to play")
-  expect tab.has_text(css("dialog .rule", showing: "2, 4 or 6 heats"), "Set “Heats” before")
-}

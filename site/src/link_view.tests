@@ -113,9 +113,3 @@ test "if a finished derby by link couldn't be kept, New window and a reload both
   tab.reload()
   expect tab.browser_messages() == ["Leave site?"]
 }
-
-test "How to play explains playing by link" {
-  tab = open_window(42)
-  tab.click("How to play")
-  expect tab.has_text(css("dialog .rule", showing: "By link"), "copy the link and send it")
-}

@@ -1,6 +1,9 @@
 import random
 import test_tabs { BrowserTab, css, open_blank_tab, wait }
-import ./helpers { click_glass, flick, headline, on_screen, open_by_link, open_window, point }
+import ./helpers {
+  advice, click_glass, flick, headline, hue_at, on_screen, open_by_link, open_window, point,
+  wait_for,
+}
 
 with test_tabs
 
@@ -36,6 +39,84 @@ fn slide(tab: BrowserTab, x: Int, y: Int, finger: Int = 1) {
 }
 
 fn top_of_glass(tab: BrowserTab) -> F64 { tab.bounding_box(css("canvas")).y }
+
+test "a click below the line flicks nothing, and says why" {
+  tab = open_window(1)
+  click_glass(tab, 200, 220)
+  expect headline(tab) == "Amber to flick"
+  expect tab.is_visible(out_of_range)
+  flick(tab, 200, 200, 20)
+  expect not tab.is_visible(out_of_range)
+}
+
+test "a double click flicks only once" {
+  tab = open_window(1)
+  point(tab, 200, 100)
+  tab.double_click(css("canvas"))
+  wait(1s)
+  expect headline(tab) == "Teal to flick"
+}
+
+test "a stray second click doesn't flick for the next player, even far from the first" {
+  tab = open_window(1)
+  click_glass(tab, 200, 100)
+  click_glass(tab, 500, 100)
+  wait(1s)
+  expect headline(tab) == "Teal to flick"
+}
+
+test "a right click flicks nothing" {
+  tab = open_window(1)
+  point(tab, 200, 100)
+  tab.right_click(css("canvas"))
+  expect headline(tab) == "Amber to flick"
+}
+
+test "a press that began during the race doesn't flick in the next heat" {
+  tab = open_window(1)
+  flick(tab, 200, 200, 40)
+  flick(tab, 500, 200, 40)
+  tab.pointer_down()
+  wait_for(tab, "Teal to flick")
+  tab.pointer_up()
+  expect headline(tab) == "Teal to flick"
+}
+
+test "a press that's held while the keys flick doesn't carry over to the next player" {
+  tab = open_window(1)
+  point(tab, 200, 100)
+  tab.pointer_down()
+  tab.press("enter")
+  wait(1s)
+  point(tab, 500, 100)
+  tab.pointer_up()
+  expect headline(tab) == "Teal to flick"
+}
+
+test "a finger aims until it's lifted, and an interrupted touch flicks nothing" {
+  tab = open_window(1)
+  touch(tab, 100, 100)
+  tab.cancel_touch()
+  expect headline(tab) == "Amber to flick"
+
+  touch(tab, 100, 200)
+  slide(tab, 200, 100)
+  tab.finger_up()
+  wait(500ms)
+  expect hue_at(tab, 200, 100) == :amber
+}
+
+test "a second finger takes the aim away, and neither finger flicks" {
+  tab = open_window(1)
+  touch(tab, 200, 100)
+  expect advice(tab).starts_with("Lands as")
+  touch(tab, 500, 100, finger: 2)
+  tab.finger_up(finger: 2)
+  slide(tab, 220, 100)
+  expect advice(tab).starts_with("Pick a size")
+  tab.finger_up()
+  expect headline(tab) == "Amber to flick"
+}
 
 test "a swipe up from below the line scrolls the page, and flicks nothing" {
   tab = open_on_phone()
