@@ -3,7 +3,7 @@ import json
 import test_tabs { BrowserTab, TestColor, becomes_true, css, open_tab, wait }
 import ./rules/derby { Derby, Flick }
 import ./rules/glass { pixel }
-import ./samples { Stored }
+import ./samples { Stored, stored_text, twenties }
 import ./words { heat_summary, name_of }
 
 // Opens any address in a new tab of the browser that has this name, with few frames to wait
@@ -33,6 +33,23 @@ pub fn open_by_link(number: Int, heats: Int? = none) -> BrowserTab {
 pub fn open_waiting(heats: Int? = none) -> BrowserTab {
   tab = open_by_link(42, heats: heats)
   flick(tab, 200, 100, 30)
+  tab
+}
+
+// Plays the first heat on window 42, which leaves Amber leading 106 to 0.
+pub fn open_at_lead() -> BrowserTab {
+  tab = open_window(42)
+  flick(tab, 200, 100, 30)
+  flick(tab, 500, 100, 35)
+  wait_for(tab, "Teal to flick")
+  tab
+}
+
+// Opens the derby of twenties as its last race ends.
+pub fn open_at_last_rest(opponent: Str) -> BrowserTab {
+  tab = open_window(2)
+  tab.store(:local, "derby/2", stored_text(opponent, twenties, "raced"))
+  tab.reload()
   tab
 }
 
@@ -121,6 +138,13 @@ pub fn wait_for(tab: BrowserTab, words: Str) {
 pub fn expect_fresh(tab: BrowserTab, length: Int) {
   expect tab.is_visible("Heat 1 of {length}") and headline(tab) == "Amber to flick"
   expect tab.value("Heats") == "{length}" and not tab.is_disabled("Heats")
+}
+
+// Expects window 42 to be as `open_at_lead` leaves it.
+pub fn expect_lead_of_106(tab: BrowserTab) {
+  expect headline(tab) == "Teal to flick" and tab.is_visible("Heat 2 of 6")
+  expect figures(tab, ".points") == [106, 0]
+  expect droppers(tab) == [40, 25] and water(tab) == [2228, 1605, 138, 485]
 }
 
 // Expects the result's table to have the six heats that the rules gave `model`.

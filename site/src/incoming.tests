@@ -252,21 +252,6 @@ fn expect_result(tab: BrowserTab, model: Derby, last_link: Str) {
   expect offered_link(tab) == last_link
 }
 
-test "a tab that shows a link's race late takes back nothing that another has flicked since" {
-  set_time_limit(120s)
-  waiting = open_waiting()
-  late = open_page(third_link)
-  late.hide()
-  prompt = open_page(third_link)
-  flick(prompt, 420, 80, 40)
-  late.show()
-  wait_for(late, "Amber to flick")
-  waiting.click("New derby")
-  wait_for(prompt, "Amber to flick")
-  late.reload()
-  expect figures(late, ".points") == [258, 96] and late.is_visible("Heat 3 of 6")
-}
-
 test "the flick after a link's race is the friend's, even if the computer takes over meanwhile" {
   set_time_limit(120s)
   tab = open_page(third_link)

@@ -1,7 +1,11 @@
-import test_tabs { BrowserTab, css, wait }
-import ./helpers { expect_fresh, flick, headline, is_asking, offered_link, open_page, wait_for }
+import test_tabs { BrowserTab, css, role, wait }
+import ./helpers {
+  expect_fresh, flick, headline, is_asking, offered_link, open_at_last_rest, open_page, wait_for,
+}
 import ./rules/fixtures { flick_at }
-import ./samples { short_flicks, short_last_link, short_third_link, short_verdict, stored_text }
+import ./samples {
+  short_flicks, short_last_link, short_third_link, short_verdict, stored_text, twenties_verdict,
+}
 
 with test_tabs
 
@@ -24,6 +28,33 @@ fn expect_started_again(tab: BrowserTab) {
   expect_fresh(tab, 2)
   expect tab.count(css("dialog")) == 0 and tab.is_focused(css("canvas"))
   expect tab.address() == "/?window=42"
+}
+
+test "a finished derby by link offers its last link, until Same window forgets it" {
+  set_time_limit(120s)
+  button = each("Same window", "New window", "Play again", "New derby")
+  tab = open_at_last_rest("by_link")
+  wait_for(tab, twenties_verdict)
+  link = offered_link(tab)
+  expect link.starts_with("/?window=2&flicks=10000.15000.20-") and link.ends_with("-30000.15000.20")
+  if button == "Play again" or button == "New derby" { tab.click("Close") }
+  tab.click(button)
+  expect headline(tab) == "Amber to flick"
+  tab.visit("/?window=2")
+  expect headline(tab) == if button == "Same window" { "Amber to flick" } else { twenties_verdict }
+  if button != "Same window" { expect offered_link(tab) == link }
+}
+
+test "if a finished derby by link couldn't be kept, New window and a reload both ask first" {
+  set_time_limit(120s)
+  tab = open_at_last_rest("by_link")
+  tab.set_storage_full(true)
+  wait_for(tab, twenties_verdict)
+  tab.click("New window")
+  tab.click("Play on")
+  expect tab.is_visible(role(:dialog, "Result")) and tab.address() == "/?window=2"
+  tab.reload()
+  expect tab.browser_messages() == ["Leave site?"]
 }
 
 test "Same window asks before it loses the last link, and only a yes changes anything" {

@@ -1,9 +1,8 @@
-import test_tabs { BrowserTab, css, role, wait }
+import test_tabs { css, wait }
 import ./helpers {
-  click_glass, droppers, flick, headline, offered_link, open_by_link, open_waiting, open_window,
-  wait_for,
+  click_glass, droppers, flick, headline, offered_link, open_by_link, open_waiting, wait_for,
 }
-import ./samples { first_link, stored_text, twenties, twenties_verdict }
+import ./samples { first_link }
 
 with test_tabs
 
@@ -58,58 +57,4 @@ test "New derby leaves a derby by link kept, and asks only if it couldn't be" {
   tab.visit("/?window=42")
   expect headline(tab) == if is_full { "Amber to flick" } else { "Waiting for Teal" }
   expect tab.browser_messages().is_empty()
-}
-
-// Opens the derby of twenties as its last race ends.
-fn open_at_last_rest(opponent: Str) -> BrowserTab {
-  tab = open_window(2)
-  tab.store(:local, "derby/2", stored_text(opponent, twenties, "raced"))
-  tab.reload()
-  tab
-}
-
-test "a finished derby by link offers its last link, until Same window forgets it" {
-  set_time_limit(120s)
-  button = each("Same window", "New window", "Play again", "New derby")
-  tab = open_at_last_rest("by_link")
-  wait_for(tab, twenties_verdict)
-  link = offered_link(tab)
-  expect link.starts_with("/?window=2&flicks=10000.15000.20-") and link.ends_with("-30000.15000.20")
-  if button == "Play again" or button == "New derby" { tab.click("Close") }
-  tab.click(button)
-  expect headline(tab) == "Amber to flick"
-  tab.visit("/?window=2")
-  expect headline(tab) == if button == "Same window" { "Amber to flick" } else { twenties_verdict }
-  if button != "Same window" { expect offered_link(tab) == link }
-}
-
-test "an opponent that's chosen after the finish is for the next derby" {
-  set_time_limit(120s)
-  (was, label, next) =
-    each(("by_link", "A friend", "friend"), ("friend", "A friend by link", "by_link"))
-  tab = open_at_last_rest(was)
-  wait_for(tab, twenties_verdict)
-  tab.click("Close")
-  tab.type("Teal is played by", label)
-  tab.click("See the result")
-  expect tab.count("Copy link") == if was == "by_link" { 1 } else { 0 }
-  tab.click("New window")
-  wait(500ms)
-  flick(tab, 200, 100, 30)
-  expect tab.value("Teal is played by") == next
-  expect headline(tab) == if next == "by_link" { "Waiting for Teal" } else { "Teal to flick" }
-  tab.visit("/?window=2")
-  expect headline(tab) == if was == "by_link" { twenties_verdict } else { "Amber to flick" }
-}
-
-test "if a finished derby by link couldn't be kept, New window and a reload both ask first" {
-  set_time_limit(120s)
-  tab = open_at_last_rest("by_link")
-  tab.set_storage_full(true)
-  wait_for(tab, twenties_verdict)
-  tab.click("New window")
-  tab.click("Play on")
-  expect tab.is_visible(role(:dialog, "Result")) and tab.address() == "/?window=2"
-  tab.reload()
-  expect tab.browser_messages() == ["Leave site?"]
 }

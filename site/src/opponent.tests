@@ -1,9 +1,10 @@
 import random
-import test_tabs
-import ./helpers { flick, kept, open_window, wait_for }
+import test_tabs { wait }
+import ./helpers { flick, headline, kept, open_at_last_rest, open_window, wait_for }
 import ./rules/computer
 import ./rules/derby { Derby }
 import ./rules/fixtures { flick_at }
+import ./samples { twenties_verdict }
 
 data FixedWhims { number: Int }
 
@@ -43,4 +44,23 @@ test "neither tries one more, even if that would have been better"
   set_time_limit(120s)
   (opponent, count) = each(opponents)
   expect expect_best_of(count, opponent, 107) == count + 1
+}
+
+test "an opponent that's chosen after the finish is for the next derby" with test_tabs {
+  set_time_limit(120s)
+  (was, label, next) =
+    each(("by_link", "A friend", "friend"), ("friend", "A friend by link", "by_link"))
+  tab = open_at_last_rest(was)
+  wait_for(tab, twenties_verdict)
+  tab.click("Close")
+  tab.type("Teal is played by", label)
+  tab.click("See the result")
+  expect tab.count("Copy link") == if was == "by_link" { 1 } else { 0 }
+  tab.click("New window")
+  wait(500ms)
+  flick(tab, 200, 100, 30)
+  expect tab.value("Teal is played by") == next
+  expect headline(tab) == if next == "by_link" { "Waiting for Teal" } else { "Teal to flick" }
+  tab.visit("/?window=2")
+  expect headline(tab) == if was == "by_link" { twenties_verdict } else { "Amber to flick" }
 }

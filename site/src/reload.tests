@@ -1,8 +1,8 @@
 import random
 import test_tabs { BrowserTab, css, open_tab, wait }
 import ./helpers {
-  click_glass, droppers, expect_table, figures, flick, headline, open_page, open_window, take_turn,
-  wait_for, water,
+  click_glass, droppers, expect_lead_of_106, expect_table, figures, flick, headline, open_at_lead,
+  open_window, take_turn, wait_for, water,
 }
 import ./rules/derby { Derby }
 import ./rules/drop { Player }
@@ -22,12 +22,6 @@ test "a reload after the first flick asks nothing, and loses nothing" {
   expect droppers(tab) == [10, 40] and water(tab) == [1959, 1571, 75, 313]
   click_glass(tab, 210, 100)
   expect tab.has_text(css(".turn .advice"), "too close") and droppers(tab) == [10, 40]
-}
-
-fn expect_lead_of_106(tab: BrowserTab) {
-  expect headline(tab) == "Teal to flick" and tab.is_visible("Heat 2 of 6")
-  expect figures(tab, ".points") == [106, 0]
-  expect droppers(tab) == [40, 25] and water(tab) == [2228, 1605, 138, 485]
 }
 
 test "a reload runs a race again if it was under way, but not once it's over" {
@@ -138,15 +132,6 @@ test "a reload never takes back the computer's flick" {
   expect headline(tab) == "They’re off!" and droppers(tab) == left and left[1] < 40
 }
 
-// Plays the first heat on window 42, which leaves Amber leading 106 to 0.
-fn open_at_lead() -> BrowserTab {
-  tab = open_window(42)
-  flick(tab, 200, 100, 30)
-  flick(tab, 500, 100, 35)
-  wait_for(tab, "Teal to flick")
-  tab
-}
-
 test "an address that names no window resumes the derby that was flicked in last" {
   set_time_limit(120s)
   address = each("/", "/?window=", "/?window=x")
@@ -179,19 +164,6 @@ test "a derby is forgotten once it's abandoned, and not before" {
   expect headline(tab) == "Amber to flick" and water(tab)[0] == 1929
 }
 
-test "abandoning a derby that's out of date doesn't forget the one that's kept" {
-  set_time_limit(120s)
-  first = open_window(42)
-  flick(first, 200, 100, 30)
-  second = open_page("/")
-  flick(second, 500, 100, 35)
-  wait_for(second, "Teal to flick")
-  first.click("New derby")
-  first.click("Abandon")
-  first.visit("/?window=42")
-  expect_lead_of_106(first)
-}
-
 test "a derby that can't be read, or breaks the rules, starts fresh, and the page says so" {
   set_time_limit(120s)
   (is_nonsense, address) = (each(true, false), each("/?window=42", "/"))
@@ -206,34 +178,4 @@ test "a derby that can't be read, or breaks the rules, starts fresh, and the pag
   expect headline(tab) == "Amber to flick" and water(tab)[0] == 1929
   tab.reload()
   expect not tab.is_visible(apology)
-}
-
-test "Back shows a derby as it's kept now, and not as it was left" {
-  set_time_limit(120s)
-  tab = open_window(42)
-  flick(tab, 200, 100, 30)
-  tab.visit("/")
-  flick(tab, 500, 100, 35)
-  wait_for(tab, "Teal to flick")
-  tab.back()
-  expect_lead_of_106(tab)
-}
-
-test "Back agrees with a reload, whatever has happened to the window's derby since" {
-  set_time_limit(120s)
-  (had_flicked, since) = (each(false, true), each("nothing", "a flick", "abandoned"))
-  tab = open_window(42)
-  if had_flicked { flick(tab, 200, 100, 30) }
-  tab.visit("/?window=042")
-  tab.type("Teal is played by", "A friend")
-  if since != "nothing" { flick(tab, 500, 100, 35) }
-  if since == "abandoned" {
-    tab.click("New derby")
-    tab.click("Abandon")
-  }
-
-  tab.back()
-  shown = (headline(tab), droppers(tab))
-  tab.reload()
-  expect shown == (headline(tab), droppers(tab))
 }

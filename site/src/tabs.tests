@@ -1,8 +1,8 @@
 import random
 import test_tabs { BrowserTab, becomes_true, css, wait }
 import ./helpers {
-  click_glass, droppers, figures, flick, headline, kept, offered_link, open_page, open_waiting,
-  open_window, wait_for, water,
+  click_glass, droppers, expect_lead_of_106, figures, flick, headline, kept, offered_link,
+  open_page, open_waiting, open_window, wait_for, water,
 }
 import ./opponent { Opponent }
 import ./rules/fixtures { flick_at }
@@ -103,6 +103,36 @@ test "a tab that has stayed in view copies no link that's out of date" {
   expect headline(old_tab) == "Amber to flick" and old_tab.is_visible("Heat 2 of 6")
 }
 
+test "Back shows a derby as it's kept now, and not as it was left" {
+  set_time_limit(120s)
+  tab = open_window(42)
+  flick(tab, 200, 100, 30)
+  tab.visit("/")
+  flick(tab, 500, 100, 35)
+  wait_for(tab, "Teal to flick")
+  tab.back()
+  expect_lead_of_106(tab)
+}
+
+test "Back agrees with a reload, whatever has happened to the window's derby since" {
+  set_time_limit(120s)
+  (had_flicked, since) = (each(false, true), each("nothing", "a flick", "abandoned"))
+  tab = open_window(42)
+  if had_flicked { flick(tab, 200, 100, 30) }
+  tab.visit("/?window=042")
+  tab.type("Teal is played by", "A friend")
+  if since != "nothing" { flick(tab, 500, 100, 35) }
+  if since == "abandoned" {
+    tab.click("New derby")
+    tab.click("Abandon")
+  }
+
+  tab.back()
+  shown = (headline(tab), droppers(tab))
+  tab.reload()
+  expect shown == (headline(tab), droppers(tab))
+}
+
 test "Back doesn't undo a change of opponent" {
   set_time_limit(120s)
   tab = open_page("/?window=42")
@@ -159,6 +189,34 @@ test "a computer that's overtaken as it thinks takes its next turn, and the noti
   tab.show()
   expect headline(tab) == "Amber to flick" and figures(tab, ".points") == [106, 0]
   expect kept(tab).flicks.size == 3 and tab.is_visible(notice)
+}
+
+test "abandoning a derby that's out of date doesn't forget the one that's kept" {
+  set_time_limit(120s)
+  first = open_window(42)
+  flick(first, 200, 100, 30)
+  second = open_page("/")
+  flick(second, 500, 100, 35)
+  wait_for(second, "Teal to flick")
+  first.click("New derby")
+  first.click("Abandon")
+  first.visit("/?window=42")
+  expect_lead_of_106(first)
+}
+
+test "a tab that shows a link's race late takes back nothing that another has flicked since" {
+  set_time_limit(120s)
+  waiting = open_waiting()
+  late = open_page(third_link)
+  late.hide()
+  prompt = open_page(third_link)
+  flick(prompt, 420, 80, 40)
+  late.show()
+  wait_for(late, "Amber to flick")
+  waiting.click("New derby")
+  wait_for(prompt, "Amber to flick")
+  late.reload()
+  expect figures(late, ".points") == [258, 96] and late.is_visible("Heat 3 of 6")
 }
 
 test "a question about the old derby is withdrawn when the tab catches up" {
