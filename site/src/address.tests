@@ -1,5 +1,5 @@
 import test_tabs { BrowserTab, open_tab, wait }
-import ./helpers { flick, open_window, wait_for, water }
+import ./helpers { flick, headline, open_window, wait_for, water }
 import ./rules/derby { Derby }
 
 with test_tabs
@@ -13,6 +13,7 @@ test "after New derby, the address opens the same glass for a friend" {
 
 // Expects the address to be a window's, and the glass to be that window's before any flick.
 fn expect_named(tab: BrowserTab) {
+  expect headline(tab) == "Amber to flick"
   number = tab.address().strip_prefix("/?window=")?.to_int()
   expect number is not none
   pane = Derby(number else return).pane
@@ -23,7 +24,16 @@ fn expect_named(tab: BrowserTab) {
 test "the address names the window, however the page was opened, and Back gains no steps" {
   set_time_limit(120s)
   tab = open_window(1)
-  tab.visit(each("/", "/?window=", "/?window=x", "/?window=99999999999999999999", "/?window=42"))
+  tab.visit(
+    each(
+      "/",
+      "/?window=",
+      "/?window=x",
+      "/?window=99999999999999999999",
+      "/?window=-4",
+      "/?window=42",
+    )
+  )
   tab.set_frame_rate(4)
   expect_named(tab)
   tab.click("New derby")

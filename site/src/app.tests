@@ -71,16 +71,6 @@ test "starting again asks first, but only once there's something to lose" {
   expect headline(tab) == "Amber to flick"
 }
 
-test "the browser asks before a reload or a move only if the derby couldn't be kept" {
-  set_time_limit(120s)
-  (flicks, reloads, is_full) = (each(0..=2), each(true, false), each(true, false))
-  tab = open_window(1)
-  tab.set_storage_full(is_full)
-  for turn in 0..flicks { flick(tab, 200 + 300 * turn, 100, 17) }
-  if reloads { tab.reload() } else { tab.visit("/?window=2") }
-  expect tab.browser_messages().has("Leave site?") == (flicks > 0 and is_full)
-}
-
 test "a derby that's abandoned in the middle of a race leaves nothing running" {
   tab = open_window(1)
   flick(tab, 200, 100, 40)
@@ -93,11 +83,6 @@ test "a derby that's abandoned in the middle of a race leaves nothing running" {
   expect figures(tab, ".ledger b") == water and figures(tab, ".points") == [0, 0]
 }
 
-test "an address with a nonsense window still opens" {
-  tab = open_tab("/?window={each("", "x", "-4", "99999999999999999999")}")
-  expect headline(tab) == "Amber to flick"
-}
-
 test "the scores, the window and the size control all fit on the screen at once" {
   (across, down) = each((390, 760), (820, 1100), (1280, 640), (1920, 1080))
   tab = open_window(1)
@@ -107,14 +92,6 @@ test "the scores, the window and the size control all fit on the screen at once"
     box = tab.bounding_box(css(part))
     expect box.y >= 0.0 and box.y + box.height <= F64(down)
   }
-}
-
-test "the sound stays off after a reload" {
-  tab = open_window(1)
-  tab.click("Mute")
-  tab.reload()
-  tab.click("Unmute")
-  expect tab.is_visible("Mute")
 }
 
 test "random clicks and keys never break the page" {

@@ -102,14 +102,23 @@ test "a derby that's reloaded after every flick has the same result, and is then
   expect_after_reload(tab, Derby(2))
 }
 
-test "with storage full, play goes on, and the browser asks before a reload" {
+test "play goes on with storage full, and only then does the browser ask before a reload or a move" {
   set_time_limit(120s)
-  tab = open_window(42)
-  tab.set_storage_full(true)
-  flick(tab, 200, 100, 30)
-  expect headline(tab) == "Teal to flick"
+  (flicks, reloads, is_full) = (each(0..=2), each(true, false), each(true, false))
+  tab = open_window(1)
+  tab.set_storage_full(is_full)
+  for turn in 0..flicks { flick(tab, 200 + 300 * turn, 100, 17) }
+  expect headline(tab) == ["Amber to flick", "Teal to flick", "They’re off!"][flicks]
+  if reloads { tab.reload() } else { tab.visit("/?window=2") }
+  expect tab.browser_messages() == if flicks > 0 and is_full { ["Leave site?"] } else { [] }
+}
+
+test "the sound stays off after a reload" {
+  tab = open_window(1)
+  tab.click("Mute")
   tab.reload()
-  expect tab.browser_messages() == ["Leave site?"]
+  tab.click("Unmute")
+  expect tab.is_visible("Mute")
 }
 
 test "a change of opponent is kept, even between flicks" {

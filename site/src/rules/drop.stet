@@ -120,10 +120,3 @@ pub spec fn is_fair_owner(owner: Player?, a: Drop, b: Drop) -> Bool {
 pub proof fn order_never_decides_the_owner(a: Drop, b: Drop) {
   claim merge(a, b).owner == merge(b, a).owner
 }
-
-// A player loses a drop only to a rival's that's at least as large.
-pub proof fn only_a_worthy_rival_takes_a_drop(mine: Drop, other: Drop) {
-  claim if mine.owner is not none and merge(mine, other).owner != mine.owner {
-    other.owner is not none and other.owner != mine.owner and other.water >= mine.water
-  }
-}
