@@ -1,5 +1,5 @@
-import test_tabs { BrowserTab, open_tab, wait }
-import ./helpers { flick, headline, open_window, wait_for, water }
+import test_tabs { BrowserTab, css, open_tab, wait }
+import ./helpers { expect_fresh, flick, headline, open_page, open_window, wait_for, water }
 import ./rules/derby { Derby }
 
 with test_tabs
@@ -63,4 +63,11 @@ test "the address names the window that's started from the result" {
   tab.click(button)
   expect_named(tab)
   expect (tab.address() == "/?window=2") == (button == "Same window")
+}
+
+test "a window's number is tidied, and heats means nothing without flicks" {
+  tab = open_page("/?window=007&heats=2")
+  expect_fresh(tab, 6)
+  expect water(tab)[0] == 1831 and tab.count(css(".toast")) == 0
+  expect tab.address() == "/?window=7&heats=2"
 }

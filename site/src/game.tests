@@ -1,5 +1,7 @@
 import test_tabs { css, wait }
-import ./helpers { click_glass, flick, headline, open_page, open_window, wait_for }
+import ./helpers {
+  click_glass, droppers, flick, headline, open_page, open_window, remarks, wait_for, water,
+}
 
 with test_tabs
 
@@ -50,4 +52,18 @@ test "the commentary and the heat's summary agree with the scores" {
   tab.click("New derby")
   tab.click("Abandon")
   expect tab.count(css(".commentary p:not(.advice)")) == 0
+}
+
+test "in a dead heat, both players get the star and the prize" {
+  tab = open_window(42)
+  flick(tab, 200, 100, 30)
+  flick(tab, 460, 110, 35)
+  wait_for(tab, "All still")
+  expect tab.texts(css(".summary")) == ["Amber 106 × 1 = 106 ★", "Teal 93 × 2 = 186 ★"]
+  for name in ["Amber", "Teal"] {
+    expect remarks(tab).has("{name} is first home: 10 more for the dropper.")
+  }
+
+  wait_for(tab, "Teal to flick")
+  expect droppers(tab) == [40, 35] and water(tab) == [2228, 1579, 137, 512]
 }

@@ -3,7 +3,7 @@ import json
 import test_tabs { BrowserTab, TestColor, becomes_true, css, open_tab, wait }
 import ./rules/derby { Derby, Flick }
 import ./rules/glass { pixel }
-import ./samples { Stored, stored_text, twenties }
+import ./samples { Stored, short_verdict, stored_text, twenties }
 import ./words { heat_summary, name_of }
 
 // Opens any address in a new tab of the browser that has this name, with few frames to wait
@@ -145,6 +145,13 @@ pub fn expect_lead_of_106(tab: BrowserTab) {
   expect headline(tab) == "Teal to flick" and tab.is_visible("Heat 2 of 6")
   expect figures(tab, ".points") == [106, 0]
   expect droppers(tab) == [40, 25] and water(tab) == [2228, 1605, 138, 485]
+}
+
+// Expects the result of the short derby on window 42.
+pub fn expect_258_to_96(tab: BrowserTab) {
+  expect tab.texts(css("dialog h2")) == [short_verdict]
+  expect rows(tab) == ["1 106 × 1 = 106 ★ Missed", "2 152 × 1 = 152 ★ 96 × 1 = 96"]
+  expect droppers(tab) == [0, 0] and water(tab) == [2557, 1648, 176, 733]
 }
 
 // Expects the result's table to have the six heats that the rules gave `model`.

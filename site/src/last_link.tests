@@ -1,6 +1,7 @@
 import test_tabs { BrowserTab, css, role, wait }
 import ./helpers {
-  expect_fresh, flick, headline, is_asking, offered_link, open_at_last_rest, open_page, wait_for,
+  expect_fresh, flick, headline, is_asking, offered_link, open_at_last_rest, open_page, rows,
+  wait_for, water,
 }
 import ./rules/fixtures { flick_at }
 import ./samples {
@@ -134,4 +135,16 @@ test "a tab that catches up with another finished derby opens that one's result"
   tab.store(:local, "derby/42", stored_text("by_link", flicks, "moved_on", heats: 2))
   tab.show()
   expect offered_link(tab) == "{short_third_link}-42000.8000.20"
+}
+
+test "a last link for a negative window gives its result, and is offered again at /" {
+  set_time_limit(120s)
+  link = "/?window=-4&heats=2&flicks=20000.10000.30-50000.10000.35-30000.15000.20-60000.8000.20"
+  tab = open_page(link)
+  wait_for(tab, "Teal wins, 99 to 64")
+  if each(false, true) { tab.visit("/") }
+  expect tab.texts(css("dialog h2")) == ["Teal wins, 99 to 64"]
+  expect rows(tab) == ["1 32 × 2 = 64 Missed ★", "2 Missed ★ 33 × 3 = 99"]
+  expect water(tab) == [2573, 1680, 206, 687]
+  expect tab.address() == "/?window=-4" and offered_link(tab) == link
 }

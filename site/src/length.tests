@@ -1,7 +1,7 @@
 import test_tabs { BrowserTab, css, role, wait }
 import ./helpers {
-  droppers, expect_fresh, flick, flick_as, headline, offered_link, open_page, open_waiting,
-  open_window, remarks, rows, wait_for, water,
+  droppers, expect_258_to_96, expect_fresh, flick, flick_as, headline, offered_link, open_page,
+  open_waiting, open_window, remarks, rows, wait_for, water,
 }
 import ./samples {
   short_first_link, short_last_link, short_third_link, short_verdict, twenties, twenties_verdict,
@@ -11,12 +11,6 @@ with test_tabs
 
 fn expect_fixed_at(tab: BrowserTab, length: Int) {
   expect tab.value("Heats") == "{length}" and tab.is_disabled("Heats")
-}
-
-fn expect_258_to_96(tab: BrowserTab) {
-  expect tab.texts(css("dialog h2")) == [short_verdict]
-  expect rows(tab) == ["1 106 × 1 = 106 ★ Missed", "2 152 × 1 = 152 ★ 96 × 1 = 96"]
-  expect droppers(tab) == [0, 0] and water(tab) == [2557, 1648, 176, 733]
 }
 
 // Plays two heats on window 42, until the result opens.

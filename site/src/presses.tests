@@ -174,6 +174,21 @@ test "neither a double click that closes the help nor a press from below the lin
   expect flicked(tab) == some((200, 100)) and headline(tab) == "Waiting for Teal"
 }
 
+test "a second click is part of a double click only within 40 of the screen's pixels" {
+  (lower, words) = each((35.0, "Amber to flick"), (45.0, "Teal to flick"))
+  tab = open_window(42)
+  point(tab, 30, 100)
+  tab.press_in("How to play", "enter")
+  tab.pointer_down()
+  tab.pointer_up()
+  expect tab.count(css("dialog")) == 0
+  wait(150ms)
+  tab.point_at(css("canvas"), on_screen(tab, 30), on_screen(tab, 100) + lower)
+  tab.pointer_down()
+  tab.pointer_up()
+  expect headline(tab) == words
+}
+
 // Pointer 0 is the mouse, and the others are fingers. One that's up goes down at a place. One
 // that's down slides there, or else is let go.
 data Step { pointer: Int, is_above: Bool = true, slides: Bool = false }

@@ -6,7 +6,7 @@ import ./helpers {
 }
 import ./opponent { Opponent }
 import ./rules/fixtures { flick_at }
-import ./samples { short_flicks, short_verdict, stored_text, third_link }
+import ./samples { first_link, short_flicks, short_verdict, stored_text, third_link }
 
 with test_tabs
 
@@ -92,6 +92,17 @@ test "an old tab offers the latest link, and the computer takes over from there"
   wait_for(old_tab, "They’re off!")
   expect kept(old_tab).flicks.size == 6 and kept(old_tab).flicks[..5] == flicks
   expect kept(old_tab).opponent == "drizzle"
+}
+
+test "a choice of opponent is dropped if the tab catches up with a derby in which it's Teal" {
+  set_time_limit(120s)
+  tab = open_page("/?window=42")
+  _ = open_page(first_link)
+  tab.type("Teal is played by", "Downpour (computer)")
+  expect tab.is_visible(notice) and tab.is_visible("You are Teal")
+  expect headline(tab) == "Teal to flick"
+  wait(5s)
+  expect kept(tab).flicks == short_flicks[..1] and kept(tab).opponent == "this_screen"
 }
 
 test "a tab that has stayed in view copies no link that's out of date" {
