@@ -7,7 +7,7 @@ import widgets/toasts
 import ./feed
 import ./incoming
 import ./news { News }
-import ./opponent { Opponent, Whims, by_link_for }
+import ./opponent { Lineup, Opponent, Whims }
 import ./rules/computer
 import ./rules/derby { Derby, Flick, Length, smallest_flick }
 import ./rules/drop { Player }
@@ -31,11 +31,11 @@ const usual_size = 30
 var opened = shelf.open(incoming.linked_window() else shelf.windows().first() else random_window())
 
 pub var derby = @opened.derby
-pub var opponent = @opened.opponent else Opponent.drizzle
+pub var lineup = @opened.lineup else Lineup.against(:drizzle)
 var keeper = @opened.keeper
 
 // Who the next derby will be against, which can still be chosen once this one is over.
-pub var chosen_opponent = @opponent.for_next_derby()
+pub var chosen_opponent = @lineup.opponent
 
 // How many heats it will have. Until this derby is over, that's just as many as this one has.
 pub var chosen_length = @derby.length
@@ -56,16 +56,16 @@ pub var tick_fraction = 0.0
 // Whose flick it is.
 pub live turn: Player? = if @derby.phase is :aiming(player) { player } else { none }
 
-pub live is_computers_turn = @turn == some(Player.teal) and @opponent.is_computer()
+pub live is_computers_turn = @turn == some(Player.teal) and @lineup.opponent.is_computer()
 
 // Whether the next flick has to come by link.
-pub live is_waiting = @turn is some(player) and @opponent.own_color == player.rival()
+pub live is_waiting = @turn is some(player) and @lineup.color_by_link() == player.rival()
 
 pub live can_aim =
   @turn is not none and not @is_computers_turn and not @is_waiting and not hand_over.running
 
 // Whether there's anything to lose by starting on another window.
-live has_stake = if @opponent.is_by_link() { @keeper.has_failed } else { @derby.is_under_way() }
+live has_stake = if @lineup.is_by_link() { @keeper.has_failed } else { @derby.is_under_way() }
 
 // How large the next flick will be.
 pub live size = if @turn is some(player) {
@@ -103,7 +103,7 @@ pub fn agrees(ask: fn() -> Bool) -> Bool {
 }
 
 pub fn start(number: Int) {
-  if number == @window_number or not @opponent.is_by_link() { @keeper.forget(@window_number) }
+  if number == @window_number or not @lineup.is_by_link() { @keeper.forget(@window_number) }
   show(Opened { derby: Derby(number, length: @chosen_length) })
   _ = catch_up()
   hand_over()
@@ -129,8 +129,8 @@ action report_catch_up() {
 fn show(next: Opened) {
   @keeper = next.keeper
   @derby = next.derby
-  @opponent = next.opponent else @chosen_opponent
-  @chosen_opponent = @opponent.for_next_derby()
+  @lineup = next.lineup else Lineup.against(@chosen_opponent)
+  @chosen_opponent = @lineup.opponent
   @chosen_length = @derby.length
   @to_land.clear()
   @wanted_sizes = [usual_size; 2]
@@ -139,10 +139,10 @@ fn show(next: Opened) {
 
 // Goes on from the derby that's kept, if any, to a link that follows from it.
 pub fn take_link(link: Link, own_color: Player) {
-  @opponent = by_link_for(own_color)
-  @chosen_opponent = @opponent.for_next_derby()
+  @lineup = Lineup.by_link(own_color)
+  @chosen_opponent = @lineup.opponent
   @chosen_length = link.length
-  @keeper.keep_link(link, @opponent)
+  @keeper.keep_link(link, @lineup)
   @derby = link.first_view(@derby.races_run())
   @to_land = link.flicks[@derby.flicks.size..]
   land_linked_flicks()
@@ -164,12 +164,14 @@ fn land_linked_flicks() {
 
 // This can be changed in the middle of a derby, so that a friend can take over.
 pub fn choose_opponent(choice: Opponent) {
-  // The derby that the tab catches up with may be one in which this screen has no choice.
-  if catch_up() and @opponent == :this_screen { return }
+  _ = catch_up()
+
+  // Teal has no choice, and the tab may just have caught up with a derby in which it's Teal.
+  if @lineup.own_color == :teal { return }
   @chosen_opponent = choice
   if @derby.phase == :finished { return }
-  @opponent = choice
-  @keeper.keep_opponent(@derby, choice)
+  @lineup = Lineup.against(choice)
+  @keeper.keep_lineup(@derby, @lineup)
 }
 
 pub fn choose_length(choice: Length) {
@@ -191,7 +193,7 @@ pub fn flick_at(at: Spot) {
 fn play(flick: Flick) {
   if catch_up() { return hand_over() }
   if not land(flick) { return }
-  @keeper.keep_flick(@derby, @opponent)
+  @keeper.keep_flick(@derby, @lineup)
   hand_over()
 }
 
@@ -222,12 +224,12 @@ fn announce(event: News) { feed.publish(event, @derby.is_last_heat()) }
 
 task think {
   run while @is_computers_turn and incoming.is_settled
-  restart on @opponent, @catch_ups
+  restart on @lineup, @catch_ups
 
   var rng = random.new(Whims.seed()), tried = List<(Flick, Int)>()
-  for _ in 0..@opponent.ideas {
+  for _ in 0..@lineup.opponent.ideas {
     // Trying one idea at a time keeps the picture moving.
-    await sleep(thinking_time / @opponent.ideas)
+    await sleep(thinking_time / @lineup.opponent.ideas)
     flick = computer.idea(@derby, :teal, edit rng)
     tried.push((flick, computer.merit(@derby, :teal, flick)))
   }
@@ -264,7 +266,7 @@ task rest {
   await sleep(resting_time)
   @derby.move_on()
   if @derby.phase == :finished {
-    @keeper.finish(@derby, @opponent)
+    @keeper.finish(@derby, @lineup)
   } else {
     @keeper.keep_stage(@derby)
   }

@@ -32,7 +32,7 @@ task open_link {
 
 // The game has already opened the link's window, with any derby that's kept for it.
 fn follow(link: Link) {
-  match link.fit(game.derby.flicks, game.derby.length, game.opponent.own_color) {
+  match link.fit(game.derby.flicks, game.derby.length, game.lineup.color_by_link()) {
     :follows(own_color) => game.take_link(link, own_color)
     :differs => if await agrees_to_replace() { game.replace_with(link) }
     :same => {}

@@ -1,30 +1,36 @@
-// Who plays Teal.
+// Who this screen plays against, and in which color.
 import ./rules/drop { Player }
 
-// `ideas` is how many flicks the computer tries out before it picks one. In a derby by link,
-// `own_color` is the only one that this screen plays. Only a link can make it Teal's.
-pub table Opponent | label: Str            | ideas: Int | own_color: Player? {
-  drizzle          | "Drizzle (computer)"  | 3          | none
-  downpour         | "Downpour (computer)" | 30         | none
-  friend           | "A friend"            | 0          | none
-  by_link          | "A friend by link"    | 0          | :amber
-  this_screen      | "You are Teal"        | 0          | :teal
-}
-
-pub fn by_link_for(own_color: Player) -> Opponent {
-  claim result.own_color == own_color
-
-  if own_color == :amber { :by_link } else { :this_screen }
-}
-
-// In any new derby, this screen is Amber.
-pub fn Opponent.for_next_derby(self) -> Opponent {
-  if self == :this_screen { :by_link } else { self }
+// `ideas` is how many flicks the computer tries out before it picks one.
+pub table Opponent | label: Str            | ideas: Int {
+  drizzle          | "Drizzle (computer)"  | 3
+  downpour         | "Downpour (computer)" | 30
+  friend           | "A friend"            | 0
+  by_link          | "A friend by link"    | 0
 }
 
 pub fn Opponent.is_computer(self) -> Bool { self is :drizzle | :downpour }
 
-pub fn Opponent.is_by_link(self) -> Bool { @own_color is not none }
+// The two sides of a derby. The opponent plays the rival of `own_color`.
+pub type Lineup { pub readonly opponent: Opponent, pub readonly own_color: Player }
+  // Only a link can make this screen Teal's.
+  claim @own_color == :amber or @opponent == :by_link
+
+// This screen is Amber in any derby that it starts.
+pub fn Lineup.against(opponent: Opponent) -> Lineup { Lineup { opponent, own_color: :amber } }
+
+pub fn Lineup.by_link(own_color: Player) -> Lineup {
+  claim result.color_by_link() == own_color
+
+  Lineup { opponent: :by_link, own_color }
+}
+
+pub fn Lineup.is_by_link(self) -> Bool { @opponent == :by_link }
+
+// This screen's color, if the other color's flicks have to come by link.
+pub fn Lineup.color_by_link(self) -> Player? {
+  if @is_by_link() { @own_color } else { none }
+}
 
 // Where the computer's ideas come from. It's a port so that a test can know what they were.
 pub port Whims {

@@ -5,6 +5,7 @@ import widgets/dialog
 import ./game
 import ./incoming
 import ./link_view { LinkToSend, link_to }
+import ./opponent { Lineup }
 import ./rules/drop { Player }
 import ./words { heat_summary, name_of, verdict }
 
@@ -42,7 +43,7 @@ action play_again(window_number: Int) {
 
 // Amber makes the last flick, so only her screen has a link that the friend still needs.
 fn may_forget() -> Bool {
-  if game.opponent != :by_link or link_view.has_copied_derby() { return true }
+  if game.lineup != Lineup.by_link(:amber) or link_view.has_copied_derby() { return true }
   await game.agrees(() => {
     await dialog.confirm(
       "Start this window again?",
@@ -64,7 +65,7 @@ view Result(on.close) {
     <h2 tabindex="-1" autofocus class={game.derby.scorecard.leader()?.name else "nobody"}>
       {verdict(game.derby.scorecard)}
     </h2>
-    if game.opponent.is_by_link() {
+    if game.lineup.is_by_link() {
       <LinkToSend>"Send this last link, so that your friend can see the finish."</LinkToSend>
     }
     <Heats/>

@@ -2,7 +2,7 @@
 // of its own, so damage to one costs no other, and tabs on different windows never write over each
 // other.
 import json { Json }
-import ./opponent { Opponent }
+import ./opponent { Lineup }
 import ./rules/derby { Derby, Flick, Length, full_length }
 import ./rules/link { Link }
 import ./rules/replay { Stage, replay, stage_of }
@@ -13,7 +13,7 @@ const most_kept = 10
 // `flicked_at` puts the derbies in order, and tells apart two tabs' that have the same flicks.
 data Kept {
   flicked_at: Moment,
-  opponent: Opponent,
+  opponent: LineupName,
   flicks: List<Flick>,
   stage: Stage,
 
@@ -24,6 +24,28 @@ data Kept {
 Kept is Json { is_saved = true }
 
 fn Kept.is_finished(self) -> Bool { @flicks.size == 2 * @length and @stage == :moved_on }
+
+// A lineup as it's written in players' browsers, so these names have to stay.
+type LineupName = drizzle | downpour | friend | by_link | this_screen
+
+table lineup_named(name: LineupName) -> Lineup {
+  :drizzle     => Lineup.against(:drizzle)
+  :downpour    => Lineup.against(:downpour)
+  :friend      => Lineup.against(:friend)
+  :by_link     => Lineup.by_link(:amber)
+  :this_screen => Lineup.by_link(:teal)
+}
+
+fn name_for(lineup: Lineup) -> LineupName {
+  claim lineup_named(result) == lineup
+
+  match lineup.opponent {
+    :drizzle => :drizzle
+    :downpour => :downpour
+    :friend => :friend
+    :by_link => if lineup.own_color == :amber { :by_link } else { :this_screen }
+  }
+}
 
 // One tab's hold on the derby that it's playing. While the tab is out of date, it changes nothing
 // that's kept.
@@ -40,10 +62,10 @@ pub fn Keeper.new() -> Keeper { Keeper {} }
 // This is for a player who has agreed to lose whatever is kept for the window.
 pub fn Keeper.replacing(window: Int) -> Keeper { Keeper { own: load(window) } }
 
-// `opponent` is none for a fresh derby.
+// `lineup` is none for a fresh derby.
 pub data Opened {
   derby: Derby,
-  opponent: Opponent? = none,
+  lineup: Lineup? = none,
   keeper: Keeper = Keeper(),
   was_damaged: Bool = false,
 }
@@ -58,9 +80,10 @@ pub fn open(window: Int) -> Opened {
 
 fn resume(window: Int) -> Opened? {
   kept = try load(window)
-  if kept.is_finished() and not kept.opponent.is_by_link() { return none }
+  lineup = lineup_named(kept.opponent)
+  if kept.is_finished() and not lineup.is_by_link() { return none }
   derby = try replay(window, kept.length, kept.flicks, kept.stage)
-  Opened { derby, opponent: kept.opponent, keeper: Keeper { own: kept } }
+  Opened { derby, lineup, keeper: Keeper { own: kept } }
 }
 
 // The windows that have a derby kept, from the latest flicked in to the earliest. Any that can't be
@@ -71,20 +94,20 @@ pub fn windows() -> List<Int> {
 }
 
 // Keeps the whole derby, as the latest.
-pub fn Keeper.keep_flick(edit self, derby: Derby, opponent: Opponent) {
-  @keep_latest(derby.window, derby.length, opponent, derby.flicks, stage_of(derby))
+pub fn Keeper.keep_flick(edit self, derby: Derby, lineup: Lineup) {
+  @keep_latest(derby.window, derby.length, lineup, derby.flicks, stage_of(derby))
 }
 
 // Keeps all of a link as the latest, before any of it has been shown.
-pub fn Keeper.keep_link(edit self, link: Link, opponent: Opponent) {
-  @keep_latest(link.window, link.length, opponent, link.flicks, :flicked)
+pub fn Keeper.keep_link(edit self, link: Link, lineup: Lineup) {
+  @keep_latest(link.window, link.length, lineup, link.flicks, :flicked)
 }
 
 fn Keeper.keep_latest(
   edit self,
   window: Int,
   length: Length,
-  opponent: Opponent,
+  lineup: Lineup,
   flicks: [Flick],
   stage: Stage,
 ) {
@@ -97,7 +120,7 @@ fn Keeper.keep_latest(
     flicked_at = max(flicked_at, latest + 1ms)
   }
 
-  kept = Kept { flicked_at, opponent, flicks, stage, length }
+  kept = Kept { flicked_at, opponent: name_for(lineup), flicks, stage, length }
   @has_failed = not store(window, kept)
   if @has_failed { return }
   @own = kept
@@ -114,17 +137,17 @@ pub fn Keeper.keep_stage(edit self, derby: Derby) {
 }
 
 // Only a derby by link outlasts its finish, since the friend has still to be sent the last link.
-pub fn Keeper.finish(edit self, derby: Derby, opponent: Opponent) {
-  if not opponent.is_by_link() { return @forget(derby.window) }
+pub fn Keeper.finish(edit self, derby: Derby, lineup: Lineup) {
+  if not lineup.is_by_link() { return @forget(derby.window) }
   kept = @find_current(derby) else return
-  @amend(derby.window, Kept { ..kept, opponent, stage: stage_of(derby) })
+  @amend(derby.window, Kept { ..kept, opponent: name_for(lineup), stage: stage_of(derby) })
 }
 
 // What's kept may be ahead of `derby`, while a link's race is being shown.
-pub fn Keeper.keep_opponent(edit self, derby: Derby, opponent: Opponent) {
+pub fn Keeper.keep_lineup(edit self, derby: Derby, lineup: Lineup) {
   kept = @find_own(derby.window) else return
   if kept.is_finished() or kept.flicks.size < derby.flicks.size { return }
-  @amend(derby.window, Kept { ..kept, opponent })
+  @amend(derby.window, Kept { ..kept, opponent: name_for(lineup) })
 }
 
 pub fn Keeper.forget(edit self, window: Int) {

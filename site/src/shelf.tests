@@ -7,12 +7,17 @@ import ./rules/link { read }
 
 with Storage = FakeStorage()
 
+const lineups: List<Lineup> = [
+  Lineup.against(:drizzle), Lineup.against(:downpour), Lineup.against(:friend),
+  Lineup.by_link(:amber), Lineup.by_link(:teal),
+]
+
 // A tab, which calls its keeper as game.stet does.
-data Tab { derby: Derby, opponent: Opponent, keeper: Keeper }
+data Tab { derby: Derby, lineup: Lineup, keeper: Keeper }
 
 fn Tab.on(window: Int) -> Tab {
-  Opened { derby, opponent, keeper, .. } = take open(window)
-  Tab { derby, opponent: opponent else :drizzle, keeper }
+  Opened { derby, lineup, keeper, .. } = take open(window)
+  Tab { derby, lineup: lineup else Lineup.against(:drizzle), keeper }
 }
 
 // The length can be chosen until the first flick.
@@ -24,7 +29,7 @@ fn Tab.choose_length(edit self, length: Length) {
 fn Tab.flick(edit self, size: Int) -> Bool {
   :aiming(player) = @derby.phase else return false
   expect @derby.flick(player, Flick { at: spot(200 + 300 * Int(player), 100), size }) is not none
-  @keeper.keep_flick(@derby, @opponent)
+  @keeper.keep_flick(@derby, @lineup)
   true
 }
 
@@ -33,7 +38,7 @@ fn Tab.wait(edit self) {
   @derby.move_on()
   while @derby.phase == :racing { _ = @derby.tick() }
   if @derby.phase == :finished {
-    @keeper.finish(@derby, @opponent)
+    @keeper.finish(@derby, @lineup)
   } else {
     @keeper.keep_stage(@derby)
   }
@@ -53,7 +58,7 @@ test "the ten windows that were flicked in last are kept, however long ago they 
   // Only a flick makes a window the latest.
   flick_in(1)
   tab.wait()
-  tab.keeper.keep_opponent(tab.derby, :friend)
+  tab.keeper.keep_lineup(tab.derby, Lineup.against(:friend))
   _ = open(2)
   expect windows() == [1, 10, 9, 8, 7, 6, 5, 4, 3, 2]
   flick_in(11)
@@ -65,7 +70,10 @@ test "a link that's taken counts as the latest flick" {
   for window in [42, 1, 2, 3, 4, 5, 6, 7, 8, 9] { flick_in(window) }
   for window in [42, 10] {
     var keeper = open(window).keeper
-    keeper.keep_link(read(window, none, "20000.10000.30") else panic("it's fair"), :this_screen)
+    keeper.keep_link(
+      read(window, none, "20000.10000.30") else panic("it's fair"),
+      Lineup.by_link(:teal),
+    )
   }
 
   expect windows() == [10, 42, 9, 8, 7, 6, 5, 4, 3, 2]
@@ -116,8 +124,8 @@ test "abandoning a derby spares a later one that has the same flicks" {
 }
 
 // Plays window 42 until its last race is over.
-fn at_last_rest(opponent: Opponent, length: Length) -> Tab {
-  var tab = Tab { ..Tab.on(42), opponent }
+fn at_last_rest(lineup: Lineup, length: Length) -> Tab {
+  var tab = Tab { ..Tab.on(42), lineup }
   tab.choose_length(length)
   for heat in 1..=length {
     expect tab.flick(10) and tab.flick(10)
@@ -129,14 +137,14 @@ fn at_last_rest(opponent: Opponent, length: Length) -> Tab {
 }
 
 test "only a derby by link is kept once it's finished, and then as one of the ten" {
-  opponent = each(Opponent.all)
-  var tab = at_last_rest(opponent, each(2, 4, 6))
+  lineup = each(lineups)
+  var tab = at_last_rest(lineup, each(2, 4, 6))
   tab.wait()
   for window in 1..=9 { flick_in(window) }
   found = open(42)
   expect not found.was_damaged
-  match opponent {
-    :by_link | :this_screen => expect found.derby.phase == :finished and found.opponent == opponent
+  match lineup.opponent {
+    :by_link => expect found.derby.phase == :finished and found.lineup == lineup
     :drizzle | :downpour | :friend => expect found.derby.is_fresh()
   }
 
@@ -145,23 +153,23 @@ test "only a derby by link is kept once it's finished, and then as one of the te
 }
 
 test "a tab that finishes a derby neither undoes another's change of opponent nor forgets it" {
-  (was, chosen) = (each(Opponent.all), each(Opponent.all))
+  (was, chosen) = (each(lineups), each(lineups))
   if was == chosen { return }
   var tab = at_last_rest(was, 2), other = Tab.on(42)
-  other.keeper.keep_opponent(other.derby, chosen)
+  other.keeper.keep_lineup(other.derby, chosen)
   tab.wait()
-  expect open(42).derby.phase == :resting and open(42).opponent == chosen
+  expect open(42).derby.phase == :resting and open(42).lineup == chosen
 }
 
 test "a derby that one tab has finished by link stays so, whoever another then chooses for Teal" {
-  var tab = at_last_rest(:by_link, each(2, 4, 6)), other = Tab.on(42)
+  var tab = at_last_rest(Lineup.by_link(:amber), each(2, 4, 6)), other = Tab.on(42)
   tab.wait()
-  other.keeper.keep_opponent(other.derby, :drizzle)
-  expect open(42).derby.phase == :finished and open(42).opponent == some(Opponent.by_link)
+  other.keeper.keep_lineup(other.derby, Lineup.against(:drizzle))
+  expect open(42).derby.phase == :finished and open(42).lineup == Lineup.by_link(:amber)
 }
 
 test "a finished derby that isn't by link can't have been kept, and so counts as damaged" {
-  _ = at_last_rest(:friend, each(2, 4, 6))
+  _ = at_last_rest(Lineup.against(:friend), each(2, 4, 6))
   expect store(42, Kept { ..load(42) else panic("it was kept"), stage: :moved_on })
   expect open(42).was_damaged
 }
@@ -175,7 +183,16 @@ test "a kept derby is brought back with its score" {
   expect Storage.set(:local, "derby/42", sample)
   found = open(42)
   expect found.derby.scorecard.score(:amber) == 106 and found.derby.heat == 2
-  expect found.opponent == some(Opponent.friend) and not found.was_damaged
+  expect found.lineup == Lineup.against(:friend) and not found.was_damaged
+}
+
+test "each lineup is read and written under the name that players' browsers have for it" {
+  index = each(0..lineups.size)
+  name = ["drizzle", "downpour", "friend", "by_link", "this_screen"][index]
+  expect Storage.set(:local, "derby/42", sample.replace("friend", name))
+  var tab = Tab.on(42)
+  expect tab.lineup == lineups[index] and tab.flick(10)
+  expect (Storage.get(:local, "derby/42") else "").contains(`"opponent":"` + name + `"`)
 }
 
 fn sample_of_length(length: Str) -> Text {
@@ -189,7 +206,7 @@ test "a kept derby has the length that's written, or six if none is" {
 }
 
 test "a kept derby that goes on past its last heat counts as damaged" {
-  _ = at_last_rest(:by_link, 4)
+  _ = at_last_rest(Lineup.by_link(:amber), 4)
   expect store(42, Kept { ..load(42) else panic("it was kept"), length: 2 })
   expect open(42).was_damaged
 }
@@ -213,7 +230,7 @@ test "a damaged derby is reported once, and costs no other window its own" {
   flick_in(7)
   expect Storage.set(:local, "derby/42", damaged)
   found = open(42)
-  expect found.was_damaged and found.derby.is_fresh() and found.opponent is none
+  expect found.was_damaged and found.derby.is_fresh() and found.lineup is none
   expect not open(42).was_damaged
   expect windows() == [7] and open(7).derby.is_under_way()
 }
@@ -230,7 +247,7 @@ type Which = Int where 0 <= it <= 2
 type Act =
   | flick(is_large: Bool, is_refused: Bool)
   | wait
-  | choose(Opponent)
+  | choose(Lineup)
   | choose_length(Length)
   | reload
   | show
@@ -240,7 +257,7 @@ type Acts = List<(Which, Act)> where it.size <= 30
 
 // A whole copy of a derby, and the tabs that last flicked in it or changed its opponent, or have
 // opened it since. Any other tab is out of date.
-data Copied { derby: Derby, opponent: Opponent, holders: List<Int> }
+data Copied { derby: Derby, lineup: Lineup, holders: List<Int> }
 
 fn progress(derby: Derby) -> (Int, Int, Bool) { (derby.heat, derby.flicks.size, derby.ticks > 0) }
 
@@ -259,25 +276,25 @@ test "of three tabs on one window, only those that are up to date change what's 
         if is_refused { Storage.set.answer_next(false) }
         expect tab.flick(if is_large { 20 } else { 10 }) and tab.keeper.has_failed == is_refused
         if not is_refused {
-          model = Copied { derby: tab.derby, opponent: tab.opponent, holders: [which] }
+          model = Copied { derby: tab.derby, lineup: tab.lineup, holders: [which] }
         }
       }
       :wait => {
         tab.wait()
         is_finished = tab.derby.phase == :finished
-        is_by_link = tab.opponent is :by_link | :this_screen
+        is_by_link = tab.lineup.opponent == :by_link
         if is_holder and is_finished and not is_by_link { model = none }
         if is_current and edit model is some(copied) {
-          if is_finished { (copied.derby, copied.opponent) = (tab.derby, tab.opponent) }
+          if is_finished { (copied.derby, copied.lineup) = (tab.derby, tab.lineup) }
           if progress(tab.derby) > progress(copied.derby) { copied.derby = tab.derby }
         }
       }
-      :choose(opponent) => {
-        tab.opponent = opponent
-        tab.keeper.keep_opponent(tab.derby, opponent)
+      :choose(lineup) => {
+        tab.lineup = lineup
+        tab.keeper.keep_lineup(tab.derby, lineup)
         if is_current and edit model is some(copied) and copied.derby.phase != :finished {
-          if copied.opponent != opponent { copied.holders = [which] }
-          copied.opponent = opponent
+          if copied.lineup != lineup { copied.holders = [which] }
+          copied.lineup = lineup
         }
       }
       :choose_length(length) => tab.choose_length(length)
@@ -291,11 +308,11 @@ test "of three tabs on one window, only those that are up to date change what's 
         if newer is some(found) and edit model is some(copied) {
           tab = Tab {
             derby: found.derby,
-            opponent: found.opponent else :drizzle,
+            lineup: found.lineup else Lineup.against(:drizzle),
             keeper: found.keeper,
           }
 
-          expect tab.derby.flicks == copied.derby.flicks and tab.opponent == copied.opponent
+          expect tab.derby.flicks == copied.derby.flicks and tab.lineup == copied.lineup
           copied.holders.push(which)
         }
       }
@@ -308,7 +325,7 @@ test "of three tabs on one window, only those that are up to date change what's 
 
     found = open(42)
     expected = model?.derby else Derby(42)
-    expect found.opponent == model?.opponent and found.derby.flicks == expected.flicks
+    expect found.lineup == model?.lineup and found.derby.flicks == expected.flicks
     expect found.derby.phase == expected.phase and found.derby.pane == expected.pane
     expect found.derby.length == expected.length
   }

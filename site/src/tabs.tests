@@ -285,7 +285,7 @@ test "whatever is done in two tabs, flicks are only added, and Teal is who was c
     match rng.below(6) {
       0 => tab.hide()
       1 => {
-        others = Opponent.all[..4].filter(other => other.name != tab.value("Teal is played by"))
+        others = Opponent.all.filter(other => other.name != tab.value("Teal is played by"))
         chosen = others[rng.below(3)]
         tab.type("Teal is played by", chosen.label)
       }

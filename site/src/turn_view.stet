@@ -68,15 +68,13 @@ pub view Commentary() {
 }
 
 pub view OpponentPicker() {
-  if game.opponent == :this_screen {
-    <p class="opponent teal">{game.opponent.label}</p>
+  if game.lineup.own_color == :teal {
+    <p class="opponent teal">"You are Teal"</p>
   } else {
     <label class="opponent">
       <span>"Teal is played by"</span>
       <select value={game.chosen_opponent} on.change={game.choose_opponent(value)}>
-        for choice in Opponent.all {
-          if choice != :this_screen { <option value={choice.name}>{choice.label}</option> }
-        }
+        for choice in Opponent.all { <option value={choice.name}>{choice.label}</option> }
       </select>
     </label>
   }
