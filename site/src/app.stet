@@ -9,6 +9,7 @@ import ./opponent { RandomWhims, Whims }
 import ./pane_view { Glass }
 import ./rules/link { Link }
 import ./score_view { Ledger, Scores }
+import ./shelf
 import ./sound
 import ./turn_view { Commentary, LengthPicker, OpponentPicker, Turn }
 
@@ -55,6 +56,6 @@ view Page() {
 
 fn start_over() {
   if not await game.may_leave() { return }
-  game.start(game.random_window())
+  game.start(shelf.unused_window())
   Window.focus("glass")
 }

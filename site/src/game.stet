@@ -13,7 +13,7 @@ import ./rules/derby { Derby, Flick, Length, smallest_flick }
 import ./rules/drop { Player }
 import ./rules/glass { Spot }
 import ./rules/link { Link }
-import ./shelf { Keeper, Opened }
+import ./shelf { Keeper, Resumed }
 
 const ticks_a_second = 60.0
 
@@ -28,11 +28,13 @@ const thinking_time = 900ms
 const usual_size = 30
 
 // What the page found when it opened.
-var opened = shelf.open(incoming.linked_window() else shelf.windows().first() else random_window())
+var first_window = incoming.linked_window() else shelf.windows().first() else shelf.unused_window()
+var found = shelf.open(@first_window)
+var resumed: Resumed? = if @found is :resumed(kept) { kept } else { none }
 
-pub var derby = @opened.derby
-pub var lineup = @opened.lineup else Lineup.against(:drizzle)
-var keeper = @opened.keeper
+pub var derby = @resumed?.derby else Derby(@first_window)
+pub var lineup = @resumed?.lineup else Lineup.against(:drizzle)
+var keeper = @resumed?.keeper else Keeper(@first_window)
 
 // Who the next derby will be against, which can still be chosen once this one is over.
 pub var chosen_opponent = @lineup.opponent
@@ -74,14 +76,6 @@ pub live size = if @turn is some(player) {
   usual_size
 }
 
-// It's never one that has a derby kept, which the first flick would replace.
-pub fn random_window() -> Int {
-  loop {
-    number = 1 + Random.below(999_999)
-    if not shelf.windows().has(number) { return number }
-  }
-}
-
 // Asks first, if starting on another window would lose this derby.
 pub fn may_leave() -> Bool {
   if not @has_stake { return true }
@@ -103,15 +97,16 @@ pub fn agrees(ask: fn() -> Bool) -> Bool {
 }
 
 pub fn start(number: Int) {
-  if number == @window_number or not @lineup.is_by_link() { @keeper.forget(@window_number) }
-  show(Opened { derby: Derby(number, length: @chosen_length) })
+  if number == @window_number or not @lineup.is_by_link() { @keeper.forget() }
+  show(Derby(number, length: @chosen_length), Lineup.against(@chosen_opponent), Keeper(number))
   _ = catch_up()
   hand_over()
 }
 
 // If this tab is out of date, it goes on to the derby that's kept, and the answer is true.
 pub fn catch_up() -> Bool {
-  show(@keeper.find_newer(@window_number) else return false)
+  :out_of_date(newer) = @keeper.standing() else return false
+  show(newer.derby, newer.lineup, newer.keeper)
   @catch_ups += 1
   report_catch_up()
   true
@@ -126,10 +121,10 @@ action report_catch_up() {
   toasts.show("The derby went on in another tab.", duration: 15s)
 }
 
-fn show(next: Opened) {
-  @keeper = next.keeper
-  @derby = next.derby
-  @lineup = next.lineup else Lineup.against(@chosen_opponent)
+fn show(derby: Derby, lineup: Lineup, keeper: Keeper) {
+  @keeper = keeper
+  @derby = derby
+  @lineup = lineup
   @chosen_opponent = @lineup.opponent
   @chosen_length = @derby.length
   @to_land.clear()
@@ -275,7 +270,7 @@ task rest {
 }
 
 task report_damage {
-  if @opened.was_damaged {
+  if @found is :damaged {
     how = if incoming.link is none { "fresh" } else { "from the link" }
     message = "The derby couldn’t be brought back, so this window starts {how}."
     toasts.show(message, kind: :warning, duration: 15s)
@@ -297,7 +292,7 @@ task catch_up_when_shown {
   // Back can bring the page out of the browser's cache, after its derby has gone on or ended.
   window.on_pageshow(event => {
     if not event.persisted or catch_up() { return }
-    if @keeper.is_overtaken(@window_number) { window.location.reload() }
+    if @keeper.standing() is :orphaned { window.location.reload() }
   })
 }
 

@@ -7,6 +7,7 @@ import ./incoming
 import ./link_view { LinkToSend, link_to }
 import ./opponent { Lineup }
 import ./rules/drop { Player }
+import ./shelf
 import ./words { heat_summary, name_of, verdict }
 
 // The heat is text, since the table would push a number to the right, against Amber's sums.
@@ -19,7 +20,7 @@ pub view Finish() {
 
   <div class="row">
     <button on.click={@is_open = true}>"See the result"</button>
-    <button class="primary" on.click={play_again(game.random_window())}>"Play again"</button>
+    <button class="primary" on.click={play_again(shelf.unused_window())}>"Play again"</button>
   </div>
   if @is_open and incoming.is_settled { <Result on.close={@is_open = false}/> }
 }
@@ -76,7 +77,7 @@ view Result(on.close) {
     <footer>
       <button class="ghost" on.click={on.close()}>"Close"</button>
       <button on.click={play_again(game.window_number)}>"Same window"</button>
-      <button class="primary" on.click={play_again(game.random_window())}>"New window"</button>
+      <button class="primary" on.click={play_again(shelf.unused_window())}>"New window"</button>
     </footer>
   </dialog.Dialog>
 }

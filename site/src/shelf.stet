@@ -47,43 +47,25 @@ fn name_for(lineup: Lineup) -> LineupName {
   }
 }
 
-// One tab's hold on the derby that it's playing. While the tab is out of date, it changes nothing
-// that's kept.
-pub type Keeper {
-  // This is what the tab found when it opened, or what it last kept.
-  own: Kept? = none,
+// A kept derby that has been brought back.
+pub data Resumed { derby: Derby, lineup: Lineup, keeper: Keeper }
 
-  // Whether leaving now would lose something.
-  pub readonly has_failed: Bool = false,
+pub type Found = resumed(Resumed) | nothing | damaged
+
+// Brings back a window's derby. One that can't be brought back is forgotten.
+pub fn open(window: Int) -> Found {
+  if resume(window) is some(resumed) { return :resumed(resumed) }
+  if Storage.get(:local, key_of(window)) is none { return :nothing }
+  remove(window)
+  :damaged
 }
 
-pub fn Keeper.new() -> Keeper { Keeper {} }
-
-// This is for a player who has agreed to lose whatever is kept for the window.
-pub fn Keeper.replacing(window: Int) -> Keeper { Keeper { own: load(window) } }
-
-// `lineup` is none for a fresh derby.
-pub data Opened {
-  derby: Derby,
-  lineup: Lineup? = none,
-  keeper: Keeper = Keeper(),
-  was_damaged: Bool = false,
-}
-
-// Resumes a window's derby, or else starts it fresh. One that can't be brought back is forgotten.
-pub fn open(window: Int) -> Opened {
-  if resume(window) is some(opened) { return opened }
-  was_damaged = Storage.get(:local, key_of(window)) is not none
-  if was_damaged { remove(window) }
-  Opened { derby: Derby(window), was_damaged }
-}
-
-fn resume(window: Int) -> Opened? {
+fn resume(window: Int) -> Resumed? {
   kept = try load(window)
   lineup = lineup_named(kept.opponent)
   if kept.is_finished() and not lineup.is_by_link() { return none }
   derby = try replay(window, kept.length, kept.flicks, kept.stage)
-  Opened { derby, lineup, keeper: Keeper { own: kept } }
+  Resumed { derby, lineup, keeper: Keeper { window, own: kept } }
 }
 
 // The windows that have a derby kept, from the latest flicked in to the earliest. Any that can't be
@@ -93,92 +75,126 @@ pub fn windows() -> List<Int> {
   numbers.sorted_by(window => last_flicked(window) else Moment.epoch()).reversed()
 }
 
+// A random window that has no derby kept, which the first flick there would replace.
+pub fn unused_window() -> Int {
+  loop {
+    number = 1 + Random.below(999_999)
+    if not windows().has(number) { return number }
+  }
+}
+
+// One tab's hold on what's kept for a window. While the tab is out of date, it changes none of it.
+pub type Keeper {
+  window: Int,
+
+  // This is what the tab found kept, or what it last kept itself.
+  own: Kept? = none,
+
+  // Whether leaving now would lose something.
+  pub readonly has_failed: Bool = false,
+}
+
+// This is for a fresh derby, so anything that's kept for the window puts it out of date.
+pub fn Keeper.new(window: Int) -> Keeper { Keeper { window } }
+
+// This is for a player who has agreed to lose whatever is kept for the window.
+pub fn Keeper.replacing(window: Int) -> Keeper { Keeper { window, own: load(window) } }
+
+// How a tab stands to what's kept for its window.
+pub type Standing =
+  | up_to_date
+  // Another page has kept a flick, a link or a change of opponent, and this is the derby now.
+  | out_of_date(Resumed)
+  // What's kept has changed, and nothing can be brought back, as when another page has ended it.
+  | orphaned
+
+pub fn Keeper.standing(self) -> Standing {
+  is_unchanged = if @own is none { load(@window) is none } else { @own_if_kept() is not none }
+  if is_unchanged { return :up_to_date }
+  if resume(@window) is some(newer) { :out_of_date(newer) } else { :orphaned }
+}
+
+// The tab's own derby as it's kept now. Another page may have watched it on to a later stage, but
+// if one has changed any more than that, it's no longer the tab's own.
+fn Keeper.own_if_kept(self) -> Kept? {
+  (own, kept) = (try @own, try load(@window))
+  if kept == (Kept { ..own, stage: kept.stage }) { kept } else { none }
+}
+
 // Keeps the whole derby, as the latest.
 pub fn Keeper.keep_flick(edit self, derby: Derby, lineup: Lineup) {
-  @keep_latest(derby.window, derby.length, lineup, derby.flicks, stage_of(derby))
+  @keep_unless_out_of_date(Kept {
+    flicked_at: Clock.now(),
+    opponent: name_for(lineup),
+    flicks: derby.flicks,
+    stage: stage_of(derby),
+    length: derby.length,
+  })
 }
 
 // Keeps all of a link as the latest, before any of it has been shown.
 pub fn Keeper.keep_link(edit self, link: Link, lineup: Lineup) {
-  @keep_latest(link.window, link.length, lineup, link.flicks, :flicked)
+  @keep_unless_out_of_date(Kept {
+    flicked_at: Clock.now(),
+    opponent: name_for(lineup),
+    flicks: link.flicks,
+    stage: :flicked,
+    length: link.length,
+  })
 }
 
-fn Keeper.keep_latest(
-  edit self,
-  window: Int,
-  length: Length,
-  lineup: Lineup,
-  flicks: [Flick],
-  stage: Stage,
-) {
-  if @find_newer(window) is not none { return }
+// The page has just seen that it's up to date, but another tab can get in first even so. That isn't
+// a failure, since this one will catch up. Otherwise the derby is kept, and may push the oldest
+// out.
+fn Keeper.keep_unless_out_of_date(edit self, take kept: Kept) {
+  if @standing() is :out_of_date(_) { return }
   earlier = windows()
 
   // It has to come after the others, even if the clock has been set back.
-  var flicked_at = Clock.now()
   if earlier.filter_map(last_flicked).max() is some(latest) {
-    flicked_at = max(flicked_at, latest + 1ms)
+    kept.flicked_at = max(kept.flicked_at, latest + 1ms)
   }
 
-  kept = Kept { flicked_at, opponent: name_for(lineup), flicks, stage, length }
-  @has_failed = not store(window, kept)
+  @has_failed = not store(@window, kept)
   if @has_failed { return }
   @own = kept
-  for place, other in earlier.filter(other => other != window) {
+  for place, other in earlier.filter(other => other != @window) {
     if place + 1 >= most_kept { remove(other) }
   }
 }
 
-// Notes that a race or a heat is over, which another tab may already have seen.
+// Notes that a race or a heat is over, which another tab may already have seen. A stage counts from
+// the latest flick, so it isn't noted if one couldn't be kept, or a link's have still to land.
 pub fn Keeper.keep_stage(edit self, derby: Derby) {
-  kept = @find_current(derby) else return
+  kept = @own_if_kept() else return
   stage = stage_of(derby)
-  if Int(stage) > Int(kept.stage) { @amend(derby.window, Kept { ..kept, stage }) }
+  if kept.flicks == derby.flicks and Int(stage) > Int(kept.stage) { @amend(Kept { ..kept, stage }) }
 }
 
 // Only a derby by link outlasts its finish, since the friend has still to be sent the last link.
 pub fn Keeper.finish(edit self, derby: Derby, lineup: Lineup) {
-  if not lineup.is_by_link() { return @forget(derby.window) }
-  kept = @find_current(derby) else return
-  @amend(derby.window, Kept { ..kept, opponent: name_for(lineup), stage: stage_of(derby) })
+  if not lineup.is_by_link() {
+    @forget()
+    self = Keeper(@window)
+  } else if @own_if_kept() is some(kept) and kept.flicks == derby.flicks {
+    @amend(Kept { ..kept, opponent: name_for(lineup), stage: stage_of(derby) })
+  }
 }
 
 // What's kept may be ahead of `derby`, while a link's race is being shown.
 pub fn Keeper.keep_lineup(edit self, derby: Derby, lineup: Lineup) {
-  kept = @find_own(derby.window) else return
+  kept = @own_if_kept() else return
   if kept.is_finished() or kept.flicks.size < derby.flicks.size { return }
-  @amend(derby.window, Kept { ..kept, opponent: name_for(lineup) })
+  @amend(Kept { ..kept, opponent: name_for(lineup) })
 }
 
-pub fn Keeper.forget(edit self, window: Int) {
-  if @find_own(window) is not none { remove(window) }
-  self = Keeper()
+// Forgets the tab's own derby, and spares any other that's kept for the window.
+pub fn Keeper.forget(self) {
+  if @own_if_kept() is not none { remove(@window) }
 }
 
-// Whether another page has flicked in the window, changed its opponent or ended its derby.
-pub fn Keeper.is_overtaken(self, window: Int) -> Bool {
-  if @own is none { load(window) is not none } else { @find_own(window) is none }
-}
-
-// The derby as a reload would find it, if this tab is out of date and there's one to go on with.
-pub fn Keeper.find_newer(self, window: Int) -> Opened? {
-  if @is_overtaken(window) { resume(window) } else { none }
-}
-
-// What's kept for a window, unless another tab has changed more of it than its stage.
-fn Keeper.find_own(self, window: Int) -> Kept? {
-  (own, kept) = (try @own, try load(window))
-  if kept == (Kept { ..own, stage: kept.stage }) { kept } else { none }
-}
-
-// The same, but it's also none if the derby has a flick that couldn't be kept.
-fn Keeper.find_current(self, derby: Derby) -> Kept? {
-  kept = try @find_own(derby.window)
-  if kept.flicks == derby.flicks { kept } else { none }
-}
-
-fn Keeper.amend(edit self, window: Int, kept: Kept) {
-  if store(window, kept) { @own = kept } else { @has_failed = true }
+fn Keeper.amend(edit self, kept: Kept) {
+  if store(@window, kept) { @own = kept } else { @has_failed = true }
 }
 
 fn key_of(window: Int) -> Text { "{key_prefix}{window}" }

@@ -1,7 +1,6 @@
 import page { FakeStorage }
 import tasks
 import time
-import ./game
 import ./rules/glass { spot }
 import ./rules/link { read }
 
@@ -15,9 +14,13 @@ const lineups: List<Lineup> = [
 // A tab, which calls its keeper as game.stet does.
 data Tab { derby: Derby, lineup: Lineup, keeper: Keeper }
 
+fn Tab.showing(resumed: Resumed) -> Tab {
+  Tab { derby: resumed.derby, lineup: resumed.lineup, keeper: resumed.keeper }
+}
+
 fn Tab.on(window: Int) -> Tab {
-  Opened { derby, lineup, keeper, .. } = take open(window)
-  Tab { derby, lineup: lineup else Lineup.against(:drizzle), keeper }
+  if open(window) is :resumed(resumed) { return Tab.showing(resumed) }
+  Tab { derby: Derby(window), lineup: Lineup.against(:drizzle), keeper: Keeper(window) }
 }
 
 // The length can be chosen until the first flick.
@@ -49,6 +52,11 @@ fn flick_in(window: Int) {
   expect tab.flick(10)
 }
 
+fn reopen(window: Int) -> Resumed {
+  :resumed(resumed) = open(window) else panic("a derby is kept")
+  resumed
+}
+
 test "the ten windows that were flicked in last are kept, however long ago they began" {
   var tab = Tab.on(2)
   expect tab.flick(10) and tab.flick(10)
@@ -63,13 +71,13 @@ test "the ten windows that were flicked in last are kept, however long ago they 
   expect windows() == [1, 10, 9, 8, 7, 6, 5, 4, 3, 2]
   flick_in(11)
   expect windows() == [11, 1, 10, 9, 8, 7, 6, 5, 4, 3]
-  expect open(2).derby.is_fresh() and open(3).derby.is_under_way()
+  expect open(2) is :nothing and reopen(3).derby.is_under_way()
 }
 
 test "a link that's taken counts as the latest flick" {
   for window in [42, 1, 2, 3, 4, 5, 6, 7, 8, 9] { flick_in(window) }
   for window in [42, 10] {
-    var keeper = open(window).keeper
+    var keeper = Tab.on(window).keeper
     keeper.keep_link(
       read(window, none, "20000.10000.30") else panic("it's fair"),
       Lineup.by_link(:teal),
@@ -90,7 +98,7 @@ test "a new window is never one that has a derby kept" {
   flick_in(42)
   Random.below.answer_next(41)
   Random.below.answer_next(6)
-  expect game.random_window() == 7
+  expect unused_window() == 7
 }
 
 fn redate(window: Int, flicked_at: Moment) {
@@ -108,19 +116,29 @@ test "a derby that's dated at the end of time stops no other from being kept" {
   flick_in(1)
   redate(1, time.parse("9999-12-31T23:59:59.999Z") else panic("it's a time"))
   var tab = Tab.on(2)
-  expect tab.flick(10) and tab.keeper.find_newer(2) is none
-  expect open(1).derby.is_under_way() and open(2).derby.is_under_way()
+  expect tab.flick(10) and tab.keeper.standing() is :up_to_date
+  expect reopen(1).derby.is_under_way() and reopen(2).derby.is_under_way()
 }
 
 test "abandoning a derby spares a later one that has the same flicks" {
   var tab = Tab.on(42)
   expect tab.flick(10)
   var other = Tab.on(42)
-  tab.keeper.forget(42)
+  tab.keeper.forget()
   _ = tasks.sleep(1s)
   flick_in(42)
-  other.keeper.forget(42)
-  expect open(42).derby.is_under_way()
+  other.keeper.forget()
+  expect reopen(42).derby.is_under_way()
+}
+
+test "a tab is out of date once another has flicked, and orphaned once that derby is abandoned" {
+  var tab = Tab.on(42)
+  expect tab.keeper.standing() is :up_to_date and tab.flick(10)
+  var other = Tab.on(42)
+  expect tab.keeper.standing() is :up_to_date and other.flick(10)
+  expect tab.keeper.standing() is :out_of_date(newer) and newer.derby.flicks == other.derby.flicks
+  other.keeper.forget()
+  expect tab.keeper.standing() is :orphaned
 }
 
 // Plays window 42 until its last race is over.
@@ -142,14 +160,14 @@ test "only a derby by link is kept once it's finished, and then as one of the te
   tab.wait()
   for window in 1..=9 { flick_in(window) }
   found = open(42)
-  expect not found.was_damaged
   match lineup.opponent {
-    :by_link => expect found.derby.phase == :finished and found.lineup == lineup
-    :drizzle | :downpour | :friend => expect found.derby.is_fresh()
+    :by_link =>
+      expect found is :resumed(kept) and kept.derby.phase == :finished and kept.lineup == lineup
+    :drizzle | :downpour | :friend => expect found is :nothing
   }
 
   flick_in(10)
-  expect open(42).derby.is_fresh()
+  expect open(42) is :nothing
 }
 
 test "a tab that finishes a derby neither undoes another's change of opponent nor forgets it" {
@@ -158,20 +176,20 @@ test "a tab that finishes a derby neither undoes another's change of opponent no
   var tab = at_last_rest(was, 2), other = Tab.on(42)
   other.keeper.keep_lineup(other.derby, chosen)
   tab.wait()
-  expect open(42).derby.phase == :resting and open(42).lineup == chosen
+  expect reopen(42).derby.phase == :resting and reopen(42).lineup == chosen
 }
 
 test "a derby that one tab has finished by link stays so, whoever another then chooses for Teal" {
   var tab = at_last_rest(Lineup.by_link(:amber), each(2, 4, 6)), other = Tab.on(42)
   tab.wait()
   other.keeper.keep_lineup(other.derby, Lineup.against(:drizzle))
-  expect open(42).derby.phase == :finished and open(42).lineup == Lineup.by_link(:amber)
+  expect reopen(42).derby.phase == :finished and reopen(42).lineup == Lineup.by_link(:amber)
 }
 
 test "a finished derby that isn't by link can't have been kept, and so counts as damaged" {
   _ = at_last_rest(Lineup.against(:friend), each(2, 4, 6))
   expect store(42, Kept { ..load(42) else panic("it was kept"), stage: :moved_on })
-  expect open(42).was_damaged
+  expect open(42) is :damaged
 }
 
 // This is how a derby is written in players' browsers, so it has to go on being read.
@@ -181,9 +199,9 @@ const sample =
 
 test "a kept derby is brought back with its score" {
   expect Storage.set(:local, "derby/42", sample)
-  found = open(42)
+  found = reopen(42)
   expect found.derby.scorecard.score(:amber) == 106 and found.derby.heat == 2
-  expect found.lineup == Lineup.against(:friend) and not found.was_damaged
+  expect found.lineup == Lineup.against(:friend)
 }
 
 test "each lineup is read and written under the name that players' browsers have for it" {
@@ -202,13 +220,13 @@ fn sample_of_length(length: Str) -> Text {
 test "a kept derby has the length that's written, or six if none is" {
   (kept, length) = each((sample, 6), (sample_of_length("2"), 2), (sample_of_length("4"), 4))
   expect Storage.set(:local, "derby/42", kept)
-  expect open(42).derby.length == length and open(42).derby.heat == 2
+  expect reopen(42).derby.length == length and reopen(42).derby.heat == 2
 }
 
 test "a kept derby that goes on past its last heat counts as damaged" {
   _ = at_last_rest(Lineup.by_link(:amber), 4)
   expect store(42, Kept { ..load(42) else panic("it was kept"), length: 2 })
-  expect open(42).was_damaged
+  expect open(42) is :damaged
 }
 
 test "a damaged derby is reported once, and costs no other window its own" {
@@ -229,17 +247,18 @@ test "a damaged derby is reported once, and costs no other window its own" {
 
   flick_in(7)
   expect Storage.set(:local, "derby/42", damaged)
-  found = open(42)
-  expect found.was_damaged and found.derby.is_fresh() and found.lineup is none
-  expect not open(42).was_damaged
-  expect windows() == [7] and open(7).derby.is_under_way()
+  expect open(42) is :damaged
+  expect open(42) is :nothing
+  expect windows() == [7] and reopen(7).derby.is_under_way()
 }
 
-test "whatever is kept, its window opens on just those flicks, or else fresh" (kept: Kept) {
+test "whatever is kept, its window opens on just those flicks, or else is damaged" (kept: Kept) {
   expect store(42, kept)
-  found = open(42)
-  expect found.derby.flicks == if found.was_damaged { [] } else { kept.flicks }
-  expect found.derby.length == if found.was_damaged { 6 } else { kept.length }
+  expect match open(42) {
+    :resumed(found) => found.derby.flicks == kept.flicks and found.derby.length == kept.length
+    :damaged => true
+    :nothing => false
+  }
 }
 
 type Which = Int where 0 <= it <= 2
@@ -303,30 +322,28 @@ test "of three tabs on one window, only those that are up to date change what's 
         if edit model is some(copied) { copied.holders.push(which) }
       }
       :show => {
-        newer = tab.keeper.find_newer(42)
-        expect (newer is not none) == is_out_of_date
-        if newer is some(found) and edit model is some(copied) {
-          tab = Tab {
-            derby: found.derby,
-            lineup: found.lineup else Lineup.against(:drizzle),
-            keeper: found.keeper,
-          }
-
+        standing = tab.keeper.standing()
+        expect (standing is :out_of_date(_)) == is_out_of_date
+        if standing is :out_of_date(newer) and edit model is some(copied) {
+          tab = Tab.showing(newer)
           expect tab.derby.flicks == copied.derby.flicks and tab.lineup == copied.lineup
           copied.holders.push(which)
         }
       }
       :abandon => {
-        tab.keeper.forget(42)
-        tab.derby = Derby(42)
+        tab.keeper.forget()
+        (tab.derby, tab.keeper) = (Derby(42), Keeper(42))
         if is_holder { model = none }
       }
     }
 
-    found = open(42)
-    expected = model?.derby else Derby(42)
-    expect found.lineup == model?.lineup and found.derby.flicks == expected.flicks
-    expect found.derby.phase == expected.phase and found.derby.pane == expected.pane
-    expect found.derby.length == expected.length
+    if model is some(expected) {
+      found = reopen(42)
+      expect found.lineup == expected.lineup and found.derby.flicks == expected.derby.flicks
+      expect found.derby.phase == expected.derby.phase and found.derby.pane == expected.derby.pane
+      expect found.derby.length == expected.derby.length
+    } else {
+      expect open(42) is :nothing
+    }
   }
 }
