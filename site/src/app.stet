@@ -2,6 +2,7 @@
 import icons { Icon }
 import widgets/dialog
 import widgets/toasts
+import ./address
 import ./aiming
 import ./game
 import ./help_view { Help }

@@ -7,6 +7,7 @@ import widgets/toasts
 import ./feed
 import ./incoming
 import ./news { News }
+import ./opening
 import ./opponent { Lineup, Opponent, Whims }
 import ./rules/computer
 import ./rules/derby { Derby, Flick, Length, smallest_flick }
@@ -27,14 +28,11 @@ const thinking_time = 900ms
 
 const usual_size = 30
 
-// What the page found when it opened.
-var first_window = incoming.linked_window() else shelf.windows().first() else shelf.unused_window()
-var found = shelf.open(@first_window)
-var resumed: Resumed? = if @found is :resumed(kept) { kept } else { none }
+var resumed: Resumed? = if opening.found is :resumed(kept) { kept } else { none }
 
-pub var derby = @resumed?.derby else Derby(@first_window)
+pub var derby = @resumed?.derby else Derby(opening.window_number)
 pub var lineup = @resumed?.lineup else Lineup.against(:drizzle)
-var keeper = @resumed?.keeper else Keeper(@first_window)
+var keeper = @resumed?.keeper else Keeper(opening.window_number)
 
 // Who the next derby will be against, which can still be chosen once this one is over.
 pub var chosen_opponent = @lineup.opponent
@@ -267,23 +265,6 @@ task rest {
   }
 
   land_linked_flicks()
-}
-
-task report_damage {
-  if @found is :damaged {
-    how = if incoming.link is none { "fresh" } else { "from the link" }
-    message = "The derby couldn’t be brought back, so this window starts {how}."
-    toasts.show(message, kind: :warning, duration: 15s)
-  }
-}
-
-// The address always names the window in play, so that it can be sent to a friend. A link's flicks
-// are taken out of it, so that a reload doesn't open the link again.
-task name_window {
-  run while router.query("window") != "{@window_number}" or incoming.names_flicks()
-
-  address: Href = "?window={@window_number}"
-  router.replace(if incoming.names_flicks() { address } else { router.with_current_query(address) })
 }
 
 task catch_up_when_shown {

@@ -1,33 +1,17 @@
 // The link that the page was opened with.
-import router
 import widgets/dialog
 import widgets/toasts
 import ./game
-import ./rules/link { Link, read }
-
-// These are read at once, since the address is then put back to naming only the window.
-var had_flicks = names_flicks()
-pub var link = link_in_address()
+import ./opening
+import ./rules/link { Link }
 
 // Until the link has been dealt with, the kept derby stands still and its result stays closed.
-pub var is_settled = @link is none
-
-pub fn linked_window() -> Int? { (try router.query("window")).to_int() }
-
-pub fn names_flicks() -> Bool { router.query("flicks") is not none }
-
-fn link_in_address() -> Link? {
-  read(try linked_window(), router.query("heats"), try router.query("flicks"))
-}
+pub var is_settled = opening.link is none
 
 task open_link {
-  if @link is some(link) {
-    await follow(link)
-    @is_settled = true
-  } else if @had_flicks {
-    message = "That link is damaged, so it wasn’t used. Ask your friend to send it again."
-    toasts.show(message, kind: :warning, duration: 15s)
-  }
+  link = opening.link else return
+  await follow(link)
+  @is_settled = true
 }
 
 // The game has already opened the link's window, with any derby that's kept for it.

@@ -287,15 +287,6 @@ test "with storage full, a link is still played, and the browser asks before lea
   expect tab.browser_messages() == ["Leave site?"] and headline(tab) == "Waiting for Teal"
 }
 
-test "a link is taken in place of a kept derby that's damaged, and the page says so" {
-  set_time_limit(120s)
-  tab = open_page("/?window=1")
-  tab.store(:local, "derby/42", "nonsense")
-  tab.visit(first_link)
-  expect says(tab, "couldn’t be brought back, so this window starts from the link")
-  expect headline(tab) == "Teal to flick" and tab.is_visible("You are Teal")
-}
-
 test "whatever becomes of a link, the address names only the window, and Back gains no step" {
   set_time_limit(120s)
   address = each(first_link, third_link, "{first_link}-", "/?window=42&flicks=10000.10000.30")

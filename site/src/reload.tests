@@ -141,22 +141,6 @@ test "a reload never takes back the computer's flick" {
   expect headline(tab) == "They’re off!" and droppers(tab) == left and left[1] < 40
 }
 
-test "an address that names no window resumes the derby that was flicked in last" {
-  set_time_limit(120s)
-  address = each("/", "/?window=", "/?window=x")
-  earlier = open_window(900)
-  flick(earlier, 200, 100, 30)
-  earlier.close()
-  open_at_lead().close()
-
-  unplayed = open_tab("/?window=7")
-  expect water(unplayed)[0] == 1831 and droppers(unplayed) == [40, 40]
-  unplayed.close()
-  tab = open_tab(address)
-  expect_lead_of_106(tab)
-  expect tab.address() == "/?window=42"
-}
-
 test "a derby is forgotten once it's abandoned, and not before" {
   set_time_limit(120s)
   tab = open_at_lead()
@@ -171,20 +155,4 @@ test "a derby is forgotten once it's abandoned, and not before" {
   expect water(open_tab(tab.address(), browser: "friend")) == water(tab)
   tab.visit("/?window=42")
   expect headline(tab) == "Amber to flick" and water(tab)[0] == 1929
-}
-
-test "a derby that can't be read, or breaks the rules, starts fresh, and the page says so" {
-  set_time_limit(120s)
-  (is_nonsense, address) = (each(true, false), each("/?window=42", "/"))
-  tab = open_window(42)
-  flick(tab, 200, 100, 30)
-  before = tab.stored(:local, "derby/42") else ""
-  altered = if is_nonsense { "nonsense" } else { before.replace(`"size":30`, `"size":41`) }
-  tab.store(:local, "derby/42", altered)
-  tab.visit(address)
-  apology = "The derby couldn’t be brought back, so this window starts fresh."
-  expect tab.is_visible(apology) and tab.address() == "/?window=42"
-  expect headline(tab) == "Amber to flick" and water(tab)[0] == 1929
-  tab.reload()
-  expect not tab.is_visible(apology)
 }
