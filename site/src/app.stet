@@ -6,12 +6,12 @@ import ./address
 import ./aiming
 import ./game
 import ./help_view { Help }
-import ./opponent { RandomWhims, Whims }
 import ./pane_view { Glass }
 import ./rules/link { Link }
 import ./score_view { Ledger, Scores }
 import ./shelf
 import ./sound
+import ./thinking { RandomWhims, Whims }
 import ./turn_view { Commentary, LengthPicker, OpponentPicker, Turn }
 
 // A link is taken only if it follows from what's kept, or if the player has agreed to use it.

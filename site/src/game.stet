@@ -1,30 +1,20 @@
-// The derby that's being played, and the clock that drives it.
+// The derby that's being played.
 import browser
-import random
 import router
 import widgets/dialog
 import widgets/toasts
 import ./feed
-import ./incoming
 import ./news { News }
 import ./opening
-import ./opponent { Lineup, Opponent, Whims }
-import ./rules/computer
+import ./opponent { Lineup, Opponent }
 import ./rules/derby { Derby, Flick, Length, smallest_flick }
 import ./rules/drop { Player }
 import ./rules/glass { Spot }
 import ./rules/link { Link }
 import ./shelf { Keeper, Resumed }
 
-const ticks_a_second = 60.0
-
-// A hidden tab gets no frames, so a longer gap than this counts as this long.
-const longest_frame = 0.25
-
 // A turn takes no input at first, so that a double click can't flick for both players.
 const handover_time = 400ms
-const resting_time = 2s
-const thinking_time = 900ms
 
 const usual_size = 30
 
@@ -49,9 +39,6 @@ pub var catch_ups = 0
 pub live window_number = @derby.window
 
 var wanted_sizes = [usual_size; 2]
-
-// How far the race has got toward its next tick, from 0 to 1.
-pub var tick_fraction = 0.0
 
 // Whose flick it is.
 pub live turn: Player? = if @derby.phase is :aiming(player) { player } else { none }
@@ -183,7 +170,7 @@ pub fn flick_at(at: Spot) {
 }
 
 // A flick that was aimed at a glass that's out of date isn't made.
-fn play(flick: Flick) {
+pub fn play(flick: Flick) {
   if catch_up() { return hand_over() }
   if not land(flick) { return }
   @keeper.keep_flick(@derby, @lineup)
@@ -199,7 +186,7 @@ fn land(flick: Flick) -> Bool {
   true
 }
 
-fn tick() {
+pub fn tick() {
   was_undecided = first_home().is_empty()
   report = @derby.tick()
   for merger in report.mergers { announce(news.of_merger(merger)) }
@@ -215,56 +202,19 @@ fn first_home() -> List<Player> {
 
 fn announce(event: News) { feed.publish(event, @derby.is_last_heat()) }
 
-task think {
-  run while @is_computers_turn and incoming.is_settled
-  restart on @lineup, @catch_ups
+pub fn keep_stage() { @keeper.keep_stage(@derby) }
 
-  var rng = random.new(Whims.seed()), tried = List<(Flick, Int)>()
-  for _ in 0..@lineup.opponent.ideas {
-    // Trying one idea at a time keeps the picture moving.
-    await sleep(thinking_time / @lineup.opponent.ideas)
-    flick = computer.idea(@derby, :teal, edit rng)
-    tried.push((flick, computer.merit(@derby, :teal, flick)))
-  }
-
-  if computer.best_of(tried) is some(best) { play(best) }
+// Goes on from a heat that's over, to the next one or to the end.
+pub fn move_on() {
+  @derby.move_on()
+  if @derby.phase == :finished { @keeper.finish(@derby, @lineup) } else { keep_stage() }
+  land_linked_flicks()
 }
 
 action hand_over() {
   restart if running
 
   await sleep(handover_time)
-}
-
-task run_race {
-  run while @derby.phase == :racing and incoming.is_settled
-
-  var last_frame = await Window.next_frame()
-  loop {
-    now = await Window.next_frame()
-    @tick_fraction += min((now - last_frame) / 1000.0, longest_frame) * ticks_a_second
-    last_frame = now
-    while @tick_fraction >= 1.0 {
-      tick()
-      @tick_fraction -= 1.0
-    }
-  }
-}
-
-task rest {
-  run while @derby.phase == :resting and incoming.is_settled
-  restart on @catch_ups
-
-  @keeper.keep_stage(@derby)
-  await sleep(resting_time)
-  @derby.move_on()
-  if @derby.phase == :finished {
-    @keeper.finish(@derby, @lineup)
-  } else {
-    @keeper.keep_stage(@derby)
-  }
-
-  land_linked_flicks()
 }
 
 task catch_up_when_shown {

@@ -1,37 +1,28 @@
 import test_tabs { css, wait }
 import ./helpers {
-  click_glass, droppers, flick, headline, open_page, open_window, remarks, wait_for, water,
+  droppers, flick, headline, open_at_last_rest, open_window, remarks, wait_for, water,
 }
+import ./samples { twenties_verdict }
 
 with test_tabs
 
-test "the computer answers a flick, and then leads off the next heat" {
-  tab = open_page("/?window=1")
+test "an opponent that's chosen after the finish is for the next derby" {
+  set_time_limit(120s)
+  (was, label, next) =
+    each(("by_link", "A friend", "friend"), ("friend", "A friend by link", "by_link"))
+  tab = open_at_last_rest(was)
+  wait_for(tab, twenties_verdict)
+  tab.click("Close")
+  tab.type("Teal is played by", label)
+  tab.click("See the result")
+  expect tab.count("Copy link") == if was == "by_link" { 1 } else { 0 }
+  tab.click("New window")
+  wait(500ms)
   flick(tab, 200, 100, 30)
-  expect headline(tab) == "Teal is thinking…"
-  wait_for(tab, "They’re off!")
-  wait_for(tab, "Amber to flick")
-  expect tab.is_visible("Heat 2 of 6")
-}
-
-test "a click while the computer is thinking doesn't flick for it" {
-  tab = open_window(1)
-  tab.type("Teal is played by", "Downpour (computer)")
-  flick(tab, 200, 100, 30)
-  click_glass(tab, 500, 100)
-  expect headline(tab) == "Teal is thinking…"
-  expect tab.texts(css(".dropper")) == ["10 in the dropper", "40 in the dropper"]
-}
-
-test "a friend can take over while the computer is thinking, and hand back" {
-  tab = open_window(1)
-  tab.type("Teal is played by", "Drizzle (computer)")
-  flick(tab, 200, 100, 30)
-  tab.type("Teal is played by", "A friend")
-  wait(3s)
-  expect headline(tab) == "Teal to flick"
-  tab.type("Teal is played by", "Downpour (computer)")
-  wait_for(tab, "They’re off!")
+  expect tab.value("Teal is played by") == next
+  expect headline(tab) == if next == "by_link" { "Waiting for Teal" } else { "Teal to flick" }
+  tab.visit("/?window=2")
+  expect headline(tab) == if was == "by_link" { twenties_verdict } else { "Amber to flick" }
 }
 
 test "the commentary and the heat's summary agree with the scores" {

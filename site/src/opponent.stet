@@ -31,14 +31,3 @@ pub fn Lineup.is_by_link(self) -> Bool { @opponent == :by_link }
 pub fn Lineup.color_by_link(self) -> Player? {
   if @is_by_link() { @own_color } else { none }
 }
-
-// Where the computer's ideas come from. It's a port so that a test can know what they were.
-pub port Whims {
-  seed() -> Int
-}
-
-pub data RandomWhims {}
-
-pub RandomWhims is Whims {
-  fn seed(self) -> Int { Random.below(1_000_000) }
-}

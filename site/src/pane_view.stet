@@ -1,6 +1,7 @@
 // The canvas that shows the window.
 import browser
 import ./aiming
+import ./clock
 import ./feed
 import ./game
 import ./keys
@@ -62,7 +63,7 @@ fn paint_frame(edit painter: Painter, elapsed: F64) {
     preview: aiming.preview,
     blocked_aim: aiming.blocked_aim,
     effects: feed.recent,
-    tick_fraction: game.tick_fraction,
+    tick_fraction: clock.tick_fraction,
     is_calm: Window.matches_media("(prefers-reduced-motion: reduce)"),
   }
 

@@ -1,10 +1,39 @@
 import random
-import test_tabs { wait }
-import ./helpers { flick, headline, kept, open_at_last_rest, open_window, wait_for }
+import test_tabs { css, wait }
+import ./helpers { click_glass, flick, headline, kept, open_page, open_window, wait_for }
+import ./opponent { Opponent }
 import ./rules/computer
 import ./rules/derby { Derby }
 import ./rules/fixtures { flick_at }
-import ./samples { twenties_verdict }
+
+test "the computer answers a flick, and then leads off the next heat" with test_tabs {
+  tab = open_page("/?window=1")
+  flick(tab, 200, 100, 30)
+  expect headline(tab) == "Teal is thinking…"
+  wait_for(tab, "They’re off!")
+  wait_for(tab, "Amber to flick")
+  expect tab.is_visible("Heat 2 of 6")
+}
+
+test "a click while the computer is thinking doesn't flick for it" with test_tabs {
+  tab = open_window(1)
+  tab.type("Teal is played by", "Downpour (computer)")
+  flick(tab, 200, 100, 30)
+  click_glass(tab, 500, 100)
+  expect headline(tab) == "Teal is thinking…"
+  expect tab.texts(css(".dropper")) == ["10 in the dropper", "40 in the dropper"]
+}
+
+test "a friend can take over while the computer is thinking, and hand back" with test_tabs {
+  tab = open_window(1)
+  tab.type("Teal is played by", "Drizzle (computer)")
+  flick(tab, 200, 100, 30)
+  tab.type("Teal is played by", "A friend")
+  wait(3s)
+  expect headline(tab) == "Teal to flick"
+  tab.type("Teal is played by", "Downpour (computer)")
+  wait_for(tab, "They’re off!")
+}
 
 data FixedWhims { number: Int }
 
@@ -44,23 +73,4 @@ test "neither tries one more, even if that would have been better"
   set_time_limit(120s)
   (opponent, count) = each(opponents)
   expect expect_best_of(count, opponent, 107) == count + 1
-}
-
-test "an opponent that's chosen after the finish is for the next derby" with test_tabs {
-  set_time_limit(120s)
-  (was, label, next) =
-    each(("by_link", "A friend", "friend"), ("friend", "A friend by link", "by_link"))
-  tab = open_at_last_rest(was)
-  wait_for(tab, twenties_verdict)
-  tab.click("Close")
-  tab.type("Teal is played by", label)
-  tab.click("See the result")
-  expect tab.count("Copy link") == if was == "by_link" { 1 } else { 0 }
-  tab.click("New window")
-  wait(500ms)
-  flick(tab, 200, 100, 30)
-  expect tab.value("Teal is played by") == next
-  expect headline(tab) == if next == "by_link" { "Waiting for Teal" } else { "Teal to flick" }
-  tab.visit("/?window=2")
-  expect headline(tab) == if was == "by_link" { twenties_verdict } else { "Amber to flick" }
 }
