@@ -35,7 +35,7 @@ data Click { time: F64, x: F64, y: F64 }
 // The latest click on a dialog, outside one or on a notice, any of which can uncover the glass.
 var click_on_box: Click? = none
 
-live is_crowding = @aim is some(at) and game.derby.is_crowded(at)
+live is_crowding = @aim is some(at) and game.current.derby.is_crowded(at)
 
 // An aim that's too close to the rival's drop has no preview, but the keys still need to see it.
 pub live blocked_aim: Spot? = if game.can_aim and @is_crowding { @aim } else { none }
@@ -44,7 +44,7 @@ pub live mistake: Mistake? = if @is_crowding { :too_close } else { @last_mistake
 
 pub live preview: Preview? = match (game.turn, @aim) {
   (some(player), some(at)) if game.can_aim and not @is_crowding => {
-    forecast.preview(game.derby.pane, player, Flick { at, size: game.size })
+    forecast.preview(game.current.derby.pane, player, Flick { at, size: game.size })
   }
   else => none
 }

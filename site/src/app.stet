@@ -6,6 +6,7 @@ import ./address
 import ./aiming
 import ./game
 import ./help_view { Help }
+import ./incoming
 import ./pane_view { Glass }
 import ./rules/link { Link }
 import ./score_view { Ledger, Scores }
@@ -15,7 +16,7 @@ import ./thinking { RandomWhims, Whims }
 import ./turn_view { Commentary, LengthPicker, OpponentPicker, Turn }
 
 // A link is taken only if it follows from what's kept, or if the player has agreed to use it.
-claim before game.take_link(link, own_color) {
+claim before incoming.take_link(link, own_color) {
   Link.fit(self: link) returned :follows(own_color) or dialog.confirm returned true
 }
 

@@ -13,7 +13,7 @@ const resting_time = 2s
 pub var tick_fraction = 0.0
 
 task run_race {
-  run while game.derby.phase == :racing and incoming.is_settled
+  run while game.current.derby.phase == :racing and incoming.is_settled
 
   var last_frame = await Window.next_frame()
   loop {
@@ -28,10 +28,11 @@ task run_race {
 }
 
 task rest {
-  run while game.derby.phase == :resting and incoming.is_settled
+  run while game.current.derby.phase == :resting and incoming.is_settled
   restart on game.catch_ups
 
   game.keep_stage()
   await sleep(resting_time)
   game.move_on()
+  incoming.land_flicks()
 }

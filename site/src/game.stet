@@ -7,10 +7,9 @@ import ./feed
 import ./news { News }
 import ./opening
 import ./opponent { Lineup, Opponent }
-import ./rules/derby { Derby, Flick, Length, smallest_flick }
+import ./rules/derby { Derby, Flick, Length, full_length, smallest_flick }
 import ./rules/drop { Player }
 import ./rules/glass { Spot }
-import ./rules/link { Link }
 import ./shelf { Keeper, Resumed }
 
 // A turn takes no input at first, so that a double click can't flick for both players.
@@ -18,30 +17,52 @@ const handover_time = 400ms
 
 const usual_size = 30
 
-var resumed: Resumed? = if opening.found is :resumed(kept) { kept } else { none }
+// A derby, with all that this screen holds about it. The next derby replaces all of it, so nothing
+// is left over from the one before.
+pub data Game {
+  derby: Derby,
+  lineup: Lineup,
+  keeper: Keeper,
 
-pub var derby = @resumed?.derby else Derby(opening.window_number)
-pub var lineup = @resumed?.lineup else Lineup.against(:drizzle)
-var keeper = @resumed?.keeper else Keeper(opening.window_number)
+  // The flicks of the link that brought it, if one did. Any that it lacks have still to land.
+  linked_flicks: List<Flick> = [],
+  wanted_sizes: [Int; 2] = [usual_size; 2],
 
-// Who the next derby will be against, which can still be chosen once this one is over.
-pub var chosen_opponent = @lineup.opponent
+  // What has been chosen for the next derby since this one ended.
+  next_opponent: Opponent? = none,
+  next_length: Length? = none,
+}
 
-// How many heats it will have. Until this derby is over, that's just as many as this one has.
-pub var chosen_length = @derby.length
+pub fn Game.fresh(window: Int, length: Length, opponent: Opponent) -> Game {
+  Game {
+    derby: Derby(window, length: length),
+    lineup: Lineup.against(opponent),
+    keeper: Keeper(window),
+  }
+}
 
-// The flicks that a link has brought and that have still to land. They're already kept.
-var to_land = List<Flick>()
+pub fn Game.resuming(resumed: Resumed) -> Game {
+  Game { derby: resumed.derby, lineup: resumed.lineup, keeper: resumed.keeper }
+}
+
+// Its derby has no live value, which would be compared whole at every frame of a race.
+pub var current = match opening.found {
+  :resumed(resumed) => Game.resuming(resumed)
+  :nothing | :damaged => Game.fresh(opening.window_number, full_length, :drizzle)
+}
+
+pub live lineup = @current.lineup
+pub live window_number = @current.derby.window
+
+// What the two choices show, and so what a new derby would have.
+pub live chosen_opponent = @current.next_opponent else @lineup.opponent
+pub live chosen_length = @current.next_length else @current.derby.length
 
 // How often this tab has been found out of date. Whatever was begun on the old derby ends then.
 pub var catch_ups = 0
 
-pub live window_number = @derby.window
-
-var wanted_sizes = [usual_size; 2]
-
 // Whose flick it is.
-pub live turn: Player? = if @derby.phase is :aiming(player) { player } else { none }
+pub live turn: Player? = if @current.derby.phase is :aiming(player) { player } else { none }
 
 pub live is_computers_turn = @turn == some(Player.teal) and @lineup.opponent.is_computer()
 
@@ -52,13 +73,23 @@ pub live can_aim =
   @turn is not none and not @is_computers_turn and not @is_waiting and not hand_over.running
 
 // Whether there's anything to lose by starting on another window.
-live has_stake = if @lineup.is_by_link() { @keeper.has_failed } else { @derby.is_under_way() }
+live has_stake = if @lineup.is_by_link() {
+  @current.keeper.has_failed
+} else {
+  @current.derby.is_under_way()
+}
 
 // How large the next flick will be.
 pub live size = if @turn is some(player) {
-  min(@wanted_sizes[Int(player)], @derby.largest_flick_for(player))
+  min(@current.wanted_sizes[Int(player)], @current.derby.largest_flick_for(player))
 } else {
   usual_size
+}
+
+// This is the one way to put another derby on the screen.
+pub fn show(take next: Game) {
+  @current = next
+  feed.clear()
 }
 
 // Asks first, if starting on another window would lose this derby.
@@ -82,16 +113,16 @@ pub fn agrees(ask: fn() -> Bool) -> Bool {
 }
 
 pub fn start(number: Int) {
-  if number == @window_number or not @lineup.is_by_link() { @keeper.forget() }
-  show(Derby(number, length: @chosen_length), Lineup.against(@chosen_opponent), Keeper(number))
+  if number == @window_number or not @lineup.is_by_link() { @current.keeper.forget() }
+  show(Game.fresh(number, @chosen_length, @chosen_opponent))
   _ = catch_up()
   hand_over()
 }
 
 // If this tab is out of date, it goes on to the derby that's kept, and the answer is true.
 pub fn catch_up() -> Bool {
-  :out_of_date(newer) = @keeper.standing() else return false
-  show(newer.derby, newer.lineup, newer.keeper)
+  :out_of_date(newer) = @current.keeper.standing() else return false
+  show(Game.resuming(newer))
   @catch_ups += 1
   report_catch_up()
   true
@@ -106,63 +137,33 @@ action report_catch_up() {
   toasts.show("The derby went on in another tab.", duration: 15s)
 }
 
-fn show(derby: Derby, lineup: Lineup, keeper: Keeper) {
-  @keeper = keeper
-  @derby = derby
-  @lineup = lineup
-  @chosen_opponent = @lineup.opponent
-  @chosen_length = @derby.length
-  @to_land.clear()
-  @wanted_sizes = [usual_size; 2]
-  feed.clear()
-}
-
-// Goes on from the derby that's kept, if any, to a link that follows from it.
-pub fn take_link(link: Link, own_color: Player) {
-  @lineup = Lineup.by_link(own_color)
-  @chosen_opponent = @lineup.opponent
-  @chosen_length = link.length
-  @keeper.keep_link(link, @lineup)
-  @derby = link.first_view(@derby.races_run())
-  @to_land = link.flicks[@derby.flicks.size..]
-  land_linked_flicks()
-}
-
-// Takes a link as if nothing were kept.
-pub fn replace_with(link: Link) {
-  @keeper = Keeper.replacing(link.window)
-  @derby = Derby(link.window)
-  take_link(link, link.newcomers_color())
-}
-
-// They land as soon as there's a turn to take, so nobody else can take it.
-fn land_linked_flicks() {
-  while @turn is not none and not @to_land.is_empty() {
-    if not land(@to_land.remove(0)) { panic("the rules accepted it when the link was read") }
-  }
-}
-
 // This can be changed in the middle of a derby, so that a friend can take over.
 pub fn choose_opponent(choice: Opponent) {
   _ = catch_up()
 
   // Teal has no choice, and the tab may just have caught up with a derby in which it's Teal.
   if @lineup.own_color == :teal { return }
-  @chosen_opponent = choice
-  if @derby.phase == :finished { return }
-  @lineup = Lineup.against(choice)
-  @keeper.keep_lineup(@derby, @lineup)
+  if @current.derby.phase == :finished {
+    @current.next_opponent = choice
+  } else {
+    @current.lineup = Lineup.against(choice)
+    @current.keeper.keep_lineup(@current.derby, @lineup)
+  }
 }
 
+// Before the first flick, this changes nothing else, not even the size that's been picked.
 pub fn choose_length(choice: Length) {
-  if @derby.is_under_way() { return }
-  @chosen_length = choice
-  if @derby.is_fresh() { @derby = Derby(@window_number, length: choice) }
+  if @current.derby.is_fresh() {
+    show(Game { ..@current, derby: Derby(@window_number, length: choice) })
+  } else if @current.derby.phase == :finished {
+    @current.next_length = choice
+  }
 }
 
 pub fn choose_size(units: Int) {
   player = @turn else return
-  @wanted_sizes[Int(player)] = units.clamp(smallest_flick, @derby.largest_flick_for(player))
+  @current.wanted_sizes[Int(player)] =
+    units.clamp(smallest_flick, @current.derby.largest_flick_for(player))
 }
 
 pub fn flick_at(at: Spot) {
@@ -173,14 +174,14 @@ pub fn flick_at(at: Spot) {
 pub fn play(flick: Flick) {
   if catch_up() { return hand_over() }
   if not land(flick) { return }
-  @keeper.keep_flick(@derby, @lineup)
+  @current.keeper.keep_flick(@current.derby, @lineup)
   hand_over()
 }
 
 // It's false if the rules refuse the flick.
-fn land(flick: Flick) -> Bool {
+pub fn land(flick: Flick) -> Bool {
   player = @turn else return false
-  landing = @derby.flick(player, flick) else return false
+  landing = @current.derby.flick(player, flick) else return false
   announce(:flicked(player, flick.size, landing.drop))
   for merger in landing.mergers { announce(news.of_merger(merger)) }
   true
@@ -188,27 +189,33 @@ fn land(flick: Flick) -> Bool {
 
 pub fn tick() {
   was_undecided = first_home().is_empty()
-  report = @derby.tick()
+  report = @current.derby.tick()
   for merger in report.mergers { announce(news.of_merger(merger)) }
-  for drop in report.arrivals { announce(:arrived(drop, @derby.sill.worth_at(drop.at.x))) }
+  for drop in report.arrivals {
+    announce(:arrived(drop, @current.derby.sill.worth_at(drop.at.x)))
+  }
+
   if was_undecided {
     for player in first_home() { announce(:won_race(player)) }
   }
 }
 
 fn first_home() -> List<Player> {
-  Player.all.filter(player => @derby.scorecard.was_first(player, @derby.heat))
+  Player.all.filter(player => @current.derby.scorecard.was_first(player, @current.derby.heat))
 }
 
-fn announce(event: News) { feed.publish(event, @derby.is_last_heat()) }
+fn announce(event: News) { feed.publish(event, @current.derby.is_last_heat()) }
 
-pub fn keep_stage() { @keeper.keep_stage(@derby) }
+pub fn keep_stage() { @current.keeper.keep_stage(@current.derby) }
 
 // Goes on from a heat that's over, to the next one or to the end.
 pub fn move_on() {
-  @derby.move_on()
-  if @derby.phase == :finished { @keeper.finish(@derby, @lineup) } else { keep_stage() }
-  land_linked_flicks()
+  @current.derby.move_on()
+  if @current.derby.phase == :finished {
+    @current.keeper.finish(@current.derby, @lineup)
+  } else {
+    keep_stage()
+  }
 }
 
 action hand_over() {
@@ -223,12 +230,12 @@ task catch_up_when_shown {
   // Back can bring the page out of the browser's cache, after its derby has gone on or ended.
   window.on_pageshow(event => {
     if not event.persisted or catch_up() { return }
-    if @keeper.standing() is :orphaned { window.location.reload() }
+    if @current.keeper.standing() is :orphaned { window.location.reload() }
   })
 }
 
 task guard_derby {
-  run while @has_stake and @keeper.has_failed
+  run while @has_stake and @current.keeper.has_failed
 
   await router.ask_before_leaving("Abandon this derby?")
 }

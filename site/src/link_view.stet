@@ -9,7 +9,7 @@ var copied = Set<Text>()
 
 pub fn link_to(query: Str) -> Text { "{window.location.origin}{window.location.pathname}{query}" }
 
-pub fn has_copied_derby() -> Bool { @copied.has(link_to(query_for(game.derby))) }
+pub fn has_copied_derby() -> Bool { @copied.has(link_to(query_for(game.current.derby))) }
 
 pub action copy_link(link: Text, notice: Text) {
   skip if running
@@ -25,7 +25,7 @@ pub action copy_link(link: Text, notice: Text) {
 // The link to the derby as it stands, under some advice on what to do with it.
 pub view LinkToSend(children: view()) {
   var page_address = link_to("")
-  live link = "{@page_address}{query_for(game.derby)}"
+  live link = "{@page_address}{query_for(game.current.derby)}"
 
   <div class="link-to-send">
     <p class="advice">children()</p>

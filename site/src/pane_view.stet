@@ -59,7 +59,7 @@ fn animate(canvas: HTMLCanvasElement) {
 fn paint_frame(edit painter: Painter, elapsed: F64) {
   feed.age_by(elapsed)
   scene = Scene {
-    derby: game.derby,
+    derby: game.current.derby,
     preview: aiming.preview,
     blocked_aim: aiming.blocked_aim,
     effects: feed.recent,

@@ -63,8 +63,8 @@ fn copy_window_link() {
 
 view Result(on.close) {
   <dialog.Dialog aria-label="Result" class="result dark" on.close={on.close()}>
-    <h2 tabindex="-1" autofocus class={game.derby.scorecard.leader()?.name else "nobody"}>
-      {verdict(game.derby.scorecard)}
+    <h2 tabindex="-1" autofocus class={game.current.derby.scorecard.leader()?.name else "nobody"}>
+      {verdict(game.current.derby.scorecard)}
     </h2>
     if game.lineup.is_by_link() {
       <LinkToSend>"Send this last link, so that your friend can see the finish."</LinkToSend>
@@ -83,7 +83,7 @@ view Result(on.close) {
 }
 
 view Heats() {
-  live rows = List.filled_by(game.derby.length, index => row_for(index + 1))
+  live rows = List.filled_by(game.current.derby.length, index => row_for(index + 1))
   live columns = [
     data_table.column("heat", "Heat", sortable: false),
     data_table.column("amber", name_of(:amber), sortable: false, cell_class: "amber"),
@@ -95,7 +95,7 @@ view Heats() {
 }
 
 fn row_for(heat: Int) -> HeatRow {
-  card = game.derby.scorecard
+  card = game.current.derby.scorecard
   HeatRow {
     heat: "{heat}",
     amber: heat_summary(card, :amber, heat),

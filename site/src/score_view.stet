@@ -12,8 +12,8 @@ pub view Scores() {
         aria-label={name_of(player)}
       >
         <h2>{name_of(player)}</h2>
-        <p class="points">{game.derby.scorecard.score(player).with_commas()}</p>
-        <p class="dropper">"{game.derby.dropper(player)} in the dropper"</p>
+        <p class="points">{game.current.derby.scorecard.score(player).with_commas()}</p>
+        <p class="dropper">"{game.current.derby.dropper(player)} in the dropper"</p>
       </section>
     }
   </div>
@@ -21,12 +21,12 @@ pub view Scores() {
 
 // Each part is counted afresh, so anyone can add them up and see that no water is lost.
 pub view Ledger() {
-  live in_drops = game.derby.pane.drops.sum(drop => drop.water)
-  live in_trails = game.derby.pane.trails.water()
-  live on_sill = game.derby.pane.drained
+  live in_drops = game.current.derby.pane.drops.sum(drop => drop.water)
+  live in_trails = game.current.derby.pane.trails.water()
+  live on_sill = game.current.derby.pane.drained
 
   <section class="ledger" aria-label="Where the water is">
-    <p>"All " <b>{game.derby.pane.landed.with_commas()}</b> " units that have landed"</p>
+    <p>"All " <b>{game.current.derby.pane.landed.with_commas()}</b> " units that have landed"</p>
     <div class="bar" aria-hidden="true">
       <span class="in-drops" style.flex-grow={@in_drops}></span>
       <span class="in-trails" style.flex-grow={@in_trails}></span>

@@ -27,8 +27,8 @@ task think {
   for _ in 0..ideas {
     // Trying one idea at a time keeps the picture moving.
     await sleep(thinking_time / ideas)
-    flick = computer.idea(game.derby, :teal, edit rng)
-    tried.push((flick, computer.merit(game.derby, :teal, flick)))
+    flick = computer.idea(game.current.derby, :teal, edit rng)
+    tried.push((flick, computer.merit(game.current.derby, :teal, flick)))
   }
 
   if computer.best_of(tried) is some(best) { game.play(best) }

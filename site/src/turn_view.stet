@@ -10,30 +10,30 @@ import ./rules/drop { Player }
 import ./rules/motion { dry_grip, wet_grip }
 import ./words { describe_preview, heat_summary, name_of, verdict }
 
-live headline = match game.derby.phase {
+live headline = match game.current.derby.phase {
   :aiming(player) if game.is_computers_turn => "{name_of(player)} is thinking…"
   :aiming(player) if game.is_waiting => "Waiting for {name_of(player)}"
   :aiming(player) => "{name_of(player)} to flick"
   :racing => "They’re off!"
   :resting => "All still"
-  :finished => verdict(game.derby.scorecard)
+  :finished => verdict(game.current.derby.scorecard)
 }
 
 pub view Turn() {
   <section class="turn {game.turn?.name else "nobody"}">
     <header>
       <h2 role="status">{@headline}</h2>
-      if game.derby.phase != :finished {
-        <span class="heat">"Heat {game.derby.heat} of {game.derby.length}"</span>
+      if game.current.derby.phase != :finished {
+        <span class="heat">"Heat {game.current.derby.heat} of {game.current.derby.length}"</span>
       }
     </header>
     if game.is_waiting {
       <LinkToSend>"Send your friend this link, and open the one that they send back."</LinkToSend>
     } else if game.turn is some(player) and not game.is_computers_turn {
       <SizePicker player={player}/>
-    } else if game.derby.phase == :resting {
+    } else if game.current.derby.phase == :resting {
       <HeatSummary/>
-    } else if game.derby.phase == :finished {
+    } else if game.current.derby.phase == :finished {
       <Finish key={game.catch_ups}/>
     } else {
       <p class="advice">
@@ -48,7 +48,7 @@ view HeatSummary() {
   for player in Player.all {
     <p class="summary {player.name}">
       <b>{name_of(player)}</b>
-      " {heat_summary(game.derby.scorecard, player, game.derby.heat)}"
+      " {heat_summary(game.current.derby.scorecard, player, game.current.derby.heat)}"
     </p>
   }
 }
@@ -85,7 +85,7 @@ pub view LengthPicker() {
     <span>"Heats"</span>
     <select
       value={game.chosen_length}
-      disabled={game.derby.is_under_way()}
+      disabled={game.current.derby.is_under_way()}
       on.change={game.choose_length(value)}
     >
       for length in lengths { <option value="{length}">"{length}"</option> }
@@ -100,7 +100,7 @@ view SizePicker(player: Player) {
       type="range"
       aria-label="Drop size"
       min={smallest_flick}
-      max={game.derby.largest_flick_for(player)}
+      max={game.current.derby.largest_flick_for(player)}
       value={game.size}
       on.input={game.choose_size(value)}
     />
