@@ -4,14 +4,13 @@ import widgets/dialog
 import widgets/toasts
 import ./address
 import ./aiming
-import ./game
 import ./help_view { Help }
 import ./incoming
 import ./pane_view { Glass }
 import ./rules/link { Link }
 import ./score_view { Ledger, Scores }
-import ./shelf
 import ./sound
+import ./starting
 import ./thinking { RandomWhims, Whims }
 import ./turn_view { Commentary, LengthPicker, OpponentPicker, Turn }
 
@@ -41,7 +40,7 @@ view Page() {
         <Icon name={icons.circle_question_mark}/>
         "How to play"
       </button>
-      <button class="ghost small" on.click={await start_over()}>
+      <button class="ghost small" on.click={await starting.again(:new_window)}>
         <Icon name={icons.rotate_ccw}/>
         "New derby"
       </button>
@@ -54,10 +53,4 @@ view Page() {
     <dialog.ConfirmDialog/>
     <toasts.ToastList/>
   </main>
-}
-
-fn start_over() {
-  if not await game.may_leave() { return }
-  game.start(shelf.unused_window())
-  Window.focus("glass")
 }

@@ -1,5 +1,5 @@
-import test_tabs { css, open_tab, role, wait }
-import ./helpers { expect_table, figures, flick, headline, open_window, take_turn, wait_for }
+import test_tabs { css, open_tab, wait }
+import ./helpers { expect_table, figures, flick, open_window, take_turn, wait_for }
 import ./rules/derby { Derby }
 import ./rules/fixtures { race }
 import ./samples { twenties }
@@ -55,32 +55,6 @@ test "a flick moves its water from that player's dropper to the glass" {
   flick(tab, 200, 100, 17)
   expect tab.texts(css(".dropper")) == ["23 in the dropper", "40 in the dropper"]
   expect figures(tab, ".ledger b") == [before[0] + 17, before[1] + 17, before[2], before[3]]
-}
-
-test "starting again asks first, but only once there's something to lose" {
-  tab = open_window(1)
-  tab.click("New derby")
-  expect tab.count(role(:button, "Abandon")) == 0
-  wait(500ms)
-  flick(tab, 200, 100, 17)
-  tab.click("New derby")
-  tab.click("Play on")
-  expect headline(tab) == "Teal to flick"
-  tab.click("New derby")
-  tab.click("Abandon")
-  expect headline(tab) == "Amber to flick"
-}
-
-test "a derby that's abandoned in the middle of a race leaves nothing running" {
-  tab = open_window(1)
-  flick(tab, 200, 100, 40)
-  flick(tab, 500, 100, 40)
-  tab.click("New derby")
-  tab.click("Abandon")
-  water = figures(tab, ".ledger b")
-  wait(8s)
-  expect headline(tab) == "Amber to flick" and tab.is_visible("Heat 1 of 6")
-  expect figures(tab, ".ledger b") == water and figures(tab, ".points") == [0, 0]
 }
 
 test "the scores, the window and the size control all fit on the screen at once" {

@@ -1,7 +1,5 @@
 // The derby that's being played.
 import browser
-import router
-import widgets/dialog
 import widgets/toasts
 import ./feed
 import ./news { News }
@@ -72,13 +70,6 @@ pub live is_waiting = @turn is some(player) and @lineup.color_by_link() == playe
 pub live can_aim =
   @turn is not none and not @is_computers_turn and not @is_waiting and not hand_over.running
 
-// Whether there's anything to lose by starting on another window.
-live has_stake = if @lineup.is_by_link() {
-  @current.keeper.has_failed
-} else {
-  @current.derby.is_under_way()
-}
-
 // How large the next flick will be.
 pub live size = if @turn is some(player) {
   min(@current.wanted_sizes[Int(player)], @current.derby.largest_flick_for(player))
@@ -90,33 +81,6 @@ pub live size = if @turn is some(player) {
 pub fn show(take next: Game) {
   @current = next
   feed.clear()
-}
-
-// Asks first, if starting on another window would lose this derby.
-pub fn may_leave() -> Bool {
-  if not @has_stake { return true }
-  await agrees(() => {
-    await dialog.confirm("Abandon this derby?", accept: "Abandon", decline: "Play on")
-  })
-}
-
-// A question about the derby that's shown is withdrawn, as a no, if another takes its place.
-pub fn agrees(ask: fn() -> Bool) -> Bool {
-  asked_at = @catch_ups
-  await race(
-    () => await ask(),
-    () => {
-      await until @catch_ups != asked_at
-      false
-    },
-  )
-}
-
-pub fn start(number: Int) {
-  if number == @window_number or not @lineup.is_by_link() { @current.keeper.forget() }
-  show(Game.fresh(number, @chosen_length, @chosen_opponent))
-  _ = catch_up()
-  hand_over()
 }
 
 // If this tab is out of date, it goes on to the derby that's kept, and the answer is true.
@@ -218,7 +182,7 @@ pub fn move_on() {
   }
 }
 
-action hand_over() {
+pub action hand_over() {
   restart if running
 
   await sleep(handover_time)
@@ -232,10 +196,4 @@ task catch_up_when_shown {
     if not event.persisted or catch_up() { return }
     if @current.keeper.standing() is :orphaned { window.location.reload() }
   })
-}
-
-task guard_derby {
-  run while @has_stake and @current.keeper.has_failed
-
-  await router.ask_before_leaving("Abandon this derby?")
 }

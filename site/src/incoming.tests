@@ -38,17 +38,6 @@ test "a friend who opens the first link is Teal, and answers it with two flicks"
   expect headline(tab) == "Waiting for Amber" and offered_link(tab) == third_link
 }
 
-test "in a new derby, Teal's screen is Amber's" {
-  set_time_limit(120s)
-  tab = open_page(first_link)
-  tab.click("New derby")
-  expect headline(tab) == "Amber to flick" and tab.value("Teal is played by") == "by_link"
-  expect tab.texts(css(".opponent option"))
-    == ["Drizzle (computer)", "Downpour (computer)", "A friend", "A friend by link"]
-  tab.visit("/?window=42")
-  expect tab.is_visible("You are Teal") and headline(tab) == "Teal to flick"
-}
-
 test "a link's new race is shown from its start, and the flick after it lands only then" {
   set_time_limit(120s)
   tab = if each(true, false) { open_waiting() } else { open_page("/?window=42") }

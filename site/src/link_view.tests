@@ -44,17 +44,3 @@ test "someone at this screen can take Teal over, and hand back to the friend by 
   wait_for(tab, "Waiting for Teal")
   expect offered_link(tab) == "{first_link}-50000.10000.35"
 }
-
-test "New derby leaves a derby by link kept, and asks only if it couldn't be" {
-  set_time_limit(120s)
-  is_full = each(false, true)
-  tab = open_by_link(42)
-  tab.set_storage_full(is_full)
-  flick(tab, 200, 100, 30)
-  tab.click("New derby")
-  if is_full { tab.click("Abandon") }
-  expect headline(tab) == "Amber to flick" and tab.value("Teal is played by") == "by_link"
-  tab.visit("/?window=42")
-  expect headline(tab) == if is_full { "Amber to flick" } else { "Waiting for Teal" }
-  expect tab.browser_messages().is_empty()
-}

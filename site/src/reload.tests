@@ -1,8 +1,8 @@
 import random
-import test_tabs { BrowserTab, css, open_tab, wait }
+import test_tabs { BrowserTab, css, wait }
 import ./helpers {
-  click_glass, droppers, expect_lead_of_106, expect_table, figures, flick, headline, open_at_lead,
-  open_window, take_turn, wait_for, water,
+  click_glass, droppers, expect_lead_of_106, expect_table, figures, flick, headline, open_window,
+  take_turn, wait_for, water,
 }
 import ./rules/derby { Derby }
 import ./rules/drop { Player }
@@ -139,20 +139,4 @@ test "a reload never takes back the computer's flick" {
   left = droppers(tab)
   tab.reload()
   expect headline(tab) == "They’re off!" and droppers(tab) == left and left[1] < 40
-}
-
-test "a derby is forgotten once it's abandoned, and not before" {
-  set_time_limit(120s)
-  tab = open_at_lead()
-  tab.click("New derby")
-  tab.click("Play on")
-  tab.reload()
-  expect_lead_of_106(tab)
-
-  tab.click("New derby")
-  tab.click("Abandon")
-  expect tab.address() != "/?window=42"
-  expect water(open_tab(tab.address(), browser: "friend")) == water(tab)
-  tab.visit("/?window=42")
-  expect headline(tab) == "Amber to flick" and water(tab)[0] == 1929
 }

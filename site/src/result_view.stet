@@ -5,9 +5,8 @@ import widgets/dialog
 import ./game
 import ./incoming
 import ./link_view { LinkToSend, link_to }
-import ./opponent { Lineup }
 import ./rules/drop { Player }
-import ./shelf
+import ./starting
 import ./words { heat_summary, name_of, verdict }
 
 // The heat is text, since the table would push a number to the right, against Amber's sums.
@@ -20,40 +19,9 @@ pub view Finish() {
 
   <div class="row">
     <button on.click={@is_open = true}>"See the result"</button>
-    <button class="primary" on.click={play_again(shelf.unused_window())}>"Play again"</button>
+    <button class="primary" on.click={starting.again_from_result(:new_window)}>"Play again"</button>
   </div>
   if @is_open and incoming.is_settled { <Result on.close={@is_open = false}/> }
-}
-
-action play_again(window_number: Int) {
-  restart if running
-
-  may_start = if window_number == game.window_number {
-    await may_forget()
-  } else {
-    await game.may_leave()
-  }
-
-  if not may_start { return }
-  game.start(window_number)
-
-  // The button that was pressed has gone, so the keys go back to the glass.
-  await next_draw()
-  Window.focus("glass")
-}
-
-// Amber makes the last flick, so only her screen has a link that the friend still needs.
-fn may_forget() -> Bool {
-  if game.lineup != Lineup.by_link(:amber) or link_view.has_copied_derby() { return true }
-  await game.agrees(() => {
-    await dialog.confirm(
-      "Start this window again?",
-      detail: "The last link will be lost, and your friend needs it to see the finish.",
-      accept: "Start again",
-      decline: "Keep the link",
-      is_destructive: true,
-    )
-  })
 }
 
 fn copy_window_link() {
@@ -76,8 +44,10 @@ view Result(on.close) {
     </p>
     <footer>
       <button class="ghost" on.click={on.close()}>"Close"</button>
-      <button on.click={play_again(game.window_number)}>"Same window"</button>
-      <button class="primary" on.click={play_again(shelf.unused_window())}>"New window"</button>
+      <button on.click={starting.again_from_result(:same_window)}>"Same window"</button>
+      <button class="primary" on.click={starting.again_from_result(:new_window)}>
+        "New window"
+      </button>
     </footer>
   </dialog.Dialog>
 }
