@@ -5,6 +5,8 @@ import ./rules/derby { Flick, starting_line }
 import ./rules/forecast { Preview }
 import ./rules/glass { Spot, pixel }
 import ./rules/motion { margin }
+import ./tabs
+import ./turns
 
 // Where the next flick would land. It's none while the pointer is out of range.
 pub var aim: Spot? = none
@@ -38,26 +40,26 @@ var click_on_box: Click? = none
 live is_crowding = @aim is some(at) and game.current.derby.is_crowded(at)
 
 // An aim that's too close to the rival's drop has no preview, but the keys still need to see it.
-pub live blocked_aim: Spot? = if game.can_aim and @is_crowding { @aim } else { none }
+pub live blocked_aim: Spot? = if turns.can_aim and @is_crowding { @aim } else { none }
 
 pub live mistake: Mistake? = if @is_crowding { :too_close } else { @last_mistake }
 
 pub live preview: Preview? = match (game.turn, @aim) {
-  (some(player), some(at)) if game.can_aim and not @is_crowding => {
+  (some(player), some(at)) if turns.can_aim and not @is_crowding => {
     forecast.preview(game.current.derby.pane, player, Flick { at, size: game.size })
   }
   else => none
 }
 
 task forget_old_press {
-  restart on game.turn, game.can_aim, game.catch_ups
+  restart on game.turn, turns.can_aim, tabs.era
 
   @pressed = none
   @last_mistake = none
 }
 
 task forget_old_aim {
-  restart on game.catch_ups
+  restart on tabs.era
 
   @aim = none
 }
@@ -82,7 +84,7 @@ pub fn follow(event: PointerEvent) {
 pub fn press(event: PointerEvent) {
   if event.button != 0 { return }
   @held[event.id] = spot_under(event) is not none
-  is_meant = game.can_aim and @held.size == 1 and not repeats_click_on_box(event)
+  is_meant = turns.can_aim and @held.size == 1 and not repeats_click_on_box(event)
   @pressed = if is_meant { event.id } else { none }
   @aim = none
   follow(event)
@@ -112,7 +114,7 @@ fn let_fly() {
     none => @last_mistake = :out_of_range
     some(_) if @is_crowding => @last_mistake = :too_close
     some(at) => {
-      game.flick_at(at)
+      turns.flick_at(at)
 
       // The next player shouldn't find their aim already on top of this drop.
       @aim = none

@@ -1,6 +1,7 @@
 // Runs each race in time with the screen's frames, and goes on after a rest.
 import ./game
 import ./incoming
+import ./tabs
 
 const ticks_a_second = 60.0
 
@@ -29,7 +30,7 @@ task run_race {
 
 task rest {
   run while game.current.derby.phase == :resting and incoming.is_settled
-  restart on game.catch_ups
+  restart on tabs.era
 
   game.keep_stage()
   await sleep(resting_time)

@@ -1,17 +1,11 @@
-// The derby that's being played.
-import browser
-import widgets/toasts
+// The derby that's on the screen, and each change that can be made to it.
 import ./feed
 import ./news { News }
 import ./opening
 import ./opponent { Lineup, Opponent }
 import ./rules/derby { Derby, Flick, Length, full_length, smallest_flick }
 import ./rules/drop { Player }
-import ./rules/glass { Spot }
 import ./shelf { Keeper, Resumed }
-
-// A turn takes no input at first, so that a double click can't flick for both players.
-const handover_time = 400ms
 
 const usual_size = 30
 
@@ -56,19 +50,8 @@ pub live window_number = @current.derby.window
 pub live chosen_opponent = @current.next_opponent else @lineup.opponent
 pub live chosen_length = @current.next_length else @current.derby.length
 
-// How often this tab has been found out of date. Whatever was begun on the old derby ends then.
-pub var catch_ups = 0
-
 // Whose flick it is.
 pub live turn: Player? = if @current.derby.phase is :aiming(player) { player } else { none }
-
-pub live is_computers_turn = @turn == some(Player.teal) and @lineup.opponent.is_computer()
-
-// Whether the next flick has to come by link.
-pub live is_waiting = @turn is some(player) and @lineup.color_by_link() == player.rival()
-
-pub live can_aim =
-  @turn is not none and not @is_computers_turn and not @is_waiting and not hand_over.running
 
 // How large the next flick will be.
 pub live size = if @turn is some(player) {
@@ -83,30 +66,7 @@ pub fn show(take next: Game) {
   feed.clear()
 }
 
-// If this tab is out of date, it goes on to the derby that's kept, and the answer is true.
-pub fn catch_up() -> Bool {
-  :out_of_date(newer) = @current.keeper.standing() else return false
-  show(Game.resuming(newer))
-  @catch_ups += 1
-  report_catch_up()
-  true
-}
-
-// The computer's turn can come while the tab is hidden, and a notice would be gone before it's
-// seen.
-action report_catch_up() {
-  skip if running
-
-  while not Window.is_visible() { await document.next_visibilitychange() }
-  toasts.show("The derby went on in another tab.", duration: 15s)
-}
-
-// This can be changed in the middle of a derby, so that a friend can take over.
-pub fn choose_opponent(choice: Opponent) {
-  _ = catch_up()
-
-  // Teal has no choice, and the tab may just have caught up with a derby in which it's Teal.
-  if @lineup.own_color == :teal { return }
+pub fn set_opponent(choice: Opponent) {
   if @current.derby.phase == :finished {
     @current.next_opponent = choice
   } else {
@@ -128,18 +88,6 @@ pub fn choose_size(units: Int) {
   player = @turn else return
   @current.wanted_sizes[Int(player)] =
     units.clamp(smallest_flick, @current.derby.largest_flick_for(player))
-}
-
-pub fn flick_at(at: Spot) {
-  if @can_aim { play(Flick { at, size: @size }) }
-}
-
-// A flick that was aimed at a glass that's out of date isn't made.
-pub fn play(flick: Flick) {
-  if catch_up() { return hand_over() }
-  if not land(flick) { return }
-  @current.keeper.keep_flick(@current.derby, @lineup)
-  hand_over()
 }
 
 // It's false if the rules refuse the flick.
@@ -170,6 +118,8 @@ fn first_home() -> List<Player> {
 
 fn announce(event: News) { feed.publish(event, @current.derby.is_last_heat()) }
 
+pub fn keep_flick() { @current.keeper.keep_flick(@current.derby, @lineup) }
+
 pub fn keep_stage() { @current.keeper.keep_stage(@current.derby) }
 
 // Goes on from a heat that's over, to the next one or to the end.
@@ -180,20 +130,4 @@ pub fn move_on() {
   } else {
     keep_stage()
   }
-}
-
-pub action hand_over() {
-  restart if running
-
-  await sleep(handover_time)
-}
-
-task catch_up_when_shown {
-  document.on_visibilitychange(_ => if Window.is_visible() { _ = catch_up() })
-
-  // Back can bring the page out of the browser's cache, after its derby has gone on or ended.
-  window.on_pageshow(event => {
-    if not event.persisted or catch_up() { return }
-    if @current.keeper.standing() is :orphaned { window.location.reload() }
-  })
 }

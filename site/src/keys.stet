@@ -2,6 +2,7 @@
 import widgets/shortcuts { Command }
 import ./aiming
 import ./game
+import ./turns
 
 // An arrow key moves the aim this many pixels, by itself or with Shift.
 const stride = 12
@@ -36,7 +37,7 @@ var listener = shortcuts.Listener()
 
 pub fn press(event: KeyEvent) {
   order = @listener.press(event, main_commands + variations) else return
-  if not game.can_aim { return }
+  if not turns.can_aim { return }
   match order {
     :move(right, down) => aiming.nudge(right, down)
     :resize(units) => game.choose_size(game.size + units)

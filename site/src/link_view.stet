@@ -3,6 +3,7 @@ import browser
 import widgets/toasts
 import ./game
 import ./rules/link { query_for }
+import ./tabs
 
 // The links that have been copied since the page was opened.
 var copied = Set<Text>()
@@ -30,7 +31,7 @@ pub view LinkToSend(children: view()) {
   <div class="link-to-send">
     <p class="advice">children()</p>
     <input readonly aria-label="Link to send" value={@link}/>
-    <button class="primary" on.click={if not game.catch_up() { copy_link(@link, "Link copied.") }}>
+    <button class="primary" on.click={if not tabs.catch_up() { copy_link(@link, "Link copied.") }}>
       "Copy link"
     </button>
   </div>

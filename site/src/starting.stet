@@ -5,6 +5,8 @@ import ./game { Game }
 import ./link_view
 import ./opponent { Lineup }
 import ./shelf
+import ./tabs
+import ./turns
 
 pub type Destination = same_window | new_window
 
@@ -29,8 +31,8 @@ pub fn again(destination: Destination) {
   game.show(Game.fresh(number, game.chosen_length, game.chosen_opponent))
 
   // If another tab has begun a derby on this window, it wasn't forgotten, and is shown instead.
-  _ = game.catch_up()
-  game.hand_over()
+  _ = tabs.catch_up()
+  turns.hand_over()
 
   await next_draw()
   Window.focus("glass")
@@ -71,11 +73,11 @@ fn agrees_to_lose_link() -> Bool {
 
 // A question about the derby that's shown is withdrawn, as a no, if the tab catches up.
 fn unless_withdrawn(ask: fn() -> Bool) -> Bool {
-  asked_at = game.catch_ups
+  asked_in = tabs.era
   await race(
     () => await ask(),
     () => {
-      await until game.catch_ups != asked_at
+      await until tabs.era != asked_in
       false
     },
   )

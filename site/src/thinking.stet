@@ -4,6 +4,8 @@ import ./game
 import ./incoming
 import ./rules/computer
 import ./rules/derby { Flick }
+import ./tabs
+import ./turns
 
 const thinking_time = 900ms
 
@@ -19,8 +21,8 @@ pub RandomWhims is Whims {
 }
 
 task think {
-  run while game.is_computers_turn and incoming.is_settled
-  restart on game.lineup, game.catch_ups
+  run while turns.is_computers_turn and incoming.is_settled
+  restart on game.lineup, tabs.era
 
   ideas = game.lineup.opponent.ideas
   var rng = random.new(Whims.seed()), tried = List<(Flick, Int)>()
@@ -31,5 +33,5 @@ task think {
     tried.push((flick, computer.merit(game.current.derby, :teal, flick)))
   }
 
-  if computer.best_of(tried) is some(best) { game.play(best) }
+  if computer.best_of(tried) is some(best) { turns.play(best) }
 }

@@ -8,11 +8,13 @@ import ./result_view { Finish }
 import ./rules/derby { lengths, smallest_flick }
 import ./rules/drop { Player }
 import ./rules/motion { dry_grip, wet_grip }
+import ./tabs
+import ./turns
 import ./words { describe_preview, heat_summary, name_of, verdict }
 
 live headline = match game.current.derby.phase {
-  :aiming(player) if game.is_computers_turn => "{name_of(player)} is thinking…"
-  :aiming(player) if game.is_waiting => "Waiting for {name_of(player)}"
+  :aiming(player) if turns.is_computers_turn => "{name_of(player)} is thinking…"
+  :aiming(player) if turns.is_waiting => "Waiting for {name_of(player)}"
   :aiming(player) => "{name_of(player)} to flick"
   :racing => "They’re off!"
   :resting => "All still"
@@ -27,14 +29,14 @@ pub view Turn() {
         <span class="heat">"Heat {game.current.derby.heat} of {game.current.derby.length}"</span>
       }
     </header>
-    if game.is_waiting {
+    if turns.is_waiting {
       <LinkToSend>"Send your friend this link, and open the one that they send back."</LinkToSend>
-    } else if game.turn is some(player) and not game.is_computers_turn {
+    } else if game.turn is some(player) and not turns.is_computers_turn {
       <SizePicker player={player}/>
     } else if game.current.derby.phase == :resting {
       <HeatSummary/>
     } else if game.current.derby.phase == :finished {
-      <Finish key={game.catch_ups}/>
+      <Finish key={tabs.era}/>
     } else {
       <p class="advice">
         "A drop runs once it’s over {dry_grip} units, or over {wet_grip} on a wet trail. "
@@ -73,7 +75,7 @@ pub view OpponentPicker() {
   } else {
     <label class="opponent">
       <span>"Teal is played by"</span>
-      <select value={game.chosen_opponent} on.change={game.choose_opponent(value)}>
+      <select value={game.chosen_opponent} on.change={turns.choose_opponent(value)}>
         for choice in Opponent.all { <option value={choice.name}>{choice.label}</option> }
       </select>
     </label>
