@@ -2,11 +2,11 @@
 import icons { Icon }
 import widgets/dialog
 import widgets/toasts
-import ./address
-import ./aiming
+import ./address  // Its task is all that it has.
 import ./help_view { Help }
 import ./incoming
 import ./pane_view { Glass }
+import ./presses
 import ./rules/link { Link }
 import ./score_view { Ledger, Scores }
 import ./sound
@@ -24,7 +24,7 @@ with Whims = RandomWhims {}
 view Page() {
   var shows_help = false
 
-  <main class="derby dark" on.pointerup={aiming.note_click(event)}>
+  <presses.Main class="derby dark">
     <h1>"The Raindrop Derby"</h1>
     <Scores/>
     <Glass/>
@@ -52,5 +52,5 @@ view Page() {
     if @shows_help { <Help on.close={@shows_help = false}/> }
     <dialog.ConfirmDialog/>
     <toasts.ToastList/>
-  </main>
+  </presses.Main>
 }

@@ -1,17 +1,10 @@
-import test_tabs { css, open_tab, wait }
+import test_tabs { css, wait }
 import ./helpers { expect_table, figures, flick, open_window, take_turn, wait_for }
 import ./rules/derby { Derby }
 import ./rules/fixtures { race }
 import ./samples { twenties }
 
 with test_tabs
-
-test "the window is painted from corner to corner" {
-  tab = open_tab("/")
-  box = tab.bounding_box(css("canvas"))
-  expect tab.color_at(css("canvas"), 2.0, 2.0).a == 255
-  expect tab.color_at(css("canvas"), box.width - 3.0, box.height - 3.0).a == 255
-}
 
 test "a whole derby shows the rules' own scores, water and result, and can be played again" {
   set_time_limit(120s)

@@ -202,13 +202,13 @@ fn let_go(tab: BrowserTab, pointer: Int) {
 // Expects a flick from just a lone press that began above the line, where it's let go.
 fn expect_lone_presses_to_flick(steps: [Step]) {
   tab = open_by_link(42)
-  var held = Map<Int, Held>()
+  var down = Map<Int, Held>()
   for index, step in steps {
     (pointer, x, y) = (step.pointer, 100 + 70 * index, if step.is_above { 200 } else { 220 })
     var expected: (Int, Int)? = none
-    if not held.has(pointer) {
-      for _, edit other in held { other.may_flick = false }
-      held[pointer] = Held { at: (x, y), may_flick: step.is_above and held.size == 0 }
+    if not down.has(pointer) {
+      for _, edit other in down { other.may_flick = false }
+      down[pointer] = Held { at: (x, y), may_flick: step.is_above and down.size == 0 }
       if pointer == 0 {
         point(tab, x, y)
         tab.pointer_down()
@@ -216,9 +216,9 @@ fn expect_lone_presses_to_flick(steps: [Step]) {
         touch(tab, x, y, finger: pointer)
       }
     } else if step.slides {
-      held[pointer].at = (x, y)
+      down[pointer].at = (x, y)
       if pointer == 0 { point(tab, x, y) } else { slide(tab, x, y, finger: pointer) }
-    } else if held.swap_remove(pointer) is some(press) {
+    } else if down.swap_remove(pointer) is some(press) {
       if press.may_flick and press.at.1 < 210 { expected = press.at }
       let_go(tab, pointer)
     }
@@ -228,8 +228,8 @@ fn expect_lone_presses_to_flick(steps: [Step]) {
   }
 
   // Whatever went before, the next lone press counts.
-  if held.any((_, press) => press.may_flick) { return }
-  for pointer, _ in held { let_go(tab, pointer) }
+  if down.any((_, press) => press.may_flick) { return }
+  for pointer, _ in down { let_go(tab, pointer) }
   touch(tab, 50, 50)
   tab.finger_up()
   expect flicked(tab) == some((50, 50))

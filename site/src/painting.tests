@@ -1,4 +1,4 @@
-import test_tabs { BrowserTab, css, wait }
+import test_tabs { BrowserTab, css, open_tab, wait }
 import ./helpers { hue_at, on_screen, open_window, take_turn, wait_for }
 import ./rules/derby { Derby }
 import ./rules/fixtures { flick_at, race }
@@ -7,6 +7,13 @@ import ./rules/sill { Cup, Sill }
 import ./rules/trails { height_of }
 
 with test_tabs
+
+test "the window is painted from corner to corner" {
+  tab = open_tab("/")
+  box = tab.bounding_box(css("canvas"))
+  expect tab.color_at(css("canvas"), 2.0, 2.0).a == 255
+  expect tab.color_at(css("canvas"), box.width - 3.0, box.height - 3.0).a == 255
+}
 
 fn middle(cup: Cup) -> Int { (cup.left + cup.right()) / 2 / pixel }
 
