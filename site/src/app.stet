@@ -2,7 +2,7 @@
 import icons { Icon }
 import widgets/dialog
 import widgets/toasts
-import ./address  // Its task is all that it has.
+import ./address  // This is only here so that its task runs.
 import ./help_view { Help }
 import ./incoming
 import ./pane_view { Glass }

@@ -114,7 +114,7 @@ test "a link's flick lands to the hundredth of a pixel, and is passed on as it c
 }
 
 const changed_link = "{first_link}-60000.10000.35-30000.15000.25"
-const question = "doesn’t follow from the derby kept here"
+const replace_question = "doesn’t follow from the derby kept here"
 
 test "a link that changes a flick, or adds one of mine, asks first, and only a yes changes anything" {
   set_time_limit(120s)
@@ -123,7 +123,7 @@ test "a link that changes a flick, or adds one of mine, asks first, and only a y
   for link in [changed_link, "{third_link}-42000.8000.40"] {
     for answer in ["Keep mine", "escape", "enter", "reload"] {
       tab.visit(link)
-      expect is_asking(tab, question) and tab.address() == "/?window=42"
+      expect is_asking(tab, replace_question) and tab.address() == "/?window=42"
       match answer {
         "Keep mine" => tab.click(answer)
         "reload" => tab.reload()
@@ -131,7 +131,7 @@ test "a link that changes a flick, or adds one of mine, asks first, and only a y
       }
 
       expect_answered(tab)
-      expect not is_asking(tab, question) and tab.stored(:local, "derby/42") == before
+      expect not is_asking(tab, replace_question) and tab.stored(:local, "derby/42") == before
       expect tab.is_focused(css("canvas"))
     }
   }
@@ -165,7 +165,7 @@ test "a derby that isn't by link is asked about, and stands still until there's 
   tab.visit(third_link)
   before = (tab.stored(:local, "derby/42"), water(tab))
   wait(10s)
-  expect is_asking(tab, question) and headline(tab) == shown
+  expect is_asking(tab, replace_question) and headline(tab) == shown
   expect (tab.stored(:local, "derby/42"), water(tab)) == before
   tab.click("Keep mine")
   wait_for(tab, "Amber to flick")
@@ -226,7 +226,7 @@ test "two friends who swap links both see the whole derby that one screen would 
 
   // The result doesn't open over a question.
   amber.visit("/?window=2&flicks=20000.10000.30")
-  expect is_asking(amber, question) and amber.count(css("dialog")) == 1
+  expect is_asking(amber, replace_question) and amber.count(css("dialog")) == 1
   amber.click("Keep mine")
   expect_result(amber, model, links[6])
 
@@ -283,7 +283,7 @@ test "whatever becomes of a link, the address names only the window, and Back ga
   tab.visit("/?window=1")
   tab.visit("{address}&from=chat#top")
   expect tab.address() == "/?window=42"
-  if is_asking(tab, question) { tab.click("Use the link") }
+  if is_asking(tab, replace_question) { tab.click("Use the link") }
   tab.back()
   expect tab.address() == "/?window=1"
 }

@@ -10,7 +10,7 @@ import ./samples {
 
 with test_tabs
 
-const question = "The last link will be lost"
+const last_link_question = "The last link will be lost"
 
 // Amber's screen, once she has made the last flick and the result has opened.
 fn open_at_last_link() -> BrowserTab {
@@ -63,9 +63,9 @@ test "Same window asks before it loses the last link, and only a yes changes any
   tab = open_at_last_link()
   for answer in ["Keep the link", "escape", "enter"] {
     tab.click("Same window")
-    expect is_asking(tab, question)
+    expect is_asking(tab, last_link_question)
     if answer == "Keep the link" { tab.click(answer) } else { tab.press(answer) }
-    expect not is_asking(tab, question) and offers_last_link(tab)
+    expect not is_asking(tab, last_link_question) and offers_last_link(tab)
   }
 
   tab.reload()
@@ -105,7 +105,7 @@ test "no way of starting again loses the last link unasked, unless this page has
   if before == "choose a friend" { tab.type("Teal is played by", "A friend") }
   if button.ends_with("window") { tab.click("See the result") }
   tab.click(button)
-  expect is_asking(tab, question) == (button == "Same window" and before != "copy")
+  expect is_asking(tab, last_link_question) == (button == "Same window" and before != "copy")
   tab.visit("/?window=42")
   expect before == "copy" or offers_last_link(tab)
 }

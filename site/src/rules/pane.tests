@@ -1,7 +1,7 @@
 import ./glass { spot }
 
 // Ticks until nothing moves, and returns the drops that reached the sill.
-fn run(edit pane: Pane) -> List<Drop> {
+fn run_to_rest(edit pane: Pane) -> List<Drop> {
   var arrivals = List<Drop>()
   while not pane.is_still() { arrivals.append(pane.tick().arrivals) }
   arrivals
@@ -96,7 +96,7 @@ test "a running drop takes a smaller rival, and brings both to the sill less its
   var pane = Pane()
   _ = pane.land(spot(300, 50), 25, :teal)
   _ = pane.land(spot(300, 20), 70, :amber)
-  arrivals = run(edit pane)
+  arrivals = run_to_rest(edit pane)
 
   // It starts below the first of the 40 lines, and leaves one unit on each of the others.
   expect arrivals.map(drop => (drop.owner, Int(drop.water))) == [(some(Player.amber), 56)]
@@ -106,7 +106,7 @@ test "a running drop takes a smaller rival, and brings both to the sill less its
 test "a drop that stalls on its last tick isn't left looking as if it were running" {
   var pane = Pane()
   _ = pane.land(spot(300, 50), 32, :amber)
-  _ = run(edit pane)
+  _ = run_to_rest(edit pane)
   expect pane.drops.map(drop => (Int(drop.water), drop.speed)) == [(30, 0)]
 }
 
@@ -123,6 +123,6 @@ test "drops never overlap or share an id, and always come to rest" (splashes: Li
     }
   }
 
-  _ = run(edit pane)
+  _ = run_to_rest(edit pane)
   expect pane.drops.all(drop => drop.water <= 30 and drop.speed == 0)
 }
