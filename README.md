@@ -278,6 +278,8 @@ The rules:
   last proof is the only one about the page, and rests on Stet's experimental model of pages. It's
   only tested that the page compares the link with the right derby, and then keeps and plays all of
   it.
+- **Sides.** This screen is Teal only in a derby by link. The name that a kept derby gives its
+  opponent and color stands for just that pair. That the name is written and read is only tested.
 - **The computer.** Any flick that it thinks of is allowed. It checks each aim as it plays, and
   picks again until one passes. Of the flicks that it has rated, it chooses one that's rated at
   least as high as every other. The ratings, how many flicks it tries, and that it plays its choice
@@ -285,46 +287,91 @@ The rules:
 
 ## What's only tested
 
-Besides what's named above:
+These are tested and not proved, as is whatever the list above says is only tested.
 
-- That a pane gives the same drops and trails as a plain model of the rules, in crowded, generated
-  play. The model covers the order of runners and of the mist, and borrows the real steering.
-- The preview and how well the computer plays. Neither is told of the rain to come.
-- The page, including that it passes the rules the flick that was meant. Its tests play by mouse,
-  touch and keys, and read back the scores, the result, the water's account, and the colors of
-  drops, trails and cups on the canvas.
-- Which presses flick: drawn gestures of a mouse and three fingers, scrolling on a phone, and double
-  clicks on each kind of box. Fingers were only emulated.
-- Tabs that are out of date: drawn play in two tabs, each way of catching up, and that no kept flick
-  or change of opponent is undone.
-- Keeping derbies: reloads in every phase, the ten latest, three tabs against a plain model, storage
-  that's full or damaged, the address, and Back.
-- Playing by link: a whole derby between two browsers, the turn that takes no flick, links that are
-  old, damaged or asked about, links among several tabs or with storage full, and when the last
-  link is asked about.
-- The choice of heats: when it can be changed, each length's result, short derbies that are
-  reloaded or sent by link, and that it fits on a phone.
-- That the focus ring follows the frame and is easy to see, that a resumed race stores up no notes,
-  that the heat numbers stand apart, that the longest link opens, that a refused copy doesn't count,
-  and that the glass survives losing any canvas. The scripts in test/ check those on the built site.
-- That the glass survives a real restart of the browser's graphics. That takes a minute, so it's
-  left to slow/graphics_restart.py, which says how to run it.
+- A pane gives the same drops and trails as a plain model of the rules, in crowded, generated play.
+  The model covers the order of runners and of the mist, and borrows the real steering.
+- The preview matches the drop that lands, and the computer does better by thinking than by
+  guessing. Neither is told of the rain to come.
+- The page passes the rules the flick that was meant, and shows what they answer. Its tests play by
+  mouse, touch and keys, and read back the scores, the result, the water's account, and the colors
+  of drops, trails and cups on the canvas.
+- The rule of presses is tried with generated gestures of a mouse and three fingers, scrolling on a
+  phone, and double clicks on each kind of box. Fingers were only emulated.
+- Keeping derbies is tried with reloads in every phase, more than ten windows, storage that's full
+  or damaged, the address and Back.
+- Several tabs are tried with generated play in two pages, each way of catching up, and three tabs
+  against a plain model of what's kept.
+- Playing by link is tried with a whole derby between two browsers, the turn that takes no flick,
+  and links that are old, damaged or asked about, among several tabs and with storage full.
+- Each way of starting again is tried, along with when it asks first.
+- The choice of heats is tried for when it can be changed, each length's result, short derbies that
+  are reloaded or sent by link, and whether it fits on a phone.
+- The example under "Playing a derby" and the three limits about kept derbies by link are tests.
+- The scripts under "Running the checks" each try one thing on the built site.
 
 The splashes and scenery were only looked at. Which notes ring is partly tested, but nobody has
 listened to them.
 
-## The code
+## Where things are
 
-| In site/src | |
+The code is in site/src. The game's rules are plain functions on whole numbers, and the rest is the
+page.
+
+| File | What it does |
 |-|-|
-| rules/ | The water, the derby and the computer's play, as plain functions on whole numbers |
-| rules/laws.stet | The terms that the claims about drops are written in. None of it runs |
-| picture/ | Painting on the canvas |
-| game.stet, aiming.stet, keys.stet | The derby that's being played, its clock and its input |
-| shelf.stet, rules/replay.stet | Keeping derbies in the browser, and playing them back |
-| incoming.stet, rules/link.stet | The link that the page was opened with, and writing, reading and judging links |
-| news.stet, feed.stet | Events, on their way to the splashes, the sounds and the commentary |
-| app.stet and the `_view` files | The markup |
+| rules/ | It has the water, the derby, links, replays and the computer's play |
+| rules/laws.stet | It defines the terms that the claims about drops are written in, and never runs |
+| game.stet | It holds the derby that's on the screen, which only its `show` replaces |
+| opponent.stet | It says who this screen plays against, and in which color |
+| opening.stet, address.stet | One reads the address and the shelf as the page opens, and the other rewrites the address |
+| incoming.stet | It takes or refuses the link that the page was opened with, and lands its flicks |
+| shelf.stet | It keeps derbies in the browser, and says whether a tab is out of date |
+| tabs.stet | It catches up with another tab |
+| starting.stet | It starts again, and asks first if that would lose something |
+| turns.stet, thinking.stet | One says who may flick and makes the flick, and the other thinks for the computer |
+| clock.stet | It runs each race and the rest after it |
+| presses.stet, keys.stet | They decide what a press or a key does |
+| aiming.stet | It holds the aim and its preview |
+| news.stet, feed.stet | They pass events on to the splashes, the sounds and the commentary |
+| commentary.stet, words.stet, notes.stet, sound.stet | They have what the page says and plays |
+| painting.stet, picture/ | They paint the canvas at every frame |
+| app.stet and the `_view` files | They have the markup |
+
+A file's tests are beside it, in a .tests file of the same name. Those that span several files are
+filed by subject, in reload.tests, length.tests, last_link.tests and limits.tests. The tests share
+their steps in helpers.tests, their links and kept derbies in samples.tests, and their flicks and
+drops in rules/fixtures.tests.
 
 The page uses Stet's look, icons, dialog, toasts, shortcuts and data table. Derbies go straight into
 `Storage`, since a `storage.slot` has one fixed key and `storage.records` saves only a moment later.
+The folder saved/ records their form, and `stet accept` updates it.
+
+## Running the checks
+
+The page's tests need Chromium, and the scripts need Python 3 too. A change has to pass the first
+two of these commands, which take about a quarter of an hour.
+
+    stet prove --thorough
+    stet test --thorough --scripts     # every test, and the scripts in test/
+    stet test site/src/shelf.tests     # just one file's tests
+
+To run one script, build the site and name it in `SITE`. That's the only way to run the one in
+slow/, which takes about a minute.
+
+    stet build
+    SITE=site/tmp/site test/longest_link.py
+    SITE=site/tmp/site slow/graphics_restart.py
+
+| Script | What it checks |
+|-|-|
+| test/focus_ring.py | The focus ring follows the frame, and is easy to see |
+| test/heat_numbers.py | The result's heat numbers stand apart from the sums |
+| test/longest_link.py | The longest link opens, and a far longer one is refused |
+| test/lost_canvas.py | The glass survives losing any canvas, and takes no flick while it's blank |
+| test/refused_copy.py | A copy that the browser refuses doesn't count as copying the last link |
+| test/resumed_sound.py | A resumed race stores up no notes |
+| slow/graphics_restart.py | The glass survives a real restart of the browser's graphics |
+
+The scripts share their browser in test/chromium.py, their steps in test/glass.py and their derbies
+in test/samples.py.
