@@ -350,7 +350,7 @@ The folder saved/ records their form, and `stet accept` updates it.
 ## Running the checks
 
 The page's tests need Chromium, and the scripts need Python 3 too. A change has to pass the first
-two of these commands, which take about a quarter of an hour.
+two of these commands, which take about ten minutes.
 
     stet prove --thorough
     stet test --thorough --scripts     # every test, and the scripts in test/
